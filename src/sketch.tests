@@ -1,0 +1,31 @@
+// A short way for tests to write an outline. In "A 1 2 | 3:40", A is a divider, 1 and 2 are the ids
+// of one-page documents, | begins the next volume, and document 3 has 40 pages.
+import ./outline { Document, DocumentId, Outline, Row }
+
+pub fn row_of(word: Str) -> Row {
+  if word == "|" { return :volume }
+  (head, tail) = word.cut(':')
+  id = head.to_int() else return :item(:divider(word))
+  pages = (tail else "1").to_int() else panic("pages are a number")
+  :item(:document(Document { id: DocumentId(id), title: "Paper {id}", pages }))
+}
+
+pub fn outline_of(sketch: Str) -> Outline {
+  var built = Outline.new()
+  for word in sketch.words() {
+    built.insert_after(built.rows.size - 1, row_of(word)) catch _ { panic("sections differ") }
+  }
+
+  built
+}
+
+pub fn sketch_of(drawn: Outline) -> Text {
+  words: List<Text> = drawn.rows[1..].map(row => match row {
+    :volume => "|"
+    :item(:divider(name)) => "{name}"
+    :item(:document(document)) if document.pages == 1 => "{Int(document.id)}"
+    :item(:document(document)) => "{Int(document.id)}:{document.pages}"
+  })
+
+  words.join(" ")
+}
