@@ -55,3 +55,115 @@ fn Outline.check_section_name(self, name: Str) {
     fail Refusal { reason: "There's already a section with that name." }
   }
 }
+
+pub fn Outline.rename(edit self, at: Size, take name: Name) {
+  require at < @rows.size
+
+  match @rows[at] {
+    :volume => panic("a volume has no name")
+    :item(:divider(before)) => {
+      if unicode.name_key(before) != unicode.name_key(name) { @check_section_name(name) }
+      @rows[at] = :item(:divider(name))
+    }
+    :item(:document(document)) => @rows[at] = :item(:document(Document { ..document, title: name }))
+  }
+}
+
+// Removes just that row, so a section's or a volume's documents join the one before it.
+pub fn Outline.remove(edit self, at: Size) {
+  require at < @rows.size
+
+  if at == 0 and @rows.get(1) is not some(:volume) {
+    fail Refusal { reason: "Volume 1 has no volume before it to join." }
+  }
+
+  @rows.remove(at)
+}
+
+// Returns the rows that go along with this one: a whole volume, a whole section, or one document.
+pub fn Outline.family(self, at: Size) -> List<Size> {
+  require at < @rows.size
+
+  var members: List<Size> = [at]
+  for next in at + 1..@rows.size {
+    match (@rows[at], @rows[next]) {
+      (:volume, :item(_)) | (:item(:divider(_)), :item(:document(_))) => members.push(next)
+      (:item(:divider(_)), :volume) => {}
+      else => break
+    }
+  }
+
+  members
+}
+
+// Whether a row like `moved` could go just before the row at `gap`, without taking over documents
+// that belong to another section or volume.
+fn Outline.is_gap_for(self, moved: Row, gap: Size) -> Bool {
+  match moved {
+    :volume => @rows.get(gap) is none | some(:volume)
+    :item(:divider(_)) => {
+      gap > 0 and @rows[gap..].first_where(row => row is :item(_)) is not some(:item(:document(_)))
+    }
+    :item(:document(_)) => gap > 0
+  }
+}
+
+fn Outline.next_gap_for(self, moved: Row, start: Size) -> Size? {
+  for gap in start..=@rows.size {
+    if @is_gap_for(moved, gap) { return gap }
+  }
+
+  none
+}
+
+// Gathers the chosen rows, in their order, just before the row at `gap`. Returns where they begin.
+fn Outline.gather(edit self, chosen: Set<Size>, gap: Size) -> Size {
+  claim is_permutation(@rows, old @rows)
+
+  var before = List<Row>(), moved = List<Row>(), after = List<Row>()
+  for at, row in @rows {
+    if chosen.has(at) {
+      moved.push(row)
+    } else if at < gap {
+      before.push(row)
+    } else {
+      after.push(row)
+    }
+  }
+
+  @rows = before + moved + after
+  before.size
+}
+
+// Moves the chosen documents and dividers to just after a row, or if they begin with a divider, to
+// the end of the section there. Returns where they begin.
+pub fn Outline.move_after(edit self, chosen: Set<Size>, at: Size) -> Size {
+  require at < @rows.size
+  claim is_permutation(@rows, old @rows)
+
+  first = chosen.keys().min() else return at
+  gap = @next_gap_for(@rows[first], at + 1) else panic("anything can go at the end")
+  @gather(chosen, gap)
+}
+
+// Moves a row and its family one place up, if there is one. Returns where the row is then.
+pub fn Outline.move_up(edit self, at: Size) -> Size {
+  require at < @rows.size
+  claim is_permutation(@rows, old @rows)
+
+  for gap in reverse 0..at {
+    if @is_gap_for(@rows[at], gap) { return @gather(Set.of(@family(at)), gap) }
+  }
+
+  at
+}
+
+pub fn Outline.move_down(edit self, at: Size) -> Size {
+  require at < @rows.size
+  claim is_permutation(@rows, old @rows)
+
+  members = @family(at)
+  last = members.last() else panic("a row is in its own family")
+  gap = @next_gap_for(@rows[at], last + 2) else return at
+  @gather(Set.of(members), gap)
+}
