@@ -3,7 +3,7 @@ import ./fields { Name, Refusal, parse_name, parse_sheets }
 import ./outline { Document, DocumentId, Outline, Row }
 
 // A question that's answered by typing a line.
-pub type Question = new_section | new_title | new_pages(title: Name)
+pub type Question = new_section | new_title | new_pages(title: Name) | rename
 
 pub data Prompt { question: Question, typed: Text, problem: Text = "" }
 
@@ -11,8 +11,21 @@ pub data App {
   draft: Outline = Outline.new(),
   // The selected row of the outline.
   cursor: Size = 0,
+  // The rows that are picked up, to be dropped somewhere else.
+  picked: Set<Size> = Set(),
+  undo_steps: List<Step> = [],
+  redo_steps: List<Step> = [],
   prompt: Prompt? = none,
+  // What came of the last key. The next one clears it.
+  notice: Notice? = none,
 }
+
+pub data Notice { text: Text, is_problem: Bool = false }
+
+// The outline as it was, and where the cursor was in it.
+pub data Step { draft: Frozen<Outline>, cursor: Size }
+
+pub fn App.refuse(edit self, reason: Str) { @notice = Notice { text: reason, is_problem: true } }
 
 pub fn App.ask(edit self, take question: Question, typed: Str = "") {
   @prompt = Prompt { question, typed }
@@ -29,9 +42,16 @@ pub fn App.submit(edit self) {
 fn App.answer(edit self, question: Question, typed: Str) {
   match question {
     :new_section => @add(:item(:divider(parse_name(typed))))
+    :rename => {
+      name = parse_name(typed)
+      @change_draft((edit draft, at) => {
+        draft.rename(at, name)
+        at
+      })
+    }
     :new_title => @ask(:new_pages(parse_name(typed)))
     :new_pages(title) => {
-      id = DocumentId(@draft.documents().size + 1)
+      id = DocumentId((@draft.documents().map(document => Int(document.id)).max() else 0) + 1)
       @add(:item(:document(Document { id, title, pages: parse_sheets(typed) })))
     }
   }
@@ -41,7 +61,77 @@ pub fn App.add_volume(edit self) {
   @add(:volume) catch _ { panic("only a name can be refused") }
 }
 
-fn App.add(edit self, take row: Row) {
-  @draft.insert_after(@cursor, row)
-  @cursor += 1
+fn App.add(edit self, row: Row) {
+  @change_draft((edit draft, at) => {
+    draft.insert_after(at, row)
+    at + 1
+  })
+}
+
+// Every change to the outline goes through here. `change` gets the cursor, and returns its new row.
+fn App.change_draft<E>(edit self, change: fn(edit Outline, Size) -> Size fails E) {
+  var draft = copy @draft
+  cursor = change(edit draft, @cursor)
+  if draft != @draft {
+    @undo_steps.push(@current_step())
+    @redo_steps.clear()
+  }
+
+  @go_to(Step { draft: Frozen.of(draft), cursor })
+}
+
+fn App.current_step(self) -> Step { Step { draft: Frozen.of(@draft), cursor: @cursor } }
+
+fn App.go_to(edit self, step: Step) {
+  @draft = step.draft.value
+  @cursor = step.cursor
+  @picked.clear()
+}
+
+pub fn App.undo(edit self) {
+  step = @undo_steps.pop() else return @refuse("There's nothing to undo.")
+  @redo_steps.push(@current_step())
+  @go_to(step)
+}
+
+pub fn App.redo(edit self) {
+  step = @redo_steps.pop() else return @refuse("There's nothing to redo.")
+  @undo_steps.push(@current_step())
+  @go_to(step)
+}
+
+pub fn App.move_up(edit self) { @change_draft((edit draft, at) => draft.move_up(at)) }
+pub fn App.move_down(edit self) { @change_draft((edit draft, at) => draft.move_down(at)) }
+
+// Picks up the selected document, section or volume's contents, or puts them back.
+pub fn App.toggle_pick(edit self) {
+  members = Set.of(@draft.family(@cursor).filter(at => @draft.rows[at] is :item(_)))
+  @picked = if @picked.has_all(members) {
+    @picked.difference(members)
+  } else {
+    @picked.union(members)
+  }
+}
+
+pub fn App.drop_picked(edit self) {
+  if @picked.is_empty() { return @refuse("Pick something up with Space first.") }
+  picked = copy @picked
+  @change_draft((edit draft, at) => draft.move_after(picked, at))
+}
+
+pub fn App.start_rename(edit self) {
+  match @draft.rows[@cursor] {
+    :volume => @refuse("Volumes are numbered in order, and have no names.")
+    :item(:divider(name)) => @ask(:rename, name)
+    :item(:document(document)) => @ask(:rename, document.title)
+  }
+}
+
+pub fn App.remove(edit self) {
+  @change_draft((edit draft, at) => {
+    draft.remove(at)
+    min(at, draft.rows.size - 1)
+  }) catch refusal {
+    @refuse(refusal.reason)
+  }
 }

@@ -45,6 +45,8 @@ pub fn Outline.insert_after(edit self, at: Size, take row: Row) {
   require at < @rows.size
 
   if row is :item(:divider(name)) { @check_section_name(name) }
+
+  // allow(slow-guard): One pass over the rows for each key that's pressed costs little.
   @rows.insert(at + 1, row)
 }
 
@@ -59,14 +61,17 @@ fn Outline.check_section_name(self, name: Str) {
 pub fn Outline.rename(edit self, at: Size, take name: Name) {
   require at < @rows.size
 
-  match @rows[at] {
+  renamed: Item = match @rows[at] {
     :volume => panic("a volume has no name")
     :item(:divider(before)) => {
       if unicode.name_key(before) != unicode.name_key(name) { @check_section_name(name) }
-      @rows[at] = :item(:divider(name))
+      :divider(name)
     }
-    :item(:document(document)) => @rows[at] = :item(:document(Document { ..document, title: name }))
+    :item(:document(document)) => :document(Document { ..document, title: name })
   }
+
+  // allow(slow-guard): One pass over the rows for each key that's pressed costs little.
+  @rows[at] = :item(renamed)
 }
 
 // Removes just that row, so a section's or a volume's documents join the one before it.
@@ -77,6 +82,7 @@ pub fn Outline.remove(edit self, at: Size) {
     fail Refusal { reason: "Volume 1 has no volume before it to join." }
   }
 
+  // allow(slow-guard): One pass over the rows for each key that's pressed costs little.
   @rows.remove(at)
 }
 

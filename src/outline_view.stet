@@ -3,14 +3,51 @@ import extra/term_ui as ui
 import extra/tui { Style }
 import ./app { App }
 
+pub const hints: List<(Str, Str)> = [
+  ("a", "add"),
+  ("s", "section"),
+  ("v", "volume"),
+  ("J/K", "move"),
+  ("Space", "pick up"),
+  ("e", "rename"),
+  ("x", "remove"),
+  ("u/U", "undo/redo"),
+  ("q", "quit"),
+]
+
 pub fn show(edit state: App) {
   ui.panel("Outline", height: :fill, () => {
-    state.cursor = ui.list("outline", state.draft.rows.size, state.cursor, at => row(state, at))
+    state.cursor = ui.list("outline", state.draft.rows.size, state.cursor, at => {
+      ui.row(() => {
+        ui.label(if state.picked.has(at) { "»" } else { " " }, style: Style { color: :magenta })
+        row(state, at)
+      })
+    })
   })
 
-  if ui.is_pressed(:char('a'), help: "add") { state.ask(:new_title) }
-  if ui.is_pressed(:char('s'), help: "section") { state.ask(:new_section) }
-  if ui.is_pressed(:char('v'), help: "volume") { state.add_volume() }
+  keys(edit state)
+}
+
+fn keys(edit state: App) {
+  if ui.is_pressed(:char('j')) {
+    state.cursor = min(state.cursor + 1, state.draft.rows.size - 1)
+  }
+
+  if ui.is_pressed(:char('k')) { state.cursor = max(state.cursor - 1, 0) }
+  if ui.is_pressed(:char('a')) { state.ask(:new_title) }
+  if ui.is_pressed(:char('s')) { state.ask(:new_section) }
+  if ui.is_pressed(:char('v')) { state.add_volume() }
+  if ui.is_pressed(:char('K')) { state.move_up() }
+  if ui.is_pressed(:char('J')) { state.move_down() }
+  if ui.is_pressed(:up, mods: :shift) { state.move_up() }
+  if ui.is_pressed(:down, mods: :shift) { state.move_down() }
+  if ui.is_pressed(:char(' ')) { state.toggle_pick() }
+  if ui.is_pressed(:enter) { state.drop_picked() }
+  if ui.is_pressed(:escape) { state.picked.clear() }
+  if ui.is_pressed(:char('e')) { state.start_rename() }
+  if ui.is_pressed(:char('x')) { state.remove() }
+  if ui.is_pressed(:char('u')) { state.undo() }
+  if ui.is_pressed(:char('U')) { state.redo() }
 }
 
 fn row(state: App, at: Size) {

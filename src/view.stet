@@ -3,17 +3,36 @@ import extra/term_ui as ui
 import extra/tui { Style }
 import ./app { App, Question }
 import ./outline_view
+import ./widgets { key_bar }
 
 pub fn show(edit state: App) {
+  ui.intercept_keys(_ => {
+    state.notice = none
+    false
+  })
+
   outline_view.show(edit state)
-  if ui.is_pressed(:char('q'), help: "quit") { ui.quit() }
-  ui.key_help()
+  if ui.is_pressed(:char('q')) { ui.quit() }
+  notice_line(state)
+  key_bar(outline_view.hints)
   prompt_dialog(edit state)
+}
+
+fn notice_line(state: App) {
+  if state.notice is some(notice) {
+    ui.text(notice.text, style: Style { color: if notice.is_problem { :red } else { :green } })
+  } else if not state.picked.is_empty() {
+    picked = state.picked.size.with_noun("row")
+    ui.label("{picked} picked up. Enter drops them below the cursor, and Esc puts them back.")
+  } else {
+    ui.label("")
+  }
 }
 
 fn wording(question: Question) -> (Text, Text) {
   match question {
     :new_section => ("New section", "What does its divider say?")
+    :rename => ("Rename", "What should it be called?")
     :new_title => ("New document", "What's its title?")
     :new_pages(title) => ("New document", "How many pages does \"{title}\" have?")
   }
@@ -27,7 +46,7 @@ fn prompt_dialog(edit state: App) {
     ui.text(question)
     is_submitted = ui.text_input("answer", edit prompt.typed)
     ui.text(prompt.problem, style: Style { color: :red })
-    ui.label("Enter accept   Esc cancel", style: Style { dim: true })
+    key_bar([("Enter", "accept"), ("Esc", "cancel")])
     is_canceled = ui.is_pressed(:escape)
   })
 

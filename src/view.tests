@@ -36,3 +36,34 @@ test "q in a prompt is only a letter" {
   _ = desk.press("sq\r")
   expect desk.sketch() == "q" and not desk.session.has_quit()
 }
+
+test "J, K and the arrows with Shift carry the selected row" {
+  var desk = desk_with("1 2 | 3")
+  _ = desk.press("jJJ\x1b[1;2B")
+  expect desk.sketch() == "2 | 3 1"
+  _ = desk.press("K\x1b[1;2A")
+  expect desk.sketch() == "2 1 | 3"
+}
+
+test "what's picked up is dropped below the cursor" {
+  var desk = desk_with("A 1 2 B 3 | 4")
+  expect desk.press("\r").contains("Pick something up")
+  expect desk.press("j j ").contains("2 rows picked up")
+  _ = desk.press("jjjjj\r")
+  expect desk.sketch() == "1 B 3 | 4 A 2" and desk.state.picked.is_empty()
+}
+
+test "a row is renamed or removed" {
+  var desk = desk_with("A 1 2")
+  expect desk.press("jeB\rjxe, signed\r").contains("Paper 2, signed")
+  expect desk.sketch() == "AB 2"
+}
+
+test "changes are undone and redone, and a key that changed nothing doesn't count" {
+  var desk = desk_with("1 2")
+  _ = desk.press("jJJxu")
+  expect desk.sketch() == "2 1"
+  expect desk.press("uu").contains("nothing to undo") and desk.sketch() == "1 2"
+  expect not desk.press("U").contains("nothing to undo") and desk.sketch() == "2 1"
+  expect desk.press("vU").contains("nothing to redo")
+}
