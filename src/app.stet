@@ -3,7 +3,7 @@ import ./fields { Name, Refusal, parse_name, parse_sheets }
 import ./outline { Document, DocumentId, Outline, Row }
 
 // A question that's answered by typing a line.
-pub type Question = new_section | new_title | new_pages(title: Name) | rename
+pub type Question = new_section | new_title | new_pages(title: Name) | rename | capacity
 
 pub data Prompt { question: Question, typed: Text, problem: Text = "" }
 
@@ -46,6 +46,13 @@ fn App.answer(edit self, question: Question, typed: Str) {
       name = parse_name(typed)
       @change_draft((edit draft, at) => {
         draft.rename(at, name)
+        at
+      })
+    }
+    :capacity => {
+      sheets = parse_sheets(typed)
+      @change_draft((edit draft, at) => {
+        draft.capacity = sheets
         at
       })
     }
@@ -133,5 +140,21 @@ pub fn App.remove(edit self) {
     min(at, draft.rows.size - 1)
   }) catch refusal {
     @refuse(refusal.reason)
+  }
+}
+
+pub fn App.fit(edit self) {
+  if @draft.first_overfull() is none { return @refuse("Every volume fits already.") }
+  @change_draft((edit draft, at) => {
+    selected = copy draft.rows[at]
+    draft.fit()
+    if selected is :volume { return min(at, draft.rows.size - 1) }
+    draft.rows.find(selected) else panic("a fit keeps every item")
+  })
+
+  if @draft.first_overfull() is some(number) {
+    @refuse(
+      "The document in Volume {number} is thicker than a binder. Choose bigger binders with b."
+    )
   }
 }

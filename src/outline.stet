@@ -14,7 +14,8 @@ pub type Item = divider(Name) | document(Document)
 // A volume begins at a row of its own, so it can only begin between two documents.
 pub type Row = volume | item(Item)
 
-pub type Outline { pub readonly rows: List<Row> = [:volume] }
+// `capacity` is how many sheets each binder holds. The default suits two-inch rings.
+pub type Outline { pub readonly rows: List<Row> = [:volume], pub capacity: Sheets = 500 }
   where is_well_formed(rows), "must begin with a volume, and have no document or section twice"
 
 fn is_well_formed(rows: [Row]) -> Bool {
@@ -38,8 +39,36 @@ pub fn Outline.documents(self) -> List<Document> {
   @rows.filter_map(row => if row is :item(:document(document)) { document } else { none })
 }
 
+// Returns what's in each volume, from front to back.
+pub fn Outline.volumes(self) -> List<List<Item>> {
+  var found = List<List<Item>>()
+  for row in @rows {
+    match row {
+      :volume => found.push([])
+      :item(item) => found[found.size - 1].push(item)
+    }
+  }
+
+  found
+}
+
 // Returns the number, from 1, of the volume that a row is in.
 pub fn Outline.volume_number(self, at: Size) -> Size { @rows[..=at].count(row => row is :volume) }
+
+// Returns what's in the volume that begins at a row.
+pub fn Outline.items_of(self, at: Size) -> List<Item> {
+  @family(at).filter_map(member => if @rows[member] is :item(item) { item } else { none })
+}
+
+// Returns the section that the volume at a row begins in the middle of.
+pub fn Outline.section_continued_at(self, at: Size) -> Text? {
+  if @rows.get(at + 1) is not some(:item(:document(_))) { return none }
+  for row in reverse @rows[..at] {
+    if row is :item(:divider(name)) { return name }
+  }
+
+  none
+}
 
 pub fn Outline.insert_after(edit self, at: Size, take row: Row) {
   require at < @rows.size
@@ -172,4 +201,65 @@ pub fn Outline.move_down(edit self, at: Size) -> Size {
   last = members.last() else panic("a row is in its own family")
   gap = @next_gap_for(@rows[at], last + 2) else return at
   @gather(Set.of(members), gap)
+}
+
+// Pages are printed on one side, and a tab or a divider is as thick as a sheet.
+pub fn Item.sheets(self) -> Int {
+  match self {
+    :divider(_) => 1
+    :document(document) => document.pages + 1
+  }
+}
+
+pub fn thickness(items: [Item]) -> Int { items.sum(item => item.sheets()) }
+
+// Returns the number, from 1, of the first volume that's too thick for its binder.
+pub fn Outline.first_overfull(self) -> Int? {
+  (try @volumes().find_where(items => thickness(items) > @capacity)) + 1
+}
+
+// Splits each volume that's too thick, between two documents. What's left over goes to the front of
+// the next volume if it all fits there, so that one new document never pushes paper along the whole
+// set. A document that's too thick for any binder ends up in a volume of its own.
+pub fn Outline.fit(edit self) {
+  claim @rows.filter(row => row is :item(_)) == (old @rows).filter(row => row is :item(_))
+
+  sizes = @volumes().map(items => thickness(items))
+  var fitted = List<Row>(), volumes_seen = 0, used = 0, is_leftover = false
+  for at, row in @rows {
+    match row {
+      :volume => {
+        size = sizes[volumes_seen]
+        if not (is_leftover and size > 0 and used + size <= @capacity) {
+          fitted.push(:volume)
+          used = 0
+        }
+
+        volumes_seen += 1
+        is_leftover = false
+      }
+      :item(item) => {
+        if used > 0 and used + @room_needed(item, at) > @capacity {
+          fitted.push(:volume)
+          used = 0
+          is_leftover = true
+        }
+
+        fitted.push(row)
+        used += item.sheets()
+      }
+    }
+  }
+
+  @rows = fitted
+}
+
+// A divider isn't left at the back of one volume if its first document could follow it in the next.
+fn Outline.room_needed(self, item: Item, at: Size) -> Int {
+  if item is :divider(_) and @rows.get(at + 1) is some(:item(next)) and next is :document(_) {
+    together = item.sheets() + next.sheets()
+    if together <= @capacity { return together }
+  }
+
+  item.sheets()
 }

@@ -75,3 +75,42 @@ test "a section can be renamed, but not to another's name" {
   expect draft.rename(2, "a") fails Refusal { .. }
   expect sketch_of(draft) == "A B"
 }
+
+fn fitted_to_10(sketch: Str) -> Text {
+  var draft = outline_of(sketch)
+  draft.capacity = 10
+  draft.fit()
+  sketch_of(draft)
+}
+
+test "tabs and dividers count toward a volume's thickness" {
+  var draft = outline_of("1 | A 2:4 3:3")
+  draft.capacity = 10
+  expect draft.volumes().map(items => thickness(items)) == [2, 10]
+    and draft.first_overfull() is none
+  draft.capacity = 9
+  expect draft.first_overfull() == 2
+}
+
+expect fitted_to_10("1:4 2:4 3:4 4:4 5:4") == "1:4 2:4 | 3:4 4:4 | 5:4"
+expect fitted_to_10("1:4 2:4 3:4 | 4:4 | 5") == "1:4 2:4 | 3:4 4:4 | 5"
+expect fitted_to_10("1:4 2:4 3:4 | 4:5 | 5") == "1:4 2:4 | 3:4 | 4:5 | 5"
+expect fitted_to_10("1:4 2:4 3:4 | | 4") == "1:4 2:4 | 3:4 | | 4"
+expect fitted_to_10("1:7 A 2:3") == "1:7 | A 2:3"
+expect fitted_to_10("1:7 A 2:9") == "1:7 A | 2:9"
+expect fitted_to_10("1 2:10 3") == "1 | 2:10 | 3"
+
+type Small = Int where 0 <= it <= 11
+
+test "after a fit, only a volume of one document can be too thick" (choices: List<Small>) {
+  var draft = Outline { capacity: 10 }
+  for id, choice in choices {
+    word = if choice == 0 { "|" } else if choice == 1 { "S{id}" } else { "{id}:{choice - 1}" }
+    draft.insert_after(id, row_of(word))
+  }
+
+  before = copy draft
+  draft.fit()
+  expect draft.volumes().all(items => thickness(items) <= 10 or items.size == 1)
+  if before.first_overfull() is none { expect draft == before }
+}

@@ -33,6 +33,7 @@ fn wording(question: Question) -> (Text, Text) {
   match question {
     :new_section => ("New section", "What does its divider say?")
     :rename => ("Rename", "What should it be called?")
+    :capacity => ("Binder size", "How many sheets does a binder hold? It's about 250 to the inch.")
     :new_title => ("New document", "What's its title?")
     :new_pages(title) => ("New document", "How many pages does \"{title}\" have?")
   }

@@ -67,3 +67,17 @@ test "changes are undone and redone, and a key that changed nothing doesn't coun
   expect not desk.press("U").contains("nothing to undo") and desk.sketch() == "2 1"
   expect desk.press("vU").contains("nothing to redo")
 }
+
+test "a volume that's too thick says so, and f splits it" {
+  var desk = desk_with("Exhibits 1:300 2:209")
+  screen = desk.press("jjj")
+  expect screen.contains("12 OVER 512/500 sheets")
+  expect desk.press("f").contains("VOLUME 2 Exhibits, continued")
+  expect desk.sketch() == "Exhibits 1:300 | 2:209" and desk.state.cursor == 4
+}
+
+test "a document that's thicker than a binder isn't split" {
+  var desk = desk_with("1:600")
+  expect desk.press("f").contains("thicker than a binder") and desk.sketch() == "1:600"
+  expect desk.press("b\x15750\r").contains("601/750 sheets")
+}
