@@ -1,0 +1,87 @@
+// Tab numbers, and the register of every one that has been issued.
+import ./outline { DocumentId }
+
+// A number such as 12, 12.1 or 12.0.1. They sort part by part, so 12.10 follows 12.9. None ends in
+// 0, and so there's always room for another between any two.
+pub type Tab { parts: List<Size> } where parts.last() is some(last) and last > 0
+
+pub Tab is Shown, FromText {
+  misfit = "must be a tab number, such as 12 or 12.1"
+
+  fn text(self) -> Text { @parts.map(part => "{part}").join(".") }
+
+  fn read(text: Str) -> Tab? {
+    var parts = List<Size>()
+    for digits in text.split('.') { parts.push(try Size.of(try digits.parse_digits(10))) }
+    if parts.last() is none | some(0) { return none }
+    Tab { parts }
+  }
+}
+
+// Nothing is ever taken out, so a document that's pulled keeps its number.
+pub type Register {
+  pub readonly tabs: Map<DocumentId, Tab> = Map(),
+  owners: Map<Tab, DocumentId> = Map(),
+}
+  claim every id, tab in @tabs { @owners.get(tab) == id }
+  claim every method { keeps_tabs(old self, self) }
+
+pub spec fn keeps_tabs(before: Register, after: Register) -> Bool {
+  every id, tab in before.tabs { after.tabs.get(id) == tab }
+}
+
+// No number is ever on two documents, in one edition or in different ones.
+pub proof fn never_reused(before: Register, after: Register, one: DocumentId, other: DocumentId) {
+  require keeps_tabs(before, after), before.tabs.has(one), one != other
+  claim before.tabs.get(one) != after.tabs.get(other)
+}
+
+pub fn Register.new() -> Register { Register {} }
+
+pub fn Register.tab_of(self, id: DocumentId) -> read Tab {
+  @tabs.get(id) else panic("newcomers are numbered before they're shown")
+}
+
+// Gives a number to each of these documents that has none. They're in the binders' order.
+pub fn Register.number_newcomers(edit self, ids: [DocumentId]) {
+  claim every id in ids { @tabs.has(id) }
+
+  // For each document, the nearest number that comes after it.
+  var following = List<Tab?>.filled(ids.size, none)
+  for at in reverse 1..ids.size { following[at - 1] = @tabs.get(ids[at]) else following[at] }
+
+  var previous = List<Size>()
+  for at, id in ids {
+    if not @tabs.has(id) {
+      tab = unused_between(previous, ceiling(previous, following[at]), @owners)
+      @tabs[id] = tab
+      @owners[tab] = id
+    }
+
+    previous = @tab_of(id).parts
+  }
+}
+
+// Returns what a newcomer's number has to stay below. Where a move has left its neighbors out of
+// sequence, it's numbered after the one in front of it.
+fn ceiling(previous: [Size], next: Tab?) -> Tab? {
+  tab = try next
+  if previous < tab.parts[..] { tab } else { Tab { parts: [previous[0] + 1] } }
+}
+
+// Returns the shortest unused number above `low` and below `high`.
+fn unused_between(low: [Size], high: Tab?, used: Map<Tab, DocumentId>) -> Tab {
+  claim not used.has(result)
+
+  var stem = List<Size>()
+  loop {
+    part = low.get(stem.size) else 0
+    var candidate = Tab { parts: stem + [part + 1] }
+    while high is none or high is some(limit) and candidate.parts < limit.parts {
+      if not used.has(candidate) { return candidate }
+      candidate.parts[stem.size] += 1
+    }
+
+    stem.push(part)
+  }
+}
