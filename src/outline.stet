@@ -11,6 +11,16 @@ pub data Document { id: DocumentId, title: Name, pages: Sheets }
 // divider, even if that's in a later volume.
 pub type Item = divider(Name) | document(Document)
 
+// What makes two items the same paper. A document's title is only on the contents list.
+pub type Paper = divider(Name) | document(id: DocumentId, pages: Sheets)
+
+pub fn Item.paper(self) -> Paper {
+  match self {
+    :divider(name) => :divider(name)
+    :document(document) => :document(document.id, document.pages)
+  }
+}
+
 // A volume begins at a row of its own, so it can only begin between two documents.
 pub type Row = volume | item(Item)
 

@@ -1,5 +1,6 @@
 // A short way for tests to write an outline. In "A 1 2 | 3:40", A is a divider, 1 and 2 are the ids
 // of one-page documents, | begins the next volume, and document 3 has 40 pages.
+import random
 import ./outline { Document, DocumentId, Outline, Row }
 
 pub fn row_of(word: Str) -> Row {
@@ -27,5 +28,12 @@ pub fn sketch_of(drawn: Outline) -> Text {
     :item(:document(document)) => "{Int(document.id)}:{document.pages}"
   })
 
+  words.join(" ")
+}
+
+// Shuffles most of eight documents and three dividers into at most four volumes.
+pub fn random_sketch(edit rng: random.Rng) -> Text {
+  var words = "1 2 3 4:2 5:3 6:5 7:8 8:13 A B C | | |".words().filter(_ => rng.below(5) > 0)
+  rng.shuffle(edit words)
   words.join(" ")
 }
