@@ -223,8 +223,17 @@ pub fn Item.sheets(self) -> Int {
 
 pub fn thickness(items: [Item]) -> Int { items.sum(item => item.sheets()) }
 
+pub spec fn Outline.fits(self) -> Bool {
+  every items in @volumes() {
+    items.sum(item => if item is :document(document) { document.pages } else { 0 }) + items.size
+      <= @capacity
+  }
+}
+
 // Returns the number, from 1, of the first volume that's too thick for its binder.
 pub fn Outline.first_overfull(self) -> Int? {
+  claim (result is none) == @fits()
+
   (try @volumes().find_where(items => thickness(items) > @capacity)) + 1
 }
 

@@ -1,6 +1,8 @@
 // A short way for tests to write an outline. In "A 1 2 | 3:40", A is a divider, 1 and 2 are the ids
 // of one-page documents, | begins the next volume, and document 3 has 40 pages.
 import random
+import time
+import ./cases { Case }
 import ./outline { Document, DocumentId, Outline, Row }
 
 pub fn row_of(word: Str) -> Row {
@@ -36,4 +38,17 @@ pub fn random_sketch(edit rng: random.Rng) -> Text {
   var words = "1 2 3 4:2 5:3 6:5 7:8 8:13 A B C | | |".words().filter(_ => rng.below(5) > 0)
   rng.shuffle(edit words)
   words.join(" ")
+}
+
+pub fn today() -> time.Date { time.Date.of(2027, 1, 9) else panic("that's a date") }
+
+// Issues each of these outlines in turn.
+pub fn case_of(editions: [Str]) -> Case {
+  var case = Case.new()
+  for sketch in editions {
+    case.draft = outline_of(sketch)
+    case.issue(today()) catch _ { panic("a sketch fits") }
+  }
+
+  case
 }

@@ -1,0 +1,108 @@
+// A case: its outline as it stands, the editions that were issued, and who holds which.
+import time
+import unicode
+import ./fields { Name, Refusal }
+import ./outline { DocumentId, Outline, Row }
+import ./tabs { Register, keeps_tabs }
+
+pub data Edition { date: time.Date, outline: Outline }
+
+// Editions are numbered from 1. Someone who has no binders yet has none.
+pub data Holder { name: Name, edition: Int? = none }
+
+pub type Case {
+  pub title: Name = "Trial binder",
+  pub draft: Outline = Outline.new(),
+  pub readonly register: Register = Register.new(),
+  pub readonly editions: List<Frozen<Edition>> = [],
+  pub readonly holders: List<Holder> = [],
+}
+  claim every edition in @editions { edition.outline.fits() },
+    "has an edition that doesn't fit its binders"
+  claim every edition in @editions { has_tabs(edition.outline.rows, @register) },
+    "has an issued document with no tab"
+  claim every holder in @holders {
+    if holder.edition is some(number) { 1 <= number <= @editions.size }
+  },
+    "has a holder of an edition that was never issued"
+
+  // What has gone out on paper is never rewritten.
+  claim every method {
+    keeps_tabs(old @register, @register) and (old @editions).is_prefix_of(@editions)
+  }
+
+spec fn has_tabs(rows: [Row], register: Register) -> Bool {
+  every row in rows {
+    if row is :item(:document(document)) { register.tabs.has(document.id) }
+  }
+}
+
+pub fn Case.new() -> Case { Case {} }
+
+pub fn Case.edition(self, number: Int) -> read Edition { @editions[number - 1].value }
+
+// Whether the outline differs from the latest edition.
+pub fn Case.has_changes(self) -> Bool {
+  not (@editions.last() is some(latest) and latest.outline == @draft)
+}
+
+// The edition that the outline is, or will be when it's issued.
+pub fn Case.current_number(self) -> Int {
+  @editions.size + if @has_changes() { 1 } else { 0 }
+}
+
+// Returns the tabs as they'd be if the outline were issued now. Until then a newcomer's may change.
+pub fn Case.current_register(self) -> Register {
+  claim keeps_tabs(@register, result) and has_tabs(@draft.rows, result)
+
+  var register = copy @register
+  register.number_newcomers(@draft.documents().map(document => document.id))
+  register
+}
+
+// Makes the outline an edition, unless it's the latest one already.
+pub fn Case.issue(edit self, date: time.Date) {
+  claim succeeds == old @draft.fits()
+  claim if succeeds {
+    @editions.last() is some(latest) and latest.outline == old @draft
+  }
+
+  claim if fails { identical(self, old self) }
+
+  if @draft.first_overfull() is some(number) {
+    fail Refusal { reason: "Volume {number} is too thick for its binder." }
+  }
+
+  if not @has_changes() { return }
+  @register = @current_register()
+  @editions.push(Frozen.of(Edition { date, outline: @draft }))
+}
+
+pub fn Case.unused_id(self) -> DocumentId {
+  claim not @register.tabs.has(result)
+
+  ids = @register.tabs.keys() + @draft.documents().map(document => document.id)
+  highest = ids.map(id => Int(id)).max() else 0
+  DocumentId(highest + 1)
+}
+
+pub fn Case.add_holder(edit self, take name: Name) {
+  if @holders.any(holder => unicode.name_key(holder.name) == unicode.name_key(name)) {
+    fail Refusal { reason: "There's already a holder with that name." }
+  }
+
+  @holders.push(Holder { name })
+}
+
+pub fn Case.remove_holder(edit self, at: Size) {
+  require at < @holders.size
+
+  @holders.remove(at)
+}
+
+pub fn Case.record_edition(edit self, at: Size, edition: Int?) {
+  require at < @holders.size
+  require if edition is some(number) { 1 <= number <= @editions.size }
+
+  @holders[at].edition = edition
+}

@@ -1,0 +1,39 @@
+import ./sketch { case_of, outline_of, today }
+
+test "an outline that hasn't changed isn't issued again" {
+  var case = case_of(["1 2", "1 2", "2 1"])
+  expect case.editions.size == 2 and case.current_number() == 2
+  case.draft = outline_of("1 2")
+  expect case.current_number() == 3
+}
+
+test "a volume that's too thick can't be issued" {
+  var case = case_of(["1:499"])
+  case.draft = outline_of("2 | A 1:499")
+  expect case.issue(today()) fails Refusal { reason: "Volume 2 is too thick for its binder." }
+}
+
+test "a newcomer's number is only fixed when it's issued" {
+  var case = case_of(["1 2"])
+  case.draft = outline_of("1 3 2")
+  expect "{case.current_register().tab_of(DocumentId(3))}" == "1.1"
+  case.draft = outline_of("1 2 3")
+  case.issue(today())
+  expect "{case.register.tab_of(DocumentId(3))}" == "3"
+}
+
+test "a new document never has the id of one that was pulled, or that's waiting to be issued" {
+  var case = case_of(["1 2", "1"])
+  expect case.unused_id() == DocumentId(3)
+  case.draft = outline_of("1 3")
+  expect case.unused_id() == DocumentId(4)
+}
+
+test "holders have different names, and keep their editions" {
+  var case = case_of(["1", "2"])
+  for name in ["Ann", "Bo", "Cy"] { case.add_holder(name) }
+  expect case.add_holder("ann") fails Refusal { .. }
+  case.record_edition(1, 2)
+  case.remove_holder(0)
+  expect case.holders == [Holder { name: "Bo", edition: 2 }, Holder { name: "Cy" }]
+}
