@@ -1,14 +1,24 @@
 // The state of the interface, and what the user can do to it. There are no ports here.
+import ./cases { Case }
 import ./fields { Name, Refusal, parse_name, parse_sheets }
-import ./outline { Document, DocumentId, Outline, Row }
+import ./outline { Document, Outline, Row }
+import ./preview { Preview }
 
 // A question that's answered by typing a line.
-pub type Question = new_section | new_title | new_pages(title: Name) | rename | capacity
+pub type Question =
+  | new_section
+  | new_title
+  | new_pages(title: Name)
+  | rename
+  | capacity
+  | case_title
 
 pub data Prompt { question: Question, typed: Text, problem: Text = "" }
 
 pub data App {
-  draft: Outline = Outline.new(),
+  // The whole App is copied for each key, so its large parts are frozen.
+  case: Frozen<Case>,
+  preview: Frozen<Preview>,
   // The selected row of the outline.
   cursor: Size = 0,
   // The rows that are picked up, to be dropped somewhere else.
@@ -24,6 +34,16 @@ pub data Notice { text: Text, is_problem: Bool = false }
 
 // The outline as it was, and where the cursor was in it.
 pub data Step { draft: Frozen<Outline>, cursor: Size }
+
+pub fn App.new(take case: Case) -> App {
+  App { preview: Frozen.of(Preview(case)), case: Frozen.of(case) }
+}
+
+// Every change to the case goes through here, so that the preview is never stale.
+fn App.change_case<E>(edit self, change: nonblocking fn(edit Case) fails E) {
+  @case.edit_value((edit case) => change(edit case))
+  @preview = Frozen.of(Preview(@case.value))
+}
 
 pub fn App.refuse(edit self, reason: Str) { @notice = Notice { text: reason, is_problem: true } }
 
@@ -56,9 +76,13 @@ fn App.answer(edit self, question: Question, typed: Str) {
         at
       })
     }
+    :case_title => {
+      title = parse_name(typed)
+      @change_case((edit case) => case.title = title)
+    }
     :new_title => @ask(:new_pages(parse_name(typed)))
     :new_pages(title) => {
-      id = DocumentId((@draft.documents().map(document => Int(document.id)).max() else 0) + 1)
+      id = @case.unused_id()
       @add(:item(:document(Document { id, title, pages: parse_sheets(typed) })))
     }
   }
@@ -77,9 +101,9 @@ fn App.add(edit self, row: Row) {
 
 // Every change to the outline goes through here. `change` gets the cursor, and returns its new row.
 fn App.change_draft<E>(edit self, change: fn(edit Outline, Size) -> Size fails E) {
-  var draft = copy @draft
+  var draft = copy @case.draft
   cursor = change(edit draft, @cursor)
-  if draft != @draft {
+  if draft != @case.draft {
     @undo_steps.push(@current_step())
     @redo_steps.clear()
   }
@@ -87,10 +111,10 @@ fn App.change_draft<E>(edit self, change: fn(edit Outline, Size) -> Size fails E
   @go_to(Step { draft: Frozen.of(draft), cursor })
 }
 
-fn App.current_step(self) -> Step { Step { draft: Frozen.of(@draft), cursor: @cursor } }
+fn App.current_step(self) -> Step { Step { draft: Frozen.of(@case.draft), cursor: @cursor } }
 
 fn App.go_to(edit self, step: Step) {
-  @draft = step.draft.value
+  @change_case((edit case) => case.draft = step.draft.value)
   @cursor = step.cursor
   @picked.clear()
 }
@@ -112,7 +136,7 @@ pub fn App.move_down(edit self) { @change_draft((edit draft, at) => draft.move_d
 
 // Picks up the selected document, section or volume's contents, or puts them back.
 pub fn App.toggle_pick(edit self) {
-  members = Set.of(@draft.family(@cursor).filter(at => @draft.rows[at] is :item(_)))
+  members = Set.of(@case.draft.family(@cursor).filter(at => @case.draft.rows[at] is :item(_)))
   @picked = if @picked.has_all(members) {
     @picked.difference(members)
   } else {
@@ -127,7 +151,7 @@ pub fn App.drop_picked(edit self) {
 }
 
 pub fn App.start_rename(edit self) {
-  match @draft.rows[@cursor] {
+  match @case.draft.rows[@cursor] {
     :volume => @refuse("Volumes are numbered in order, and have no names.")
     :item(:divider(name)) => @ask(:rename, name)
     :item(:document(document)) => @ask(:rename, document.title)
@@ -144,7 +168,7 @@ pub fn App.remove(edit self) {
 }
 
 pub fn App.fit(edit self) {
-  if @draft.first_overfull() is none { return @refuse("Every volume fits already.") }
+  if @case.draft.first_overfull() is none { return @refuse("Every volume fits already.") }
   @change_draft((edit draft, at) => {
     selected = copy draft.rows[at]
     draft.fit()
@@ -152,7 +176,7 @@ pub fn App.fit(edit self) {
     draft.rows.find(selected) else panic("a fit keeps every item")
   })
 
-  if @draft.first_overfull() is some(number) {
+  if @case.draft.first_overfull() is some(number) {
     @refuse(
       "The document in Volume {number} is thicker than a binder. Choose bigger binders with b."
     )

@@ -3,8 +3,10 @@ import extra/term_ui as ui
 import extra/tui { Style }
 import ./app { App }
 import ./outline { Outline, thickness }
+import ./preview { Mark }
 
 const gauge_columns = 16
+const pages_columns = 8
 
 pub const hints: List<(Str, Str)> = [
   ("a", "add"),
@@ -16,13 +18,14 @@ pub const hints: List<(Str, Str)> = [
   ("x", "remove"),
   ("f", "fit"),
   ("b", "binder size"),
+  ("t", "case title"),
   ("u/U", "undo/redo"),
   ("q", "quit"),
 ]
 
 pub fn show(edit state: App) {
   ui.panel("Outline", height: :fill, () => {
-    state.cursor = ui.list("outline", state.draft.rows.size, state.cursor, at => {
+    state.cursor = ui.list("outline", state.case.draft.rows.size, state.cursor, at => {
       ui.row(() => {
         ui.label(if state.picked.has(at) { "»" } else { " " }, style: Style { color: :magenta })
         row(state, at)
@@ -35,7 +38,7 @@ pub fn show(edit state: App) {
 
 fn keys(edit state: App) {
   if ui.is_pressed(:char('j')) {
-    state.cursor = min(state.cursor + 1, state.draft.rows.size - 1)
+    state.cursor = min(state.cursor + 1, state.case.draft.rows.size - 1)
   }
 
   if ui.is_pressed(:char('k')) { state.cursor = max(state.cursor - 1, 0) }
@@ -52,19 +55,41 @@ fn keys(edit state: App) {
   if ui.is_pressed(:char('e')) { state.start_rename() }
   if ui.is_pressed(:char('x')) { state.remove() }
   if ui.is_pressed(:char('f')) { state.fit() }
-  if ui.is_pressed(:char('b')) { state.ask(:capacity, "{state.draft.capacity}") }
+  if ui.is_pressed(:char('b')) { state.ask(:capacity, "{state.case.draft.capacity}") }
+  if ui.is_pressed(:char('t')) { state.ask(:case_title, state.case.title) }
   if ui.is_pressed(:char('u')) { state.undo() }
   if ui.is_pressed(:char('U')) { state.redo() }
 }
 
 fn row(state: App, at: Size) {
-  match state.draft.rows[at] {
-    :volume => volume_row(state.draft, at)
-    :item(:divider(name)) => ui.label("  {name}", style: Style { color: :cyan, bold: true })
-    :item(:document(document)) => ui.row(gap: 1, () => {
-      ui.label("    {document.title}", width: :fill)
-      ui.label("{document.pages} pp")
-    })
+  :item(item) = state.case.draft.rows[at] else return volume_row(state.case.draft, at)
+  ui.row(gap: 1, () => {
+    match item {
+      :divider(name) => {
+        ui.label(" {name}", style: Style { color: :cyan, bold: true }, width: :fill)
+        mark(state.preview.mark_of(item))
+        ui.label("", width: :fixed(pages_columns))
+      }
+      :document(document) => {
+        // A number that isn't issued yet may still change.
+        style = Style {
+          color: if state.case.register.tabs.has(document.id) { :usual } else { :yellow },
+        }
+
+        ui.label("   " + "{state.preview.register.tab_of(document.id)}".pad_end(6), style: style)
+        ui.label(document.title, width: :fill)
+        mark(state.preview.mark_of(item))
+        ui.label("{document.pages} pp", align: :right, width: :fixed(pages_columns))
+      }
+    }
+  })
+}
+
+fn mark(action: Mark?) {
+  match action {
+    some(:move) => ui.label("move", style: Style { color: :magenta })
+    some(:insert) => ui.label("insert", style: Style { color: :green })
+    none => {}
   }
 }
 

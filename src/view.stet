@@ -11,11 +11,19 @@ pub fn show(edit state: App) {
     false
   })
 
+  title_bar(state)
   outline_view.show(edit state)
   if ui.is_pressed(:char('q')) { ui.quit() }
   notice_line(state)
   key_bar(outline_view.hints)
   prompt_dialog(edit state)
+}
+
+fn title_bar(state: App) {
+  ui.row(gap: 2, padding: (1, 0), () => {
+    ui.label(state.case.title, style: Style { bold: true }, width: :fill)
+    ui.label(state.preview.status, style: Style { color: :yellow })
+  })
 }
 
 fn notice_line(state: App) {
@@ -34,6 +42,7 @@ fn wording(question: Question) -> (Text, Text) {
     :new_section => ("New section", "What does its divider say?")
     :rename => ("Rename", "What should it be called?")
     :capacity => ("Binder size", "How many sheets does a binder hold? It's about 250 to the inch.")
+    :case_title => ("Case", "What name goes at the top of every sheet?")
     :new_title => ("New document", "What's its title?")
     :new_pages(title) => ("New document", "How many pages does \"{title}\" have?")
   }

@@ -1,12 +1,22 @@
 // A Session runs the view with no terminal.
-import ./sketch { outline_of, sketch_of }
+import ./sketch { case_of, outline_of, sketch_of }
 
 const down = "\x1b[B"
 const escape = "\x1b"
 
 type Desk { state: App, session: ui.Session = ui.Session.new((80, 24)) }
 
-fn desk_with(sketch: Str) -> Desk { Desk { state: App { draft: outline_of(sketch) } } }
+fn desk_with(sketch: Str, editions: [Str] = []) -> Desk {
+  var case = case_of(editions)
+  case.draft = outline_of(sketch)
+  Desk { state: App(case) }
+}
+
+// Returns the first line that has this text, with single spaces and no border.
+fn line_with(screen: Str, text: Str) -> Text {
+  line = screen.lines().first_where(line => line.contains(text)) else return "not shown"
+  line.replace("│", " ").words().list().join(" ")
+}
 
 // Types the keys, and returns what's then on the screen.
 fn Desk.press(edit self, keys: Str) -> Text {
@@ -15,7 +25,7 @@ fn Desk.press(edit self, keys: Str) -> Text {
   frame.text()
 }
 
-fn Desk.sketch(self) -> Text { sketch_of(@state.draft) }
+fn Desk.sketch(self) -> Text { sketch_of(@state.case.draft) }
 
 test "sections, documents and volumes are added below the cursor" {
   var desk = desk_with("1")
@@ -80,4 +90,19 @@ test "a document that's thicker than a binder isn't split" {
   var desk = desk_with("1:600")
   expect desk.press("f").contains("thicker than a binder") and desk.sketch() == "1:600"
   expect desk.press("b\x15750\r").contains("601/750 sheets")
+}
+
+test "the outline shows each tab, and what a holder of the last edition would do" {
+  var desk = desk_with("1 2 3 4", ["1 2 3 4"])
+  expect desk.press("").contains("Edition 1, issued 2027-01-09")
+  screen = desk.press("jaReply\r7\rkJJJkx")
+  expect desk.sketch() == "5:7 2 1 4"
+  expect line_with(screen, "Reply") == "0.1 Reply insert 7 pp"
+  expect line_with(screen, "Paper 4") == "4 Paper 4 1 pp"
+  expect screen.contains("Since edition 1: 1 to pull, 1 to move, 1 to insert")
+}
+
+test "the case has a title" {
+  var desk = desk_with("")
+  expect line_with(desk.press("t\x15Ames v. Boyd\r"), "Ames") == "Ames v. Boyd Nothing issued yet"
 }

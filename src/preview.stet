@@ -1,0 +1,40 @@
+// What the screen shows that takes work to find out. It's made once for each change to the case.
+import ./cases { Case }
+import ./outline { Item, Paper }
+import ./plan
+import ./tabs { Register }
+import ./wording { summary }
+
+// What someone who holds the latest edition would do with an item.
+pub type Mark = move | insert
+
+pub type Preview {
+  pub readonly register: Register,
+  pub readonly status: Text,
+  marks: Map<Paper, Mark>,
+}
+
+pub fn Preview.new(case: Case) -> Preview {
+  register = case.current_register()
+  latest = case.editions.last()
+    else return Preview { register, status: "Nothing issued yet", marks: Map() }
+
+  steps = plan.between(latest.outline.volumes(), case.draft.volumes())
+  var marks = Map<Paper, Mark>()
+  for placement in steps.placements {
+    for item in placement.items {
+      marks[item.paper()] = if placement.is_move { :move } else { :insert }
+    }
+  }
+
+  work = summary(steps)
+  status = if not case.has_changes() {
+    "Edition {case.editions.size}, issued {latest.date}"
+  } else {
+    "Since edition {case.editions.size}: {if work.is_empty() { "no documents to handle" } else { work }}"
+  }
+
+  Preview { register, status, marks }
+}
+
+pub fn Preview.mark_of(self, item: Item) -> Mark? { @marks.get(item.paper()) }

@@ -1,0 +1,30 @@
+// How items and plans are put into words, on the screen and on paper.
+import ./outline { Item }
+import ./plan { Plan }
+import ./tabs { Register }
+
+// As in "Tab 12.1" or `divider "Motions"`.
+pub fn short_name(item: Item, register: Register) -> Text {
+  match item {
+    :divider(name) => "divider \"{name}\""
+    :document(document) => "Tab {register.tab_of(document.id)}"
+  }
+}
+
+// As in "1 to pull, 2 to move". It counts documents, so it's empty if only labels or dividers
+// change.
+pub fn summary(steps: Plan) -> Text {
+  inserted = steps.placements.filter(placement => not placement.is_move)
+  counts = [
+    (document_count(steps.pulls.map(pull => pull.1)), "pull"),
+    (steps.lifts.sum(lift => document_count(lift.items)), "move"),
+    (inserted.sum(placement => document_count(placement.items)), "insert"),
+  ]
+
+  counts
+    .filter(count => count.0 > 0)
+    .map(((count, verb)) => "{count.with_commas()} to {verb}")
+    .join(", ")
+}
+
+pub fn document_count(items: [Item]) -> Int { items.count(item => item is :document(_)) }
