@@ -19,6 +19,8 @@ pub data App {
   // The whole App is copied for each key, so its large parts are frozen.
   case: Frozen<Case>,
   preview: Frozen<Preview>,
+  is_saved: Bool = true,
+  save_problem: Text? = none,
   // The selected row of the outline.
   cursor: Size = 0,
   // The rows that are picked up, to be dropped somewhere else.
@@ -43,6 +45,7 @@ pub fn App.new(take case: Case) -> App {
 fn App.change_case<E>(edit self, change: nonblocking fn(edit Case) fails E) {
   @case.edit_value((edit case) => change(edit case))
   @preview = Frozen.of(Preview(@case.value))
+  @is_saved = false
 }
 
 pub fn App.refuse(edit self, reason: Str) { @notice = Notice { text: reason, is_problem: true } }

@@ -1,4 +1,5 @@
 // A case: its outline as it stands, the editions that were issued, and who holds which.
+import json { Json }
 import time
 import unicode
 import ./fields { Name, Refusal }
@@ -30,6 +31,8 @@ pub type Case {
   claim every method {
     keeps_tabs(old @register, @register) and (old @editions).is_prefix_of(@editions)
   }
+
+pub Case is Json { is_saved = true }
 
 spec fn has_tabs(rows: [Row], register: Register) -> Bool {
   every row in rows {

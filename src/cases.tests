@@ -37,3 +37,24 @@ test "holders have different names, and keep their editions" {
   case.remove_holder(0)
   expect case.holders == [Holder { name: "Bo", edition: 2 }, Holder { name: "Cy" }]
 }
+
+test "a case reads back as it was saved, unless it has been edited to break a rule" {
+  var case = case_of(["A 1:7 2", "A 1:7 3 | 2"])
+  case.add_holder("Ann")
+  case.record_edition(0, 2)
+  saved = json.encode(case)
+  expect json.encode(json.decode_saved<Case>(saved)) == saved
+
+  edits: List<(Str, Str)> = [
+    (`[3,"1.1"]`, `[3,"2"]`),
+    (`[3,"1.1"]`, `[4,"1.1"]`),
+    (`"id":3`, `"id":2`),
+    (`"edition":2`, `"edition":3`),
+    (`"pages":7`, `"pages":700`),
+    (`"Ann"`, `"Ann\u001b[2J"`),
+  ]
+
+  for (from, to) in edits {
+    expect json.decode_saved<Case>(saved.replace(from, to)) fails json.Error { .. }
+  }
+}

@@ -1,42 +1,85 @@
-// binders
+// binders FOLDER
 //
-// Arranges a case's trial binders on the screen.
+// Arranges a case's trial binders on the screen. The case is saved in FOLDER as it changes.
 import cli
 import io
+import json
 import screen_io { ScreenIo }
 import terminal
 import extra/term_ui as ui
 import ./app { App }
-import ./cases { Case }
+import ./folder
 import ./view
 
-// Arranges a case's trial binders.
-data Options is cli.Cli {}
+// Arranges the trial binders of the case that's kept in FOLDER, which is made if it's new.
+data Options { folder: cli.File }
+
+Options is cli.Cli { folder as "FOLDER" }
 
 // How long the program has to finish after a signal such as SIGTERM.
 const time_to_stop = 5s
 
-// Takes over the terminal, runs the view until it ends, and then puts the terminal back.
-fn run_on_screen(edit app: App) -> ui.Ending {
+// A key that's held down makes many changes, which are saved together.
+const save_delay = 250ms
+
+type Failure { message: LogLine }
+
+fn save(place: Path, edit state: App) {
+  folder.save(place, state.case.value)
+  state.is_saved = true
+  state.save_problem = none
+}
+
+// The user can go on working after a failure, and the save is tried again.
+fn autosave(place: Path, edit state: App) {
+  if not state.is_saved and ui.every("save", save_delay) {
+    save(place, edit state) catch e { state.save_problem = "{e.unquoted()}" }
+  }
+}
+
+// Two windows on one case could give the same tab number to different documents.
+fn reserve(place: Path) -> io.Lock {
+  io.make_folders(place)
+  io.lock("{place}/", 0s) catch io.Error { reason: :busy, .. } {
+    fail Failure { message: "that case is already open in another window" }
+  }
+}
+
+fn run(place: Path) -> ui.Ending {
+  _lock = reserve(place)
+  var state = App(folder.load(place))
   (ending, received) = terminal.full_screen(time_to_stop, screen => with ScreenIo = screen.io() {
-    ui.run(edit app, (edit draft, edit provider) => with ui.View = edit provider {
+    ui.run(edit state, (edit draft, edit provider) => with ui.View = edit provider {
       view.show(edit draft)
+      autosave(place, edit draft)
     })
-  })
+  }) catch e {
+    fail Failure { message: "can't use the terminal: {e}" }
+  }
 
   // If a signal stopped the program, it exits by that signal once main has returned.
   if received is some(signal) { Signals.exit_with_signal(signal) }
+
+  if not state.is_saved {
+    save(place, edit state) catch e {
+      Console.print(json.encode(state.case.value))
+      fail Failure { message: "can't save the case, so its case.json is printed above: {e}" }
+    }
+  }
+
   ending
 }
 
 fn main() -> u8 {
-  _ = cli.read<Options>("binders") catch e { return cli.report(e) }
-  var app = App(Case())
-  ending = run_on_screen(edit app) catch e {
-    return io.report(1, "binders: can't use the terminal: {e}")
+  options = cli.read<Options>("binders") catch e { return cli.report(e) }
+  ending = run(options.folder.path()) catch e {
+    return match e {
+      Failure(failure) => io.report(1, "binders: {failure.message}")
+      io.Error(problem) => io.report(1, "binders: {problem}")
+      json.Error(problem) => io.report(1, "binders: case.json isn't a valid case: {problem}")
+    }
   }
 
-  // Save the user's work however it ended, but act on what they chose only after a quit.
   match ending {
     :quit => 0
     :interrupted => 130  // as a shell reports Ctrl-C

@@ -1,38 +1,114 @@
-// These tests run the real main on a fake terminal. Time is simulated, so waiting takes no time.
-import sockets { FakeSignals }
-import system { FakeEnv, FakeLog, FakeStdin, FakeStdout }
-import unix { FakeTerminal }
+// These tests run the real main on a simulated machine, where waiting takes no time.
+import extra/tui
+import server/scenarios {
+  HostProcess, becomes_true, power_loss, read_file, run_command, set_disk_fault, start_command,
+  wait, write_file,
+}
+import ./cases { Case }
+import ./sketch { sketch_of }
 
-with Env = FakeEnv.new(),
-  Log = FakeLog.new(),
-  Signals = FakeSignals.new(),
-  Stdin = FakeStdin { input: [], stays_open: true },
-  Stdout, Console = FakeStdout.new(),
-  Terminal = FakeTerminal.new()
-
-test "q quits, and the terminal is put back" {
-  // If the q were lost, the program would rightly keep running.
-  run_as_written()
-  Stdin.after(1s, "v")
-  Stdin.after(2s, "q")
-  expect main() == 0 and Terminal.mode is :normal
-  expect Stdout.out.contains("VOLUME 2")
+fn screen(program: HostProcess) -> Text {
+  var pane = tui.Pane.new(80, 24, 0)
+  _ = pane.push(program.terminal_output().bytes)
+  pane.frame(0).text()
 }
 
-test "Ctrl-C isn't a success" {
-  run_as_written()
-  Stdin.after(1s, "\x03")
-  expect main() == 130
+// Types the keys, and waits for the screen to show the text.
+fn press(program: HostProcess, keys: Str, expected: Str) {
+  program.type_text(keys)
+  expect becomes_true(2s, () => screen(program).contains(expected))
 }
 
-test "the terminal is put back after SIGTERM" {
-  run_as_written()  // If the signal were lost, the program would rightly keep running.
-  Signals.after(1s, :term)
-  _ = main()
-  expect Terminal.mode is :normal and Signals.exit_signal == :term
+fn open_case() -> HostProcess {
+  program = start_command("ames", has_terminal: true)
+  press(program, "", "VOLUME 1")
+  program
 }
 
-test "it says so if there's no terminal" {
-  Terminal.attached = false
-  expect main() == 1 and Log.lines.any(line => line.contains("can't use the terminal"))
+fn saved_case() -> Case {
+  text = read_file("ames/case.json") else return Case()
+  json.try_decode<Case>(text) else panic("the saved case can't be read")
+}
+
+fn scene(story: fn()) { scenarios.run(main, autostart: false, story) }
+
+test "the case is saved however the program is told to stop" with scenarios {
+  scene(() => {
+    program = open_case()
+    press(program, "aComplaint\r12\r", "12 pp")
+    match each(0..3) {
+      0 => {
+        program.type_text("q")
+        expect program.wait_for_exit(2s) == 0
+      }
+      1 => {
+        program.type_text("\x03")
+        expect program.wait_for_exit(2s) == 130
+      }
+      else => {
+        program.signal(:term)
+        expect program.wait_for_exit(2s) is not none
+      }
+    }
+
+    press(open_case(), "", "Complaint")
+  })
+}
+
+test "a change that's a second old survives a power cut" with scenarios {
+  scene(() => {
+    press(open_case(), "aComplaint\r12\r", "12 pp")
+    wait(1s)
+    power_loss()
+    expect sketch_of(saved_case().draft) == "1:12"
+  })
+}
+
+test "a full disk is shown until the save works" with scenarios {
+  scene(() => {
+    program = open_case()
+    set_disk_fault(:full)
+    press(program, "v", "NOT SAVED")
+    set_disk_fault(:ok)
+    expect becomes_true(2s, () => not screen(program).contains("NOT SAVED"))
+    expect sketch_of(saved_case().draft) == "|"
+  })
+}
+
+test "a case that can't be saved is printed at the end" with scenarios {
+  scene(() => {
+    program = open_case()
+    set_disk_fault(:full)
+    program.type_text("sMotions\rq")
+    expect program.wait_for_exit(2s) == 1
+    expect program.terminal_output().contains(`{"divider":"Motions"}`)
+  })
+}
+
+test "of two windows that open a case at once, one is refused" with scenarios {
+  scene(() => {
+    programs = [
+      start_command("ames", has_terminal: true),
+      start_command("ames", has_terminal: true),
+    ]
+    wait(1s)
+    expect programs.count(program => program.exit_code() == 1) == 1
+    expect programs.count(program => screen(program).contains("VOLUME 1")) == 1
+  })
+}
+
+test "a file that isn't a case is left alone" with scenarios {
+  scene(() => {
+    write_file("ames/case.json", "shopping list")
+    result = run_command("ames")
+    expect result.exit_code == 1 and result.stderr.contains("isn't a valid case")
+    expect read_file("ames/case.json") == "shopping list"
+  })
+}
+
+test "it says so if there's no terminal" with scenarios {
+  scene(() => {
+    result = run_command("ames")
+    expect result.exit_code == 1 and result.stderr.contains("can't use the terminal")
+  })
 }

@@ -1,4 +1,5 @@
 // What's in a set of binders, from the front of the first volume to the back of the last.
+import json { Json }
 import unicode
 import ./fields { Name, Refusal, Sheets }
 
@@ -27,6 +28,8 @@ pub type Row = volume | item(Item)
 // `capacity` is how many sheets each binder holds. The default suits two-inch rings.
 pub type Outline { pub readonly rows: List<Row> = [:volume], pub capacity: Sheets = 500 }
   where is_well_formed(rows), "must begin with a volume, and have no document or section twice"
+
+pub Outline is Json
 
 fn is_well_formed(rows: [Row]) -> Bool {
   var ids = Set<DocumentId>(), names = Set<Text>()

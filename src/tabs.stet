@@ -26,6 +26,24 @@ pub type Register {
   claim every id, tab in @tabs { @owners.get(tab) == id }
   claim every method { keeps_tabs(old self, self) }
 
+// Each number is saved once, beside its document's id.
+pub Register is StandIn {
+  rejection = "has a tab number or a document twice"
+
+  fn stand_in(self) -> List<(DocumentId, Tab)> { @tabs.map((id, tab) => (id, tab)) }
+
+  fn from_stand_in(take entries: List<(DocumentId, Tab)>) -> Register? {
+    var register = Register.new()
+    for (id, tab) in entries {
+      if register.tabs.has(id) or register.owners.has(tab) { return none }
+      register.tabs[id] = tab
+      register.owners[tab] = id
+    }
+
+    register
+  }
+}
+
 pub spec fn keeps_tabs(before: Register, after: Register) -> Bool {
   every id, tab in before.tabs { after.tabs.get(id) == tab }
 }

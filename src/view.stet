@@ -27,6 +27,10 @@ fn title_bar(state: App) {
 }
 
 fn notice_line(state: App) {
+  if state.save_problem is some(problem) {
+    ui.text("NOT SAVED: {problem}", style: Style { color: :red, bold: true })
+  }
+
   if state.notice is some(notice) {
     ui.text(notice.text, style: Style { color: if notice.is_problem { :red } else { :green } })
   } else if not state.picked.is_empty() {

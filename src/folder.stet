@@ -1,0 +1,14 @@
+// The files in a case's folder.
+import io
+import json
+import ./cases { Case }
+
+fn case_file(folder: Path) -> Path { "{folder}/case.json" }
+
+// A folder with no case in it begins a new one. A file that can't be read is left as it is.
+pub fn load(folder: Path) -> Case {
+  bytes = io.read(case_file(folder)) catch io.Error { reason: :missing, .. } { return Case() }
+  json.decode_saved<Case>(bytes)
+}
+
+pub fn save(folder: Path, case: Case) { io.save(case_file(folder), json.encode(case)) }
