@@ -11,6 +11,13 @@ pub fn short_name(item: Item, register: Register) -> Text {
   }
 }
 
+// As in "Tab 12.1, Reply (7 pages)".
+pub fn full_name(item: Item, register: Register) -> Text {
+  name = short_name(item, register)
+  :document(document) = item else return name
+  "{name}, {document.title} ({document.pages.with_noun("page")})"
+}
+
 // As in "1 to pull, 2 to move". It counts documents, so it's empty if only labels or dividers
 // change.
 pub fn summary(steps: Plan) -> Text {

@@ -1,0 +1,58 @@
+import ./sketch { case_of }
+import ./updates
+
+// Returns the sheet for someone who holds the first of these editions.
+fn sheet_for(editions: [Str], capacity: Int = 500) -> Text {
+  var case = case_of(editions)
+  case.draft.capacity = capacity
+  case.add_holder("Ann") catch _ { panic("there's only one holder") }
+  case.record_edition(0, 1)
+  update = updates.for_holders(case)[0] else return "nothing to do"
+  sheet(case, case.current_register(), update).text()
+}
+
+test "a sheet says what to pull, move and insert" {
+  expect sheet_for(["A 1 2 B 3 4 5 | 6 7:9 8", "B 3 9:4 4 5 A 1 2 | 8 6"]) == """
+    Trial binder
+    Update sheet for Ann
+    ==========================================================================
+    This turns edition 1, of 2027-01-09, into edition 2.
+    Check your contents list first, and stop if it isn't for edition 1.
+
+    PULL these, with their tabs, and discard them
+    [ ] Volume 2: Tab 7, Paper 7 (9 pages)
+
+    LIFT OUT these, with their tabs, and set each aside in its order
+    [ ] Volume 1: divider "A" through Tab 2 (2 documents)
+    [ ] Volume 2: Tab 8, Paper 8 (1 page)
+
+    MOVE AND INSERT, in this order
+    [ ] Insert in Volume 1, right after Tab 3:
+        + Tab 3.1, Paper 9 (4 pages)
+    [ ] Move divider "A" through Tab 2 to Volume 1, right after Tab 5
+    [ ] Move Tab 8 to Volume 2, at the front
+
+    FINISH
+    [ ] Put the contents list for edition 2 in the front pocket of Volume 1
+    [ ] Discard the contents list for edition 1
+
+    """
+}
+
+test "a sheet says what to do with the binders themselves" {
+  expect sheet_for(["1 | 2 3", "1 2 3"]).contains("""
+    [ ] Put away Volume 1, which is now empty
+    [ ] Relabel Volume 2 as Volume 1
+    """)
+  expect sheet_for(["1", "1 | 2"]).contains("Start Volume 2 in an empty binder for 500 sheets")
+  expect sheet_for(["1"], capacity: 750)
+    .contains("Change each binder for one that holds 750 sheets")
+  expect not sheet_for(["1"], capacity: 250).contains("BINDERS")
+}
+
+test "a holder who skipped an edition does nothing that it would have undone" {
+  text = sheet_for(["1 2", "2 3 1", "1 2"])
+  expect text.contains("into edition 3") and not text.contains("Tab")
+}
+
+expect sheet_for(["1 2"]) == "nothing to do"
