@@ -1,0 +1,102 @@
+// Everything that goes to the printer for the current edition.
+import ./cases { Case }
+import ./outline { Paper, thickness }
+import ./pages { Page }
+import ./sheets
+import ./tabs { Register }
+import ./updates { Update }
+import ./wording { full_name }
+
+pub data Packet {
+  printing_list: Page,
+  contents: Page,
+  // One for each holder in turn, or none for one who has the current edition.
+  sheets: List<Page?>,
+}
+
+pub fn Packet.new(case: Case, register: Register) -> Packet {
+  each_holder = updates.for_holders(case)
+  Packet {
+    printing_list: printing_list(case, register, each_holder.filter_map(update => update)),
+    contents: contents(case, register),
+    sheets: each_holder.map(due => due.map(update => sheets.sheet(case, register, update))),
+  }
+}
+
+// A form feed starts a new piece of paper.
+pub fn Packet.text(self) -> Text {
+  parts = [@printing_list.text(), @contents.text()]
+  (parts + @sheets.filter_map(sheet => sheet?.text())).join("\x0c")
+}
+
+fn printing_list(case: Case, register: Register, due: [Update]) -> Page {
+  var page = Page(case.title, "Printing list for edition {case.current_number()}")
+  if due.is_empty() {
+    page.add("Nobody needs an update.")
+    return page
+  }
+
+  page.add(due.map(update => "{update.holder.name}").join("; "), lead: "For: ")
+  copies = copies_needed(due)
+  if not copies.is_empty() {
+    page.add_heading("PRINT, on one side, with a tab for each document")
+  }
+
+  var page_count = 0, tab_count = 0, divider_count = 0
+  for row in case.draft.rows {
+    :item(item) = row else continue
+    count = copies.get(item.paper()) else continue
+    page.add(full_name(item, register), lead: "[ ] {count} x ")
+    match item {
+      :divider(_) => divider_count += count
+      :document(document) => {
+        page_count += count * document.pages
+        tab_count += count
+      }
+    }
+  }
+
+  page.add_heading("IN ALL")
+  totals = [
+    (page_count, "page"),
+    (tab_count, "tab"),
+    (divider_count, "divider"),
+    (due.sum(update => binders_needed(update)), "empty binder"),
+    (due.size, "contents list"),
+    (due.size, "update sheet"),
+  ]
+
+  for (count, noun) in totals {
+    if count > 0 { page.add_task(count.with_noun(noun)) }
+  }
+
+  page
+}
+
+fn copies_needed(due: [Update]) -> Map<Paper, Int> {
+  var copies = Map<Paper, Int>()
+  for update in due {
+    for placement in update.steps.placements {
+      if placement.is_move { continue }
+      for item in placement.items { copies.increment(item.paper()) }
+    }
+  }
+
+  copies
+}
+
+fn binders_needed(update: Update) -> Int {
+  update.steps.binders.count(binder => binder is none or update.needs_bigger_binders)
+}
+
+fn contents(case: Case, register: Register) -> Page {
+  var page = Page(case.title, "Contents of edition {case.current_number()}")
+  for volume, items in case.draft.volumes() {
+    page.add_heading("VOLUME {volume + 1} ({thickness(items).with_noun("sheet")})")
+    for item in items {
+      page.add(full_name(item, register), lead: if item is :divider(_) { "  " } else { "    " })
+    }
+  }
+
+  page
+}
