@@ -1,0 +1,182 @@
+// A clerk who keeps paper binders for edition after edition, and knows only the words on the
+// sheets.
+import random
+import ./cases { Case }
+import ./packet { Packet }
+import ./sketch { outline_of, random_sketch, sketch_of, today }
+
+// Each item is known by its printed line, such as "Tab 3, Paper 7 (8 pages)".
+type Binder { room: Int, items: List<Text> = [] }
+type Clerk { shelf: Map<Int, Binder> = Map(), table: List<List<Text>> = [] }
+
+// What came back from the printer, for everyone.
+type Supplies { copies: Map<Text, Int> = Map(), binders: Int = 0 }
+
+fn numbers_in(line: Str) -> List<Int> {
+  line.words().filter_map(word => word.trim_chars(ascii_set(",:()")).to_int())
+}
+
+fn after(line: Str, words: Str) -> Str {
+  line.cut_text(words).1 else panic("{line} has no {words}")
+}
+
+fn label(item: Str) -> Str { item.cut(',').0 }
+fn pages(item: Str) -> Int { numbers_in(item.cut('(').1 else "0")[0] }
+
+fn Binder.place_of(self, name: Str) -> Size {
+  @items.find_where(item => label(item) == name) else panic("{name} isn't in that binder")
+}
+
+fn Binder.put(edit self, place: Size, item: Str) {
+  @items.insert(place, item)
+  expect @items.sum(inside => pages(inside) + 1) <= @room
+}
+
+fn ends_of(bundle: Str) -> (Str, Str) {
+  (first, last) = label(bundle.cut_text(" (").0).cut_text(" through ")
+  (first, last else first)
+}
+
+// Returns the tasks below a heading, with wrapped lines joined again.
+fn tasks_under(page: Str, heading: Str) -> List<Text> {
+  part = page.split_text("\n\n").first_where(part => part.starts_with(heading)) else return []
+  joined = part.replace("\n    + ", "\n+ ").replace("\n    ", " ")
+  joined.lines()[1..].map(line => "{line.trim_prefix("[ ] ")}")
+}
+
+fn Clerk.follow(edit self, sheet: Str, edit supplies: Supplies) {
+  for task in tasks_under(sheet, "PULL") {
+    edit binder = @shelf[numbers_in(task)[0]]
+    place = binder.place_of(label(after(task, ": ")))
+    expect binder.items.remove(place) == after(task, ": ")
+  }
+
+  for task in tasks_under(sheet, "LIFT") {
+    edit binder = @shelf[numbers_in(task)[0]]
+    (first, last) = ends_of(after(task, ": "))
+    (start, end) = (binder.place_of(first), binder.place_of(last) + 1)
+    @table.push(copy binder.items[start..end])
+    binder.items.remove_range(start, end)
+  }
+
+  @handle_binders(tasks_under(sheet, "BINDERS"), edit supplies)
+  @file_items(tasks_under(sheet, "MOVE"), edit supplies)
+  expect @table.is_empty()
+}
+
+fn Clerk.handle_binders(edit self, tasks: [Text], edit supplies: Supplies) {
+  var relabeled = Map<Int, Binder>()
+  for task in tasks.filter(task => task.starts_with("Put away") or task.starts_with("Relabel")) {
+    numbers = numbers_in(task)
+    binder = @shelf.swap_remove(numbers[0]) else panic("there's no binder for {task}")
+    if numbers is [_, number] { relabeled[number] = binder } else { expect binder.items.is_empty() }
+  }
+
+  for number, binder in relabeled { @shelve(number, binder) }
+  for task in tasks {
+    numbers = numbers_in(task)
+    if task.starts_with("Change") {
+      supplies.binders -= @shelf.size
+      for number in @shelf.keys() { @shelf[number].room = numbers[0] }
+    } else if task.starts_with("Start") {
+      supplies.binders -= 1
+      @shelve(numbers[0], Binder { room: numbers[1] })
+    }
+  }
+}
+
+fn Clerk.shelve(edit self, number: Int, take binder: Binder) {
+  expect not @shelf.has(number)
+  @shelf[number] = binder
+}
+
+fn Clerk.file_items(edit self, tasks: [Text], edit supplies: Supplies) {
+  var volume = 0, place = 0
+  for task in tasks {
+    var items = List<Text>()
+    if task.strip_prefix("+ ") is some(item) {
+      supplies.copies[item] -= 1
+      items.push(item)
+    } else {
+      volume = numbers_in(after(task, "Volume"))[0]
+      anchor = task.trim_suffix(":").cut_text("right after ").1
+      place = if anchor is some(name) { @shelf[volume].place_of(name) + 1 } else { 0 }
+    }
+
+    if task.strip_prefix("Move ") is some(rest) {
+      ends = ends_of(rest.cut_text(" to Volume").0)
+      found = @table.find_where(pile => (label(pile[0]), label(pile[pile.size - 1])) == ends)
+      items = @table.remove(found else panic("nothing was lifted out for {task}"))
+    }
+
+    for item in items {
+      @shelf[volume].put(place, item)
+      place += 1
+    }
+  }
+}
+
+fn Clerk.sketch(self) -> Text {
+  var words = List<Text>()
+  for number in 1..=@shelf.size {
+    if number > 1 { words.push("|") }
+    for item in @shelf[number].items {
+      words.push(match numbers_in(item.cut(',').1 else "") {
+        [id, 1] => "{id}"
+        [id, count] => "{id}:{count}"
+        else => item.trim_prefix("divider ").replace("\"", "")
+      })
+    }
+  }
+
+  words.join(" ")
+}
+
+fn print_supplies(list: Str) -> Supplies {
+  var supplies = Supplies {}
+  for task in tasks_under(list, "PRINT") {
+    supplies.copies[after(task, " x ")] = numbers_in(task)[0]
+  }
+
+  for task in tasks_under(list, "IN ALL") {
+    if task.contains("binder") { supplies.binders = numbers_in(task)[0] }
+  }
+
+  supplies
+}
+
+test "following the sheets gives the current edition, and uses up just what was printed" (
+  seed: u64,
+) {
+  var rng = random.new(seed), case = Case(), tab_owners = Map<Text, Int>()
+  var clerks = List.filled(3, Clerk {})
+  for name in ["Ann", "Bo", "Cy"] { case.add_holder(name) }
+  for _ in 0..6 {
+    case.draft = outline_of(random_sketch(edit rng))
+    case.draft.capacity = 14 + 8 * rng.below(3)
+    case.draft.fit()
+    case.issue(today())
+    made = Packet(case, case.register)
+    var supplies = print_supplies(made.printing_list.text())
+    for at, sheet in made.sheets {
+      var clerk = copy clerks[at]
+      if sheet is some(page) { clerk.follow(page.text(), edit supplies) }
+      expect clerk.sketch() == sketch_of(case.draft)
+
+      for _, binder in clerk.shelf {
+        for item in binder.items.filter(item => item.starts_with("Tab")) {
+          id = numbers_in(after(item, "Paper"))[0]
+          expect tab_owners.get_or_insert(label(item), id) == id
+        }
+      }
+
+      // Half the time the sheet is ignored, so the holders come to have different editions.
+      if rng.below(2) == 0 {
+        clerks[at] = clerk
+        case.record_edition(at, case.editions.size)
+      }
+    }
+
+    expect supplies.copies.all((_, left) => left == 0) and supplies.binders == 0
+  }
+}
