@@ -4,6 +4,12 @@ import ./fields { Name, Refusal, parse_name, parse_sheets }
 import ./outline { Document, Outline, Row }
 import ./preview { Preview }
 
+pub table Screen | key: Char | title: Str {
+  outline        | '1'       | "1 Outline"
+  holders        | '2'       | "2 Holders"
+  printing_list  | '3'       | "3 Printing list"
+}
+
 // A question that's answered by typing a line.
 pub type Question =
   | new_section
@@ -12,8 +18,14 @@ pub type Question =
   | rename
   | capacity
   | case_title
+  | new_holder
 
 pub data Prompt { question: Question, typed: Text, problem: Text = "" }
+
+// Something that can't be undone.
+pub type Confirmation = remove_holder | update_everyone
+
+pub type Dialog = prompt(Prompt) | confirm(Confirmation) | choose_edition(selected: Size)
 
 pub data App {
   // The whole App is copied for each key, so its large parts are frozen.
@@ -21,13 +33,16 @@ pub data App {
   preview: Frozen<Preview>,
   is_saved: Bool = true,
   save_problem: Text? = none,
+  screen: Screen = :outline,
+  // The position of the selected holder.
+  holder: Size = 0,
   // The selected row of the outline.
   cursor: Size = 0,
   // The rows that are picked up, to be dropped somewhere else.
   picked: Set<Size> = Set(),
   undo_steps: List<Step> = [],
   redo_steps: List<Step> = [],
-  prompt: Prompt? = none,
+  dialog: Dialog? = none,
   // What came of the last key. The next one clears it.
   notice: Notice? = none,
 }
@@ -51,14 +66,14 @@ fn App.change_case<E>(edit self, change: nonblocking fn(edit Case) fails E) {
 pub fn App.refuse(edit self, reason: Str) { @notice = Notice { text: reason, is_problem: true } }
 
 pub fn App.ask(edit self, take question: Question, typed: Str = "") {
-  @prompt = Prompt { question, typed }
+  @dialog = :prompt(Prompt { question, typed })
 }
 
 // An answer that's refused stays in its prompt, to be corrected.
-pub fn App.submit(edit self) {
-  prompt = @prompt.take() else return
+pub fn App.submit(edit self, prompt: Prompt) {
+  @dialog = none
   @answer(prompt.question, prompt.typed) catch refusal {
-    @prompt = Prompt { ..prompt, problem: refusal.reason }
+    @dialog = :prompt(Prompt { ..prompt, problem: refusal.reason })
   }
 }
 
@@ -82,6 +97,11 @@ fn App.answer(edit self, question: Question, typed: Str) {
     :case_title => {
       title = parse_name(typed)
       @change_case((edit case) => case.title = title)
+    }
+    :new_holder => {
+      name = parse_name(typed)
+      @change_case((edit case) => case.add_holder(name))
+      @holder = @case.holders.size - 1
     }
     :new_title => @ask(:new_pages(parse_name(typed)))
     :new_pages(title) => {
@@ -183,5 +203,30 @@ pub fn App.fit(edit self) {
     @refuse(
       "The document in Volume {number} is thicker than a binder. Choose bigger binders with b."
     )
+  }
+}
+
+pub fn App.record_edition(edit self, edition: Int?) {
+  @dialog = none
+  at = @holder
+  @change_case((edit case) => case.record_edition(at, edition))
+}
+
+pub fn App.ask_to_update_everyone(edit self) {
+  if @case.editions.is_empty() { return @refuse("No edition has been issued yet.") }
+  @dialog = :confirm(:update_everyone)
+}
+
+pub fn App.confirm(edit self, action: Confirmation) {
+  @dialog = none
+  match action {
+    :remove_holder => {
+      at = @holder
+      @change_case((edit case) => case.remove_holder(at))
+      @holder = max(at - 1, 0)
+    }
+    :update_everyone => @change_case((edit case) => {
+      for at in 0..case.holders.size { case.record_edition(at, case.editions.size) }
+    })
   }
 }

@@ -20,7 +20,6 @@ pub const hints: List<(Str, Str)> = [
   ("b", "binder size"),
   ("t", "case title"),
   ("u/U", "undo/redo"),
-  ("q", "quit"),
 ]
 
 pub fn show(edit state: App) {

@@ -5,13 +5,14 @@ import ./pages { Page }
 import ./sheets
 import ./tabs { Register }
 import ./updates { Update }
-import ./wording { full_name }
+import ./wording { full_name, summary }
 
 pub data Packet {
   printing_list: Page,
   contents: Page,
-  // One for each holder in turn, or none for one who has the current edition.
+  // These have an entry for each holder in turn, which is none if they have the current edition.
   sheets: List<Page?>,
+  summaries: List<Text?>,
 }
 
 pub fn Packet.new(case: Case, register: Register) -> Packet {
@@ -20,6 +21,7 @@ pub fn Packet.new(case: Case, register: Register) -> Packet {
     printing_list: printing_list(case, register, each_holder.filter_map(update => update)),
     contents: contents(case, register),
     sheets: each_holder.map(due => due.map(update => sheets.sheet(case, register, update))),
+    summaries: each_holder.map(due => due.map(update => summary(update.steps))),
   }
 }
 

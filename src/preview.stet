@@ -1,6 +1,7 @@
 // What the screen shows that takes work to find out. It's made once for each change to the case.
 import ./cases { Case }
 import ./outline { Item, Paper }
+import ./packet { Packet }
 import ./plan
 import ./tabs { Register }
 import ./wording { summary }
@@ -10,14 +11,16 @@ pub type Mark = move | insert
 
 pub type Preview {
   pub readonly register: Register,
+  pub readonly packet: Packet,
   pub readonly status: Text,
   marks: Map<Paper, Mark>,
 }
 
 pub fn Preview.new(case: Case) -> Preview {
   register = case.current_register()
+  printable = Packet(case, register)
   latest = case.editions.last()
-    else return Preview { register, status: "Nothing issued yet", marks: Map() }
+    else return Preview { register, packet: printable, status: "Nothing issued yet", marks: Map() }
 
   steps = plan.between(latest.outline.volumes(), case.draft.volumes())
   var marks = Map<Paper, Mark>()
@@ -27,14 +30,13 @@ pub fn Preview.new(case: Case) -> Preview {
     }
   }
 
-  work = summary(steps)
   status = if not case.has_changes() {
     "Edition {case.editions.size}, issued {latest.date}"
   } else {
-    "Since edition {case.editions.size}: {if work.is_empty() { "no documents to handle" } else { work }}"
+    "Since edition {case.editions.size}: {summary(steps)}"
   }
 
-  Preview { register, status, marks }
+  Preview { register, packet: printable, status, marks }
 }
 
 pub fn Preview.mark_of(self, item: Item) -> Mark? { @marks.get(item.paper()) }

@@ -1,9 +1,11 @@
 // What the screen shows, and what each key does.
 import extra/term_ui as ui
 import extra/tui { Style }
-import ./app { App, Question }
+import ./app { App, Screen }
+import ./dialogs
+import ./holders_view
 import ./outline_view
-import ./widgets { key_bar }
+import ./widgets { key_bar, page_panel }
 
 pub fn show(edit state: App) {
   ui.intercept_keys(_ => {
@@ -12,11 +14,26 @@ pub fn show(edit state: App) {
   })
 
   title_bar(state)
-  outline_view.show(edit state)
+  screen_tabs(edit state)
+  hints: List<(Str, Str)> = match state.screen {
+    :outline => {
+      outline_view.show(edit state)
+      outline_view.hints
+    }
+    :holders => {
+      holders_view.show(edit state)
+      holders_view.hints
+    }
+    :printing_list => {
+      page_panel("Printing list", state.preview.packet.printing_list.lines)
+      []
+    }
+  }
+
   if ui.is_pressed(:char('q')) { ui.quit() }
   notice_line(state)
-  key_bar(outline_view.hints)
-  prompt_dialog(edit state)
+  key_bar(hints + [("q", "quit")])
+  dialogs.show(edit state)
 }
 
 fn title_bar(state: App) {
@@ -26,6 +43,15 @@ fn title_bar(state: App) {
   })
 }
 
+fn screen_tabs(edit state: App) {
+  var selected: Size = Int(state.screen)
+  ui.tabs("screens", Screen.all.map(screen => screen.title), edit selected, takes_focus: false)
+  state.screen = Screen.all[selected]
+  for screen in Screen.all {
+    if ui.is_pressed(:char(screen.key)) { state.screen = screen }
+  }
+}
+
 fn notice_line(state: App) {
   if state.save_problem is some(problem) {
     ui.text("NOT SAVED: {problem}", style: Style { color: :red, bold: true })
@@ -33,37 +59,10 @@ fn notice_line(state: App) {
 
   if state.notice is some(notice) {
     ui.text(notice.text, style: Style { color: if notice.is_problem { :red } else { :green } })
-  } else if not state.picked.is_empty() {
+  } else if state.screen is :outline and not state.picked.is_empty() {
     picked = state.picked.size.with_noun("row")
     ui.label("{picked} picked up. Enter drops them below the cursor, and Esc puts them back.")
   } else {
     ui.label("")
   }
-}
-
-fn wording(question: Question) -> (Text, Text) {
-  match question {
-    :new_section => ("New section", "What does its divider say?")
-    :rename => ("Rename", "What should it be called?")
-    :capacity => ("Binder size", "How many sheets does a binder hold? It's about 250 to the inch.")
-    :case_title => ("Case", "What name goes at the top of every sheet?")
-    :new_title => ("New document", "What's its title?")
-    :new_pages(title) => ("New document", "How many pages does \"{title}\" have?")
-  }
-}
-
-fn prompt_dialog(edit state: App) {
-  edit prompt = state.prompt else return
-  (title, question) = wording(prompt.question)
-  var is_submitted = false, is_canceled = false
-  ui.dialog("prompt", title, width: :fixed(64), () => {
-    ui.text(question)
-    is_submitted = ui.text_input("answer", edit prompt.typed)
-    ui.text(prompt.problem, style: Style { color: :red })
-    key_bar([("Enter", "accept"), ("Esc", "cancel")])
-    is_canceled = ui.is_pressed(:escape)
-  })
-
-  if is_submitted { state.submit() }
-  if is_canceled { state.prompt = none }
 }

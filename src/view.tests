@@ -38,7 +38,7 @@ test "an answer that's refused can be corrected or given up" {
   var desk = desk_with("")
   expect desk.press("aAnswer\r3x\r").contains("Type a whole number")
   _ = desk.press("\x7f\raReply\r{escape}")
-  expect desk.sketch() == "1:3" and desk.state.prompt is none
+  expect desk.sketch() == "1:3" and desk.state.dialog is none
 }
 
 test "q in a prompt is only a letter" {
@@ -105,4 +105,23 @@ test "the outline shows each tab, and what a holder of the last edition would do
 test "the case has a title" {
   var desk = desk_with("")
   expect line_with(desk.press("t\x15Ames v. Boyd\r"), "Ames") == "Ames v. Boyd Nothing issued yet"
+}
+
+test "each holder's sheet starts from the edition that's recorded for them" {
+  var desk = desk_with("2 3 1", ["1 2", "1 2 3"])
+  screen = desk.press("2aAnn\r\r\raBo\r\rj\raCy\rk")
+  expect line_with(screen, "Ann") == "Ann edition 2 1 to move"
+  expect line_with(screen, "Bo") == "Bo edition 1 1 to move, 1 to insert"
+  expect line_with(screen, "Cy") == "Cy nothing yet 3 to insert"
+  expect screen.contains("Update sheet for Bo") and screen.contains("LIFT OUT")
+  expect desk.press("\t\x1b[F").contains("Discard the contents list for edition 1")
+  expect desk.press("3").contains("2 x Tab 3")
+}
+
+test "everyone is brought up to date, or a holder removed, only after y" {
+  var desk = desk_with("1", ["1"])
+  expect not desk.press("2aAnn\raBo\rAnxn").contains("up to date")
+  expect line_with(desk.press("Ay"), "Bo") == "Bo edition 1 up to date"
+  expect not desk.press("xy").contains("Bo")
+  expect desk.press("xy").contains("Press a to add")
 }

@@ -12,3 +12,10 @@ pub fn key_bar(hints: [(Str, Str)]) {
 
   ui.styled_text(runs)
 }
+
+// Shows lines as they'll be printed.
+pub fn page_panel(title: Str, lines: [Text]) {
+  ui.panel(title, height: :fill, padding: (1, 0), () => {
+    ui.scroll_list("page", lines.size, at => ui.label(lines[at]))
+  })
+}

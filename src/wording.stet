@@ -18,8 +18,7 @@ pub fn full_name(item: Item, register: Register) -> Text {
   "{name}, {document.title} ({document.pages.with_noun("page")})"
 }
 
-// As in "1 to pull, 2 to move". It counts documents, so it's empty if only labels or dividers
-// change.
+// As in "1 to pull, 2 to move". It counts documents, and not dividers or labels.
 pub fn summary(steps: Plan) -> Text {
   inserted = steps.placements.filter(placement => not placement.is_move)
   counts = [
@@ -28,10 +27,8 @@ pub fn summary(steps: Plan) -> Text {
     (inserted.sum(placement => document_count(placement.items)), "insert"),
   ]
 
-  counts
-    .filter(count => count.0 > 0)
-    .map(((count, verb)) => "{count.with_commas()} to {verb}")
-    .join(", ")
+  parts = counts.filter(((count, _)) => count > 0).map(((count, verb)) => "{count} to {verb}")
+  if parts.is_empty() { "no documents to handle" } else { parts.join(", ") }
 }
 
 pub fn document_count(items: [Item]) -> Int { items.count(item => item is :document(_)) }

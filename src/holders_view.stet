@@ -1,0 +1,60 @@
+// The screen that shows who holds which edition, and the selected holder's sheet.
+import extra/term_ui as ui
+import extra/tui { Style }
+import ./app { App }
+import ./widgets { page_panel }
+
+pub const hints: List<(Str, Str)> = [
+  ("a", "add"),
+  ("Enter", "record edition"),
+  ("A", "all have the latest"),
+  ("x", "remove"),
+  ("Tab", "scroll the sheet"),
+]
+
+const columns = [
+  ui.TableColumn { title: "Name" },
+  ui.TableColumn { title: "Holds", width: :fixed(11) },
+  ui.TableColumn { title: "To do", width: :fixed(39) },
+]
+
+const most_rows = 6
+
+pub fn show(edit state: App) {
+  if ui.is_pressed(:char('a')) { state.ask(:new_holder) }
+  count = state.case.holders.size
+  if count == 0 {
+    return ui.panel("Holders", height: :fill, () => {
+      ui.text("Press a to add each person who has a copy of the binders, or will get one.")
+    })
+  }
+
+  ui.panel("Holders", height: :fixed(min(count, most_rows) + 3), () => {
+    state.holder = ui.table_list("holders", columns, count, state.holder, (row, column) => {
+      cell(state, row, column)
+    })
+  })
+
+  ui.component("sheet {state.holder}", () => {
+    sheet = state.preview.packet.sheets[state.holder]
+    page_panel("Sheet", if sheet is some(page) { page.lines } else { ["There's nothing to do."] })
+  })
+
+  if ui.is_pressed(:char('j')) { state.holder = min(state.holder + 1, count - 1) }
+  if ui.is_pressed(:char('k')) { state.holder = max(state.holder - 1, 0) }
+  if ui.is_pressed(:enter) { state.dialog = :choose_edition(selected: 0) }
+  if ui.is_pressed(:char('A')) { state.ask_to_update_everyone() }
+  if ui.is_pressed(:char('x')) { state.dialog = :confirm(:remove_holder) }
+}
+
+fn cell(state: App, row: Size, column: Size) {
+  holder = state.case.holders[row]
+  match column {
+    0 => ui.label(holder.name)
+    1 => ui.label(if holder.edition is some(number) { "edition {number}" } else { "nothing yet" })
+    else => match state.preview.packet.summaries[row] {
+      some(work) => ui.label(work, style: Style { color: :yellow })
+      none => ui.label("up to date", style: Style { color: :green })
+    }
+  }
+}
