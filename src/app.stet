@@ -1,4 +1,5 @@
 // The state of the interface, and what the user can do to it. There are no ports here.
+import time
 import ./cases { Case }
 import ./fields { Name, Refusal, parse_name, parse_sheets }
 import ./outline { Document, Outline, Row }
@@ -23,7 +24,7 @@ pub type Question =
 pub data Prompt { question: Question, typed: Text, problem: Text = "" }
 
 // Something that can't be undone.
-pub type Confirmation = remove_holder | update_everyone
+pub type Confirmation = remove_holder | update_everyone | issue
 
 pub type Dialog = prompt(Prompt) | confirm(Confirmation) | choose_edition(selected: Size)
 
@@ -33,6 +34,8 @@ pub data App {
   preview: Frozen<Preview>,
   is_saved: Bool = true,
   save_problem: Text? = none,
+  // The user has asked for the packet, which main writes before the next key.
+  wants_packet: Bool = false,
   screen: Screen = :outline,
   // The position of the selected holder.
   holder: Size = 0,
@@ -217,7 +220,7 @@ pub fn App.ask_to_update_everyone(edit self) {
   @dialog = :confirm(:update_everyone)
 }
 
-pub fn App.confirm(edit self, action: Confirmation) {
+pub fn App.confirm(edit self, action: Confirmation, today: time.Date) {
   @dialog = none
   match action {
     :remove_holder => {
@@ -225,8 +228,29 @@ pub fn App.confirm(edit self, action: Confirmation) {
       @change_case((edit case) => case.remove_holder(at))
       @holder = max(at - 1, 0)
     }
+    :issue => @issue(today)
     :update_everyone => @change_case((edit case) => {
       for at in 0..case.holders.size { case.record_edition(at, case.editions.size) }
     })
   }
+}
+
+// Only an edition is ever printed, so any changes are issued first.
+pub fn App.ask_to_print(edit self) {
+  if @case.draft.first_overfull() is some(number) {
+    @refuse("Volume {number} is too thick to issue. In the outline, f splits it.")
+  } else if @case.has_changes() {
+    @dialog = :confirm(:issue)
+  } else {
+    @wants_packet = true
+  }
+}
+
+fn App.issue(edit self, today: time.Date) {
+  @change_case((edit case) => case.issue(today)) catch refusal { return @refuse(refusal.reason) }
+  @wants_packet = true
+
+  // An undo from here could bring back a draft that disagrees with what was just printed.
+  @undo_steps.clear()
+  @redo_steps.clear()
 }

@@ -1,4 +1,5 @@
 // The questions that are asked on top of a screen.
+import time
 import extra/term_ui as ui
 import extra/tui { Style }
 import ./app { App, Confirmation, Prompt, Question }
@@ -6,10 +7,10 @@ import ./widgets { key_bar }
 
 const width: ui.Length = :fixed(66)
 
-pub fn show(edit state: App) {
+pub fn show(edit state: App, today: time.Date) {
   match copy (state.dialog else return) {
     :prompt(asked) => prompt(edit state, asked)
-    :confirm(action) => confirm(edit state, action)
+    :confirm(action) => confirm(edit state, action, today)
     :choose_edition(selected) => choose_edition(edit state, selected)
   }
 }
@@ -39,16 +40,18 @@ fn prompt(edit state: App, take asked: Prompt) {
   })
 }
 
-fn confirm(edit state: App, action: Confirmation) {
+fn confirm(edit state: App, action: Confirmation, today: time.Date) {
   question = match action {
     :remove_holder => "Forget {state.case.holders[state.holder].name}, and which edition they hold?"
+    :issue => "Issue edition {state.case.current_number()}, and write its sheets for printing? "
+      + "Its tab numbers are then permanent."
     :update_everyone => "Does every holder now have edition {state.case.editions.size}?"
   }
 
   ui.dialog("confirm", "Confirm", width: width, gap: 1, () => {
     ui.text(question)
     key_bar([("y", "yes"), ("n", "no")])
-    if ui.is_pressed(:char('y')) { state.confirm(action) }
+    if ui.is_pressed(:char('y')) { state.confirm(action, today) }
     if ui.is_pressed(:char('n')) or ui.is_pressed(:escape) { state.dialog = none }
   })
 }

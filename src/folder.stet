@@ -2,6 +2,7 @@
 import io
 import json
 import ./cases { Case }
+import ./packet { Packet }
 
 fn case_file(folder: Path) -> Path { "{folder}/case.json" }
 
@@ -12,3 +13,12 @@ pub fn load(folder: Path) -> Case {
 }
 
 pub fn save(folder: Path, case: Case) { io.save(case_file(folder), json.encode(case)) }
+
+// Writes the latest edition's printing list, contents and sheets to one file, and returns its name.
+pub fn write_packet(folder: Path, case: Case) -> Text {
+  require not case.has_changes()
+
+  name = "edition-{case.editions.size}.txt"
+  io.save("{folder}/{name}", Packet(case, case.register).text())
+  name
+}

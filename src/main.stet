@@ -5,9 +5,11 @@ import cli
 import io
 import json
 import screen_io { ScreenIo }
+import system
 import terminal
+import zone
 import extra/term_ui as ui
-import ./app { App }
+import ./app { App, Notice }
 import ./folder
 import ./view
 
@@ -21,6 +23,10 @@ const time_to_stop = 5s
 
 // A key that's held down makes many changes, which are saved together.
 const save_delay = 250ms
+
+// Nothing reaches the printer that a crash could make the program forget.
+claim before folder.write_packet(place, case) { folder.save(place, case) returned _ }
+claim never uses files except [files.read, reserve, folder.save, folder.write_packet]
 
 type Failure { message: LogLine }
 
@@ -37,6 +43,20 @@ fn autosave(place: Path, edit state: App) {
   }
 }
 
+fn print_if_asked(place: Path, edit state: App) {
+  if not replace(edit state.wants_packet, false) { return }
+  name = {
+    save(place, edit state)
+    folder.write_packet(place, state.case.value)
+  } catch e {
+    return state.refuse("The sheets weren't written, so press p again. {e.unquoted()}")
+  }
+
+  state.notice = Notice {
+    text: "Print {name} from the case's folder. When a binder is updated, record it under Holders.",
+  }
+}
+
 // Two windows on one case could give the same tab number to different documents.
 fn reserve(place: Path) -> io.Lock {
   io.make_folders(place)
@@ -48,9 +68,13 @@ fn reserve(place: Path) -> io.Lock {
 fn run(place: Path) -> ui.Ending {
   _lock = reserve(place)
   var state = App(folder.load(place))
+
+  // The zone only dates editions, so one that can't be found is no reason to stop.
+  local = zone.local(system.time_zone()) catch _ { zone.Zone.new_utc() }
   (ending, received) = terminal.full_screen(time_to_stop, screen => with ScreenIo = screen.io() {
     ui.run(edit state, (edit draft, edit provider) => with ui.View = edit provider {
-      view.show(edit draft)
+      view.show(edit draft, local.to_local(Clock.now()).date)
+      print_if_asked(place, edit draft)
       autosave(place, edit draft)
     })
   }) catch e {

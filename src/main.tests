@@ -112,3 +112,46 @@ test "it says so if there's no terminal" with scenarios {
     expect result.exit_code == 1 and result.stderr.contains("can't use the terminal")
   })
 }
+
+fn case_with_a_holder() -> HostProcess {
+  program = open_case()
+  press(program, "aComplaint\r12\r2aAnn\r", "Update sheet for Ann")
+  program
+}
+
+test "p writes the packet, and writes it again for a holder who's added later" with scenarios {
+  scene(() => {
+    program = case_with_a_holder()
+    press(program, "py", "Print edition-1.txt")
+    expect read_file("ames/edition-1.txt") is some(text) and text.contains("1 x Tab 1, Complaint")
+    press(program, "aBo\r", "Update sheet for Bo")
+    press(program, "p", "Print edition-1.txt")
+    expect read_file("ames/edition-1.txt") is some(text) and text.contains("2 x Tab 1, Complaint")
+    expect saved_case().editions.size == 1
+  })
+}
+
+test "after a full disk, p prints the same edition" with scenarios {
+  scene(() => {
+    program = case_with_a_holder()
+    set_disk_fault(:full)
+    press(program, "py", "weren't written")
+    expect read_file("ames/edition-1.txt") is none
+    set_disk_fault(:ok)
+    press(program, "p", "Print edition-1.txt")
+  })
+}
+
+test "whatever fails, a packet that exists is of an edition that's saved" with scenarios {
+  scene(() => {
+    program = case_with_a_holder()
+    simulate(() => {
+      program.type_text("pyq")
+      _ = program.wait_for_exit(1m)
+    })
+
+    power_loss()
+    editions = saved_case().editions.size
+    expect editions == 1 or read_file("ames/edition-1.txt") is none
+  })
+}

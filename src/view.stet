@@ -1,4 +1,5 @@
 // What the screen shows, and what each key does.
+import time
 import extra/term_ui as ui
 import extra/tui { Style }
 import ./app { App, Screen }
@@ -7,7 +8,7 @@ import ./holders_view
 import ./outline_view
 import ./widgets { key_bar, page_panel }
 
-pub fn show(edit state: App) {
+pub fn show(edit state: App, today: time.Date) {
   ui.intercept_keys(_ => {
     state.notice = none
     false
@@ -30,10 +31,11 @@ pub fn show(edit state: App) {
     }
   }
 
+  if ui.is_pressed(:char('p')) { state.ask_to_print() }
   if ui.is_pressed(:char('q')) { ui.quit() }
   notice_line(state)
-  key_bar(hints + [("q", "quit")])
-  dialogs.show(edit state)
+  key_bar(hints + [("p", "print"), ("q", "quit")])
+  dialogs.show(edit state, today)
 }
 
 fn title_bar(state: App) {

@@ -1,5 +1,5 @@
 // A Session runs the view with no terminal.
-import ./sketch { case_of, outline_of, sketch_of }
+import ./sketch { case_of, outline_of, sketch_of, today }
 
 const down = "\x1b[B"
 const escape = "\x1b"
@@ -21,7 +21,8 @@ fn line_with(screen: Str, text: Str) -> Text {
 // Types the keys, and returns what's then on the screen.
 fn Desk.press(edit self, keys: Str) -> Text {
   @session.send_keys(keys)
-  frame = @session.render((edit provider) => with ui.View = edit provider { show(edit @state) })
+  frame =
+    @session.render((edit provider) => with ui.View = edit provider { show(edit @state, today()) })
   frame.text()
 }
 
@@ -124,4 +125,17 @@ test "everyone is brought up to date, or a holder removed, only after y" {
   expect line_with(desk.press("Ay"), "Bo") == "Bo edition 1 up to date"
   expect not desk.press("xy").contains("Bo")
   expect desk.press("xy").contains("Press a to add")
+}
+
+test "printing issues the changes, after y, and undo stops there" {
+  var desk = desk_with("1 2", ["1 2"])
+  expect desk.press("jJp").contains("Issue edition 2")
+  expect desk.press("n").contains("Since edition 1") and not desk.state.wants_packet
+  expect desk.press("py").contains("Edition 2, issued") and desk.state.wants_packet
+  expect desk.press("u").contains("nothing to undo")
+}
+
+test "nothing is printed while a volume is too thick" {
+  var desk = desk_with("1 | 2:500")
+  expect desk.press("p").contains("Volume 2 is too thick") and not desk.state.wants_packet
 }
