@@ -2,7 +2,7 @@
 import time
 import ./cases { Case }
 import ./fields { Name, Refusal, parse_name, parse_sheets }
-import ./outline { Document, Outline, Row }
+import ./outline { Document, DocumentId, Outline, Row }
 import ./preview { Preview }
 
 pub table Screen | key: Char | title: Str {
@@ -17,6 +17,7 @@ pub type Question =
   | new_title
   | new_pages(title: Name)
   | rename
+  | revised_pages(id: DocumentId)
   | capacity
   | case_title
   | new_holder
@@ -26,7 +27,11 @@ pub data Prompt { question: Question, typed: Text, problem: Text = "" }
 // Something that can't be undone.
 pub type Confirmation = remove_holder | update_everyone | issue
 
-pub type Dialog = prompt(Prompt) | confirm(Confirmation) | choose_edition(selected: Size)
+pub type Dialog =
+  | prompt(Prompt)
+  | confirm(Confirmation)
+  | choose_edition(selected: Size)
+  | restore(pulled: Frozen<List<Document>>, selected: Size)
 
 pub data App {
   // The whole App is copied for each key, so its large parts are frozen.
@@ -87,6 +92,13 @@ fn App.answer(edit self, question: Question, typed: Str) {
       name = parse_name(typed)
       @change_draft((edit draft, at) => {
         draft.rename(at, name)
+        at
+      })
+    }
+    :revised_pages(id) => {
+      (pages, version) = (parse_sheets(typed), @case.next_version(id))
+      @change_draft((edit draft, at) => {
+        draft.revise(at, pages, version)
         at
       })
     }
@@ -182,6 +194,27 @@ pub fn App.start_rename(edit self) {
     :item(:divider(name)) => @ask(:rename, name)
     :item(:document(document)) => @ask(:rename, document.title)
   }
+}
+
+pub fn App.start_revision(edit self) {
+  :item(:document(document)) =
+    @case.draft.rows[@cursor] else return @refuse("Only a document can be revised.")
+
+  @ask(:revised_pages(document.id), "{document.pages}")
+}
+
+pub fn App.start_restore(edit self) {
+  pulled = @case.pulled()
+  if pulled.is_empty() {
+    return @refuse("Every document that was issued is in the outline.")
+  }
+
+  @dialog = :restore(pulled: Frozen.of(pulled), selected: 0)
+}
+
+pub fn App.restore(edit self, document: Document) {
+  @dialog = none
+  @add(:item(:document(document))) catch _ { panic("only a name can be refused") }
 }
 
 pub fn App.remove(edit self) {

@@ -3,24 +3,30 @@ import time
 import extra/term_ui as ui
 import extra/tui { Style }
 import ./app { App, Confirmation, Prompt, Question }
-import ./widgets { key_bar }
+import ./outline { Document }
+import ./widgets { key_bar, step_by_letter }
+import ./wording { full_name }
 
 const width: ui.Length = :fixed(66)
+const most_menu_rows = 8
 
 pub fn show(edit state: App, today: time.Date) {
   match copy (state.dialog else return) {
     :prompt(asked) => prompt(edit state, asked)
     :confirm(action) => confirm(edit state, action, today)
     :choose_edition(selected) => choose_edition(edit state, selected)
+    :restore(pulled, selected) => restore(edit state, pulled, selected)
   }
 }
 
-fn wording(question: Question) -> (Text, Text) {
+fn title_and_text(question: Question) -> (Text, Text) {
   match question {
     :new_section => ("New section", "What does its divider say?")
     :new_title => ("New document", "What's its title?")
     :new_pages(title) => ("New document", "How many pages does \"{title}\" have?")
     :rename => ("Rename", "What should it be called?")
+    :revised_pages(_) =>
+      ("Revise", "This replaces any copies that were issued. How many pages has it now?")
     :capacity => ("Binder size", "How many sheets does a binder hold? It's about 250 to the inch.")
     :case_title => ("Case", "What name goes at the top of every sheet?")
     :new_holder => ("New holder", "Who is it?")
@@ -28,7 +34,7 @@ fn wording(question: Question) -> (Text, Text) {
 }
 
 fn prompt(edit state: App, take asked: Prompt) {
-  (title, question) = wording(asked.question)
+  (title, question) = title_and_text(asked.question)
   ui.dialog("prompt", title, width: width, () => {
     ui.text(question)
     is_submitted = ui.text_input("answer", edit asked.typed)
@@ -58,39 +64,43 @@ fn confirm(edit state: App, action: Confirmation, today: time.Date) {
 
 // The latest edition is first, and "nothing" is last.
 fn choose_edition(edit state: App, selected: Size) {
-  latest = state.case.editions.size
-  ui.dialog(
-    "edition",
-    "What does {state.case.holders[state.holder].name} hold?",
-    width: width,
-    () => {
-      var row = ui.list(
-        "editions",
-        latest + 1,
-        selected,
-        height: :fixed(min(latest + 1, 8)),
-        at => {
-          number = latest - at
-          ui.label(
-            if number == 0 {
-              "Nothing yet"
-            } else {
-              "Edition {number}, of {state.case.edition(number).date}"
-            }
-          )
-        },
-      )
+  editions = List<Int?>.filled_by(state.case.editions.size, at => at + 1).reversed() + [none]
+  title = "What does {state.case.holders[state.holder].name} hold?"
+  entries = editions.map(edition => match edition {
+    some(number) => "Edition {number}, of {state.case.edition(number).date}"
+    none => "Nothing yet"
+  })
 
-      if ui.is_pressed(:char('j')) { row = min(row + 1, latest) }
-      if ui.is_pressed(:char('k')) { row = max(row - 1, 0) }
-      state.dialog = :choose_edition(selected: row)
-      ui.label("")
-      key_bar([("Enter", "record"), ("Esc", "cancel")])
-      if ui.is_pressed(:enter) {
-        state.record_edition(if row < latest { latest - row } else { none })
-      }
+  match menu(title, entries, selected) {
+    :on(row) => state.dialog = :choose_edition(selected: row)
+    :chose(row) => state.record_edition(editions[row])
+    :canceled => state.dialog = none
+  }
+}
 
-      if ui.is_pressed(:escape) { state.dialog = none }
-    },
-  )
+fn restore(edit state: App, pulled: Frozen<List<Document>>, selected: Size) {
+  names = pulled.map(document => full_name(:document(document), state.case.register))
+  match menu("Restore a pulled document, with its old tab", names, selected) {
+    :on(row) => state.dialog = :restore(pulled: pulled, selected: row)
+    :chose(row) => state.restore(pulled[row])
+    :canceled => state.dialog = none
+  }
+}
+
+type MenuState = on(Size) | chose(Size) | canceled
+
+fn menu(title: Str, entries: [Text], selected: Size) -> MenuState {
+  var outcome = MenuState.on(selected)
+  ui.dialog("menu", title, width: width, gap: 1, () => {
+    height: ui.Length = :fixed(min(entries.size, most_menu_rows))
+    var row =
+      ui.list("entries", entries.size, selected, height: height, at => ui.label(entries[at]))
+    step_by_letter(edit row, entries.size)
+    key_bar([("Enter", "choose"), ("Esc", "cancel")])
+    outcome = :on(row)
+    if ui.is_pressed(:enter) { outcome = :chose(row) }
+    if ui.is_pressed(:escape) { outcome = :canceled }
+  })
+
+  outcome
 }

@@ -2,7 +2,7 @@
 import extra/term_ui as ui
 import extra/tui { Style }
 import ./app { App }
-import ./widgets { page_panel }
+import ./widgets { page_panel, step_by_letter }
 
 pub const hints: List<(Str, Str)> = [
   ("a", "add"),
@@ -40,8 +40,7 @@ pub fn show(edit state: App) {
     page_panel("Sheet", if sheet is some(page) { page.lines } else { ["There's nothing to do."] })
   })
 
-  if ui.is_pressed(:char('j')) { state.holder = min(state.holder + 1, count - 1) }
-  if ui.is_pressed(:char('k')) { state.holder = max(state.holder - 1, 0) }
+  step_by_letter(edit state.holder, count)
   if ui.is_pressed(:enter) { state.dialog = :choose_edition(selected: 0) }
   if ui.is_pressed(:char('A')) { state.ask_to_update_everyone() }
   if ui.is_pressed(:char('x')) { state.dialog = :confirm(:remove_holder) }

@@ -6,19 +6,20 @@ import ./fields { Name, Refusal, Sheets }
 // Stays with a document wherever it moves, and whatever it's renamed to.
 pub type DocumentId = distinct Int
 
-pub data Document { id: DocumentId, title: Name, pages: Sheets }
+// `version` goes up when paper that was issued has to be replaced.
+pub data Document { id: DocumentId, title: Name, pages: Sheets, version: Int = 1 }
 
 // Something that's on a binder's rings. A divider begins a section, which lasts until the next
 // divider, even if that's in a later volume.
 pub type Item = divider(Name) | document(Document)
 
 // What makes two items the same paper. A document's title is only on the contents list.
-pub type Paper = divider(Name) | document(id: DocumentId, pages: Sheets)
+pub type Paper = divider(Name) | document(id: DocumentId, pages: Sheets, version: Int)
 
 pub fn Item.paper(self) -> Paper {
   match self {
     :divider(name) => :divider(name)
-    :document(document) => :document(document.id, document.pages)
+    :document(document) => :document(document.id, document.pages, document.version)
   }
 }
 
@@ -114,6 +115,15 @@ pub fn Outline.rename(edit self, at: Size, take name: Name) {
 
   // allow(slow-guard): One pass over the rows for each key that's pressed costs little.
   @rows[at] = :item(renamed)
+}
+
+pub fn Outline.revise(edit self, at: Size, pages: Sheets, version: Int) {
+  require at < @rows.size
+
+  :item(:document(document)) = @rows[at] else panic("only a document has pages")
+
+  // allow(slow-guard): One pass over the rows for each key that's pressed costs little.
+  @rows[at] = :item(:document(Document { ..document, pages, version }))
 }
 
 // Removes just that row, so a section's or a volume's documents join the one before it.

@@ -4,6 +4,8 @@ import extra/tui { Style }
 import ./app { App }
 import ./outline { Outline, thickness }
 import ./preview { Mark }
+import ./widgets { step_by_letter }
+import ./wording { versioned_title }
 
 const gauge_columns = 16
 const pages_columns = 8
@@ -15,7 +17,9 @@ pub const hints: List<(Str, Str)> = [
   ("J/K", "move"),
   ("Space", "pick up"),
   ("e", "rename"),
+  ("r", "revise"),
   ("x", "remove"),
+  ("R", "restore"),
   ("f", "fit"),
   ("b", "binder size"),
   ("t", "case title"),
@@ -36,11 +40,7 @@ pub fn show(edit state: App) {
 }
 
 fn keys(edit state: App) {
-  if ui.is_pressed(:char('j')) {
-    state.cursor = min(state.cursor + 1, state.case.draft.rows.size - 1)
-  }
-
-  if ui.is_pressed(:char('k')) { state.cursor = max(state.cursor - 1, 0) }
+  step_by_letter(edit state.cursor, state.case.draft.rows.size)
   if ui.is_pressed(:char('a')) { state.ask(:new_title) }
   if ui.is_pressed(:char('s')) { state.ask(:new_section) }
   if ui.is_pressed(:char('v')) { state.add_volume() }
@@ -52,6 +52,8 @@ fn keys(edit state: App) {
   if ui.is_pressed(:enter) { state.drop_picked() }
   if ui.is_pressed(:escape) { state.picked.clear() }
   if ui.is_pressed(:char('e')) { state.start_rename() }
+  if ui.is_pressed(:char('r')) { state.start_revision() }
+  if ui.is_pressed(:char('R')) { state.start_restore() }
   if ui.is_pressed(:char('x')) { state.remove() }
   if ui.is_pressed(:char('f')) { state.fit() }
   if ui.is_pressed(:char('b')) { state.ask(:capacity, "{state.case.draft.capacity}") }
@@ -76,7 +78,7 @@ fn row(state: App, at: Size) {
         }
 
         ui.label("   " + "{state.preview.register.tab_of(document.id)}".pad_end(6), style: style)
-        ui.label(document.title, width: :fill)
+        ui.label(versioned_title(document), width: :fill)
         mark(state.preview.mark_of(item))
         ui.label("{document.pages} pp", align: :right, width: :fixed(pages_columns))
       }

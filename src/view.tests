@@ -139,3 +139,24 @@ test "nothing is printed while a volume is too thick" {
   var desk = desk_with("1 | 2:500")
   expect desk.press("p").contains("Volume 2 is too thick") and not desk.state.wants_packet
 }
+
+test "a revised document keeps its tab, and its old copy is pulled" {
+  var desk = desk_with("1:5 2", ["1:5 2"])
+  screen = desk.press("2aAnn\r\r\r1jr\rr\r2")
+  expect screen.contains("Volume 1: Tab 1, Paper 1 (5 pages)")
+  expect line_with(screen, "Ann") == "Ann edition 1 1 to pull, 1 to insert"
+  expect desk.press("3").contains("1 x Tab 1, Paper 1, version 2 (5 pages)")
+  expect desk.press("1pyr\x156\r").contains("Paper 1, version 3") and desk.sketch() == "1:6 2"
+}
+
+test "a document that was never issued stays at its first version" {
+  var desk = desk_with("1:5")
+  expect line_with(desk.press("jr0\r"), "Paper") == "1 Paper 1 50 pp"
+}
+
+test "a pulled document comes back with its tab, and a holder who never pulled it keeps it" {
+  var desk = desk_with("3", ["1 2 3", "3"])
+  expect line_with(desk.press("Rj\r"), "Paper 2") == "2 Paper 2 insert 1 pp"
+  expect desk.press("kR\rR").contains("Every document") and desk.sketch() == "1 2 3"
+  expect line_with(desk.press("2aAnn\r\rj\r"), "Ann") == "Ann edition 1 no documents to handle"
+}

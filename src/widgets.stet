@@ -19,3 +19,9 @@ pub fn page_panel(title: Str, lines: [Text]) {
     ui.scroll_list("page", lines.size, at => ui.label(lines[at]))
   })
 }
+
+// Lets j and k move a list's selection, as the arrows do.
+pub fn step_by_letter(edit selected: Size, count: Size) {
+  if ui.is_pressed(:char('j')) and selected + 1 < count { selected += 1 }
+  if ui.is_pressed(:char('k')) and selected > 0 { selected -= 1 }
+}

@@ -1,5 +1,5 @@
 // How items and plans are put into words, on the screen and on paper.
-import ./outline { Item }
+import ./outline { Document, Item }
 import ./plan { Plan }
 import ./tabs { Register }
 
@@ -15,7 +15,15 @@ pub fn short_name(item: Item, register: Register) -> Text {
 pub fn full_name(item: Item, register: Register) -> Text {
   name = short_name(item, register)
   :document(document) = item else return name
-  "{name}, {document.title} ({document.pages.with_noun("page")})"
+  "{name}, {versioned_title(document)} ({document.pages.with_noun("page")})"
+}
+
+pub fn versioned_title(document: Document) -> Text {
+  if document.version == 1 {
+    document.title
+  } else {
+    "{document.title}, version {document.version}"
+  }
 }
 
 // As in "1 to pull, 2 to move". It counts documents, and not dividers or labels.
