@@ -5,7 +5,7 @@ import ./pages { Page }
 import ./sheets
 import ./tabs { Register }
 import ./updates { Update }
-import ./wording { full_name, summary }
+import ./wording { description, full_name, short_name, summary }
 
 pub data Packet {
   printing_list: Page,
@@ -96,7 +96,15 @@ fn contents(case: Case, register: Register) -> Page {
   for volume, items in case.draft.volumes() {
     page.add_heading("VOLUME {volume + 1} ({thickness(items).with_noun("sheet")})")
     for item in items {
-      page.add(full_name(item, register), lead: if item is :divider(_) { "  " } else { "    " })
+      match item {
+        :divider(name) => page.add(name, lead: "  ")
+        :document(document) => {
+          page.add(
+            description(document),
+            lead: "    " + "{short_name(item, register)} ".pad_end(11),
+          )
+        }
+      }
     }
   }
 

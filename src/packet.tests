@@ -41,10 +41,10 @@ test "a reordering prints no documents" {
 test "the contents list is in the binders' order" {
   expect packet_for(["1 2:5", "A 2:5 | 1"], []).contents.lines[4..].join("\n") == """
     VOLUME 1 (7 sheets)
-      divider "A"
-        Tab 2, Paper 2 (5 pages)
+      A
+        Tab 2      Paper 2 (5 pages)
 
     VOLUME 2 (2 sheets)
-        Tab 1, Paper 1 (1 page)
+        Tab 1      Paper 1 (1 page)
     """
 }

@@ -17,6 +17,11 @@ pub fn sheet(case: Case, register: Register, update: Update) -> Page {
     page.add("This makes up a new set of edition {current}.")
   }
 
+  // Tabs can be out of sequence, so "Tab 3 through Tab 9" could be misread as a range of numbers.
+  if update.steps.lifts.any(lift => lift.items.size > 1) {
+    page.add(`"Through" takes in all that lies between, whatever its tab numbers.`)
+  }
+
   add_removals(edit page, update.steps, register)
   add_binders(edit page, update, case.draft.capacity)
   add_placements(edit page, update.steps, register)

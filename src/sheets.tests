@@ -18,6 +18,7 @@ test "a sheet says what to pull, move and insert" {
     ==========================================================================
     This turns edition 1, of 2027-01-09, into edition 2.
     Check your contents list first, and stop if it isn't for edition 1.
+    "Through" takes in all that lies between, whatever its tab numbers.
 
     PULL these, with their tabs, and discard them
     [ ] Volume 2: Tab 7, Paper 7 (9 pages)

@@ -15,7 +15,11 @@ pub fn short_name(item: Item, register: Register) -> Text {
 pub fn full_name(item: Item, register: Register) -> Text {
   name = short_name(item, register)
   :document(document) = item else return name
-  "{name}, {versioned_title(document)} ({document.pages.with_noun("page")})"
+  "{name}, {description(document)}"
+}
+
+pub fn description(document: Document) -> Text {
+  "{versioned_title(document)} ({document.pages.with_noun("page")})"
 }
 
 pub fn versioned_title(document: Document) -> Text {
