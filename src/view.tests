@@ -1,4 +1,6 @@
 // A Session runs the view with no terminal.
+import random
+import ./preview { Preview }
 import ./sketch { case_of, outline_of, sketch_of, today }
 
 const down = "\x1b[B"
@@ -159,4 +161,58 @@ test "a pulled document comes back with its tab, and a holder who never pulled i
   expect line_with(desk.press("Rj\r"), "Paper 2") == "2 Paper 2 insert 1 pp"
   expect desk.press("kR\rR").contains("Every document") and desk.sketch() == "1 2 3"
   expect line_with(desk.press("2aAnn\r\rj\r"), "Ann") == "Ann edition 1 no documents to handle"
+}
+
+// A prompt needs an answer before anything comes of it, so some of these are several keys.
+const moves: List<Str> = [
+  "j",
+  "k",
+  "J",
+  "K",
+  " ",
+  "\r",
+  "\t",
+  "x",
+  "u",
+  "U",
+  "v",
+  "f",
+  "R",
+  "A",
+  "p",
+  "y",
+  "1",
+  "2",
+  "3",
+  "a",
+  "s",
+  "e",
+  "r",
+  "b",
+  "Z\r",
+  "9\r",
+  "300\r",
+  "\x1b[F",
+  "\x1b[H",
+  "\x1b[C",
+  escape,
+]
+
+test "no keys leave a selection off its list, or the screen behind the case" (seed: u64) {
+  var rng = random.new(seed), desk = desk_with("A 1 2:300 | B 3", ["4 3 2 1", "A 1 2:300 | B 3"])
+  _ = desk.press("2aAnn\r\r\r1")
+  for _ in 0..40 {
+    _ = desk.press(moves[rng.below(moves.size)])
+    case = desk.state.case.value
+    expect desk.state.cursor < case.draft.rows.size
+    expect desk.state.holder < max(case.holders.size, 1)
+    expect desk.state.picked.all(at => case.draft.rows[at] is :item(_))
+    expect desk.state.preview.packet.text() == Preview(case).packet.text()
+  }
+}
+
+test "every screen and dialog can be drawn at any size" (columns: u8, rows: u8) {
+  var desk = desk_with("A 2:600 | 3", ["1 2"])
+  desk.session.resize((Int(columns), Int(rows)))
+  for keys in ["R", escape, "2", "aAnn", "\r", "\r", "\r", "x", "n", "3"] { _ = desk.press(keys) }
 }
