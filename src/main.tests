@@ -32,7 +32,7 @@ fn saved_case() -> Case {
 
 fn scene(story: fn()) { scenarios.run(main, autostart: false, story) }
 
-test "the case is saved however the program is told to stop" with scenarios {
+test "however the program is stopped, it saves and puts the terminal back" with scenarios {
   scene(() => {
     program = open_case()
     press(program, "aComplaint\r12\r", "12 pp")
@@ -51,6 +51,8 @@ test "the case is saved however the program is told to stop" with scenarios {
       }
     }
 
+    // This leaves the terminal's alternate screen.
+    expect program.terminal_output().contains("\x1b[?1049l")
     press(open_case(), "", "Complaint")
   })
 }

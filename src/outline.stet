@@ -53,10 +53,20 @@ pub fn Outline.documents(self) -> List<Document> {
   @rows.filter_map(row => if row is :item(:document(document)) { document } else { none })
 }
 
+spec fn items_in(rows: [Row]) -> [Item] {
+  rows.flat_map(row => if row is :item(item) { [item] } else { [] })
+}
+
 // Returns what's in each volume, from front to back.
 pub fn Outline.volumes(self) -> List<List<Item>> {
+  // Each item is in just one volume, whole and in its order.
+  claim result.flat_map(items => items) == items_in(@rows)
+  claim result.size == @rows.count(row => row is :volume)
+
   var found = List<List<Item>>()
-  for row in @rows {
+  for at, row in @rows {
+    invariant found.flat_map(items => items) == items_in(@rows[..at])
+
     match row {
       :volume => found.push([])
       :item(item) => found[found.size - 1].push(item)
