@@ -13,3 +13,21 @@
 5. Rearranging never loses a document, or doubles one.
 6. The printing list has exactly what the sheets tell their holders to insert.
 7. Nothing goes to the printer that the program could forget: an edition is saved before its sheets are written, and never changes afterwards.
+
+## Other rules
+- Tab numbers look like 12, 12.1 and 12.0.1. A newcomer after the last numbered document gets the next whole number. One between documents that are out of sequence is numbered after the one in front of it.
+- A newcomer's number is yellow, and may change, until its edition is issued.
+- Thickness is counted in sheets: one for each page, each tab and each divider. The contents list goes in a pocket, and doesn't count.
+- All of a case's binders are one size, 500 sheets at first. If that's raised, sheets tell their holders to change binders.
+- A page count or a binder's size is from 1 to 99,999.
+- An outline may be too thick while it's being worked on, but can't be printed. A document that's thicker than a binder needs bigger binders.
+- When a volume is split, what's left over goes to the front of the next volume if it all fits there, and otherwise starts a new one.
+- A section can run on into the next volume, with no second divider. Removing a divider or a volume's heading leaves its documents where they are.
+- No two sections, and no two holders, have the same name, whatever its capitals.
+- Renaming a section replaces its divider. Renaming a document changes only the contents list.
+- Printing issues an edition but doesn't change what anyone holds. The user records that once a binder is really updated.
+- Printing again with no changes rewrites that edition's file, for the holders who still need it.
+- Undo covers the outline and the binder size, back to the last edition that was issued or the start of the run.
+- A case can be open in only one window.
+- Editions are dated in local time, or in UTC if the time zone can't be found.
+- If a save fails, the screen says so and it's tried again. If it still fails at the end, the case is printed to the terminal and the exit code is 1.
