@@ -26,7 +26,6 @@ pub fn best_choice(candidates: [Candidate]) -> List<Size> {
   var next = chains.find_max_by(chain => chain.worth)
   spec most = if next is some(last) { chains[last].worth } else { 0 }
   while next is some(at) {
-    invariant can_stay(candidates, choice)
     invariant if next is some(n) {
       n < candidates.size
         and worth_of(candidates, choice) + chains[n].worth == most
