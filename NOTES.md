@@ -4,13 +4,14 @@
 - **Does a document that moves get a new tab number?** The spec gives in-between numbers only to newcomers, so a document keeps its number for life, and "Tab 12" in someone's notes stays true. After a reordering the tabs are out of sequence, so every edition has a contents list.
 - **May a sheet relabel a whole binder?** The spec asks for the fewest documents moved, so it does. If two volumes change places, the holder changes two labels and moves no documents. A divider is moved in place of a document for the same reason.
 - **Is a corrected copy "another document"?** It's taken to be the same one, so a new version keeps its tab number. The program can't tell if someone renames a document and revises it into a different one.
+- **What if a divider is moved without all of its documents?** That happens when one is put back after its section was picked up, or when a volume moves and its last section runs on into the next. Those documents stay where they are and join the section in front of them, as when a divider is removed.
 
 ## Rules that must always hold
 1. If I follow my sheet, my binders are exactly the current edition, whichever edition I had.
 2. No other way of getting there would have me move fewer documents.
 3. A tab number that was issued means the same document for ever, even after that document is pulled.
 4. Every document is whole and in one volume, and no volume that's issued is thicker than its binder.
-5. Rearranging never loses a document, or doubles one.
+5. Rearranging never loses a document, or doubles one. The rows that I didn't pick keep their order, and keep their section unless I moved its divider.
 6. The printing list has exactly what the sheets tell their holders to insert.
 7. Nothing goes to the printer that the program could forget: an edition is saved before its sheets are written, and never changes afterwards.
 
@@ -23,6 +24,7 @@
 - An outline may be too thick while it's being worked on, but can't be printed. A document that's thicker than a binder needs bigger binders.
 - When a volume is split, what's left over goes to the front of the next volume if it all fits there, and otherwise starts a new one.
 - A section can run on into the next volume, with no second divider. Removing a divider or a volume's heading leaves its documents where they are.
+- Rows that include a divider land only at the end of a section, so they never take over another's documents. A volume that has a divider therefore steps past a whole section that runs over several volumes.
 - No two sections, and no two holders, have the same name, whatever its capitals.
 - Renaming a section replaces its divider. Renaming a document changes only the contents list.
 - Printing issues an edition but doesn't change what anyone holds. The user records that once a binder is really updated.

@@ -164,21 +164,30 @@ pub fn Outline.family(self, at: Size) -> List<Size> {
   members
 }
 
-// Whether a row like `moved` could go just before the row at `gap`, without taking over documents
-// that belong to another section or volume.
-fn Outline.is_gap_for(self, moved: Row, gap: Size) -> Bool {
-  match moved {
-    :volume => @rows.get(gap) is none | some(:volume)
-    :item(:divider(_)) => {
-      gap > 0 and @rows[gap..].first_where(row => row is :item(_)) is not some(:item(:document(_)))
-    }
-    :item(:document(_)) => gap > 0
-  }
+// Whether the chosen rows, which begin with `first`, could go just before the row at `gap` without
+// taking over documents that belong to another section or volume.
+fn Outline.is_gap_for(self, chosen: Set<Size>, first: Row, gap: Size) -> Bool {
+  is_open = if first is :volume { @rows.get(gap) is none | some(:volume) } else { gap > 0 }
+  is_open and not (@leads_to_document(chosen, gap) and @has_divider(chosen))
 }
 
-fn Outline.next_gap_for(self, moved: Row, start: Size) -> Size? {
+// Whether a document that isn't chosen comes after the gap, before any divider does.
+fn Outline.leads_to_document(self, chosen: Set<Size>, gap: Size) -> Bool {
+  for at in gap..@rows.size {
+    if @rows[at] is :item(:divider(_)) { return false }
+    if @rows[at] is :item(:document(_)) and not chosen.has(at) { return true }
+  }
+
+  false
+}
+
+fn Outline.has_divider(self, chosen: Set<Size>) -> Bool {
+  chosen.any(at => @rows.get(at) is some(:item(:divider(_))))
+}
+
+fn Outline.next_gap_for(self, chosen: Set<Size>, first: Row, start: Size) -> Size? {
   for gap in start..=@rows.size {
-    if @is_gap_for(moved, gap) { return gap }
+    if @is_gap_for(chosen, first, gap) { return gap }
   }
 
   none
@@ -203,14 +212,14 @@ fn Outline.gather(edit self, chosen: Set<Size>, gap: Size) -> Size {
   before.size
 }
 
-// Moves the chosen documents and dividers to just after a row, or if they begin with a divider, to
-// the end of the section there. Returns where they begin.
+// Moves the chosen documents and dividers to just after a row, or if there's a divider among them,
+// to the end of the section there. Returns where they begin.
 pub fn Outline.move_after(edit self, chosen: Set<Size>, at: Size) -> Size {
   require at < @rows.size
   claim is_permutation(@rows, old @rows)
 
   first = chosen.keys().min() else return at
-  gap = @next_gap_for(@rows[first], at + 1) else panic("anything can go at the end")
+  gap = @next_gap_for(chosen, @rows[first], at + 1) else panic("anything can go at the end")
   @gather(chosen, gap)
 }
 
@@ -219,8 +228,9 @@ pub fn Outline.move_up(edit self, at: Size) -> Size {
   require at < @rows.size
   claim is_permutation(@rows, old @rows)
 
+  chosen = Set.of(@family(at))
   for gap in reverse 0..at {
-    if @is_gap_for(@rows[at], gap) { return @gather(Set.of(@family(at)), gap) }
+    if @is_gap_for(chosen, @rows[at], gap) { return @gather(chosen, gap) }
   }
 
   at
@@ -232,8 +242,9 @@ pub fn Outline.move_down(edit self, at: Size) -> Size {
 
   members = @family(at)
   last = members.last() else panic("a row is in its own family")
-  gap = @next_gap_for(@rows[at], last + 2) else return at
-  @gather(Set.of(members), gap)
+  chosen = Set.of(members)
+  gap = @next_gap_for(chosen, @rows[at], last + 2) else return at
+  @gather(chosen, gap)
 }
 
 // Pages are printed on one side, and a tab or a divider is as thick as a sheet.

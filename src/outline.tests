@@ -60,6 +60,19 @@ test "a section that's dropped inside another lands after it" {
   expect draft.move_after(Set.of([1, 2]), 3) == 4 and sketch_of(draft) == "B 2 3 A 1 C"
 }
 
+test "a section that's dropped behind a loose document takes over nothing" {
+  var draft = outline_of("1 A 2 B 3 4")
+  _ = draft.move_after(Set.of([1, 2, 3]), 5)
+  expect sketch_of(draft) == "B 3 4 1 A 2"
+}
+
+test "a volume that has a divider doesn't land in the middle of another section" {
+  expect up("A 1 | 2 | B 3", 5) == ("B 3 | A 1 | 2", 0)
+  expect down("A 1 | B 2 | 3", 0) == ("B 2 | 3 | A 1", 5)
+  expect up("A 1 | 2 | 3", 5) == ("A 1 | 3 | 2", 3)
+  expect up("A 1 | | 2 B 3", 4) == ("A 1 | 2 B 3 |", 3)
+}
+
 test "removing a divider or a volume leaves its documents" {
   var draft = outline_of("| 1 | A 2")
   draft.remove(4)

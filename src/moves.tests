@@ -1,0 +1,78 @@
+// Tries every move on every small outline, and looks at what became of the rows that weren't
+// picked.
+import ./outline { Outline, Row }
+import ./sketch { outline_of }
+
+// Returns every outline that has this many rows after its first.
+fn outlines(size: Size) -> List<Outline> {
+  var sketches: List<Text> = [""]
+  for at in 0..size {
+    sketches = sketches.flat_map(start => ["{start} |", "{start} S{at}", "{start} {at}"])
+  }
+
+  sketches.map(sketch => outline_of(sketch))
+}
+
+fn section_of(rows: [Row], row: Row) -> Row? {
+  ahead = rows[..rows.find(row) else panic("a row was lost")]
+  copy ahead.last_where(other => other is :item(:divider(_)))
+}
+
+fn expect_only_moved(before: Outline, after: Outline, chosen: [Size], start: Size) {
+  picked = chosen.map(at => copy before.rows[at])
+  var others = copy before.rows
+  for at in reverse chosen { others.remove(at) }
+  expect after.rows == others[..start] + picked + others[start..]
+
+  for row in others.filter(row => row is :item(:document(_))) {
+    section = section_of(before.rows, row)
+    if not (section is some(divider) and picked.has(divider)) {
+      expect section_of(after.rows, row) == section
+    }
+  }
+}
+
+test "carrying a row disturbs no other" {
+  is_up = each(true, false)
+  for before in outlines(each(0..=6)) {
+    for at, row in before.rows {
+      var after = copy before
+      start = if is_up { after.move_up(at) } else { after.move_down(at) }
+      expect if is_up { start <= at } else { start >= at }
+      if start == at {
+        expect after == before
+      } else {
+        expect_only_moved(before, after, before.family(at), start)
+      }
+
+      if row is :volume {
+        expect before.volumes().all(items => after.volumes().has(items))
+      } else if row is :item(:document(_)) {
+        expect start == if is_up { max(at - 1, 1) } else { min(at + 1, before.rows.size - 1) }
+      }
+    }
+  }
+}
+
+test "dropping any rows anywhere disturbs no other" {
+  for before in outlines(each(1..=5)) {
+    var choices: List<List<Size>> = [[]]
+    for at, row in before.rows {
+      if row is :item(_) { choices += choices.map(choice => choice + [at]) }
+    }
+
+    for chosen in choices[1..] {
+      for at in 0..before.rows.size {
+        var after = copy before
+        start = after.move_after(Set.of(chosen), at)
+        expect_only_moved(before, after, chosen, start)
+
+        just_below = at + 1 - chosen.count(member => member <= at)
+        expect start >= just_below
+        if chosen.all(member => before.rows[member] is :item(:document(_))) {
+          expect start == just_below
+        }
+      }
+    }
+  }
+}
