@@ -34,9 +34,38 @@ pub type Outline { pub readonly rows: List<Row> = [:volume], pub capacity: Sheet
 
 pub Outline is Json
 
+// Whether these are the same document, in whatever versions, or the same divider.
+pub spec fn is_same(one: Row, other: Row) -> Bool {
+  match (one, other) {
+    (:item(:document(a)), :item(:document(b))) => a.id == b.id
+    (:item(:divider(a)), :item(:divider(b))) => a == b
+    else => false
+  }
+}
+
+pub spec fn has_nothing_twice(rows: [Row]) -> Bool {
+  every later in 0..rows.size {
+    every at in 0..later { not is_same(rows[at], rows[later]) }
+  }
+}
+
+// This is the guard that runs whenever the rows change, and when a case is read.
 fn is_well_formed(rows: [Row]) -> Bool {
+  claim result == (rows.first() is some(:volume) and has_nothing_twice(rows))
+
   var ids = Set<DocumentId>(), names = Set<Text>()
+  spec var at = 0
   for row in rows {
+    invariant has_nothing_twice(rows[..at])
+    invariant every id: DocumentId {
+      ids.has(id)
+        == any seen in rows[..at] { seen is :item(:document(document)) and document.id == id }
+    }
+
+    invariant every name: Text {
+      names.has(name) == any seen in rows[..at] { seen is :item(:divider(other)) and other == name }
+    }
+
     is_first = match row {
       :volume => true
       :item(:divider(name)) => names.add(name)
@@ -44,6 +73,7 @@ fn is_well_formed(rows: [Row]) -> Bool {
     }
 
     if not is_first { return false }
+    spec at += 1
   }
 
   rows.first() is some(:volume)
@@ -59,15 +89,33 @@ spec fn items_in(rows: [Row]) -> [Item] {
   rows.flat_map(row => if row is :item(item) { [item] } else { [] })
 }
 
+// No document or divider is in two volumes, or in two places in one.
+pub spec fn is_each_once(volumes: [List<Item>]) -> Bool {
+  every volume, items in volumes {
+    every place, item in items {
+      every other_volume, others in volumes {
+        every other_place, other in others {
+          if is_same(:item(item), :item(other)) { volume == other_volume and place == other_place }
+        }
+      }
+    }
+  }
+}
+
 // Returns what's in each volume, from front to back.
 pub fn Outline.volumes(self) -> List<List<Item>> {
   // Each item is in just one volume, whole and in its order.
   claim result.flat_map(items => items) == items_in(@rows)
   claim result.size == @rows.count(row => row is :volume)
+  claim is_each_once(result)
 
   var found = List<List<Item>>()
   for at, row in @rows {
     invariant found.flat_map(items => items) == items_in(@rows[..at])
+    invariant is_each_once(found)
+    invariant every items in found {
+      every item in items { @rows[..at].has(:item(item)) }
+    }
 
     match row {
       :volume => found.push([])
