@@ -2,15 +2,22 @@
 // sheets.
 import random
 import ./cases { Case }
+import ./paralegal { Paralegal }
 import ./packet { Packet }
 import ./sketch { outline_of, random_sketch, sketch_of, today }
 
 // Each item is known by its printed line, such as "Tab 3, Paper 7 (8 pages)".
 type Binder { room: Int, items: List<Text> = [] }
-type Clerk { shelf: Map<Int, Binder> = Map(), table: List<List<Text>> = [] }
+
+type Clerk {
+  shelf: Map<Int, Binder> = Map(),
+  table: List<List<Text>> = [],
+  // The text that's behind each tab, which no sheet shows.
+  texts: Map<Text, Int> = Map(),
+}
 
 // What came back from the printer, for everyone.
-type Supplies { copies: Map<Text, Int> = Map(), binders: Int = 0 }
+type Supplies { copies: Map<Text, Int> = Map(), texts: Map<Text, Int> = Map(), binders: Int = 0 }
 
 fn numbers_in(line: Str) -> List<Int> {
   line.words().filter_map(word => word.trim_chars(ascii_set(",:()")).to_int())
@@ -96,6 +103,7 @@ fn Clerk.file_items(edit self, tasks: [Text], edit supplies: Supplies) {
     var items = List<Text>()
     if task.strip_prefix("+ ") is some(item) {
       supplies.copies[item] -= 1
+      if supplies.texts.get(label(item)) is some(text) { @texts[label(item)] = text }
       items.push(item)
     } else {
       volume = numbers_in(after(task, "Volume"))[0]
@@ -116,6 +124,30 @@ fn Clerk.file_items(edit self, tasks: [Text], edit supplies: Supplies) {
   }
 }
 
+// Checks the binders against a new contents list, which may give the same paper another title.
+fn Clerk.read_contents(edit self, contents: Str) {
+  volumes = contents.split_text("\n\n").list()[1..]
+  expect volumes.size == @shelf.size
+  for at, volume in volumes {
+    listed = volume.lines()[1..].map(line => {
+      words = line.words().list()
+      if line.starts_with("    Tab") {
+        "Tab {words[1]}, {words[2..].join(" ")}"
+      } else {
+        "divider \"{line.trim()}\""
+      }
+    })
+
+    edit binder = @shelf[at + 1]
+    expect binder.items.map(item => untitled(item)) == listed.map(item => untitled(item))
+    binder.items = listed
+  }
+}
+
+fn untitled(item: Str) -> Text {
+  "{label(item)} {item.cut_text(", version").1 else ""} {pages(item)}"
+}
+
 fn Clerk.sketch(self) -> Text {
   var words = List<Text>()
   for number in 1..=@shelf.size {
@@ -132,6 +164,10 @@ fn Clerk.sketch(self) -> Text {
   words.join(" ")
 }
 
+fn total_of(list: Str, noun: Str) -> Int {
+  tasks_under(list, "IN ALL").filter(task => task.contains(noun)).sum(task => numbers_in(task)[0])
+}
+
 fn print_supplies(list: Str) -> Supplies {
   var supplies = Supplies {}
   for task in tasks_under(list, "PRINT") {
@@ -140,6 +176,13 @@ fn print_supplies(list: Str) -> Supplies {
 
   for task in tasks_under(list, "IN ALL") {
     if task.contains("binder") { supplies.binders = numbers_in(task)[0] }
+  }
+
+  lines = supplies.copies.entry_list()
+  expect total_of(list, "page") == lines.sum(line => line.value * pages(line.key))
+  for noun in ["tab", "divider"] {
+    expect total_of(list, noun)
+      == lines.filter(line => line.key.lower_ascii().starts_with(noun)).sum(line => line.value)
   }
 
   supplies
@@ -174,6 +217,36 @@ test "following the sheets gives the current edition, and uses up just what was 
       if rng.below(2) == 0 {
         clerks[at] = clerk
         case.record_edition(at, case.editions.size)
+      }
+    }
+
+    expect supplies.copies.all((_, left) => left == 0) and supplies.binders == 0
+  }
+}
+
+test "nobody keeps stale paper, whatever is revised, renamed, pulled, restored or undone" (
+  seed: u64,
+) {
+  var rng = random.new(seed), paralegal = Paralegal(["Ann", "Bo", "Cy"], 3)
+  var clerks = List.filled(3, Clerk {})
+  for _ in 0..10 {
+    for _ in 0..rng.below(10) { paralegal.do_anything(edit rng) }
+    paralegal.issue()
+    case = copy paralegal.app.case.value
+    made = Packet(case, case.register)
+    var supplies = print_supplies(made.printing_list.text())
+    for document in case.draft.documents() {
+      supplies.texts["Tab {case.register.tab_of(document.id)}"] = paralegal.texts[document.id]
+    }
+
+    for at, sheet in made.sheets {
+      var clerk = copy clerks[at]
+      if sheet is some(page) { clerk.follow(page.text(), edit supplies) }
+      clerk.read_contents(made.contents.text())
+      for tab, text in supplies.texts { expect clerk.texts[tab] == text }
+      if rng.below(3) == 0 {
+        clerks[at] = clerk
+        paralegal.record_update(at)
       }
     }
 
