@@ -1,5 +1,6 @@
 import random
-import ./sketch { outline_of, random_sketch }
+import ./outline { Document }
+import ./sketch { outline_of, random_sketch, row_of }
 
 fn plan_for(held: Str, wanted: Str) -> Plan {
   between(outline_of(held).volumes(), outline_of(wanted).volumes())
@@ -87,4 +88,92 @@ test "no other way moves fewer documents" (seed: u64) {
     wanted = random_sketch(edit rng)
     expect moved_documents(plan_for(held, wanted)) == fewest_moves(held, wanted)
   }
+}
+
+// A second model, for cases too large to try every subset. It tries every way to give out the old
+// binders, and keeps the longest run of documents that's in the same order before and after.
+fn most_kept(held: [List<Document>], wanted: [List<Document>]) -> Int {
+  [volume, ..] = wanted else return 0
+  var most = most_kept(held, wanted[1..])
+  for at, binder in held {
+    kept = longest_in_common(binder, volume)
+    if kept > 0 {
+      most = max(most, kept + most_kept(held[..at] + held[at + 1..], wanted[1..]))
+    }
+  }
+
+  most
+}
+
+fn longest_in_common(before: [Document], after: [Document]) -> Int {
+  var longest = List.filled(before.size + 1, List.filled(after.size + 1, 0))
+  for i, one in before {
+    for j, other in after {
+      longest[i + 1][j + 1] = if is_same_copy(one, other) {
+        longest[i][j] + 1
+      } else {
+        max(longest[i][j + 1], longest[i + 1][j])
+      }
+    }
+  }
+
+  longest[before.size][after.size]
+}
+
+fn is_same_copy(one: Document, other: Document) -> Bool {
+  Document { ..one, title: other.title } == other
+}
+
+fn documents_in(items: [Item]) -> List<Document> {
+  items.filter_map(item => if item is :document(document) { document } else { none })
+}
+
+// Puts each item at a random place in one of up to six volumes.
+fn deal(items: [Item], edit rng: random.Rng) -> List<List<Item>> {
+  var volumes = List.filled(1 + rng.below(6), List<Item>())
+  for item in items {
+    edit volume = volumes[rng.below(volumes.size)]
+    volume.insert(rng.below(volume.size + 1), item)
+  }
+
+  volumes
+}
+
+// Revises, renames or pulls some of the items, and carries runs of them elsewhere.
+fn rework(held: [List<Item>], edit rng: random.Rng) -> List<List<Item>> {
+  var volumes = held.map(items => items.filter_map(item => match (item, rng.below(16)) {
+    (_, 0) => none
+    (:divider(name), 1) => some(Item.divider("{name}, renamed"))
+    (:document(document), 1) => :document(Document { ..document, title: "Renamed" })
+    (:document(document), 2) => :document(Document { ..document, version: 2 })
+    (:document(document), 3) => :document(Document { ..document, pages: 2 })
+    else => item
+  }))
+
+  volumes.insert(rng.below(volumes.size + 1), [])
+  for _ in 0..rng.below(20) {
+    edit from = volumes[rng.below(volumes.size)]
+    run = from.split_off(rng.below(from.size + 1))
+    edit to = volumes[rng.below(volumes.size)]
+    behind = to.split_off(rng.below(to.size + 1))
+    to += run + behind
+  }
+
+  volumes
+}
+
+test "no other way moves fewer of forty documents, when some are revised or renamed" (seed: u64) {
+  var rng = random.new(seed)
+  rows = List.filled_by(52, at => row_of(if at < 40 { "{at}" } else { "S{at}" }))
+  held = deal(rows.filter_map(row => if row is :item(item) { item } else { none }), edit rng)
+  var wanted = rework(held, edit rng)
+  if rng.below(3) == 0 { wanted = deal(wanted.flatten(), edit rng) }
+
+  steps = between(held, wanted)
+  (before, after) =
+    (held.map(items => documents_in(items)), wanted.map(items => documents_in(items)))
+  usable =
+    after.flatten().count(document => before.flatten().any(had => is_same_copy(had, document)))
+  expect moved_documents(steps) == usable - most_kept(before, after)
+  expect documents_in(steps.pulls.map(pull => pull.1)).size == 40 - usable
 }
