@@ -1,6 +1,6 @@
 // Works out the steps that turn one set of binders into another. Volumes are counted from 0 here.
-import graph
 import ./outline { Item, Paper }
+import ./pairing { best_pairing }
 import ./staying { Candidate, best_choice }
 
 // Items that are next to each other in one of the volumes that the holder has now.
@@ -76,13 +76,12 @@ fn choose_binders(
   choices = candidates.map(pair => best_choice(pair).map(at => pair[at]))
   var gains = choices.map(choice => choice.sum(candidate => Int(candidate.worth)))
   for same in 0..min(wanted.size, columns) { gains[same * columns + same] += 1 }
-  largest = gains.max() else 0
-  assigned = graph.min_cost_assignment(wanted.size, columns, gains.map(gain => u32(largest - gain)))
+  binders =
+    best_pairing(List.filled_by(wanted.size, volume => copy gains.chunk(volume, columns)), columns)
 
-  var binders = List<Size?>.filled(wanted.size, none), stayers = Set<Paper>()
-  for volume, column in assigned {
-    binder = Size(column else continue)
-    binders[volume] = binder
+  var stayers = Set<Paper>()
+  for volume, given in binders {
+    binder = given else continue
     for kept in choices[volume * columns + binder] {
       stayers.add(wanted[volume][kept.place].paper())
     }
