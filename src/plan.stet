@@ -1,7 +1,7 @@
 // Works out the steps that turn one set of binders into another. Volumes are counted from 0 here.
-import ./outline { Item, Paper }
-import ./pairing { best_pairing }
-import ./staying { Candidate, best_choice }
+import ./keeping { keep_most }
+import ./outline { Item, Paper, is_each_once }
+import ./spots { Spot, no_paper_is_twice, pulling_adds_nothing, spots }
 
 // Items that are next to each other in one of the volumes that the holder has now.
 pub data Bundle { volume: Size, items: List<Item> } where not items.is_empty()
@@ -21,73 +21,35 @@ pub data Plan {
   placements: List<Placement>,
 }
 
-data Spot { volume: Size, place: Size }
-
 pub fn between(held: [List<Item>], wanted: [List<Item>]) -> Plan {
+  proved require is_each_once(held) and is_each_once(wanted)
   claim leads_to(held, result, wanted)
 
+  proof no_paper_is_twice(held)
+  proof no_paper_is_twice(wanted)
   targets = spots(wanted)
-  var pulls = List<(Size, Item)>(), survivors = List<List<Item>>()
+  survivors = held.map(items => items.filter(item => targets.has(item.paper())))
+  proof pulling_adds_nothing(held, survivors, targets)
+  var pulls = List<(Size, Item)>()
   for volume, items in held {
-    survivors.push(items.filter(item => targets.has(item.paper())))
     for item in items {
       if not targets.has(item.paper()) { pulls.push((volume, item)) }
     }
   }
 
-  (binders, stayers) = choose_binders(survivors, wanted, targets)
+  keeping = keep_most(held, wanted, targets)
+  stayers = Set.of(keeping.papers.flatten())
   origins = spots(survivors)
   placements = place_the_rest(wanted, stayers, origins)
-  steps = Plan { pulls, lifts: lifts_for(placements, survivors, origins), binders, placements }
+  steps = Plan {
+    pulls,
+    lifts: lifts_for(placements, survivors, origins),
+    binders: keeping.binders,
+    placements,
+  }
+
   if not leads_to(held, steps, wanted) { panic("the plan doesn't give the new edition") }
   steps
-}
-
-fn spots(volumes: [List<Item>]) -> Map<Paper, Spot> {
-  var found = Map<Paper, Spot>()
-  for volume, items in volumes {
-    for place, item in items { found[item.paper()] = Spot { volume, place } }
-  }
-
-  found
-}
-
-// Pairs old binders with new volumes so that the most can stay, and returns what does. A divider
-// that stays is worth 1, and so is a label. A document is worth more than all of those together.
-fn choose_binders(
-  survivors: [List<Item>],
-  wanted: [List<Item>],
-  targets: Map<Paper, Spot>,
-) -> (List<Size?>, Set<Paper>) {
-  dividers = survivors.sum(items => items.count(item => item is :divider(_)))
-  document_worth = u32(dividers + wanted.size + 1)
-
-  // These have a row for each new volume, and a column for each old one.
-  columns = survivors.size
-  var candidates = List.filled(wanted.size * columns, List<Candidate>())
-  for binder, items in survivors {
-    for item in items {
-      Spot { volume, place } = targets[item.paper()]
-      worth = if item is :document(_) { document_worth } else { 1 }
-      candidates[volume * columns + binder].push(Candidate { place, worth })
-    }
-  }
-
-  choices = candidates.map(pair => best_choice(pair).map(at => pair[at]))
-  var gains = choices.map(choice => choice.sum(candidate => Int(candidate.worth)))
-  for same in 0..min(wanted.size, columns) { gains[same * columns + same] += 1 }
-  binders =
-    best_pairing(List.filled_by(wanted.size, volume => copy gains.chunk(volume, columns)), columns)
-
-  var stayers = Set<Paper>()
-  for volume, given in binders {
-    binder = given else continue
-    for kept in choices[volume * columns + binder] {
-      stayers.add(wanted[volume][kept.place].paper())
-    }
-  }
-
-  (binders, stayers)
 }
 
 // Goes from front to back, so each placement follows something that's already where it belongs.

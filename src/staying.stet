@@ -5,13 +5,13 @@
 pub data Candidate { place: Size, worth: u32 }
 
 // A choice is a list of candidates' positions, from the back of the binder to the front.
-spec fn can_stay(candidates: [Candidate], choice: [Size]) -> Bool {
+pub spec fn can_stay(candidates: [Candidate], choice: [Size]) -> Bool {
   (every at in choice { at < candidates.size }) and every i in 1..choice.size {
     choice[i] < choice[i - 1] and candidates[choice[i]].place < candidates[choice[i - 1]].place
   }
 }
 
-spec fn worth_of(candidates: [Candidate], choice: [Size]) -> Int {
+pub spec fn worth_of(candidates: [Candidate], choice: [Size]) -> Int {
   choice.sum(at => candidates.get(at)?.worth else 0)
 }
 
