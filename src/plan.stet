@@ -1,7 +1,13 @@
 // Works out the steps that turn one set of binders into another. Volumes are counted from 0 here.
-import ./keeping { keep_most }
+part following, proofs/plan
+
+import ./keeping { Keeping, is_in_order, is_possible, keep_most, place_in, places_are_found }
 import ./outline { Item, Paper, is_each_once }
-import ./spots { Spot, no_paper_is_twice, pulling_adds_nothing, spots }
+import ./pairing { is_pairing }
+import ./spots {
+  Spot, are_survivors, has_no_paper_twice, is_distinct, locates, no_paper_is_twice, papers,
+  pulling_adds_nothing, spots,
+}
 
 // Items that are next to each other in one of the volumes that the holder has now.
 pub data Bundle { volume: Size, items: List<Item> } where not items.is_empty()
@@ -30,26 +36,54 @@ pub fn between(held: [List<Item>], wanted: [List<Item>]) -> Plan {
   targets = spots(wanted)
   survivors = held.map(items => items.filter(item => targets.has(item.paper())))
   proof pulling_adds_nothing(held, survivors, targets)
+  origins = spots(survivors)
+
+  keeping = keep_most(held, wanted, targets)
+  stayers = stayers_of(keeping)
+  placements = place_the_rest(wanted, stayers, origins)
+  lifts = lifts_for(placements, survivors, origins)
+  spec kept = keeping
+  steps = Plan { pulls: pulls_for(held, targets), lifts, binders: keeping.binders, placements }
+  proof steps_lead_there(steps, held, wanted, survivors, targets, origins, kept, stayers)
+  steps
+}
+
+fn stayers_of(keeping: Keeping) -> Set<Paper> {
+  claim are_stayers(result, keeping.papers)
+
+  var stayers = Set<Paper>()
+  for volume, kept in keeping.papers {
+    invariant are_stayers(stayers, keeping.papers[..volume])
+
+    stayers.extend(kept)
+  }
+
+  stayers
+}
+
+fn pulls_for(held: [List<Item>], targets: Map<Paper, Spot>) -> List<(Size, Item)> {
+  claim are_pulls(result, held, targets)
+
   var pulls = List<(Size, Item)>()
   for volume, items in held {
-    for item in items {
+    invariant are_pulls(pulls, held[..volume], targets)
+
+    proof nothing_is_pulled(papers(items), volume, pulls)
+    for place, item in items {
+      invariant every pull in pulls { pull.0 <= volume }
+      invariant every done in 0..volume {
+        after_pulls(papers(held[done]), done, pulls) == still_wanted(held[done], targets)
+      }
+
+      invariant after_pulls(papers(items), volume, pulls)
+        == still_wanted(items[..place], targets) + papers(items[place..])
+
+      proof one_is_pulled(items, place, targets)
       if not targets.has(item.paper()) { pulls.push((volume, item)) }
     }
   }
 
-  keeping = keep_most(held, wanted, targets)
-  stayers = Set.of(keeping.papers.flatten())
-  origins = spots(survivors)
-  placements = place_the_rest(wanted, stayers, origins)
-  steps = Plan {
-    pulls,
-    lifts: lifts_for(placements, survivors, origins),
-    binders: keeping.binders,
-    placements,
-  }
-
-  if not leads_to(held, steps, wanted) { panic("the plan doesn't give the new edition") }
-  steps
+  pulls
 }
 
 // Goes from front to back, so each placement follows something that's already where it belongs.
@@ -58,23 +92,72 @@ fn place_the_rest(
   stayers: Set<Paper>,
   origins: Map<Paper, Spot>,
 ) -> List<Placement> {
+  proved require has_no_paper_twice(wanted)
+  claim are_placements(result, wanted, stayers, origins)
+
   var placements = List<Placement>()
   for volume, items in wanted {
-    for place, item in items {
-      if stayers.has(item.paper()) { continue }
-      origin = origins.get(item.paper())
-      after = items.get(place - 1)
-      if after is some(previous)
-          and not stayers.has(previous.paper())
-          and go_together(origins.get(previous.paper()), origin) {
-        placements[placements.size - 1].items.push(item)
-      } else {
-        placements.push(Placement { volume, after, items: [item], is_move: origin is not none })
-      }
-    }
+    invariant are_placements(placements, wanted[..volume], stayers, origins)
+
+    more = placements_in(volume, items, stayers, origins)
+    proof volume_is_added(placements, more, wanted, volume, stayers, origins)
+    placements += more
   }
 
   placements
+}
+
+fn placements_in(
+  volume: Size,
+  items: [Item],
+  stayers: Set<Paper>,
+  origins: Map<Paper, Spot>,
+) -> List<Placement> {
+  proved require is_distinct(items)
+  claim fill(result, volume, items, items.size, stayers, origins)
+
+  var placements = List<Placement>(), start: Size = 0
+  while start < items.size {
+    invariant fill(placements, volume, items, start, stayers, origins)
+
+    if stayers.has(items[start].paper()) {
+      proof stayer_is_passed(placements, volume, items, start, stayers, origins)
+      start += 1
+      continue
+    }
+
+    end = step_end(items, start, stayers, origins)
+    is_move = origins.has(items[start].paper())
+    placement = Placement {
+      volume,
+      after: items.get(start - 1),
+      items: copy items[start..end],
+      is_move,
+    }
+
+    proof step_is_added(placements, placement, items, start, end, stayers, origins)
+    placements.push(placement)
+    start = end
+  }
+
+  placements
+}
+
+// Returns where the items end that share a step with the one at `start`.
+fn step_end(items: [Item], start: Size, stayers: Set<Paper>, origins: Map<Paper, Spot>) -> Size {
+  proved require start < items.size and not stayers.has(items[start].paper())
+  claim start < result <= items.size and is_one_step(items[start..result], stayers, origins)
+
+  var end = start + 1
+  while end < items.size
+      and not stayers.has(items[end].paper())
+      and go_together(origins.get(items[end - 1].paper()), origins.get(items[end].paper())) {
+    invariant start < end <= items.size and is_one_step(items[start..end], stayers, origins)
+
+    end += 1
+  }
+
+  end
 }
 
 // Two items share a step if both are new, or if they're neighbors already.
@@ -88,48 +171,27 @@ fn lifts_for(
   survivors: [List<Item>],
   origins: Map<Paper, Spot>,
 ) -> List<Bundle> {
-  starts = placements.filter(placement => placement.is_move).map(placement => {
-    spot = origins[placement.items[0].paper()]
-    (spot.volume, spot.place, placement.items.size)
-  })
-
-  starts.sorted().map(((volume, place, count)) => {
-    Bundle { volume, items: copy survivors[volume][place..place + count] }
-  })
-}
-
-fn papers(items: [Item]) -> List<Paper> { items.map(item => item.paper()) }
-
-// Carries out the steps as a holder would, and says whether that gives just what's wanted.
-pub fn leads_to(held: [List<Item>], steps: Plan, wanted: [List<Item>]) -> Bool {
-  follow(held, steps) == wanted.map(items => papers(items))
-}
-
-// Returns none if a step can't be done, or if any paper is left over.
-fn follow(held: [List<Item>], steps: Plan) -> List<List<Paper>>? {
-  var shelf = held.map(items => papers(items)), table = Set<List<Paper>>()
-  for (volume, item) in steps.pulls { shelf[volume].remove(try shelf[volume].find(item.paper())) }
-  for lift in steps.lifts {
-    bundle = papers(lift.items)
-    start = try shelf[lift.volume].find(bundle[0])
-    if shelf[lift.volume][start..].first_items(bundle.size) != bundle { return none }
-    shelf[lift.volume].remove_range(start, start + bundle.size)
-    table.add(bundle)
+  proved require locates(origins, survivors) and every placement in placements {
+    if placement.is_move { is_run(placement.items, origins) }
   }
 
-  var relabeled = List<List<Paper>>()
-  for binder in steps.binders {
-    relabeled.push(if binder is some(volume) { replace(edit shelf[volume], []) } else { [] })
+  claim are_lifts(result, placements, survivors)
+
+  var lifts = List<Bundle>()
+  for at, placement in placements {
+    invariant bundles_lifted(lifts) == bundles_moved(placements[..at])
+    invariant every lift in lifts { is_in_binder(lift, survivors) }
+
+    if not placement.is_move { continue }
+    Spot { volume, place } = origins[placement.items[0].paper()]
+    proof run_is_in_binder(placement.items, survivors, origins, volume, place)
+    lift = Bundle { volume, items: copy survivors[volume][place..place + placement.items.size] }
+    prove is_in_binder(lift, survivors)
+    lifts.push(lift)
   }
 
-  for placement in steps.placements {
-    bundle = papers(placement.items)
-    if placement.is_move and not table.swap_remove(bundle) { return none }
-    edit rings = relabeled[placement.volume]
-    start = if placement.after is some(item) { (try rings.find(item.paper())) + 1 } else { 0 }
-    behind = rings.split_off(start)
-    rings += bundle + behind
-  }
-
-  if table.is_empty() and shelf.all(left => left.is_empty()) { relabeled } else { none }
+  spec unordered = lifts
+  ordered = lifts.sorted_by(lift => (lift.volume, origins[lift.items[0].paper()].place))
+  proof permutation_map(ordered, unordered, lift => papers(lift.items))
+  ordered
 }

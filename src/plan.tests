@@ -2,8 +2,51 @@ import random
 import ./outline { Document }
 import ./sketch { outline_of, random_sketch, row_of }
 
+fn papers_of(items: [Item]) -> List<Paper> { items.map(item => item.paper()) }
+
+// Carries out the steps as a holder would, and says whether that gives just what's wanted.
+fn works(held: [List<Item>], steps: Plan, wanted: [List<Item>]) -> Bool {
+  follow(held, steps) == wanted.map(items => papers_of(items))
+}
+
+// Returns none if a step can't be done, or if any paper is left over.
+fn follow(held: [List<Item>], steps: Plan) -> List<List<Paper>>? {
+  var shelf = held.map(items => papers_of(items)), table = Set<List<Paper>>()
+  for (volume, item) in steps.pulls { shelf[volume].remove(try shelf[volume].find(item.paper())) }
+  for lift in steps.lifts {
+    bundle = papers_of(lift.items)
+    start = try shelf[lift.volume].find(bundle[0])
+    if shelf[lift.volume][start..].first_items(bundle.size) != bundle { return none }
+    shelf[lift.volume].remove_range(start, start + bundle.size)
+    table.add(bundle)
+  }
+
+  var relabeled = List<List<Paper>>()
+  for binder in steps.binders {
+    relabeled.push(if binder is some(volume) { replace(edit shelf[volume], []) } else { [] })
+  }
+
+  for placement in steps.placements {
+    bundle = papers_of(placement.items)
+    if placement.is_move and not table.swap_remove(bundle) { return none }
+    edit rings = relabeled[placement.volume]
+    start = if placement.after is some(item) { (try rings.find(item.paper())) + 1 } else { 0 }
+    behind = rings.split_off(start)
+    rings += bundle + behind
+  }
+
+  if table.is_empty() and shelf.all(left => left.is_empty()) { relabeled } else { none }
+}
+
+// `leads_to` is proved and never runs, so every plan here is also followed by this second model.
+fn checked_plan(held: [List<Item>], wanted: [List<Item>]) -> Plan {
+  steps = between(held, wanted)
+  expect works(held, steps, wanted)
+  steps
+}
+
 fn plan_for(held: Str, wanted: Str) -> Plan {
-  between(outline_of(held).volumes(), outline_of(wanted).volumes())
+  checked_plan(outline_of(held).volumes(), outline_of(wanted).volumes())
 }
 
 fn moved_documents(steps: Plan) -> Int {
@@ -38,7 +81,7 @@ test "where it spares nothing, a binder keeps its label" {
 }
 
 test "someone with no binders inserts everything" {
-  steps = between([], outline_of("A 1 | 2").volumes())
+  steps = checked_plan([], outline_of("A 1 | 2").volumes())
   expect steps.binders == [none, none] and steps.placements.map(step => step.items.size) == [2, 1]
 }
 
@@ -54,7 +97,7 @@ test "the check rejects a plan that has a step missing or wrong" {
     else => steps.placements[0].after = none
   }
 
-  expect not leads_to(held, steps, wanted)
+  expect not works(held, steps, wanted)
 }
 
 // The slow model. Some documents can all stay if, with the others out of the way, the same
@@ -169,7 +212,7 @@ test "no other way moves fewer of forty documents, when some are revised or rena
   var wanted = rework(held, edit rng)
   if rng.below(3) == 0 { wanted = deal(wanted.flatten(), edit rng) }
 
-  steps = between(held, wanted)
+  steps = checked_plan(held, wanted)
   (before, after) =
     (held.map(items => documents_in(items)), wanted.map(items => documents_in(items)))
   usable =
