@@ -1,5 +1,34 @@
-// What it means to follow a plan. Each of these returns none if a step can't be done.
+// What a plan promises, and what it means to follow one.
 part of plan
+
+// The steps give just what's wanted. They have only what the holder lacks printed, and no other way
+// of using the rest would move fewer documents.
+pub spec fn is_best_plan(held: [List<Item>], steps: Plan, wanted: [List<Item>]) -> Bool {
+  leads_to(held, steps, wanted)
+    and inserted(steps.placements) == lacking(held, wanted)
+    and every other: Keeping {
+      if is_possible(other, held, wanted) {
+        documents(moved(steps.placements)) <= moves_needed(other, held, wanted)
+      }
+    }
+}
+
+pub spec fn moved(placements: [Placement]) -> [Paper] {
+  placements.flat_map(placement => if placement.is_move { papers(placement.items) } else { [] })
+}
+
+pub spec fn inserted(placements: [Placement]) -> [Paper] {
+  placements.flat_map(placement => if placement.is_move { [] } else { papers(placement.items) })
+}
+
+pub spec fn lacking(held: [List<Item>], wanted: [List<Item>]) -> [Paper] {
+  all_papers(wanted).filter(paper => not has_paper(held, paper))
+}
+
+// A document that the holder has and still needs is either kept on its rings or moved.
+spec fn moves_needed(keeping: Keeping, held: [List<Item>], wanted: [List<Item>]) -> Int {
+  documents(all_papers(wanted).filter(paper => has_paper(held, paper))) - documents_kept(keeping)
+}
 
 // The steps can all be done, in order, and give just what's wanted with no paper left over.
 pub spec fn leads_to(held: [List<Item>], steps: Plan, wanted: [List<Item>]) -> Bool {
@@ -20,7 +49,8 @@ spec fn bundles_moved(placements: [Placement]) -> [List<Paper>] {
   placements.filter(placement => placement.is_move).map(placement => papers(placement.items))
 }
 
-// Returns what's in one of the old binders after the pulls and the lifts.
+// Returns what's in one of the old binders after the pulls and the lifts. This and the functions
+// below it return none if a step can't be done.
 spec fn left_in(held: [List<Item>], steps: Plan, binder: Int) -> [Paper]? {
   after_lifts(
     try after_pulls(papers(try held.get(binder)), binder, steps.pulls),

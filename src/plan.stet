@@ -1,12 +1,15 @@
 // Works out the steps that turn one set of binders into another. Volumes are counted from 0 here.
 part following, proofs/plan
 
-import ./keeping { Keeping, is_in_order, is_possible, keep_most, place_in, places_are_found }
+import ./keeping {
+  Keeping, documents, documents_kept, is_in_order, is_possible, keep_most, place_in,
+  places_are_found,
+}
 import ./outline { Item, Paper, is_each_once }
 import ./pairing { is_pairing }
 import ./spots {
-  Spot, are_survivors, has_no_paper_twice, is_distinct, locates, no_paper_is_twice, papers,
-  pulling_adds_nothing, spots,
+  Spot, all_papers, are_survivors, each_counts_once, has_paper, has_no_paper_twice, is_distinct,
+  locates, no_paper_is_twice, papers, pulling_adds_nothing, spots,
 }
 
 // Items that are next to each other in one of the volumes that the holder has now.
@@ -29,7 +32,7 @@ pub data Plan {
 
 pub fn between(held: [List<Item>], wanted: [List<Item>]) -> Plan {
   proved require is_each_once(held) and is_each_once(wanted)
-  claim leads_to(held, result, wanted)
+  claim is_best_plan(held, result, wanted)
 
   proof no_paper_is_twice(held)
   proof no_paper_is_twice(wanted)
@@ -45,6 +48,9 @@ pub fn between(held: [List<Item>], wanted: [List<Item>]) -> Plan {
   spec kept = keeping
   steps = Plan { pulls: pulls_for(held, targets), lifts, binders: keeping.binders, placements }
   proof steps_lead_there(steps, held, wanted, survivors, targets, origins, kept, stayers)
+  proof the_rest_is_placed(
+    steps.placements, held, wanted, survivors, targets, origins, kept, stayers,
+  )
   steps
 }
 

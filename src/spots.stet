@@ -26,6 +26,37 @@ pub proof fn no_paper_is_twice(volumes: [List<Item>]) {
   claim has_no_paper_twice(volumes)
 }
 
+proof fn distinct_counts_once(items: [Item], paper: Paper) {
+  require is_distinct(items)
+  claim papers(items).count_of(paper) <= 1
+
+  if items.size > 0 { distinct_counts_once(items[..items.size - 1], paper) }
+}
+
+pub spec fn all_papers(volumes: [List<Item>]) -> [Paper] {
+  papers(volumes.flat_map(items => items))
+}
+
+pub spec fn has_paper(volumes: [List<Item>], paper: Paper) -> Bool {
+  any items in volumes {
+    any item in items { item.paper() == paper }
+  }
+}
+
+pub proof fn each_counts_once(volumes: [List<Item>], paper: Paper) {
+  require has_no_paper_twice(volumes)
+  claim all_papers(volumes).count_of(paper) == if has_paper(volumes, paper) { 1 } else { 0 }
+
+  if volumes.last() is some(items) {
+    earlier = volumes[..volumes.size - 1]
+    each_counts_once(earlier, paper)
+    distinct_counts_once(items, paper)
+    prove all_papers(volumes) == all_papers(earlier) + papers(items)
+    prove has_paper(volumes, paper) == (has_paper(earlier, paper) or papers(items).has(paper))
+    prove not (has_paper(earlier, paper) and papers(items).has(paper))
+  }
+}
+
 proof fn filter_is_distinct(items: [Item], targets: Map<Paper, Spot>) {
   require is_distinct(items)
   claim is_distinct(items.filter(item => targets.has(item.paper())))

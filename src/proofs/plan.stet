@@ -84,14 +84,6 @@ spec fn arriving(items: [Item], stayers: Set<Paper>, origins: Map<Paper, Spot>) 
   papers(items).filter(paper => not stayers.has(paper) and not origins.has(paper))
 }
 
-pub spec fn moved(placements: [Placement]) -> [Paper] {
-  placements.flat_map(placement => if placement.is_move { papers(placement.items) } else { [] })
-}
-
-pub spec fn inserted(placements: [Placement]) -> [Paper] {
-  placements.flat_map(placement => if placement.is_move { [] } else { papers(placement.items) })
-}
-
 // The placements complete one volume as far as `end`.
 spec fn fill(
   placements: [Placement],
@@ -370,37 +362,6 @@ proof fn lifts_come_out(survivors: [List<Item>], binder: Int, lifts: [Bundle]) {
   }
 }
 
-proof fn distinct_counts_once(items: [Item], paper: Paper) {
-  require is_distinct(items)
-  claim papers(items).count_of(paper) <= 1
-
-  if items.size > 0 { distinct_counts_once(items[..items.size - 1], paper) }
-}
-
-pub spec fn all_papers(volumes: [List<Item>]) -> [Paper] {
-  papers(volumes.flat_map(items => items))
-}
-
-pub spec fn has_paper(volumes: [List<Item>], paper: Paper) -> Bool {
-  any items in volumes {
-    any item in items { item.paper() == paper }
-  }
-}
-
-pub proof fn each_counts_once(volumes: [List<Item>], paper: Paper) {
-  require has_no_paper_twice(volumes)
-  claim all_papers(volumes).count_of(paper) == if has_paper(volumes, paper) { 1 } else { 0 }
-
-  if volumes.last() is some(items) {
-    earlier = volumes[..volumes.size - 1]
-    each_counts_once(earlier, paper)
-    distinct_counts_once(items, paper)
-    prove all_papers(volumes) == all_papers(earlier) + papers(items)
-    prove has_paper(volumes, paper) == (has_paper(earlier, paper) or papers(items).has(paper))
-    prove not (has_paper(earlier, paper) and papers(items).has(paper))
-  }
-}
-
 proof fn moves_add_up(placements: [Placement], paper: Paper) {
   claim bundles_moved(placements).sum(bundle => bundle.count_of(paper))
     == moved(placements).count_of(paper)
@@ -647,4 +608,97 @@ proof fn steps_lead_there(
       stayers_in_binder(held, wanted, keeping, stayers, binder, volume)
     }
   }
+}
+
+// What's printed, and how much is moved.
+
+proof fn origins_are_held(
+  held: [List<Item>],
+  survivors: [List<Item>],
+  targets: Map<Paper, Spot>,
+  origins: Map<Paper, Spot>,
+  paper: Paper,
+) {
+  require are_survivors(survivors, held, targets), locates(origins, survivors), targets.has(paper)
+  claim origins.has(paper) == has_paper(held, paper)
+
+  prove every volume, items in held {
+    every item in items {
+      if item.paper() == paper { survivors[volume].has(item) }
+    }
+  }
+
+  if origins.get(paper) is some(spot) {
+    prove held[spot.volume].has(survivors[spot.volume][spot.place])
+  }
+}
+
+proof fn stayers_add_up(wanted: [List<Item>], kept: [List<Paper>], stayers: Set<Paper>) {
+  require kept.size == wanted.size,
+    every volume, items in wanted { staying(items, stayers) == kept[volume] }
+  claim documents(all_papers(wanted).filter(paper => stayers.has(paper)))
+    == kept.sum(run => documents(run))
+
+  if wanted.last() is some(items) {
+    stayers_add_up(wanted[..wanted.size - 1], kept[..kept.size - 1], stayers)
+    prove all_papers(wanted) == all_papers(wanted[..wanted.size - 1]) + papers(items)
+  }
+}
+
+proof fn each_stays_or_moves(rings: [Paper], stayers: Set<Paper>, origins: Map<Paper, Spot>) {
+  require every paper in rings {
+    if stayers.has(paper) { origins.has(paper) }
+  }
+
+  claim documents(rings.filter(paper => origins.has(paper)))
+    == documents(rings.filter(paper => stayers.has(paper)))
+      + documents(rings.filter(paper => not stayers.has(paper) and origins.has(paper)))
+
+  if rings.size > 0 {
+    each_stays_or_moves(rings[..rings.size - 1], stayers, origins)
+  }
+}
+
+proof fn the_rest_is_placed(
+  placements: [Placement],
+  held: [List<Item>],
+  wanted: [List<Item>],
+  survivors: [List<Item>],
+  targets: Map<Paper, Spot>,
+  origins: Map<Paper, Spot>,
+  keeping: Keeping,
+  stayers: Set<Paper>,
+) {
+  require has_no_paper_twice(wanted),
+    are_survivors(survivors, held, targets),
+    locates(targets, wanted),
+    locates(origins, survivors)
+  require is_possible(keeping, held, wanted),
+    are_stayers(stayers, keeping.papers),
+    are_placements(placements, wanted, stayers, origins)
+  claim inserted(placements) == lacking(held, wanted)
+  claim documents(moved(placements)) == moves_needed(keeping, held, wanted)
+
+  all = all_papers(wanted)
+  prove every paper in all { targets.has(paper) } by { each_counts_once(wanted, paper) }
+  prove every paper in all { origins.has(paper) == has_paper(held, paper) } by {
+    origins_are_held(held, survivors, targets, origins, paper)
+  }
+
+  prove every paper in stayers { has_paper(held, paper) } by {
+    stayers_are_placed(held, wanted, keeping, stayers, paper)
+  }
+
+  filter_same(
+    all,
+    paper => not stayers.has(paper) and not origins.has(paper),
+    paper => not has_paper(held, paper),
+  )
+  filter_same(all, paper => origins.has(paper), paper => has_paper(held, paper))
+  prove every volume, items in wanted { staying(items, stayers) == keeping.papers[volume] } by {
+    stayers_in_volume(held, wanted, keeping, stayers, volume)
+  }
+
+  stayers_add_up(wanted, keeping.papers, stayers)
+  each_stays_or_moves(all, stayers, origins)
 }
