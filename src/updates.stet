@@ -1,24 +1,66 @@
 // What each holder has to do to reach the current outline.
 import ./cases { Case, Holder }
-import ./outline { Item }
-import ./plan { Plan }
+import ./outline { Item, is_each_once }
+import ./plan { Plan, is_best_plan }
 
 pub data Update { holder: Holder, held_volumes: Size, steps: Plan, needs_bigger_binders: Bool }
 
+// Returns what's in the binders of someone who has this edition.
+pub fn binders_of(case: Case, edition: Int?) -> List<List<Item>> {
+  require if edition is some(number) { 1 <= number <= case.editions.size }
+  claim if edition is some(number) {
+    result == case.editions[number - 1].outline.volumes()
+  } else {
+    result.is_empty()
+  }
+
+  claim is_each_once(result)
+
+  case.edition(edition else return []).outline.volumes()
+}
+
+// Each holder has the best plan from their own edition, unless that's the outline already.
+pub spec fn are_updates(each_holder: [Update?], case: Case) -> Bool {
+  each_holder.size <= case.holders.size
+    and every at, due in each_holder { is_update(due, case, case.holders[at]) }
+}
+
+pub spec fn is_update(due: Update?, case: Case, holder: Holder) -> Bool {
+  (if holder.edition is some(number) { 1 <= number <= case.editions.size })
+    and if due is some(update) {
+      update.holder == holder
+        and update.held_volumes == binders_of(case, holder.edition).size
+        and is_best_plan(binders_of(case, holder.edition), update.steps, case.draft.volumes())
+    } else {
+      holder.edition is some(number) and case.editions[number - 1].outline == case.draft
+    }
+}
+
 // Returns an update for each holder in turn, or none for one who has the current edition.
 pub fn for_holders(case: Case) -> List<Update?> {
+  claim result.size == case.holders.size and are_updates(result, case)
+
   current = case.current_number()
   wanted = case.draft.volumes()
-  var plans = Map<Int?, Plan>()
-  case.holders.map(holder => {
-    if holder.edition == current { return none }
-    var held = List<List<Item>>(), needs_bigger_binders = false
-    if holder.edition is some(number) {
-      held = case.edition(number).outline.volumes()
-      needs_bigger_binders = case.edition(number).outline.capacity < case.draft.capacity
+  var each_holder = List<Update?>(), plans = Map<Int?, Plan>()
+  for at, holder in case.holders {
+    invariant each_holder.size == at and are_updates(each_holder, case)
+    invariant every edition, steps in plans {
+      (if edition is some(number) { 1 <= number <= case.editions.size })
+        and is_best_plan(binders_of(case, edition), steps, wanted)
     }
 
+    if holder.edition == current {
+      each_holder.push(none)
+      continue
+    }
+
+    held = binders_of(case, holder.edition)
+    needs_bigger_binders =
+      holder.edition is some(number) and case.edition(number).outline.capacity < case.draft.capacity
     steps = plans.get_or_insert_by(holder.edition, () => plan.between(held, wanted))
-    some(Update { holder, held_volumes: held.size, steps, needs_bigger_binders })
-  })
+    each_holder.push(Update { holder, held_volumes: held.size, steps, needs_bigger_binders })
+  }
+
+  each_holder
 }
