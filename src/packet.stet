@@ -1,7 +1,8 @@
 // Everything that goes to the printer for the current edition.
 import ./cases { Case }
-import ./outline { Paper, thickness }
+import ./outline { thickness }
 import ./pages { Page }
+import ./printing { Job, jobs_for }
 import ./sheets
 import ./tabs { Register }
 import ./updates { Update }
@@ -17,8 +18,9 @@ pub data Packet {
 
 pub fn Packet.new(case: Case, register: Register) -> Packet {
   each_holder = updates.for_holders(case)
+  jobs = jobs_for(case, each_holder)
   Packet {
-    printing_list: printing_list(case, register, each_holder.filter_map(update => update)),
+    printing_list: printing_list(case, register, each_holder.filter_map(update => update), jobs),
     contents: contents(case, register),
     sheets: each_holder.map(due => due.map(update => sheets.sheet(case, register, update))),
     summaries: each_holder.map(due => due.map(update => summary(update.steps))),
@@ -31,7 +33,7 @@ pub fn Packet.text(self) -> Text {
   (parts + @sheets.filter_map(sheet => sheet?.text())).join("\x0c")
 }
 
-fn printing_list(case: Case, register: Register, due: [Update]) -> Page {
+fn printing_list(case: Case, register: Register, due: [Update], jobs: [Job]) -> Page {
   var page = Page(case.title, "Printing list for edition {case.current_number()}")
   if due.is_empty() {
     page.add("Nobody needs an update.")
@@ -39,21 +41,19 @@ fn printing_list(case: Case, register: Register, due: [Update]) -> Page {
   }
 
   page.add(due.map(update => "{update.holder.name}").join("; "), lead: "For: ")
-  copies = copies_needed(due)
-  if not copies.is_empty() {
+  if not jobs.is_empty() {
     page.add_heading("PRINT, on one side, with a tab for each document")
   }
 
   var page_count = 0, tab_count = 0, divider_count = 0
-  for row in case.draft.rows {
-    :item(item) = row else continue
-    count = copies.get(item.paper()) else continue
-    page.add(full_name(item, register), lead: "[ ] {count} x ")
+  for job in jobs {
+    Job { item, copies } = job
+    page.add(full_name(item, register), lead: "[ ] {copies} x ")
     match item {
-      :divider(_) => divider_count += count
+      :divider(_) => divider_count += copies
       :document(document) => {
-        page_count += count * document.pages
-        tab_count += count
+        page_count += copies * document.pages
+        tab_count += copies
       }
     }
   }
@@ -73,18 +73,6 @@ fn printing_list(case: Case, register: Register, due: [Update]) -> Page {
   }
 
   page
-}
-
-fn copies_needed(due: [Update]) -> Map<Paper, Int> {
-  var copies = Map<Paper, Int>()
-  for update in due {
-    for placement in update.steps.placements {
-      if placement.is_move { continue }
-      for item in placement.items { copies.increment(item.paper()) }
-    }
-  }
-
-  copies
 }
 
 fn binders_needed(update: Update) -> Int {
