@@ -14,6 +14,7 @@
 5. Rearranging never loses a document, or doubles one. The rows that I didn't pick keep their order, and keep their section unless I moved its divider.
 6. The printing list has exactly what the sheets tell their holders to insert.
 7. Nothing goes to the printer that the program could forget: an edition is saved before its sheets are written, and never changes afterwards.
+8. Two different printings of a document never share a version, so nobody is left with stale paper.
 
 ## Other rules
 - Tab numbers look like 12, 12.1 and 12.0.1. A newcomer after the last numbered document gets the next whole number. One between documents that are out of sequence is numbered after the one in front of it.
@@ -30,6 +31,8 @@
 - Printing issues an edition but doesn't change what anyone holds. The user records that once a binder is really updated.
 - Printing again with no changes rewrites that edition's file, for the holders who still need it.
 - Undo covers the outline and the binder size, back to the last edition that was issued or the start of the run.
+- A pulled document is restored as it was last issued, so a revision that was never issued has to be made again.
+- A case.json that was edited so that a document's version goes down, or has two page counts, isn't opened.
 - A case can be open in only one window.
 - Editions are dated in local time, or in UTC if the time zone can't be found.
 - If a save fails, the screen says so and it's tried again. If it still fails at the end, the case is printed to the terminal and the exit code is 1.

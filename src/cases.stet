@@ -5,6 +5,7 @@ import unicode
 import ./fields { Name, Refusal }
 import ./outline { Document, DocumentId, Outline, Row }
 import ./tabs { Register, keeps_tabs }
+import ./versions { are_in_order, is_new_version, last_issued }
 
 pub data Edition { date: time.Date, outline: Outline }
 
@@ -89,25 +90,17 @@ pub fn Case.unused_id(self) -> DocumentId {
   DocumentId(highest + 1)
 }
 
-// Returns every document that was ever issued, as it was in the last edition that had it.
-fn Case.last_issued(self) -> Map<DocumentId, Document> {
-  var found = Map<DocumentId, Document>()
-  for edition in @editions {
-    for document in edition.outline.documents() { found[document.id] = document }
-  }
-
-  found
-}
-
 // However often a document is revised between two editions, that's one new version.
 pub fn Case.next_version(self, id: DocumentId) -> Int {
-  (@last_issued().get(id)?.version else 0) + 1
+  claim if are_in_order(@editions) { is_new_version(id, result, @editions) }
+
+  (last_issued(@editions).get(id)?.version else 0) + 1
 }
 
 // Returns the documents that were issued and aren't in the outline now.
 pub fn Case.pulled(self) -> List<Document> {
   present = Set.of(@draft.documents().map(document => document.id))
-  @last_issued().values().filter(document => not present.has(document.id))
+  last_issued(@editions).values().filter(document => not present.has(document.id))
 }
 
 pub fn Case.add_holder(edit self, take name: Name) {

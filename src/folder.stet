@@ -3,13 +3,20 @@ import io
 import json
 import ./cases { Case }
 import ./packet { Packet }
+import ./versions
+
+pub data StaleVersion {}
 
 fn case_file(folder: Path) -> Path { "{folder}/case.json" }
 
 // A folder with no case in it begins a new one. A file that can't be read is left as it is.
 pub fn load(folder: Path) -> Case {
+  claim if succeeds { versions.is_sound(result) }
+
   bytes = io.read(case_file(folder)) catch io.Error { reason: :missing, .. } { return Case() }
-  json.decode_saved<Case>(bytes)
+  case = json.decode_saved<Case>(bytes)
+  if not versions.check(case) { fail StaleVersion {} }
+  case
 }
 
 pub fn save(folder: Path, case: Case) { io.save(case_file(folder), json.encode(case)) }

@@ -101,6 +101,10 @@ fn main() -> u8 {
       Failure(failure) => io.report(1, "binders: {failure.message}")
       io.Error(problem) => io.report(1, "binders: {problem}")
       json.Error(problem) => io.report(1, "binders: case.json isn't a valid case: {problem}")
+      folder.StaleVersion(_) => io.report(
+        1,
+        "binders: case.json isn't a valid case: a document's version is reused or goes down",
+      )
     }
   }
 

@@ -5,7 +5,7 @@ import server/scenarios {
   wait, write_file,
 }
 import ./cases { Case }
-import ./sketch { sketch_of }
+import ./sketch { case_of, sketch_of }
 
 fn screen(program: HostProcess) -> Text {
   var pane = tui.Pane.new(80, 24, 0)
@@ -105,6 +105,16 @@ test "a file that isn't a case is left alone" with scenarios {
     result = run_command("ames")
     expect result.exit_code == 1 and result.stderr.contains("isn't a valid case")
     expect read_file("ames/case.json") == "shopping list"
+  })
+}
+
+test "a case that was edited to give two printings one version is left alone" with scenarios {
+  scene(() => {
+    saved = json.encode(case_of(["1:5", "1:6"]))
+    write_file("ames/case.json", saved)
+    result = run_command("ames")
+    expect result.exit_code == 1 and result.stderr.contains("version is reused")
+    expect read_file("ames/case.json") == saved
   })
 }
 
