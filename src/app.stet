@@ -1,9 +1,11 @@
 // The state of the interface, and what the user can do to it. There are no ports here.
 import time
 import ./cases { Case }
-import ./fields { Name, Refusal, parse_name, parse_sheets }
+import ./fields { Name, Refusal, Sheets, parse_name, parse_sheets }
 import ./outline { Document, DocumentId, Outline, Row }
 import ./preview { Preview }
+import ./tabs { keeps_tabs }
+import ./versions { follows, is_current, is_new_version, is_sound, last_issued, was_issued }
 
 pub table Screen | key: Char | title: Str {
   outline        | '1'       | "1 Outline"
@@ -17,7 +19,7 @@ pub type Question =
   | new_title
   | new_pages(title: Name)
   | rename
-  | revised_pages(id: DocumentId)
+  | revised_pages
   | capacity
   | case_title
   | new_holder
@@ -33,27 +35,42 @@ pub type Dialog =
   | choose_edition(selected: Size)
   | restore(pulled: Frozen<List<Document>>, selected: Size)
 
-pub data App {
+pub type App {
   // The whole App is copied for each key, so its large parts are frozen.
-  case: Frozen<Case>,
-  preview: Frozen<Preview>,
-  is_saved: Bool = true,
-  save_problem: Text? = none,
+  pub readonly case: Frozen<Case>,
+  pub readonly preview: Frozen<Preview>,
+  pub is_saved: Bool = true,
+  pub save_problem: Text? = none,
   // The user has asked for the packet, which main writes before the next key.
-  wants_packet: Bool = false,
-  screen: Screen = :outline,
+  pub wants_packet: Bool = false,
+  pub screen: Screen = :outline,
   // The position of the selected holder.
-  holder: Size = 0,
+  pub holder: Size = 0,
   // The selected row of the outline.
-  cursor: Size = 0,
+  pub cursor: Size = 0,
   // The rows that are picked up, to be dropped somewhere else.
-  picked: Set<Size> = Set(),
+  pub picked: Set<Size> = Set(),
   undo_steps: List<Step> = [],
   redo_steps: List<Step> = [],
-  dialog: Dialog? = none,
+  pub dialog: Dialog? = none,
   // What came of the last key. The next one clears it.
-  notice: Notice? = none,
+  pub notice: Notice? = none,
 }
+  // In the outline, and in any that undo or redo can bring back, each document has a higher version
+  // than any that was issued, or else the highest of those with the same page count.
+  claim is_sound(@case.value)
+  claim every step in @undo_steps { follows(step.draft.value, @case.editions) }
+  claim every step in @redo_steps { follows(step.draft.value, @case.editions) }
+
+  // What has gone out on paper is never rewritten, and undo never goes back past it.
+  claim every method {
+    keeps_tabs(old @case.register, @case.register)
+      and (old @case.editions).is_prefix_of(@case.editions)
+  }
+  claim every method {
+    @case.editions.size == old @case.editions.size
+      or @undo_steps.is_empty() and @redo_steps.is_empty()
+  }
 
 pub data Notice { text: Text, is_problem: Bool = false }
 
@@ -61,12 +78,18 @@ pub data Notice { text: Text, is_problem: Bool = false }
 pub data Step { draft: Frozen<Outline>, cursor: Size }
 
 pub fn App.new(take case: Case) -> App {
+  proved require is_sound(case)
+
   App { preview: Frozen.of(Preview(case)), case: Frozen.of(case) }
 }
 
-// Every change to the case goes through here, so that the preview is never stale.
 fn App.change_case<E>(edit self, change: nonblocking fn(edit Case) fails E) {
   @case.edit_value((edit case) => change(edit case))
+  @note_change()
+}
+
+// Every change to the case ends here, so that the preview is never stale.
+fn App.note_change(edit self) {
   @preview = Frozen.of(Preview(@case.value))
   @is_saved = false
 }
@@ -95,13 +118,7 @@ fn App.answer(edit self, question: Question, typed: Str) {
         at
       })
     }
-    :revised_pages(id) => {
-      (pages, version) = (parse_sheets(typed), @case.next_version(id))
-      @change_draft((edit draft, at) => {
-        draft.revise(at, pages, version)
-        at
-      })
-    }
+    :revised_pages => @revise(parse_sheets(typed))
     :capacity => {
       sheets = parse_sheets(typed)
       @change_draft((edit draft, at) => {
@@ -126,21 +143,39 @@ fn App.answer(edit self, question: Question, typed: Str) {
   }
 }
 
+fn App.revise(edit self, pages: Sheets) {
+  claim @case.draft.rows.get(@cursor) is some(:item(:document(revised)))
+    and is_new_version(revised.id, revised.version, @case.editions)
+
+  :item(:document(document)) = @case.draft.rows[@cursor] else panic("only a document is revised")
+  var draft = copy @case.draft
+  draft.revise(@cursor, pages, @case.next_version(document.id))
+  @take_step(draft, @cursor)
+}
+
 pub fn App.add_volume(edit self) {
   @add(:volume) catch _ { panic("only a name can be refused") }
 }
 
 fn App.add(edit self, row: Row) {
-  @change_draft((edit draft, at) => {
-    draft.insert_after(at, row)
-    at + 1
-  })
+  proved require if row is :item(:document(document)) { is_current(document, @case.editions) }
+
+  var draft = copy @case.draft
+  draft.insert_after(@cursor, row)
+  @take_step(draft, @cursor + 1)
 }
 
-// Every change to the outline goes through here. `change` gets the cursor, and returns its new row.
+// `change` gets the cursor, and returns its new row.
 fn App.change_draft<E>(edit self, change: fn(edit Outline, Size) -> Size fails E) {
   var draft = copy @case.draft
   cursor = change(edit draft, @cursor)
+  @take_step(draft, cursor)
+}
+
+// Every change to the outline goes through here.
+fn App.take_step(edit self, take draft: Outline, cursor: Size) {
+  proved require follows(draft, @case.editions)
+
   if draft != @case.draft {
     @undo_steps.push(@current_step())
     @redo_steps.clear()
@@ -152,7 +187,10 @@ fn App.change_draft<E>(edit self, change: fn(edit Outline, Size) -> Size fails E
 fn App.current_step(self) -> Step { Step { draft: Frozen.of(@case.draft), cursor: @cursor } }
 
 fn App.go_to(edit self, step: Step) {
-  @change_case((edit case) => case.draft = step.draft.value)
+  proved require follows(step.draft.value, @case.editions)
+
+  @case.edit_value((edit case) => case.draft = step.draft.value)
+  @note_change()
   @cursor = step.cursor
   @picked.clear()
 }
@@ -200,7 +238,7 @@ pub fn App.start_revision(edit self) {
   :item(:document(document)) =
     @case.draft.rows[@cursor] else return @refuse("Only a document can be revised.")
 
-  @ask(:revised_pages(document.id), "{document.pages}")
+  @ask(:revised_pages, "{document.pages}")
 }
 
 pub fn App.start_restore(edit self) {
@@ -212,8 +250,13 @@ pub fn App.start_restore(edit self) {
   @dialog = :restore(pulled: Frozen.of(pulled), selected: 0)
 }
 
-pub fn App.restore(edit self, document: Document) {
+pub fn App.restore(edit self, id: DocumentId) {
+  claim @case.draft.rows.get(@cursor) is some(:item(:document(restored)))
+    and restored.id == id
+    and was_issued(restored, @case.editions)
+
   @dialog = none
+  document = last_issued(@case.editions)[id]
   @add(:item(:document(document))) catch _ { panic("only a name can be refused") }
 }
 
@@ -280,10 +323,14 @@ pub fn App.ask_to_print(edit self) {
 }
 
 fn App.issue(edit self, today: time.Date) {
-  @change_case((edit case) => case.issue(today)) catch refusal { return @refuse(refusal.reason) }
+  @case.edit_value((edit case) => case.issue(today)) catch refusal {
+    return @refuse(refusal.reason)
+  }
+
   @wants_packet = true
 
   // An undo from here could bring back a draft that disagrees with what was just printed.
   @undo_steps.clear()
   @redo_steps.clear()
+  @note_change()
 }

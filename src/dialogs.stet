@@ -25,7 +25,7 @@ fn title_and_text(question: Question) -> (Text, Text) {
     :new_title => ("New document", "What's its title?")
     :new_pages(title) => ("New document", "How many pages does \"{title}\" have?")
     :rename => ("Rename", "What should it be called?")
-    :revised_pages(_) =>
+    :revised_pages =>
       ("Revise", "This replaces any copies that were issued. How many pages has it now?")
     :capacity => ("Binder size", "How many sheets does a binder hold? It's about 250 to the inch.")
     :case_title => ("Case", "What name goes at the top of every sheet?")
@@ -82,7 +82,7 @@ fn restore(edit state: App, pulled: Frozen<List<Document>>, selected: Size) {
   names = pulled.map(document => full_name(:document(document), state.case.register))
   match menu("Restore a pulled document, with its old tab", names, selected) {
     :on(row) => state.dialog = :restore(pulled: pulled, selected: row)
-    :chose(row) => state.restore(pulled[row])
+    :chose(row) => state.restore(pulled[row].id)
     :canceled => state.dialog = none
   }
 }

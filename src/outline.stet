@@ -146,6 +146,8 @@ pub fn Outline.section_continued_at(self, at: Size) -> Text? {
 
 pub fn Outline.insert_after(edit self, at: Size, take row: Row) {
   require at < @rows.size
+  claim @rows
+    == if succeeds { (old @rows)[..at + 1] + [row] + (old @rows)[at + 1..] } else { old @rows }
 
   if row is :item(:divider(name)) { @check_section_name(name) }
 

@@ -103,7 +103,7 @@ fn Paralegal.restore(edit self, choice: Size) {
   @app.start_restore()
   some(:restore(pulled, _)) = copy @app.dialog else return
   document = pulled[choice % pulled.size]
-  @app.restore(document)
+  @app.restore(document.id)
   @note_text(@issued_texts[document.id])
 }
 
