@@ -19,7 +19,15 @@ pub fn load(folder: Path) -> Case {
   case
 }
 
-pub fn save(folder: Path, case: Case) { io.save(case_file(folder), json.encode(case)) }
+pub fn save(folder: Path, case: Case) {
+  claim if succeeds {
+    any io.save(path, saved, _) returned _ {
+      path == case_file(folder) and saved == json.encode(case).bytes
+    }
+  }
+
+  io.save(case_file(folder), json.encode(case))
+}
 
 // Writes the latest edition's printing list, contents and sheets to one file, and returns its name.
 pub fn write_packet(folder: Path, case: Case) -> Text {

@@ -25,6 +25,16 @@ pub fn Item.paper(self) -> Paper {
   }
 }
 
+// The plans' claims are all about papers, so this says what those are without `paper`'s help.
+pub proof fn only_titles_are_ignored(one: Item, other: Item) {
+  claim (one.paper() == other.paper())
+    == if one is :document(a) and other is :document(b) {
+      Document { ..a, title: b.title } == b
+    } else {
+      one == other
+    }
+}
+
 // A volume begins at a row of its own, so it can only begin between two documents.
 pub type Row = volume | item(Item)
 
@@ -89,6 +99,10 @@ spec fn items_in(rows: [Row]) -> [Item] {
   rows.flat_map(row => if row is :item(item) { [item] } else { [] })
 }
 
+spec fn rows_of(volumes: [List<Item>]) -> [Row] {
+  volumes.flat_map(items => [Row.volume] + items.map(item => Row.item(item)))
+}
+
 // No document or divider is in two volumes, or in two places in one.
 pub spec fn is_each_once(volumes: [List<Item>]) -> Bool {
   every volume, items in volumes {
@@ -109,10 +123,13 @@ pub fn Outline.volumes(self) -> List<List<Item>> {
   claim result.size == @rows.count(row => row is :volume)
   claim is_each_once(result)
 
+  // The volumes begin where the outline says they do.
+  claim rows_of(result) == @rows
+
   var found = List<List<Item>>()
   for at, row in @rows {
     invariant found.flat_map(items => items) == items_in(@rows[..at])
-    invariant is_each_once(found)
+    invariant is_each_once(found) and rows_of(found) == @rows[..at]
     invariant every items in found {
       every item in items { @rows[..at].has(:item(item)) }
     }
