@@ -349,6 +349,7 @@ fn Outline.gather(edit self, chosen: Set<Size>, gap: Size) -> Size {
     invariant moved == picked(@rows[..at], chosen)
       and before + after == unpicked(@rows[..at], chosen)
     invariant before == unpicked(@rows[..min(at, gap)], chosen)
+    invariant is_permutation(before + moved + after, @rows[..at])
 
     if chosen.has(at) {
       moved.push(row)
