@@ -72,6 +72,8 @@ pub fn keep_most(held: [List<Item>], wanted: [List<Item>], targets: Map<Paper, S
 
   best = Keeping { binders, papers }
   prove is_possible(best, held, wanted)
+
+  // To keep one more document would be to gain more than the best pairing does.
   proof gain_is_mostly_documents(best, held, wanted, runs, gains, document_worth, wanted.size)
   prove total_gain(gains, best.binders) < document_worth * (documents_kept(best) + 1)
   prove every other: Keeping {
@@ -95,14 +97,8 @@ fn gains_for(runs: [List<List<Paper>>], volumes: Size, document_worth: u32) -> L
 
   var gains = List<List<Int>>()
   for volume in 0..volumes {
-    invariant gains.size == volume and are_gains(gains, runs, document_worth)
-
     var row = List<Int>()
     for binder, options in runs {
-      invariant row.size == binder and every done, gain in row {
-        gain == run_worth(runs[done][volume], document_worth) + if done == volume { 1 } else { 0 }
-      }
-
       label = if binder == volume { 1 } else { 0 }
       row.push(options[volume].sum(paper => Int(worth(paper, document_worth))) + label)
     }
@@ -135,8 +131,6 @@ fn best_runs(
 
   var runs = List<List<Paper>>()
   for volume, arrivals in bound_for {
-    invariant are_best_runs(runs, items, wanted[..volume], document_worth)
-
     runs.push(best_run(arrivals, items, wanted[volume], document_worth))
   }
 
@@ -162,7 +156,6 @@ fn best_run(
     worth: worth(items[arrival.from].paper(), document_worth),
   })
 
-  prove are_candidates(candidates, arrivals, items, document_worth)
   choice = best_choice(candidates)
   run = choice.reversed().map(at => items[arrivals[at].from].paper())
   proof choice_is_run(choice, run, candidates, arrivals, items, wanted, document_worth)

@@ -236,18 +236,6 @@ pub fn Outline.family(self, at: Size) -> List<Size> {
 
   var members: List<Size> = [at]
   for next in at + 1..@rows.size {
-    invariant every member: Size {
-      members.has(member) == (member == at or member < next and is_under(@rows, at, member))
-    }
-
-    invariant every passed in at + 1..next {
-      if @rows[at] is :volume {
-        @rows[passed] is :item(_)
-      } else {
-        @rows[passed] is not :item(:divider(_))
-      }
-    }
-
     match (@rows[at], @rows[next]) {
       (:volume, :item(_)) | (:item(:divider(_)), :item(:document(_))) => members.push(next)
       (:item(:divider(_)), :volume) => {}
@@ -407,7 +395,6 @@ pub fn Outline.move_up(edit self, at: Size) -> Size {
 
   chosen = Set.of(@family(at))
   proof none_is_picked(@rows[..max(at - 1, 0)], chosen)
-  prove if @rows[at] is :item(:document(_)) { at > 0 and picks_no_divider(@rows, chosen) }
   for gap in reverse 0..at {
     invariant if @rows[at] is :item(:document(_)) { gap == at or at == 1 }
 
@@ -427,10 +414,6 @@ pub fn Outline.move_down(edit self, at: Size) -> Size {
   last = members.last() else panic("a row is in its own family")
   chosen = Set.of(members)
   proof none_is_picked(@rows[..at], chosen)
-  prove if @rows[at] is :item(:document(_)) and at + 1 < @rows.size {
-    unpicked(@rows[..at + 1], chosen).size == at
-      and unpicked(@rows[..at + 2], chosen).size == at + 1
-  }
 
   gap = @next_gap_for(chosen, @rows[at], last + 2) else return at
   @gather(chosen, gap)

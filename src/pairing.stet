@@ -46,9 +46,7 @@ fn search(gains: [List<Int>], count: Size) -> List<Size?> {
   largest = cells.max() else 0
   assigned = graph.min_cost_assignment(gains.size, count, cells.map(gain => u32(largest - gain)))
   var binders = List<Size?>()
-  for volume, column in assigned {
-    invariant is_pairing(binders, volume, count)
-
+  for column in assigned {
     given = column.map(binder => Size(binder))
     binders.push(
       if given is some(binder) and binder < count and not binders.has(given) { given } else { none }
@@ -126,7 +124,6 @@ fn shows_best(prices: Prices, gains: [List<Int>], binders: [Size?]) -> Bool {
 
   var total = 0
   for volume, row in gains {
-    invariant total == range_list(0, volume).sum(done => gain_at(gains, binders, done))
     invariant every done in 0..volume {
       every binder, gain in gains[done] { gain <= prices.volumes[done] + prices.binders[binder] }
     }

@@ -34,8 +34,6 @@ pub fn between(held: [List<Item>], wanted: [List<Item>]) -> Plan {
   proved require is_each_once(held) and is_each_once(wanted)
   claim is_best_plan(held, result, wanted)
 
-  proof no_paper_is_twice(held)
-  proof no_paper_is_twice(wanted)
   targets = spots(wanted)
   survivors = held.map(items => items.filter(item => targets.has(item.paper())))
   proof pulling_adds_nothing(held, survivors, targets)
@@ -58,11 +56,7 @@ fn stayers_of(keeping: Keeping) -> Set<Paper> {
   claim are_stayers(result, keeping.papers)
 
   var stayers = Set<Paper>()
-  for volume, kept in keeping.papers {
-    invariant are_stayers(stayers, keeping.papers[..volume])
-
-    stayers.extend(kept)
-  }
+  for kept in keeping.papers { stayers.extend(kept) }
 
   stayers
 }
@@ -72,8 +66,6 @@ fn pulls_for(held: [List<Item>], targets: Map<Paper, Spot>) -> List<(Size, Item)
 
   var pulls = List<(Size, Item)>()
   for volume, items in held {
-    invariant are_pulls(pulls, held[..volume], targets)
-
     proof nothing_is_pulled(papers(items), volume, pulls)
     for place, item in items {
       invariant every pull in pulls { pull.0 <= volume }
@@ -103,8 +95,6 @@ fn place_the_rest(
 
   var placements = List<Placement>()
   for volume, items in wanted {
-    invariant are_placements(placements, wanted[..volume], stayers, origins)
-
     more = placements_in(volume, items, stayers, origins)
     proof volume_is_added(placements, more, wanted, volume, stayers, origins)
     placements += more
@@ -124,6 +114,7 @@ fn placements_in(
 
   var placements = List<Placement>(), start: Size = 0
   while start < items.size {
+    // After these steps the volume is complete as far as `start`, and has only stayers behind that.
     invariant fill(placements, volume, items, start, stayers, origins)
 
     if stayers.has(items[start].paper()) {
@@ -158,8 +149,6 @@ fn step_end(items: [Item], start: Size, stayers: Set<Paper>, origins: Map<Paper,
   while end < items.size
       and not stayers.has(items[end].paper())
       and go_together(origins.get(items[end - 1].paper()), origins.get(items[end].paper())) {
-    invariant start < end <= items.size and is_one_step(items[start..end], stayers, origins)
-
     end += 1
   }
 
@@ -186,13 +175,11 @@ fn lifts_for(
   var lifts = List<Bundle>()
   for at, placement in placements {
     invariant bundles_lifted(lifts) == bundles_moved(placements[..at])
-    invariant every lift in lifts { is_in_binder(lift, survivors) }
 
     if not placement.is_move { continue }
     Spot { volume, place } = origins[placement.items[0].paper()]
     proof run_is_in_binder(placement.items, survivors, origins, volume, place)
     lift = Bundle { volume, items: copy survivors[volume][place..place + placement.items.size] }
-    prove is_in_binder(lift, survivors)
     lifts.push(lift)
   }
 

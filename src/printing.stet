@@ -80,13 +80,7 @@ fn copies_needed(each_holder: [Update?]) -> Map<Paper, Int> {
   claim every _, count in result { count > 0 }
 
   var copies = Map<Paper, Int>()
-  for at, due in each_holder {
-    invariant every paper: Paper {
-      (copies.get(paper) else 0) == copies_inserted(each_holder[..at], paper)
-    }
-
-    invariant every _, count in copies { count > 0 }
-
+  for due in each_holder {
     if due is some(update) { count_inserts(edit copies, update.steps.placements) }
   }
 
@@ -130,8 +124,6 @@ proof fn sheets_insert_what_is_lacking(case: Case, each_holder: [Update?], paper
 
   if each_holder.last() is some(due) {
     sheets_insert_what_is_lacking(case, each_holder[..each_holder.size - 1], paper)
-    prove is_update(due, case, case.holders[each_holder.size - 1])
-    no_paper_is_twice(case.draft.volumes())
     each_counts_once(case.draft.volumes(), paper)
   }
 }

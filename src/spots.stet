@@ -52,16 +52,7 @@ pub proof fn each_counts_once(volumes: [List<Item>], paper: Paper) {
     each_counts_once(earlier, paper)
     distinct_counts_once(items, paper)
     prove all_papers(volumes) == all_papers(earlier) + papers(items)
-    prove has_paper(volumes, paper) == (has_paper(earlier, paper) or papers(items).has(paper))
-    prove not (has_paper(earlier, paper) and papers(items).has(paper))
   }
-}
-
-proof fn filter_is_distinct(items: [Item], targets: Map<Paper, Spot>) {
-  require is_distinct(items)
-  claim is_distinct(items.filter(item => targets.has(item.paper())))
-
-  if items.size > 0 { filter_is_distinct(items[..items.size - 1], targets) }
 }
 
 pub spec fn are_survivors(
@@ -81,14 +72,6 @@ pub proof fn pulling_adds_nothing(
 ) {
   require has_no_paper_twice(held), are_survivors(survivors, held, targets)
   claim has_no_paper_twice(survivors)
-
-  prove every volume, items in survivors { is_distinct(items) } by {
-    filter_is_distinct(held[volume], targets)
-  }
-
-  prove every volume, items in survivors {
-    every item in items { held[volume].has(item) }
-  }
 }
 
 pub spec fn locates(found: Map<Paper, Spot>, volumes: [List<Item>]) -> Bool {
@@ -110,8 +93,6 @@ pub fn spots(volumes: [List<Item>]) -> Map<Paper, Spot> {
 
   var found = Map<Paper, Spot>()
   for volume, items in volumes {
-    invariant locates(found, volumes[..volume])
-
     for place, item in items {
       invariant every paper, spot in found {
         spot.volume <= volume

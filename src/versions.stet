@@ -68,9 +68,7 @@ pub fn last_issued(editions: [Frozen<Edition>]) -> Map<DocumentId, Document> {
   for at, edition in editions {
     invariant if are_in_order(editions) { are_newest(newest, editions[..at]) }
 
-    spec before = newest
     add_copies(edit newest, edition.outline)
-    proof edition_is_added(before, newest, editions, at)
   }
 
   newest
@@ -93,9 +91,7 @@ spec fn has_added(
 fn add_copies(edit newest: Map<DocumentId, Document>, outline: Outline) {
   claim has_added(old newest, newest, outline.rows)
 
-  for at, row in outline.rows {
-    invariant has_added(old newest, newest, outline.rows[..at])
-
+  for row in outline.rows {
     if row is :item(:document(document)) { newest[document.id] = document }
   }
 }

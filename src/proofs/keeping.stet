@@ -122,8 +122,6 @@ proof fn choice_is_run(
   claim run_worth(run, document_worth) == worth_of(candidates, choice)
 
   same_worth(choice, run, candidates, arrivals, items, document_worth)
-  places_are_found(items)
-  places_are_found(wanted)
   last = choice.size - 1
   prove every at, paper in run {
     place_in(items, paper) == arrivals[choice[last - at]].from
@@ -167,8 +165,6 @@ proof fn run_is_choice(
 
   claim run_worth(run, document_worth) <= most
 
-  places_are_found(items)
-  places_are_found(wanted)
   prove every paper in run {
     arrivals.get(arrival_of(arrivals, items, paper)) is some(arrival)
       and arrival.from == place_in(items, paper)
@@ -177,15 +173,10 @@ proof fn run_is_choice(
   } by {
     prove items[place_in(items, paper)].paper() == paper
       and wanted[place_in(wanted, paper)].paper() == paper
-    prove any arrival in arrivals { arrival.from == place_in(items, paper) }
   }
 
   choice = run.reversed().map(paper => arrival_of(arrivals, items, paper))
-  prove choice.size == run.size and every at in 0..run.size {
-    choice[at] == arrival_of(arrivals, items, run[run.size - 1 - at])
-  }
 
-  prove is_run_of(run, choice, arrivals, items)
   prove can_stay(candidates, choice)
   same_worth(choice, run, candidates, arrivals, items, document_worth)
 }
@@ -208,7 +199,6 @@ proof fn few_dividers_stay(run: [Paper], items: [Item], end: Int) {
   if run.last() is some(last) {
     at = place_in(items, last)
     few_dividers_stay(run[..run.size - 1], items, at)
-    prove items[..end] == items[..at] + [items[at]] + items[at + 1..end]
   }
 }
 
@@ -237,8 +227,6 @@ proof fn gain_is_mostly_documents(
     gain_is_mostly_documents(keeping, held, wanted, runs, gains, document_worth, last)
     worth_by_kind(keeping.papers[last], document_worth)
     few_dividers_stay(keeping.papers[last], wanted[last], wanted[last].size)
-    prove gain_at(gains, keeping.binders, last)
-      <= document_worth * documents(keeping.papers[last]) + dividers(wanted[last]) + 1
   }
 }
 
@@ -263,6 +251,5 @@ proof fn documents_are_gained(
     documents_are_gained(keeping, held, wanted, runs, gains, document_worth, last)
     worth_by_kind(keeping.papers[last], document_worth)
     prove gain_at(gains, keeping.binders, last) >= run_worth(keeping.papers[last], document_worth)
-    prove gain_at(gains, keeping.binders, last) >= document_worth * documents(keeping.papers[last])
   }
 }

@@ -49,14 +49,9 @@ proof fn divider_stays(rows: [Row], chosen: Set<Size>, at: Int, from: Int, to: I
     == last_divider(rows[from..to])
   decreases to
 
-  unpicked_grows(rows, chosen, from, to)
   if from < to {
     unpicked_grows(rows, chosen, from, to - 1)
-    if rows[to - 1] is :item(:divider(_)) {
-      prove is_under(rows, to - 1, at)
-    } else {
-      divider_stays(rows, chosen, at, from, to - 1)
-    }
+    if rows[to - 1] is not :item(:divider(_)) { divider_stays(rows, chosen, at, from, to - 1) }
   }
 }
 
@@ -80,18 +75,13 @@ proof fn section_is_kept(before: [Row], after: [Row], chosen: Set<Size>, gap: Si
   prove last_divider(ahead) == last_divider(before[..was])
   prove unpicked(before[..was + 1], chosen) == ahead + [before[was]]
   unpicked_grows(before, chosen, was + 1, before.size)
-  unpicked_grows(before, chosen, gap, before.size)
   if was < gap {
     unpicked_grows(before, chosen, was + 1, gap)
-    prove after[..ahead.size] == ahead and after[ahead.size] == before[was]
   } else {
     unpicked_grows(before, chosen, gap, was)
     rest = ahead[front.size..]
-    now = ahead.size + moved.size
     prove ahead == front + rest
-    prove after[..now] == front + moved + rest and after[now] == before[was]
     last_divider_of_join(front, rest)
-    last_divider_of_join(front, moved)
     last_divider_of_join(front + moved, rest)
     if picks_no_divider(before, chosen) {
       no_divider_is_picked(before, chosen)
@@ -99,8 +89,6 @@ proof fn section_is_kept(before: [Row], after: [Row], chosen: Set<Size>, gap: Si
       divider_stays(before, chosen, was, gap, was)
       divider_is_found(before[gap..was])
     }
-
-    prove last_divider(after[..now]) == last_divider(ahead)
   }
 }
 

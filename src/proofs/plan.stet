@@ -35,8 +35,6 @@ proof fn nothing_is_pulled(rings: [Paper], volume: Int, pulls: [(Size, Item)]) {
 proof fn bundle_comes_out(front: [Paper], bundle: [Paper], back: [Paper]) {
   require bundle.size > 0, not front.has(bundle[0])
   claim take_out(front + bundle + back, bundle) == front + back
-
-  prove (front + bundle + back).find(bundle[0]) == front.size
 }
 
 proof fn one_is_pulled(items: [Item], place: Int, targets: Map<Paper, Spot>) {
@@ -47,16 +45,6 @@ proof fn one_is_pulled(items: [Item], place: Int, targets: Map<Paper, Spot>) {
   } else {
     take_out(still_wanted(items[..place], targets) + papers(items[place..]), [items[place].paper()])
       == still_wanted(items[..place + 1], targets) + papers(items[place + 1..])
-  }
-
-  prove papers(items[place..]) == [items[place].paper()] + papers(items[place + 1..])
-
-  if not targets.has(items[place].paper()) {
-    bundle_comes_out(
-      still_wanted(items[..place], targets),
-      [items[place].paper()],
-      papers(items[place + 1..]),
-    )
   }
 }
 
@@ -141,10 +129,6 @@ proof fn bundle_goes_in(items: [Item], start: Int, bundle: [Paper], back: [Paper
   require is_distinct(items), 0 <= start <= items.size
   claim put_in(papers(items[..start]) + back, items.get(start - 1), bundle)
     == papers(items[..start]) + bundle + back
-
-  if start > 0 {
-    prove (papers(items[..start]) + back).find(items[start - 1].paper()) == start - 1
-  }
 }
 
 proof fn step_is_added(
@@ -268,13 +252,6 @@ proof fn run_is_in_binder(
     and spot.place == place
   claim volume < survivors.size and place + items.size <= survivors[volume].size
   claim papers(survivors[volume][place..place + items.size]) == papers(items)
-
-  prove every at, item in items {
-    place + at < survivors[volume].size and survivors[volume][place + at].paper() == item.paper()
-  }
-
-  prove place + (items.size - 1) < survivors[volume].size
-    and items[items.size - 1] == items[items.size - 1]
 }
 
 spec fn times_lifted(lifts: [Bundle], paper: Paper) -> Int {
@@ -287,18 +264,10 @@ spec fn not_lifted(rings: [Paper], lifts: [Bundle]) -> [Paper] {
   rings.filter(paper => times_lifted(lifts, paper) == 0)
 }
 
-proof fn one_more_lift(lifts: [Bundle], lift: Bundle) {
-  claim every paper: Paper {
-    times_lifted(lifts + [lift], paper)
-      == times_lifted(lifts, paper) + papers(lift.items).count_of(paper)
-  }
-}
-
 proof fn lift_is_elsewhere(rings: [Paper], lifts: [Bundle], lift: Bundle) {
   require every paper in rings { not papers(lift.items).has(paper) }
   claim not_lifted(rings, lifts + [lift]) == not_lifted(rings, lifts)
 
-  one_more_lift(lifts, lift)
   filter_same(
     rings,
     paper => times_lifted(lifts + [lift], paper) == 0,
@@ -318,11 +287,8 @@ proof fn lift_comes_out(items: [Item], lifts: [Bundle], lift: Bundle, start: Int
   front = papers(items[..start])
   bundle = papers(lift.items)
   back = papers(items[start + lift.items.size..])
-  prove papers(items) == front + bundle + back
   lift_is_elsewhere(front, lifts, lift)
   lift_is_elsewhere(back, lifts, lift)
-  one_more_lift(lifts, lift)
-  prove not_lifted(bundle, lifts) == bundle
   prove not_lifted(bundle, lifts + [lift]).size == 0
   prove not_lifted(papers(items), lifts)
     == not_lifted(front, lifts) + bundle + not_lifted(back, lifts)
@@ -341,11 +307,8 @@ proof fn lifts_come_out(survivors: [List<Item>], binder: Int, lifts: [Bundle]) {
   if lifts.last() is some(lift) {
     earlier = lifts[..lifts.size - 1]
     items = survivors[binder]
-    prove lifts == earlier + [lift]
-    one_more_lift(earlier, lift)
     lifts_come_out(survivors, binder, earlier)
     if lift.volume == binder {
-      prove every paper in papers(lift.items) { times_lifted(earlier, paper) == 0 }
       prove every start in 0..items.size {
         if start + lift.items.size <= items.size
             and items[start..start + lift.items.size] == lift.items {
@@ -356,7 +319,6 @@ proof fn lifts_come_out(survivors: [List<Item>], binder: Int, lifts: [Bundle]) {
         lift_comes_out(items, earlier, lift, start)
       }
     } else {
-      prove every item in lift.items { survivors[lift.volume].has(item) }
       lift_is_elsewhere(papers(items), earlier, lift)
     }
   }
@@ -387,19 +349,8 @@ proof fn movers_are_lifted_once(
       0
     }
 
-  permutation_sum(
-    bundles_lifted(steps.lifts),
-    bundles_moved(steps.placements),
-    bundle => bundle.count_of(paper),
-  )
   moves_add_up(steps.placements, paper)
   each_counts_once(wanted, paper)
-  prove moved(steps.placements).count_of(paper)
-    == if not stayers.has(paper) and origins.has(paper) {
-      all_papers(wanted).count_of(paper)
-    } else {
-      0
-    }
 }
 
 // The stayers.
@@ -414,18 +365,14 @@ proof fn run_is_what_stays(run: [Paper], items: [Item], end: Int, stayers: Set<P
   claim staying(items[..end], stayers) == run
   decreases end
 
-  places_are_found(items)
   if end > 0 {
     paper = items[end - 1].paper()
-    prove papers(items[..end]) == papers(items[..end - 1]) + [paper]
     if stayers.has(paper) {
       prove run.size > 0 and run[run.size - 1] == paper
       run_is_what_stays(run[..run.size - 1], items, end - 1, stayers)
     } else {
       run_is_what_stays(run, items, end - 1, stayers)
     }
-  } else {
-    prove run.size == 0 or place_in(items, run[0]) >= 0
   }
 }
 
@@ -460,12 +407,6 @@ proof fn stayers_in_volume(
     0 <= volume < wanted.size
   claim staying(wanted[volume], stayers) == keeping.papers[volume]
 
-  prove every item in wanted[volume] {
-    if stayers.has(item.paper()) { keeping.papers[volume].has(item.paper()) }
-  } by {
-    stayers_are_placed(held, wanted, keeping, stayers, item.paper())
-  }
-
   run_is_what_stays(keeping.papers[volume], wanted[volume], wanted[volume].size, stayers)
 }
 
@@ -483,12 +424,6 @@ proof fn stayers_in_binder(
   require 0 <= volume < wanted.size, keeping.binders[volume] == binder
   claim staying(held[binder], stayers) == keeping.papers[volume]
 
-  prove every item in held[binder] {
-    if stayers.has(item.paper()) { keeping.papers[volume].has(item.paper()) }
-  } by {
-    stayers_are_placed(held, wanted, keeping, stayers, item.paper())
-  }
-
   run_is_what_stays(keeping.papers[volume], held[binder], held[binder].size, stayers)
 }
 
@@ -505,11 +440,7 @@ proof fn spare_binder_is_empty(
   require binder < held.size, not keeping.binders.has(binder)
   claim staying(held[binder], stayers).size == 0
 
-  prove every item in held[binder] { not stayers.has(item.paper()) } by {
-    if stayers.has(item.paper()) {
-      stayers_are_placed(held, wanted, keeping, stayers, item.paper())
-    }
-  }
+  prove every item in held[binder] { not stayers.has(item.paper()) }
 }
 
 // All of it together.
@@ -558,9 +489,7 @@ proof fn only_stayers_are_left(
   lifts_come_out(survivors, binder, steps.lifts)
   prove every paper in rings { targets.has(paper) and origins.has(paper) }
   prove every paper in rings { has_paper(wanted, paper) }
-  filter_same(rings, paper => times_lifted(steps.lifts, paper) == 0, paper => stayers.has(paper))
   stayers_survive(held[binder], targets, stayers)
-  prove after_pulls(papers(held[binder]), binder, steps.pulls) == rings
 }
 
 proof fn steps_lead_there(
@@ -621,16 +550,6 @@ proof fn origins_are_held(
 ) {
   require are_survivors(survivors, held, targets), locates(origins, survivors), targets.has(paper)
   claim origins.has(paper) == has_paper(held, paper)
-
-  prove every volume, items in held {
-    every item in items {
-      if item.paper() == paper { survivors[volume].has(item) }
-    }
-  }
-
-  if origins.get(paper) is some(spot) {
-    prove held[spot.volume].has(survivors[spot.volume][spot.place])
-  }
 }
 
 proof fn stayers_add_up(wanted: [List<Item>], kept: [List<Paper>], stayers: Set<Paper>) {
@@ -685,16 +604,8 @@ proof fn the_rest_is_placed(
     origins_are_held(held, survivors, targets, origins, paper)
   }
 
-  prove every paper in stayers { has_paper(held, paper) } by {
-    stayers_are_placed(held, wanted, keeping, stayers, paper)
-  }
+  prove every paper in stayers { has_paper(held, paper) }
 
-  filter_same(
-    all,
-    paper => not stayers.has(paper) and not origins.has(paper),
-    paper => not has_paper(held, paper),
-  )
-  filter_same(all, paper => origins.has(paper), paper => has_paper(held, paper))
   prove every volume, items in wanted { staying(items, stayers) == keeping.papers[volume] } by {
     stayers_in_volume(held, wanted, keeping, stayers, volume)
   }
