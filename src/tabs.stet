@@ -89,6 +89,7 @@ fn ceiling(previous: [Size], next: Tab?) -> Tab? {
 
 // Returns the shortest unused number above `low` and below `high`.
 fn unused_between(low: [Size], high: Tab?, used: Map<Tab, DocumentId>) -> Tab {
+  require if high is some(limit) { low < limit.parts[..] }
   claim not used.has(result)
 
   var stem = List<Size>()
