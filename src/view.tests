@@ -163,6 +163,13 @@ test "a pulled document comes back with its tab, and a holder who never pulled i
   expect line_with(desk.press("2aAnn\r\rj\r"), "Ann") == "Ann edition 1 no documents to handle"
 }
 
+test "a document that's revised, pulled and restored still has its old copy replaced" {
+  var desk = desk_with("1:5 2", ["1:5 2"])
+  _ = desk.press("2aAnn\r\r\r1jr\x159\re, signed\rx")
+  expect line_with(desk.press("R"), "Tab 1").contains("Paper 1, signed, version 2 (9 pages)")
+  expect line_with(desk.press("\r2"), "Ann") == "Ann edition 1 1 to pull, 1 to insert"
+}
+
 // A prompt needs an answer before anything comes of it, so some of these are several keys.
 const moves: List<Str> = [
   "j",
