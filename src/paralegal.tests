@@ -4,13 +4,14 @@ import json
 import random
 import ./app { App, Prompt, Question }
 import ./cases { Case }
-import ./outline { DocumentId }
+import ./outline { Document, DocumentId }
 import ./sketch { today }
 
 pub type Paralegal {
   pub readonly app: App = App(Case()),
   pub readonly texts: Map<DocumentId, Int> = Map(),
-  issued_texts: Map<DocumentId, Int> = Map(),
+  // Each document as the outline last showed it, even if it has been pulled since.
+  last_seen: Map<DocumentId, Document> = Map(),
   // The text and the page count that each version of a document was printed with.
   printings: Map<(DocumentId, Int), (Int, Int)> = Map(),
   // What `texts` would be after each undo, and each redo.
@@ -62,6 +63,7 @@ pub fn Paralegal.do_anything(edit self, edit rng: random.Rng) {
 fn Paralegal.change(edit self, action: Action, choice: Size) {
   @turn += 1
   (draft, texts) = (copy @app.case.draft, copy @texts)
+  for document in draft.documents() { @last_seen[document.id] = document }
   match action {
     :add => {
       @answer(:new_pages("Paper {@turn}"), "{1 + choice}")
@@ -99,12 +101,14 @@ fn Paralegal.note_text(edit self, text: Int) {
   if @app.case.draft.rows[@app.cursor] is :item(:document(document)) { @texts[document.id] = text }
 }
 
+// Pulling a document doesn't change it, so it comes back as it left, and with the same text.
 fn Paralegal.restore(edit self, choice: Size) {
   @app.start_restore()
   some(:restore(pulled, _)) = copy @app.dialog else return
-  document = pulled[choice % pulled.size]
-  @app.restore(document.id)
-  @note_text(@issued_texts[document.id])
+  id = pulled[choice % pulled.size].id
+  @app.restore(id)
+  expect pulled.all(document => document == @last_seen[document.id])
+  expect @app.case.draft.rows[@app.cursor] == :item(:document(@last_seen[id]))
 }
 
 // The program decides how far back undo goes, so this would follow one that went past an edition.
@@ -130,7 +134,6 @@ pub fn Paralegal.issue(edit self) {
   if copy @app.dialog is some(:confirm(action)) { @app.confirm(action, today()) }
   expect not @app.case.has_changes()
   for document in @app.case.draft.documents() {
-    @issued_texts[document.id] = @texts[document.id]
     printing: (Int, Int) = (@texts[document.id], document.pages)
     expect @printings.get_or_insert((document.id, document.version), printing) == printing
   }
