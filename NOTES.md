@@ -15,6 +15,7 @@
 6. The printing list has exactly what the sheets tell their holders to insert.
 7. Nothing goes to the printer that the program could forget: an edition is saved before its sheets are written, and never changes afterwards.
 8. Two different printings of a document never share a version, so nobody is left with stale paper.
+9. Pulling a document that has a tab loses nothing that I did to it.
 
 ## Other rules
 - Tab numbers look like 12, 12.1 and 12.0.1. A newcomer after the last numbered document gets the next whole number. One between documents that are out of sequence is numbered after the one in front of it.
@@ -31,7 +32,7 @@
 - Printing issues an edition but doesn't change what anyone holds. The user records that once a binder is really updated.
 - Printing again with no changes rewrites that edition's file, for the holders who still need it.
 - Undo covers the outline and the binder size, back to the last edition that was issued or the start of the run.
-- A pulled document is restored as it was last issued, so a revision that was never issued has to be made again.
+- A pulled document is restored as it left the outline, with any revision or new title. If case.json has no record of that, it's restored as it was last issued. A document that was never issued can only be brought back by undo.
 - A case.json that was edited so that a document's version goes down, or has two page counts, isn't opened.
 - A case can be open in only one window.
 - Editions are dated in local time, or in UTC if the time zone can't be found.

@@ -1,11 +1,11 @@
 // The state of the interface, and what the user can do to it. There are no ports here.
 import time
-import ./cases { Case }
+import ./cases { Case, is_kept_copy, keeps_documents }
 import ./fields { Name, Refusal, Sheets, parse_name, parse_sheets }
 import ./outline { Document, DocumentId, Outline, Row }
 import ./preview { Preview }
 import ./tabs { keeps_tabs }
-import ./versions { follows, is_current, is_new_version, is_sound, last_issued, was_issued }
+import ./versions { follows, is_current, is_new_version, is_sound }
 
 pub table Screen | key: Char | title: Str {
   outline        | '1'       | "1 Outline"
@@ -56,11 +56,15 @@ pub type App {
   // What came of the last key. The next one clears it.
   pub notice: Notice? = none,
 }
-  // In the outline, and in any that undo or redo can bring back, each document has a higher version
-  // than any that was issued, or else the highest of those with the same page count.
+  // Each document in the outline, or that restore, undo or redo can bring back, has a higher
+  // version than any that was issued, or else the highest of those with the same page count.
   claim is_sound(@case.value)
   claim every step in @undo_steps { follows(step.draft.value, @case.editions) }
   claim every step in @redo_steps { follows(step.draft.value, @case.editions) }
+
+  // A document that has a tab is never lost: it leaves the outline only to be set aside, just as it
+  // was, and stays there until it's back.
+  claim every method { keeps_documents(old @case.value, @case.value) }
 
   // What has gone out on paper is never rewritten, and undo never goes back past it.
   claim every method {
@@ -189,7 +193,7 @@ fn App.current_step(self) -> Step { Step { draft: Frozen.of(@case.draft), cursor
 fn App.go_to(edit self, step: Step) {
   proved require follows(step.draft.value, @case.editions)
 
-  @case.edit_value((edit case) => case.draft = step.draft.value)
+  @case.edit_value((edit case) => case.set_draft(step.draft.value))
   @note_change()
   @cursor = step.cursor
   @picked.clear()
@@ -253,10 +257,10 @@ pub fn App.start_restore(edit self) {
 pub fn App.restore(edit self, id: DocumentId) {
   claim @case.draft.rows.get(@cursor) is some(:item(:document(restored)))
     and restored.id == id
-    and was_issued(restored, @case.editions)
+    and is_kept_copy(restored, old @case.set_aside, @case.editions)
 
   @dialog = none
-  document = last_issued(@case.editions)[id]
+  document = @case.kept_copies()[id]
   @add(:item(:document(document))) catch _ { panic("only a name can be refused") }
 }
 

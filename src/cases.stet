@@ -5,7 +5,7 @@ import unicode
 import ./fields { Name, Refusal }
 import ./outline { Document, DocumentId, Outline, Row }
 import ./tabs { Register, keeps_tabs }
-import ./versions { are_in_order, is_new_version, last_issued }
+import ./versions { are_in_order, is_current, is_new_version, last_issued, was_issued }
 
 pub data Edition { date: time.Date, outline: Outline }
 
@@ -18,6 +18,8 @@ pub type Case {
   pub readonly register: Register = Register.new(),
   pub readonly editions: List<Frozen<Edition>> = [],
   pub readonly holders: List<Holder> = [],
+  // The pulled documents as they left the outline, with any changes that were never issued.
+  pub readonly set_aside: List<Document> = [],
 }
   claim every edition in @editions { edition.outline.fits() },
     "has an edition that doesn't fit its binders"
@@ -41,9 +43,35 @@ spec fn has_tabs(rows: [Row], register: Register) -> Bool {
   }
 }
 
+pub spec fn keeps_documents(before: Case, after: Case) -> Bool {
+  every document: Document {
+    if before.register.tabs.has(document.id)
+        and (before.set_aside.has(document) or before.draft.rows.has(:item(:document(document)))) {
+      after.draft.has_document(document.id) or after.set_aside.has(document)
+    }
+  }
+}
+
 pub fn Case.new() -> Case { Case {} }
 
 pub fn Case.edition(self, number: Int) -> read Edition { @editions[number - 1].value }
+
+// Replaces the outline, and sets aside each document that has a tab and isn't in the new one.
+pub fn Case.set_draft(edit self, take draft: Outline) {
+  claim @draft == draft
+  claim every document: Document {
+    @set_aside.has(document)
+      == (((old @set_aside).has(document) or (old @draft).rows.has(:item(:document(document))))
+        and @register.tabs.has(document.id)
+        and not draft.has_document(document.id))
+  }
+
+  present = draft.ids()
+  @set_aside = (@set_aside + @draft.documents()).filter(
+    document => @register.tabs.has(document.id) and not present.has(document.id)
+  )
+  @draft = draft
+}
 
 // Whether the outline differs from the latest edition.
 pub fn Case.has_changes(self) -> Bool {
@@ -99,8 +127,42 @@ pub fn Case.next_version(self, id: DocumentId) -> Int {
 
 // Returns the documents that were issued and aren't in the outline now.
 pub fn Case.pulled(self) -> List<Document> {
-  present = Set.of(@draft.documents().map(document => document.id))
-  last_issued(@editions).values().filter(document => not present.has(document.id))
+  present = @draft.ids()
+  @kept_copies().values().filter(document => not present.has(document.id))
+}
+
+// This copy is the one that was set aside. An older case.json has none, so there it was issued.
+pub spec fn is_kept_copy(
+  document: Document,
+  set_aside: [Document],
+  editions: [Frozen<Edition>],
+) -> Bool {
+  set_aside.has(document)
+    or was_issued(document, editions)
+      and is_current(document, editions)
+      and every other in set_aside { other.id != document.id }
+}
+
+// Returns each document that has a tab, as it would be restored.
+pub fn Case.kept_copies(self) -> Map<DocumentId, Document> {
+  claim if are_in_order(@editions) {
+    every id, document in result {
+      document.id == id and is_kept_copy(document, @set_aside, @editions)
+    }
+  }
+
+  var copies = last_issued(@editions)
+  for at, aside in @set_aside {
+    invariant if are_in_order(@editions) {
+      every id, document in copies {
+        document.id == id and is_kept_copy(document, @set_aside[..at], @editions)
+      }
+    }
+
+    copies[aside.id] = aside
+  }
+
+  copies
 }
 
 pub fn Case.add_holder(edit self, take name: Name) {

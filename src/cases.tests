@@ -29,6 +29,22 @@ test "a new document never has the id of one that was pulled, or that's waiting 
   expect case.unused_id() == DocumentId(4)
 }
 
+test "a pulled document's changes outlast a restart and later editions" {
+  var case = case_of(["1:5 2"])
+  case.draft.revise(1, 9, 2)
+  revised = case.draft.documents()[0]
+  case.set_draft(outline_of("2 3"))
+  case.set_draft(outline_of("2"))
+  case.issue(today())
+  expect json.decode_saved<Case>(json.encode(case)).pulled() == [revised]
+}
+
+test "a case that was saved with nothing set aside restores what was last issued" {
+  saved = json.encode(case_of(["1:5 2", "2"])).replace(`,"set_aside":[]`, "")
+  expect not saved.contains("set_aside")
+  expect json.decode_saved<Case>(saved).pulled() == outline_of("1:5").documents()
+}
+
 test "holders have different names, and keep their editions" {
   var case = case_of(["1", "2"])
   for name in ["Ann", "Bo", "Cy"] { case.add_holder(name) }

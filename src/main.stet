@@ -103,7 +103,7 @@ fn main() -> u8 {
       json.Error(problem) => io.report(1, "binders: case.json isn't a valid case: {problem}")
       folder.StaleVersion(_) => io.report(
         1,
-        "binders: case.json isn't a valid case: a document's version is reused or goes down",
+        "binders: case.json isn't a valid case: a document's version is reused or goes down, or it's both pulled and in the outline",
       )
     }
   }

@@ -95,6 +95,16 @@ pub fn Outline.documents(self) -> List<Document> {
   @rows.filter_map(row => if row is :item(:document(document)) { document } else { none })
 }
 
+pub spec fn Outline.has_document(self, id: DocumentId) -> Bool {
+  any row in @rows { row is :item(:document(document)) and document.id == id }
+}
+
+pub fn Outline.ids(self) -> Set<DocumentId> {
+  claim every id: DocumentId { result.has(id) == @has_document(id) }
+
+  Set.of(@documents().map(document => document.id))
+}
+
 spec fn items_in(rows: [Row]) -> [Item] {
   rows.flat_map(row => if row is :item(item) { [item] } else { [] })
 }

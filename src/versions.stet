@@ -109,7 +109,11 @@ proof fn edition_is_added(
 }
 
 pub spec fn is_sound(case: Case) -> Bool {
-  are_in_order(case.editions) and follows(case.draft, case.editions)
+  are_in_order(case.editions)
+    and follows(case.draft, case.editions)
+    and every document in case.set_aside {
+      is_current(document, case.editions) and not case.draft.has_document(document.id)
+    }
 }
 
 // The program only saves cases that pass, but a file can be edited by hand.
@@ -128,15 +132,21 @@ pub fn check(case: Case) -> Bool {
   }
 
   proof newest_are_enough(case.draft, newest, case.editions)
+  present = case.draft.ids()
   follows_newest(case.draft, newest)
+    and case.set_aside.all(
+      document => may_follow_newest(document, newest) and not present.has(document.id)
+    )
 }
 
 fn follows_newest(outline: Outline, newest: Map<DocumentId, Document>) -> Bool {
   outline.rows.all(
-    row => not (row is :item(:document(document))
-      and newest.get(document.id) is some(issued)
-      and not may_follow(issued, document))
+    row => not (row is :item(:document(document)) and not may_follow_newest(document, newest))
   )
+}
+
+fn may_follow_newest(document: Document, newest: Map<DocumentId, Document>) -> Bool {
+  may_follow(newest.get(document.id) else return true, document)
 }
 
 proof fn newest_are_enough(

@@ -18,4 +18,14 @@ test "a document comes back as it was, or at a higher version" {
   expect not check(case_with_draft(6, 2)) and not check(case_with_draft(4, 1))
 }
 
+test "a document that's set aside is held to the same rule, and isn't in the outline too" {
+  for version in [2, 3] {
+    var case = case_with_draft(6, version)
+    case.set_draft(outline_of("2"))
+    expect check(case) == (version == 3)
+    case.draft = case_with_draft(5, 2).draft
+    expect not check(case)
+  }
+}
+
 expect case_with_draft(5, 2).next_version(DocumentId(1)) == 3
