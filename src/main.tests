@@ -167,3 +167,15 @@ test "whatever fails, a packet that exists is of an edition that's saved" with s
     expect editions == 1 or read_file("ames/edition-1.txt") is none
   })
 }
+
+test "a case.json from before an edition was printed can't give out its tab again" with scenarios {
+  scene(() => {
+    write_file("ames/case.json", json.encode(case_of(["1 2"])))
+    write_file("ames/edition-2.txt", "Tab 1.1, Reply")
+    program = start_command("ames", has_terminal: true)
+    program.type_text("jaSubpoena\r4\rpyq")
+    _ = program.wait_for_exit(2s)
+    expect read_file("ames/edition-2.txt") == "Tab 1.1, Reply"
+    expect saved_case().editions.size == 1 and program.exit_code() == 1
+  })
+}
