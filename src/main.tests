@@ -1,8 +1,8 @@
 // These tests run the real main on a simulated machine, where waiting takes no time.
 import extra/tui
 import server/scenarios {
-  HostProcess, becomes_true, power_loss, read_file, run_command, set_disk_fault, start_command,
-  wait, write_file,
+  HostProcess, becomes_true, power_loss, read_file, remove_file, run_command, set_disk_fault,
+  start_command, wait, write_file,
 }
 import ./cases { Case }
 import ./sketch { case_of, sketch_of }
@@ -177,5 +177,46 @@ test "a case.json from before an edition was printed can't give out its tab agai
     _ = program.wait_for_exit(2s)
     expect read_file("ames/edition-2.txt") == "Tab 1.1, Reply"
     expect saved_case().editions.size == 1 and program.exit_code() == 1
+  })
+}
+
+test "a case opens if, and only if, it knows every edition in its folder" with scenarios {
+  scene(() => {
+    program = open_case()
+    var backups: List<Text?> = [none]
+    for number in 1..=3 {
+      press(program, "aLetter\r1\rpy", "Print edition-{number}.txt")
+      backups.push(read_file("ames/case.json"))
+    }
+
+    program.type_text("q")
+    expect program.wait_for_exit(2s) == 0
+
+    // Any of the editions' files may have been thrown away, and other files may look like them.
+    known = each(0..=3)
+    if backups[known] is some(text) {
+      write_file("ames/case.json", text)
+    } else {
+      remove_file("ames/case.json")
+    }
+
+    var knows_all = true
+    for number in 1..=3 {
+      if each(true, false) {
+        remove_file("ames/edition-{number}.txt")
+      } else if number > known {
+        knows_all = false
+      }
+    }
+
+    for name in ["edition-9.pdf", "edition-9 old.txt", "edition-09.txt", "9.txt"] {
+      write_file("ames/{name}", "notes")
+    }
+
+    again = start_command("ames", has_terminal: true)
+    again.type_text("q")
+    expect again.wait_for_exit(2s) == if knows_all { 0 } else { 1 }
+    expect again.terminal_output().contains("VOLUME 1") == knows_all
+    expect read_file("ames/case.json") == backups[known]
   })
 }
