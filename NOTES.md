@@ -34,6 +34,7 @@
 - Undo covers the outline and the binder size, back to the last edition that was issued or the start of the run.
 - A pulled document is restored as it left the outline, with any revision or new title. If case.json has no record of that, it's restored as it was last issued. A document that was never issued can only be brought back by undo.
 - A case.json that was edited so that a document's version goes down, or has two page counts, isn't opened.
+- A case isn't opened if its folder has the file of an edition that case.json doesn't know, as when case.json is missing or came from an old backup. Moving such files away lets it open, and their tab numbers are then free again.
 - A case can be open in only one window.
 - Editions are dated in local time, or in UTC if the time zone can't be found.
 - If a save fails, the screen says so and it's tried again. If it still fails at the end, the case is printed to the terminal and the exit code is 1.

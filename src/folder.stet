@@ -7,15 +7,39 @@ import ./versions
 
 pub data StaleVersion {}
 
+// The folder has this edition's file, but case.json is missing or is from before it was issued.
+pub data UnknownEdition { number: Int }
+
 fn case_file(folder: Path) -> Path { "{folder}/case.json" }
 
-// A folder with no case in it begins a new one. A file that can't be read is left as it is.
+fn packet_name(edition: Int) -> Text { "edition-{edition}.txt" }
+
+// Returns the highest edition that has a file, or else 0.
+fn last_printed(folder: Path) -> Int {
+  numbers = io.list_names(folder).filter_map(name => {
+    number = try name.trim_prefix("edition-").trim_suffix(".txt").to_int()
+    if name == packet_name(number) { number } else { none }
+  })
+
+  numbers.max() else 0
+}
+
+// A folder with no case in it begins a new one.
+fn read_case(folder: Path) -> Case {
+  bytes = io.read(case_file(folder)) catch io.Error { reason: :missing, .. } { return Case() }
+  json.decode_saved<Case>(bytes)
+}
+
+// A file that can't be read, or is refused, is left as it is.
 pub fn load(folder: Path) -> Case {
   claim if succeeds { versions.is_sound(result) }
 
-  bytes = io.read(case_file(folder)) catch io.Error { reason: :missing, .. } { return Case() }
-  case = json.decode_saved<Case>(bytes)
+  case = read_case(folder)
   if not versions.check(case) { fail StaleVersion {} }
+
+  // A case that doesn't know an edition would give that edition's tab numbers out again.
+  printed = last_printed(folder)
+  if printed > case.editions.size { fail UnknownEdition { number: printed } }
   case
 }
 
@@ -33,7 +57,7 @@ pub fn save(folder: Path, case: Case) {
 pub fn write_packet(folder: Path, case: Case) -> Text {
   require not case.has_changes()
 
-  name = "edition-{case.editions.size}.txt"
+  name = packet_name(case.editions.size)
   io.save("{folder}/{name}", Packet(case, case.register).text())
   name
 }

@@ -105,6 +105,10 @@ fn main() -> u8 {
         1,
         "binders: case.json isn't a valid case: a document's version is reused or goes down, or it's both pulled and in the outline",
       )
+      folder.UnknownEdition(unknown) => io.report(
+        1,
+        "binders: edition {unknown.number} was printed, but case.json is missing or older, so tab numbers could be reused. Put back the newer case.json, or if nobody has the later editions, move their files out of the folder",
+      )
     }
   }
 
