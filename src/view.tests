@@ -44,6 +44,12 @@ test "an answer that's refused can be corrected or given up" {
   expect desk.sketch() == "1:3" and desk.state.dialog is none
 }
 
+test "a pasted zero-width space doesn't make a name, or make it a new one" {
+  var desk = desk_with("Motions")
+  expect desk.press("sMotions\u{200b}\r").contains("already a section")
+  expect desk.press("\x15\u{200b}\r").contains("can't be blank")
+}
+
 test "q in a prompt is only a letter" {
   var desk = desk_with("")
   _ = desk.press("sq\r")
