@@ -27,7 +27,7 @@
 - When a volume is split, what's left over goes to the front of the next volume if it all fits there, and otherwise starts a new one.
 - A section can run on into the next volume, with no second divider. Removing a divider or a volume's heading leaves its documents where they are.
 - Rows that include a divider land only at the end of a section, so they never take over another's documents. A volume that has a divider therefore steps past a whole section that runs over several volumes.
-- No two sections, and no two holders, have the same name, whatever its capitals.
+- No two sections, and no two holders, have the same name, whatever its capitals or invisible marks.
 - Renaming a section replaces its divider. Renaming a document changes only the contents list.
 - Printing issues an edition but doesn't change what anyone holds. The user records that once a binder is really updated.
 - Printing again with no changes rewrites that edition's file, for the holders who still need it.

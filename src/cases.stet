@@ -1,8 +1,7 @@
 // A case: its outline as it stands, the editions that were issued, and who holds which.
 import json { Json }
 import time
-import unicode
-import ./fields { Name, Refusal }
+import ./fields { Name, Refusal, name_key }
 import ./outline { Document, DocumentId, Outline, Row }
 import ./tabs { Register, keeps_tabs }
 import ./versions { are_in_order, is_current, is_new_version, last_issued, was_issued }
@@ -166,7 +165,7 @@ pub fn Case.kept_copies(self) -> Map<DocumentId, Document> {
 }
 
 pub fn Case.add_holder(edit self, take name: Name) {
-  if @holders.any(holder => unicode.name_key(holder.name) == unicode.name_key(name)) {
+  if @holders.any(holder => name_key(holder.name) == name_key(name)) {
     fail Refusal { reason: "There's already a holder with that name." }
   }
 

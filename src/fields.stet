@@ -14,12 +14,27 @@ pub fn is_name(text: Str) -> Bool {
   not unicode.trim(text).is_empty() and not text.char_list().any(char => char.is_unsafe_to_print())
 }
 
-// Pasted text often has tabs, doubled spaces or invisible marks, so those are tidied away.
+// Pasted text often has tabs, doubled spaces or direction marks, so those are tidied away. Other
+// invisible marks stay, since some scripts need them.
 pub fn parse_name(typed: Str) -> Name {
-  words = unicode.split_where(typed, char => char.is_space() or char.is_unsafe_to_print())
-  name = words.filter(word => not word.is_empty()).join(" ")
-  if not is_name(name) { fail Refusal { reason: "It can't be blank." } }
+  name =
+    tidy(without(typed, char => char.is_unsafe_to_print() and unicode.is_default_ignorable(char)))
+  if name_key(name).is_empty() { fail Refusal { reason: "It can't be blank." } }
   name
+}
+
+// Names that differ only in their capitals, or in marks that can't be seen, have the same key.
+pub fn name_key(name: Str) -> Text {
+  unicode.name_key(tidy(without(name, unicode.is_default_ignorable)))
+}
+
+fn without(text: Str, is_dropped: fn(Char) -> Bool) -> Text {
+  unicode.split_where(text, is_dropped).join("")
+}
+
+fn tidy(text: Str) -> Text {
+  words = unicode.split_where(text, char => char.is_space() or char.is_unsafe_to_print())
+  words.filter(word => not word.is_empty()).join(" ")
 }
 
 pub fn parse_sheets(typed: Str) -> Sheets {
@@ -28,6 +43,7 @@ pub fn parse_sheets(typed: Str) -> Sheets {
 }
 
 expect parse_name("  Dépôt \t of\u{200e} Smith ") == "Dépôt of Smith"
+expect parse_name("Smith\u{200e}'s co\u{200c}op") == "Smith's co\u{200c}op"
 expect parse_name(" \u{a0}") fails Refusal { .. }
 expect parse_sheets(" 12 ") == 12 and parse_sheets("99999") == 99_999
 

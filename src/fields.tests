@@ -30,3 +30,8 @@ test "no invisible character makes a name, or tells two sections or two holders 
     expect not is_refused(state, question, "Ann Le{mark}")
   }
 }
+
+test "any text is a name or is refused" (typed: Text) {
+  name = parse_name(typed) catch _ { return }
+  expect parse_name(name) == name and name_key(name) == name_key(typed)
+}

@@ -2,8 +2,7 @@
 part proofs/outline
 
 import json { Json }
-import unicode
-import ./fields { Name, Refusal, Sheets }
+import ./fields { Name, Refusal, Sheets, name_key }
 
 // Stays with a document wherever it moves, and whatever it's renamed to.
 pub type DocumentId = distinct Int
@@ -183,10 +182,12 @@ pub fn Outline.insert_after(edit self, at: Size, take row: Row) {
 }
 
 // Sheets refer to a divider by its name, so two can't look alike.
-fn Outline.check_section_name(self, name: Str) {
-  key = unicode.name_key(name)
-  if @rows.any(row => row is :item(:divider(other)) and unicode.name_key(other) == key) {
-    fail Refusal { reason: "There's already a section with that name." }
+fn Outline.check_section_name(self, name: Str, renamed: Size? = none) {
+  key = name_key(name)
+  for at, row in @rows {
+    if at != renamed and row is :item(:divider(other)) and name_key(other) == key {
+      fail Refusal { reason: "There's already a section with that name." }
+    }
   }
 }
 
@@ -195,8 +196,8 @@ pub fn Outline.rename(edit self, at: Size, take name: Name) {
 
   renamed: Item = match @rows[at] {
     :volume => panic("a volume has no name")
-    :item(:divider(before)) => {
-      if unicode.name_key(before) != unicode.name_key(name) { @check_section_name(name) }
+    :item(:divider(_)) => {
+      @check_section_name(name, renamed: at)
       :divider(name)
     }
     :item(:document(document)) => :document(Document { ..document, title: name })

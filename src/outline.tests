@@ -89,6 +89,12 @@ test "a section can be renamed, but not to another's name" {
   expect sketch_of(draft) == "A B"
 }
 
+test "of two look-alike sections in an older case, one can't be given the other's very name" {
+  var draft = Outline { rows: [:volume, row_of("A"), row_of("A\u{200b}")] }
+  expect draft.rename(2, "A") fails Refusal { .. }
+  draft.rename(2, "B")
+}
+
 fn fitted_to_10(sketch: Str) -> Text {
   var draft = outline_of(sketch)
   draft.capacity = 10
