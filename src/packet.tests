@@ -48,3 +48,13 @@ test "the contents list is in the binders' order" {
         Tab 1      Paper 1 (1 page)
     """
 }
+
+test "a file's name as a title stays on the paper" {
+  var case = case_of(["1"])
+  case.draft.rename(
+    1,
+    "2026-03-15_Defendants_Opposition_to_Motion_for_Summary_Judgment_CORRECTED.pdf",
+  )
+  case.add_holder("Ann")
+  expect Packet(case, case.register).contents.lines.all(line => line.size <= 74)
+}
