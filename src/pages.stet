@@ -1,5 +1,6 @@
 // Plain text that's laid out for a printer.
 import unicode
+import extra/ucd/breaks
 import unicode/wrapping
 
 // This suits letter or A4 paper, and leaves room for a border on a terminal of 80 columns.
@@ -18,11 +19,24 @@ pub fn Page.new(case_title: Str, subject: Str) -> Page {
 // Text that doesn't fit on one line goes on below, lined up after the lead.
 pub fn Page.add(edit self, text: Str, lead: Str = "") {
   indent = unicode.display_width(lead)
-  room = F64(columns - indent)
-  for at, line in wrapping.at_spaces(text, room, word => F64(unicode.display_width(word))) {
+
+  // A very long tab number would leave no room for its title.
+  if indent > columns / 2 { return @add("{lead.trim()} {text}", lead: "    ") }
+  for at, line in wrap(text, F64(columns - indent)) {
     @lines.push((if at == 0 { "{lead}" } else { " ".repeat(indent) }) + line)
   }
 }
+
+// A word is only broken if it's wider than a whole line.
+fn wrap(text: Str, room: F64) -> List<Text> {
+  wrapping.at_spaces(text, room, width).flat_map(line => if width(line) <= room {
+    [line]
+  } else {
+    breaks.wrap_with_measure(line, room, width).map(row => row.to_text())
+  })
+}
+
+fn width(text: Str) -> F64 { F64(unicode.display_width(text)) }
 
 pub fn Page.add_heading(edit self, text: Str) {
   @lines.push("")
