@@ -4,7 +4,11 @@
 - **Does a document that moves get a new tab number?** The spec gives in-between numbers only to newcomers, so a document keeps its number for life, and "Tab 12" in someone's notes stays true. After a reordering the tabs are out of sequence, so every edition has a contents list.
 - **May a sheet relabel a whole binder?** The spec asks for the fewest documents moved, so it does. If two volumes change places, the holder changes two labels and moves no documents. A divider is moved in place of a document for the same reason.
 - **Is a corrected copy "another document"?** It's taken to be the same one, so a new version keeps its tab number. The program can't tell if someone renames a document and revises it into a different one.
-- **What if a divider is moved without all of its documents?** That happens when one is put back after its section was picked up, or when a volume moves and its last section runs on into the next. Those documents stay where they are and join the section in front of them, as when a divider is removed.
+- **What if a divider is moved without all of its documents?** That happens when one is put back after its section was picked up, or when a volume moves and its last section runs on into the next. Those documents stay where they are and join the section in front of them, as when a divider is removed. Carrying the volume back doesn't return them to their section, though undo does. The other choice is to carry the volumes that continue a section along with it.
+- **How long may a tab number get?** A section that's kept newest first gains a part with each edition, as in 0.1, 0.0.1 and 0.0.0.1, and the eighth edition has Tab 0.0.0.0.0.0.0.1. Leaving gaps between numbers would slow that, but the first newcomer after Tab 3 would no longer be 3.1.
+- **Should printing again replace an edition's file?** It does, without asking. Once everyone is recorded as having that edition, `p` leaves a file with no sheets in it, even if they were never sent to the printer. The other choice is a second file.
+- **Must everyone change binders when the size is raised?** Their sheets say so, even for volumes that still fit. That handles every document, though none is counted as moved.
+- **Will two computers share a case's folder?** It's assumed that they won't. A second computer may not be kept out, and a case.json that's replaced while the case is open is written over at the next save.
 
 ## Rules that must always hold
 1. If I follow my sheet, my binders are exactly the current edition, whichever edition I had.
@@ -15,7 +19,7 @@
 6. The printing list has exactly what the sheets tell their holders to insert.
 7. Nothing goes to the printer that the program could forget: an edition is saved before its sheets are written, and never changes afterwards.
 8. Two different printings of a document never share a version, so nobody is left with stale paper.
-9. Pulling a document that has a tab loses nothing that I did to it.
+9. Pulling a document that was issued loses nothing that I did to it.
 
 ## Other rules
 - Tab numbers look like 12, 12.1 and 12.0.1. A newcomer after the last numbered document gets the next whole number. One between documents that are out of sequence is numbered after the one in front of it.
@@ -35,6 +39,7 @@
 - A pulled document is restored as it left the outline, with any revision or new title. If case.json has no record of that, it's restored as it was last issued. A document that was never issued can only be brought back by undo.
 - A case.json that was edited so that a document's version goes down, or has two page counts, isn't opened.
 - A case isn't opened if its folder has the file of an edition that case.json doesn't know, as when case.json is missing or came from an old backup. Moving such files away lets it open, and their tab numbers are then free again.
-- A case can be open in only one window.
+- On one computer, a case can be open in only one window.
+- Printed lines are at most 74 columns wide, and a word that's wider than a line is broken.
 - Editions are dated in local time, or in UTC if the time zone can't be found.
 - If a save fails, the screen says so and it's tried again. If it still fails at the end, the case is printed to the terminal and the exit code is 1.
