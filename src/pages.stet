@@ -1,6 +1,5 @@
 // Plain text that's laid out for a printer.
 import unicode
-import extra/ucd/breaks
 import unicode/wrapping
 
 // This suits letter or A4 paper, and leaves room for a border on a terminal of 80 columns.
@@ -22,21 +21,33 @@ pub fn Page.add(edit self, text: Str, lead: Str = "") {
 
   // A very long tab number would leave no room for its title.
   if indent > columns / 2 { return @add("{lead.trim()} {text}", lead: "    ") }
-  for at, line in wrap(text, F64(columns - indent)) {
+  for at, line in wrap(text, columns - indent) {
     @lines.push((if at == 0 { "{lead}" } else { " ".repeat(indent) }) + line)
   }
 }
 
 // A word is only broken if it's wider than a whole line.
-fn wrap(text: Str, room: F64) -> List<Text> {
-  wrapping.at_spaces(text, room, width).flat_map(line => if width(line) <= room {
-    [line]
-  } else {
-    breaks.wrap_with_measure(line, room, width).map(row => row.to_text())
-  })
+fn wrap(text: Str, room: Int) -> List<Text> {
+  lines = wrapping.at_spaces(text, F64(room), word => F64(unicode.display_width(word)))
+  lines.flat_map(line => cut_to_fit(line, room))
 }
 
-fn width(text: Str) -> F64 { F64(unicode.display_width(text)) }
+fn cut_to_fit(line: Str, room: Int) -> List<Text> {
+  if unicode.display_width(line) <= room { return [line] }
+  var pieces = List<Text>(), piece = "", used = 0
+  for letter in unicode.graphemes(line) {
+    width = unicode.display_width(letter)
+    if used + width > room {
+      pieces.push(replace(edit piece, ""))
+      used = 0
+    }
+
+    piece.add(letter)
+    used += width
+  }
+
+  pieces + [piece]
+}
 
 pub fn Page.add_heading(edit self, text: Str) {
   @lines.push("")
