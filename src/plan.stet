@@ -36,6 +36,8 @@ pub fn between(held: [List<Item>], wanted: [List<Item>]) -> Plan {
 
   targets = spots(wanted)
   survivors = held.map(items => items.filter(item => targets.has(item.paper())))
+
+  // What survives has no paper twice, so each has one spot.
   proof pulling_adds_nothing(held, survivors, targets)
   origins = spots(survivors)
 
@@ -185,6 +187,8 @@ fn lifts_for(
 
   spec unordered = lifts
   ordered = lifts.sorted_by(lift => (lift.volume, origins[lift.items[0].paper()].place))
+
+  // Sorting leaves the same bundles lifted.
   proof permutation_map(ordered, unordered, lift => papers(lift.items))
   ordered
 }

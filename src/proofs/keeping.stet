@@ -170,9 +170,6 @@ proof fn run_is_choice(
       and arrival.from == place_in(items, paper)
       and arrival.to == place_in(wanted, paper)
       and items[arrival.from].paper() == paper
-  } by {
-    prove items[place_in(items, paper)].paper() == paper
-      and wanted[place_in(wanted, paper)].paper() == paper
   }
 
   choice = run.reversed().map(paper => arrival_of(arrivals, items, paper))

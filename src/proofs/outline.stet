@@ -80,7 +80,6 @@ proof fn section_is_kept(before: [Row], after: [Row], chosen: Set<Size>, gap: Si
   } else {
     unpicked_grows(before, chosen, gap, was)
     rest = ahead[front.size..]
-    prove ahead == front + rest
     last_divider_of_join(front, rest)
     last_divider_of_join(front + moved, rest)
     if picks_no_divider(before, chosen) {

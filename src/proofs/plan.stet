@@ -267,12 +267,6 @@ spec fn not_lifted(rings: [Paper], lifts: [Bundle]) -> [Paper] {
 proof fn lift_is_elsewhere(rings: [Paper], lifts: [Bundle], lift: Bundle) {
   require every paper in rings { not papers(lift.items).has(paper) }
   claim not_lifted(rings, lifts + [lift]) == not_lifted(rings, lifts)
-
-  filter_same(
-    rings,
-    paper => times_lifted(lifts + [lift], paper) == 0,
-    paper => times_lifted(lifts, paper) == 0,
-  )
 }
 
 proof fn lift_comes_out(items: [Item], lifts: [Bundle], lift: Bundle, start: Int) {
