@@ -1,10 +1,7 @@
 # Notes
 
 ## Open questions
-- **Does a document that moves get a new tab number?** The spec gives in-between numbers only to newcomers, so a document keeps its number for life, and "Tab 12" in someone's notes stays true. After a reordering the tabs are out of sequence, so every edition has a contents list.
-- **May a sheet relabel a whole binder?** The spec asks for the fewest documents moved, so it does. If two volumes change places, the holder changes two labels and moves no documents. A divider is moved in place of a document for the same reason.
-- **Is a corrected copy "another document"?** It's taken to be the same one, so a new version keeps its tab number. The program can't tell if someone renames a document and revises it into a different one.
-- **What if a divider is moved without all of its documents?** That happens when one is put back after its section was picked up, or when a volume moves and its last section runs on into the next. Those documents stay where they are and join the section in front of them, as when a divider is removed. Carrying the volume back doesn't return them to their section, though undo does. The other choice is to carry the volumes that continue a section along with it.
+- **What if a volume moves and its last section runs on into the next?** The documents that are left join the section in front of them.
 - **How long may a tab number get?** A section that's kept newest first gains a part with each edition, as in 0.1, 0.0.1 and 0.0.0.1, and the eighth edition has Tab 0.0.0.0.0.0.0.1. Leaving gaps between numbers would slow that, but the first newcomer after Tab 3 would no longer be 3.1.
 - **Should printing again replace an edition's file?** It does, without asking. Once everyone is recorded as having that edition, `p` leaves a file with no sheets in it, even if they were never sent to the printer. The other choice is a second file.
 - **Must everyone change binders when the size is raised?** Their sheets say so, even for volumes that still fit. That handles every document, though none is counted as moved.
@@ -23,6 +20,8 @@
 
 ## Other rules
 - Tab numbers look like 12, 12.1 and 12.0.1. A newcomer after the last numbered document gets the next whole number. One between documents that are out of sequence is numbered after the one in front of it.
+- A document that's moved or revised keeps its tab. Tabs can therefore be out of sequence, so every edition has a contents list. Whether a revision is still the same document is the user's judgment.
+- A sheet may relabel whole binders, or move a divider in place of a document, if that moves fewer documents.
 - A newcomer's number is yellow, and may change, until its edition is issued.
 - Thickness is counted in sheets: one for each page, each tab and each divider. The contents list goes in a pocket, and doesn't count.
 - All of a case's binders are one size, 500 sheets at first. If that's raised, sheets tell their holders to change binders.
@@ -30,6 +29,7 @@
 - An outline may be too thick while it's being worked on, but can't be printed. A document that's thicker than a binder needs bigger binders.
 - When a volume is split, what's left over goes to the front of the next volume if it all fits there, and otherwise starts a new one.
 - A section can run on into the next volume, with no second divider. Removing a divider or a volume's heading leaves its documents where they are.
+- Documents whose divider is removed, or is dropped elsewhere without them, join the section in front.
 - Rows that include a divider land only at the end of a section, so they never take over another's documents. A volume that has a divider therefore steps past a whole section that runs over several volumes.
 - No two sections, and no two holders, have the same name, whatever its capitals or invisible marks.
 - Renaming a section replaces its divider. Renaming a document changes only the contents list.
