@@ -25,8 +25,8 @@ fn open_case() -> HostProcess {
   program
 }
 
-fn saved_case() -> Case {
-  text = read_file("ames/case.json") else return Case()
+fn saved_case(name: Str = "case.json") -> Case {
+  text = read_file("ames/{name}") else return Case()
   json.try_decode<Case>(text) else panic("the saved case can't be read")
 }
 
@@ -218,5 +218,57 @@ test "a case opens if, and only if, it knows every edition in its folder" with s
     expect again.wait_for_exit(2s) == if knows_all { 0 } else { 1 }
     expect again.terminal_output().contains("VOLUME 1") == knows_all
     expect read_file("ames/case.json") == backups[known]
+  })
+}
+
+// Leaves edition 1 open, and issues edition 2 in a copy of its folder, where Tab 2 is Other.
+fn case_that_went_on_elsewhere() -> HostProcess {
+  program = open_case()
+  press(program, "sA\raOne\r1\r2aAnn\r1py", "Print edition-1.txt")
+  for name in ["case.json", "edition-1.txt"] { copy_file(name, from: "ames", to: "copy") }
+  other = start_command("copy", has_terminal: true)
+  press(other, "jjaOther\r2\rpy", "Print edition-2.txt")
+  quit(other)
+  program
+}
+
+fn copy_file(name: Str, from: Str, to: Str) {
+  write_file("{to}/{name}", read_file("{from}/{name}") else panic("there's no {name}"))
+}
+
+fn quit(program: HostProcess) {
+  program.type_text("q")
+  expect program.wait_for_exit(2s) == 0
+}
+
+test "a newer case that arrives while this one is open isn't written over" with scenarios {
+  scene(() => {
+    program = case_that_went_on_elsewhere()
+    arrivals = ["case.json", "edition-2.txt"]
+    for name in arrivals { copy_file(name, from: "copy", to: "ames") }
+    program.type_text("aMine\r3\r")
+    wait(each(0s, 1s))
+    program.type_text("py")
+    wait(1s)
+    shown = screen(program)
+    quit(program)
+
+    for name in arrivals { expect read_file("ames/{name}") == read_file("copy/{name}") }
+    expect shown.contains("changed elsewhere") and shown.contains("case-kept.json")
+    expect sketch_of(saved_case("case-kept.json").draft) == "A 1 2:3"
+    expect saved_case("case-kept.json").editions.size == 1
+    press(open_case(), "", "2      Other")
+  })
+}
+
+test "nothing is issued while the folder has a later edition's file" with scenarios {
+  scene(() => {
+    program = case_that_went_on_elsewhere()
+    copy_file("edition-2.txt", from: "copy", to: "ames")
+    program.type_text("aMine\r3\rpy")
+    wait(1s)
+    expect read_file("ames/edition-2.txt") == read_file("copy/edition-2.txt")
+    expect read_file("ames/edition-2-2.txt") is none and saved_case().editions.size == 1
+    expect screen(program).contains("has a file of edition 2")
   })
 }
