@@ -272,3 +272,78 @@ test "nothing is issued while the folder has a later edition's file" with scenar
     expect screen(program).contains("has a file of edition 2")
   })
 }
+
+// What the user does, and what a shared drive does to the folder meanwhile.
+type Happening = add | print | case_arrives | case_vanishes | file_arrives | file_vanishes
+
+// What the folder and the window should have, worked out from the rules alone.
+type Expected {
+  documents: Int = 1,
+  editions: Int = 1,
+  has_changes: Bool = false,
+  // The case.json that came from elsewhere, for as long as it's there.
+  arrival: Text? = none,
+  has_later_file: Bool = false,
+  has_noticed: Bool = false,
+}
+
+fn Expected.later_file(self) -> Text { "ames/edition-{@editions + 1}.txt" }
+
+fn Expected.play(edit self, happening: Happening, program: HostProcess) {
+  match happening {
+    :add => {
+      program.type_text("aMine\r3\r")
+      @documents += 1
+      @has_changes = true
+      @expect_work_kept(program)
+    }
+    :print => {
+      program.type_text("py")
+      if @arrival is none and not @has_noticed and @has_later_file { return wait(1s) }
+      if @arrival is none and not @has_noticed and replace(edit @has_changes, false) {
+        @editions += 1
+      }
+
+      @expect_work_kept(program)
+    }
+    :case_arrives => {
+      // This is the case as it was saved, but for its title.
+      text = json.encode(saved_case()).replace("Trial", "Trail")
+      write_file("ames/case.json", text)
+      @arrival = text
+    }
+    :case_vanishes => {
+      remove_file("ames/case.json")
+      @arrival = none
+    }
+    :file_arrives | :file_vanishes => {
+      @has_later_file = happening is :file_arrives
+      if @has_later_file { write_file(@later_file(), "theirs") } else { remove_file(@later_file()) }
+    }
+  }
+}
+
+fn Expected.expect_work_kept(edit self, program: HostProcess) {
+  wait(1s)
+  if @arrival is not none { @has_noticed = true }
+  if @has_noticed { expect read_file("ames/case.json") == @arrival }
+  expect program.terminal_output().contains("case-kept.json") == @has_noticed
+  kept = saved_case(if @has_noticed { "case-kept.json" } else { "case.json" })
+  expect kept.draft.documents().size == @documents and kept.editions.size == @editions
+}
+
+test "whatever comes and goes in the folder, neither their work nor mine is lost" with scenarios {
+  scene(() => {
+    program = open_case()
+    press(program, "aOne\r1\rpy", "Print edition-1.txt")
+    var expected = Expected {}
+    for _ in 0..4 {
+      expected.play(each(Happening.all), program)
+      later = read_file(expected.later_file())
+      expect if expected.has_later_file { later == "theirs" } else { later is none }
+    }
+
+    quit(program)
+    expected.expect_work_kept(program)
+  })
+}
