@@ -5,7 +5,6 @@
 - **How long may a tab number get?** A section that's kept newest first gains a part with each edition, as in 0.1, 0.0.1 and 0.0.0.1, and the eighth edition has Tab 0.0.0.0.0.0.0.1. Leaving gaps between numbers would slow that, but the first newcomer after Tab 3 would no longer be 3.1.
 - **Should printing again replace an edition's file?** It does, without asking. Once everyone is recorded as having that edition, `p` leaves a file with no sheets in it, even if they were never sent to the printer. The other choice is a second file.
 - **Must everyone change binders when the size is raised?** Their sheets say so, even for volumes that still fit. That handles every document, though none is counted as moved.
-- **Will two computers share a case's folder?** It's assumed that they won't. A second computer may not be kept out, and a case.json that's replaced while the case is open is written over at the next save.
 
 ## Rules that must always hold
 1. If I follow my sheet, my binders are exactly the current edition, whichever edition I had.
@@ -17,6 +16,7 @@
 7. Nothing goes to the printer that the program could forget: an edition is saved before its sheets are written, and never changes afterwards.
 8. Two different printings of a document never share a version, so nobody is left with stale paper.
 9. Pulling a document that was issued loses nothing that I did to it.
+10. The program never writes over a change to the case that it hasn't read.
 
 ## Other rules
 - Tab numbers look like 12, 12.1 and 12.0.1. A newcomer after the last numbered document gets the next whole number. One between documents that are out of sequence is numbered after the one in front of it.
@@ -40,6 +40,11 @@
 - A case.json that was edited so that a document's version goes down, or has two page counts, isn't opened.
 - A case isn't opened if its folder has the file of an edition that case.json doesn't know, as when case.json is missing or came from an old backup. Moving such files away lets it open, and their tab numbers are then free again.
 - On one computer, a case can be open in only one window.
+- If case.json has changed since a window last read or saved it, the window says so, and won't issue or print again. From then on it saves to case-kept.json, or to the first free name of case-kept-2.json and so on. Quitting names that file again, and the exit code is as usual.
+- A window looks for such a change when it saves, prints or quits. One that has never saved or changed anything leaves no file when it quits.
+- An edition that couldn't be saved counts as changed elsewhere if a file with its number arrives meanwhile.
+- Nothing is issued or printed while the folder has a file of an edition that's later than those the window knows.
+- A case.json that has gone missing is written again when the window saves, prints or quits.
 - Printed lines are at most 74 columns wide, and a word that's wider than a line is broken.
 - Editions are dated in local time, or in UTC if the time zone can't be found.
 - If a save fails, the screen says so and it's tried again. If it still fails at the end, the case is printed to the terminal and the exit code is 1.

@@ -2,6 +2,7 @@
 import time
 import ./cases { Case, is_kept_copy, keeps_documents }
 import ./fields { Name, Refusal, Sheets, parse_name, parse_sheets }
+import ./folder { Seen }
 import ./outline { Document, DocumentId, Outline, Row }
 import ./preview { Preview }
 import ./tabs { keeps_tabs }
@@ -41,7 +42,11 @@ pub type App {
   pub readonly preview: Frozen<Preview>,
   pub is_saved: Bool = true,
   pub save_problem: Text? = none,
-  // The user has asked for the packet, which main writes before the next key.
+  pub seen: Seen = Seen.new(),
+  // The file that has this window's work, once the case has been changed elsewhere.
+  pub kept_in: Text? = none,
+  // The user has asked for the packet. Before the next key, main issues any changes and writes it,
+  // if the folder allows that.
   pub wants_packet: Bool = false,
   pub screen: Screen = :outline,
   // The position of the selected holder.
@@ -96,6 +101,11 @@ fn App.change_case<E>(edit self, change: nonblocking fn(edit Case) fails E) {
 fn App.note_change(edit self) {
   @preview = Frozen.of(Preview(@case.value))
   @is_saved = false
+}
+
+pub fn App.note_saved(edit self) {
+  @is_saved = true
+  @save_problem = none
 }
 
 pub fn App.refuse(edit self, reason: Str) { @notice = Notice { text: reason, is_problem: true } }
@@ -300,7 +310,7 @@ pub fn App.ask_to_update_everyone(edit self) {
   @dialog = :confirm(:update_everyone)
 }
 
-pub fn App.confirm(edit self, action: Confirmation, today: time.Date) {
+pub fn App.confirm(edit self, action: Confirmation) {
   @dialog = none
   match action {
     :remove_holder => {
@@ -308,7 +318,7 @@ pub fn App.confirm(edit self, action: Confirmation, today: time.Date) {
       @change_case((edit case) => case.remove_holder(at))
       @holder = max(at - 1, 0)
     }
-    :issue => @issue(today)
+    :issue => @wants_packet = true
     :update_everyone => @change_case((edit case) => {
       for at in 0..case.holders.size { case.record_edition(at, case.editions.size) }
     })
@@ -317,7 +327,9 @@ pub fn App.confirm(edit self, action: Confirmation, today: time.Date) {
 
 // Only an edition is ever printed, so any changes are issued first.
 pub fn App.ask_to_print(edit self) {
-  if @case.draft.first_overfull() is some(number) {
+  if @seen.is_changed_elsewhere {
+    @refuse("Nothing was issued or printed.")
+  } else if @case.draft.first_overfull() is some(number) {
     @refuse("Volume {number} is too thick to issue. In the outline, f splits it.")
   } else if @case.has_changes() {
     @dialog = :confirm(:issue)
@@ -326,12 +338,8 @@ pub fn App.ask_to_print(edit self) {
   }
 }
 
-fn App.issue(edit self, today: time.Date) {
-  @case.edit_value((edit case) => case.issue(today)) catch refusal {
-    return @refuse(refusal.reason)
-  }
-
-  @wants_packet = true
+pub fn App.issue(edit self, today: time.Date) {
+  @case.edit_value((edit case) => case.issue(today))
 
   // An undo from here could bring back a draft that disagrees with what was just printed.
   @undo_steps.clear()

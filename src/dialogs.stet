@@ -1,5 +1,4 @@
 // The questions that are asked on top of a screen.
-import time
 import extra/term_ui as ui
 import extra/tui { Style }
 import ./app { App, Confirmation, Prompt, Question }
@@ -10,10 +9,10 @@ import ./wording { full_name }
 const width: ui.Length = :fixed(66)
 const most_menu_rows = 8
 
-pub fn show(edit state: App, today: time.Date) {
+pub fn show(edit state: App) {
   match copy (state.dialog else return) {
     :prompt(asked) => prompt(edit state, asked)
-    :confirm(action) => confirm(edit state, action, today)
+    :confirm(action) => confirm(edit state, action)
     :choose_edition(selected) => choose_edition(edit state, selected)
     :restore(pulled, selected) => restore(edit state, pulled, selected)
   }
@@ -46,7 +45,7 @@ fn prompt(edit state: App, take asked: Prompt) {
   })
 }
 
-fn confirm(edit state: App, action: Confirmation, today: time.Date) {
+fn confirm(edit state: App, action: Confirmation) {
   question = match action {
     :remove_holder => "Forget {state.case.holders[state.holder].name}, and which edition they hold?"
     :issue => "Issue edition {state.case.current_number()}, and write its sheets for printing? "
@@ -57,7 +56,7 @@ fn confirm(edit state: App, action: Confirmation, today: time.Date) {
   ui.dialog("confirm", "Confirm", width: width, gap: 1, () => {
     ui.text(question)
     key_bar([("y", "yes"), ("n", "no")])
-    if ui.is_pressed(:char('y')) { state.confirm(action, today) }
+    if ui.is_pressed(:char('y')) { state.confirm(action) }
     if ui.is_pressed(:char('n')) or ui.is_pressed(:escape) { state.dialog = none }
   })
 }

@@ -1,4 +1,5 @@
-// The files in a case's folder.
+// The files in a case's folder, which other computers may change at any time.
+import file_changes
 import io
 import json
 import ./cases { Case }
@@ -10,9 +11,48 @@ pub data StaleVersion {}
 // The folder has this edition's file, but case.json is missing or is from before it was issued.
 pub data UnknownEdition { number: Int }
 
+// Somebody else has changed the case since this window last read or saved it.
+pub data ChangedElsewhere {}
+
+// What one window has seen of the folder.
+pub type Seen {
+  // What it last read from the file that it saves to, or saved there.
+  contents: Frozen<List<u8>>? = none,
+  // What it has tried to save since. A save that fails may still have taken effect.
+  attempt: Frozen<List<u8>>? = none,
+  // How many editions case.json had then.
+  editions: Size = 0,
+  has_saved: Bool = false,
+  // Once this is set, the window saves to a file of its own, which `kept_name` names.
+  pub readonly is_changed_elsewhere: Bool = false,
+  kept_name: Text? = none,
+}
+
+pub fn Seen.new() -> Seen { Seen {} }
+
+// Whether replacing a file that holds this would lose nothing of anyone else's.
+fn Seen.knows(self, found: file_changes.Snapshot) -> Bool {
+  found.bytes is none or holds(found, @contents) or holds(found, @attempt)
+}
+
+fn holds(found: file_changes.Snapshot, contents: Frozen<List<u8>>?) -> Bool {
+  found.bytes is some(bytes) and contents is some(known) and known.value == bytes
+}
+
 fn case_file(folder: Path) -> Path { "{folder}/case.json" }
 
 fn packet_name(edition: Int) -> Text { "edition-{edition}.txt" }
+
+fn first_free_name(folder: Path, stem: Str, extension: Str) -> Text {
+  taken = Set.of(io.list_names(folder))
+  var name = "{stem}.{extension}", number = 1
+  while taken.has(name) {
+    number += 1
+    name = "{stem}-{number}.{extension}"
+  }
+
+  name
+}
 
 // Returns the highest edition that has a file, or else 0.
 fn last_printed(folder: Path) -> Int {
@@ -24,33 +64,87 @@ fn last_printed(folder: Path) -> Int {
   numbers.max() else 0
 }
 
-// A folder with no case in it begins a new one.
-fn read_case(folder: Path) -> Case {
-  bytes = io.read(case_file(folder)) catch io.Error { reason: :missing, .. } { return Case() }
-  json.decode_saved<Case>(bytes)
-}
-
-// A file that can't be read, or is refused, is left as it is.
-pub fn load(folder: Path) -> Case {
-  claim if succeeds { versions.is_sound(result) }
-
-  case = read_case(folder)
-  if not versions.check(case) { fail StaleVersion {} }
-
-  // A case that doesn't know an edition would give that edition's tab numbers out again.
+// A case that doesn't know an edition would give that edition's tab numbers out again.
+fn check_editions(folder: Path, seen: Seen) {
   printed = last_printed(folder)
-  if printed > case.editions.size { fail UnknownEdition { number: printed } }
-  case
+  if printed > seen.editions { fail UnknownEdition { number: printed } }
 }
 
-pub fn save(folder: Path, case: Case) {
+// A folder with no case in it begins a new one. A file that can't be read, or is refused, is left
+// as it is.
+pub fn load(folder: Path) -> (Case, Seen) {
+  claim if succeeds { versions.is_sound(result.0) }
+
+  var case = Case(), seen = Seen()
+  if file_changes.snapshot(case_file(folder)).bytes is some(bytes) {
+    case = json.decode_saved<Case>(bytes)
+    seen = Seen { contents: Frozen.of(bytes), editions: case.editions.size }
+  }
+
+  if not versions.check(case) { fail StaleVersion {} }
+  check_editions(folder, seen)
+  (case, seen)
+}
+
+// Fails if the folder shows that the case has gone on without this window.
+pub fn check_up_to_date(folder: Path, edit seen: Seen) {
+  if seen.is_changed_elsewhere or not seen.knows(file_changes.snapshot(case_file(folder))) {
+    seen.is_changed_elsewhere = true
+    fail ChangedElsewhere {}
+  }
+
+  check_editions(folder, seen)
+}
+
+// Returns false, and leaves the file alone, if it holds something that the window hasn't seen.
+fn replace_if_seen(file: Path, bytes: [u8], edit seen: Seen) -> Bool {
+  loop {
+    found = file_changes.snapshot(file)
+    if not seen.knows(found) { return false }
+    if holds(found, seen.attempt) { seen.contents = seen.attempt }
+    seen.attempt = Frozen.of(copy bytes)
+    found.replace_if_unchanged(file, bytes) catch io.Error { reason: :changed, .. } { continue }
+    seen.contents = seen.attempt.take()
+    seen.has_saved = true
+    return true
+  }
+}
+
+pub fn save(folder: Path, case: Case, edit seen: Seen) {
   claim if succeeds {
-    any io.save(path, saved, _) returned _ {
+    any file_changes.Snapshot.replace_if_unchanged(_, path, saved, _) returned _ {
       path == case_file(folder) and saved == json.encode(case).bytes
     }
   }
 
-  io.save(case_file(folder), json.encode(case))
+  // While an edition waited to be saved, somebody else may have printed one with its number.
+  is_overtaken = case.editions.size > seen.editions and last_printed(folder) > seen.editions
+  if seen.is_changed_elsewhere
+      or is_overtaken
+      or not replace_if_seen(case_file(folder), json.encode(case), edit seen) {
+    seen.is_changed_elsewhere = true
+    fail ChangedElsewhere {}
+  }
+
+  seen.editions = case.editions.size
+}
+
+// Saves a case that was changed elsewhere to a file of this window's own, and returns its name.
+pub fn keep(folder: Path, case: Case, edit seen: Seen) -> Text {
+  loop {
+    name = seen.kept_name else first_free_name(folder, "case-kept", "json")
+    seen.kept_name = name
+    if replace_if_seen("{folder}/{name}", json.encode(case), edit seen) { return name }
+    seen.kept_name = none
+  }
+}
+
+// Whether the window's file has gone, or has been written over since the window saved work in it.
+pub fn is_displaced(folder: Path, seen: Seen) -> Bool {
+  file: Path = if seen.kept_name is some(name) { "{folder}/{name}" } else { case_file(folder) }
+  found = file_changes.snapshot(file)
+  if found.bytes is none { return seen.contents is not none }
+  seen.has_saved and not seen.knows(found)
 }
 
 // Writes the latest edition's printing list, contents and sheets to one file, and returns its name.

@@ -7,9 +7,11 @@ import json
 import screen_io { ScreenIo }
 import system
 import terminal
+import time
 import zone
 import extra/term_ui as ui
 import ./app { App, Notice }
+import ./fields { Refusal }
 import ./folder
 import ./view
 
@@ -25,31 +27,50 @@ const time_to_stop = 5s
 const save_delay = 250ms
 
 // Nothing reaches the printer that a crash could make the program forget.
-claim before folder.write_packet(place, case) { folder.save(place, case) returned _ }
-claim never uses files except [files.read, reserve, folder.save, folder.write_packet]
+claim before folder.write_packet(place, case) { folder.save(place, case, _) returned _ }
+
+// A case is only ever written by the one function that first looks at what it would replace.
+claim never uses files except [files.read, reserve, folder.replace_if_seen, folder.write_packet]
 
 type Failure { message: LogLine }
 
 fn save(place: Path, edit state: App) {
-  folder.save(place, state.case.value)
-  state.is_saved = true
-  state.save_problem = none
+  folder.save(place, state.case.value, edit state.seen) catch folder.ChangedElsewhere(_) {
+    state.kept_in = folder.keep(place, state.case.value, edit state.seen)
+  }
+
+  state.note_saved()
 }
 
 // The user can go on working after a failure, and the save is tried again.
-fn autosave(place: Path, edit state: App) {
-  if not state.is_saved and ui.every("save", save_delay) {
-    save(place, edit state) catch e { state.save_problem = "{e.unquoted()}" }
+fn try_to_save(place: Path, edit state: App) {
+  save(place, edit state) catch e {
+    state.is_saved = false
+    state.save_problem = "{e.unquoted()}"
   }
 }
 
-fn print_if_asked(place: Path, edit state: App) {
+// Issues any changes as an edition, and returns the name of the file to print.
+fn print(place: Path, edit state: App, today: time.Date) -> Text {
+  folder.check_up_to_date(place, edit state.seen)
+  if state.case.has_changes() { state.issue(today) }
+  folder.save(place, state.case.value, edit state.seen)
+  state.note_saved()
+  folder.write_packet(place, state.case.value)
+}
+
+fn print_if_asked(place: Path, edit state: App, today: time.Date) {
   if not replace(edit state.wants_packet, false) { return }
-  name = {
-    save(place, edit state)
-    folder.write_packet(place, state.case.value)
-  } catch e {
-    return state.refuse("The sheets weren't written, so press p again. {e.unquoted()}")
+  name = print(place, edit state, today) catch e {
+    return match e {
+      io.Error(problem) =>
+        state.refuse("The sheets weren't written, so press p again. {problem.unquoted()}")
+      Refusal(refusal) => state.refuse(refusal.reason)
+      folder.UnknownEdition(unknown) => state.refuse(
+        "Nothing was issued or printed. The folder has a file of edition {unknown.number}, which was issued elsewhere, so tab numbers could be reused. Open the case again once its newer case.json has arrived."
+      )
+      folder.ChangedElsewhere(_) => try_to_save(place, edit state)
+    }
   }
 
   state.notice = Notice {
@@ -67,15 +88,17 @@ fn reserve(place: Path) -> io.Lock {
 
 fn run(place: Path) -> ui.Ending {
   _lock = reserve(place)
-  var state = App(folder.load(place))
+  (case, seen) = folder.load(place)
+  var state = App(case)
+  state.seen = seen
 
   // The zone only dates editions, so one that can't be found is no reason to stop.
   local = zone.local(system.time_zone()) catch _ { zone.Zone.new_utc() }
   (ending, received) = terminal.full_screen(time_to_stop, screen => with ScreenIo = screen.io() {
     ui.run(edit state, (edit draft, edit provider) => with ui.View = edit provider {
-      view.show(edit draft, local.to_local(Clock.now()).date)
-      print_if_asked(place, edit draft)
-      autosave(place, edit draft)
+      view.show(edit draft)
+      print_if_asked(place, edit draft, local.to_local(Clock.now()).date)
+      if not draft.is_saved and ui.every("save", save_delay) { try_to_save(place, edit draft) }
     })
   }) catch e {
     fail Failure { message: "can't use the terminal: {e}" }
@@ -84,14 +107,19 @@ fn run(place: Path) -> ui.Ending {
   // If a signal stopped the program, it exits by that signal once main has returned.
   if received is some(signal) { Signals.exit_with_signal(signal) }
 
-  if not state.is_saved {
-    save(place, edit state) catch e {
-      Console.print(json.encode(state.case.value))
-      fail Failure { message: "can't save the case, so its case.json is printed above: {e}" }
-    }
+  save_at_end(place, edit state) catch e {
+    Console.print(json.encode(state.case.value))
+    fail Failure { message: "can't save the case, so its case.json is printed above: {e}" }
   }
 
   ending
+}
+
+fn save_at_end(place: Path, edit state: App) {
+  if not state.is_saved or folder.is_displaced(place, state.seen) { save(place, edit state) }
+  if state.kept_in is some(name) {
+    Log.line("binders: the case was changed elsewhere, so your work is kept in {name}")
+  }
 }
 
 fn main() -> u8 {

@@ -1,8 +1,9 @@
 // These tests run the real main on a simulated machine, where waiting takes no time.
+import sim
 import extra/tui
 import server/scenarios {
-  HostProcess, becomes_true, power_loss, read_file, remove_file, run_command, set_disk_fault,
-  start_command, wait, write_file,
+  HostProcess, becomes_true, main_host, power_loss, read_file, remove_file, run_command,
+  set_disk_fault, start_command, wait, write_file,
 }
 import ./cases { Case }
 import ./sketch { case_of, sketch_of }
@@ -345,5 +346,112 @@ test "whatever comes and goes in the folder, neither their work nor mine is lost
 
     quit(program)
     expected.expect_work_kept(program)
+  })
+}
+
+test "a window that only looked at a case leaves no file behind" with scenarios {
+  scene(() => {
+    write_file("ames/case.json", json.encode(case_of(["1"])))
+    program = open_case()
+    write_file("ames/case.json", "theirs")
+    quit(program)
+    expect read_file("ames/case.json") == "theirs" and read_file("ames/case-kept.json") is none
+  })
+}
+
+test "work that was kept is never written over, by this window or a later one" with scenarios {
+  scene(() => {
+    write_file("ames/case-kept.json", "last week's")
+    program = open_case()
+    write_file("ames/case.json", "theirs")
+    press(program, "v", "case-kept-2.json")
+    write_file("ames/case-kept-2.json", "edited")
+    press(program, "v", "case-kept-3.json")
+    quit(program)
+    expect read_file("ames/case-kept.json") == "last week's"
+    expect read_file("ames/case-kept-2.json") == "edited"
+    expect sketch_of(saved_case("case-kept-3.json").draft) == "| |"
+  })
+}
+
+test "a change elsewhere is reported even if the disk is too full to keep my work" with scenarios {
+  scene(() => {
+    program = open_case()
+    write_file("ames/case.json", "theirs")
+    set_disk_fault(:full)
+    press(program, "v", "NOT SAVED")
+    expect screen(program).contains("changed elsewhere") and not screen(program).contains("kept in")
+    set_disk_fault(:ok)
+    press(program, "", "kept in case-kept.json")
+  })
+}
+
+test "a save that fails partway isn't taken for a change elsewhere" with scenarios {
+  scene(() => {
+    program = case_with_a_holder()
+    wait(1s)
+    set_disk_fault(:error_after(each(0, 1)))
+    press(program, "1v", "NOT SAVED")
+    program.type_text("v")
+    wait(1s)
+    set_disk_fault(:ok)
+    press(program, "py", "Print edition-1.txt")
+  })
+}
+
+test "an edition that's waiting to be saved gives way to one that's printed" with scenarios {
+  scene(() => {
+    program = case_with_a_holder()
+    set_disk_fault(:full)
+    press(program, "py", "weren't written")
+    main_host().edit_disk(disk => disk.write_file("ames/edition-1.txt", "theirs"))
+    set_disk_fault(:ok)
+    press(program, "", "kept in case-kept.json")
+    press(program, "p", "Nothing was issued or printed")
+    expect read_file("ames/edition-1.txt") == "theirs" and saved_case().editions.is_empty()
+  })
+}
+
+test "a case.json that goes away and comes back unchanged is still mine" with scenarios {
+  scene(() => {
+    program = case_with_a_holder()
+    wait(1s)
+    copy_file("case.json", from: "ames", to: "away")
+    remove_file("ames/case.json")
+    set_disk_fault(:full)
+    press(program, "1v", "NOT SAVED")
+    saved = read_file("away/case.json") else panic("it was copied")
+    main_host().edit_disk(disk => disk.write_file("ames/case.json", saved))
+    set_disk_fault(:ok)
+    press(program, "py", "Print edition-1.txt")
+  })
+}
+
+test "a case that arrives during a save is only missed at the last instant" with scenarios {
+  scene(() => {
+    var missed = List<Int>(), operation = 1
+    loop {
+      remove_file("ames/case.json")
+      program = case_with_a_holder()
+      wait(1s)
+      (_, arrival) = sim.pause_at_file_operation(
+        operation,
+        1m,
+        () => {
+          program.type_text("1v")
+          wait(1s)
+        },
+        _ => write_file("ames/case.json", "theirs"),
+      )
+
+      quit(program)
+      if arrival is none { break }
+      if read_file("ames/case.json") != "theirs" { missed.push(operation) }
+      operation += 1
+    }
+
+    // The new file is written and synced before the last look at the old one. After that look
+    // there are five operations, ending with the rename.
+    expect missed == List.filled_by(5, at => missed[0] + at)
   })
 }

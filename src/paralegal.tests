@@ -131,7 +131,11 @@ pub fn Paralegal.issue(edit self) {
   }
 
   @app.ask_to_print()
-  if copy @app.dialog is some(:confirm(action)) { @app.confirm(action, today()) }
+  if copy @app.dialog is some(:confirm(action)) {
+    @app.confirm(action)
+    @app.issue(today())
+  }
+
   expect not @app.case.has_changes()
   for document in @app.case.draft.documents() {
     printing: (Int, Int) = (@texts[document.id], document.pages)

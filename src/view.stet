@@ -1,5 +1,4 @@
 // What the screen shows, and what each key does.
-import time
 import extra/term_ui as ui
 import extra/tui { Style }
 import ./app { App, Screen }
@@ -8,7 +7,7 @@ import ./holders_view
 import ./outline_view
 import ./widgets { key_bar, page_panel }
 
-pub fn show(edit state: App, today: time.Date) {
+pub fn show(edit state: App) {
   ui.intercept_keys(_ => {
     state.notice = none
     false
@@ -35,7 +34,7 @@ pub fn show(edit state: App, today: time.Date) {
   if ui.is_pressed(:char('q')) { ui.quit() }
   notice_line(state)
   key_bar(hints + [("p", "print"), ("q", "quit")])
-  dialogs.show(edit state, today)
+  dialogs.show(edit state)
 }
 
 fn title_bar(state: App) {
@@ -55,6 +54,14 @@ fn screen_tabs(edit state: App) {
 }
 
 fn notice_line(state: App) {
+  if state.seen.is_changed_elsewhere {
+    kept = if state.kept_in is some(name) { ", so your work is kept in {name}" } else { "" }
+    ui.text(
+      "The case was changed elsewhere{kept}. To issue or print, quit and open the case again.",
+      style: Style { color: :red, bold: true },
+    )
+  }
+
   if state.save_problem is some(problem) {
     ui.text("NOT SAVED: {problem}", style: Style { color: :red, bold: true })
   }

@@ -6,7 +6,7 @@ import ./sketch { case_of, outline_of, sketch_of, today }
 const down = "\x1b[B"
 const escape = "\x1b"
 
-type Desk { state: App, session: ui.Session = ui.Session.new((80, 24)) }
+type Desk { state: App, session: ui.Session = ui.Session.new((80, 24)), has_printed: Bool = false }
 
 fn desk_with(sketch: Str, editions: [Str] = []) -> Desk {
   var case = case_of(editions)
@@ -23,8 +23,19 @@ fn line_with(screen: Str, text: Str) -> Text {
 // Types the keys, and returns what's then on the screen.
 fn Desk.press(edit self, keys: Str) -> Text {
   @session.send_keys(keys)
-  frame =
-    @session.render((edit provider) => with ui.View = edit provider { show(edit @state, today()) })
+  frame = @session.render((edit provider) => with ui.View = edit provider {
+    show(edit @state)
+
+    // This is what main does next, if the folder allows it.
+    if replace(edit @state.wants_packet, false) {
+      if @state.case.has_changes() {
+        @state.issue(today()) catch _ { panic("it has to fit") }
+      }
+
+      @has_printed = true
+    }
+  })
+
   frame.text()
 }
 
@@ -138,14 +149,14 @@ test "everyone is brought up to date, or a holder removed, only after y" {
 test "printing issues the changes, after y, and undo stops there" {
   var desk = desk_with("1 2", ["1 2"])
   expect desk.press("jJp").contains("Issue edition 2")
-  expect desk.press("n").contains("Since edition 1") and not desk.state.wants_packet
-  expect desk.press("py").contains("Edition 2, issued") and desk.state.wants_packet
+  expect desk.press("n").contains("Since edition 1") and not desk.has_printed
+  expect desk.press("py").contains("Edition 2, issued") and desk.has_printed
   expect desk.press("u").contains("nothing to undo")
 }
 
 test "nothing is printed while a volume is too thick" {
   var desk = desk_with("1 | 2:500")
-  expect desk.press("p").contains("Volume 2 is too thick") and not desk.state.wants_packet
+  expect desk.press("p").contains("Volume 2 is too thick") and not desk.has_printed
 }
 
 test "a revised document keeps its tab, and its old copy is pulled" {
