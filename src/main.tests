@@ -455,3 +455,35 @@ test "a case that arrives during a save is only missed at the last instant" with
     expect missed == List.filled_by(5, at => missed[0] + at)
   })
 }
+
+test "printing again leaves the sheets that went out" with scenarios {
+  scene(() => {
+    program = case_with_a_holder()
+    press(program, "aBo\rpy", "Print edition-1.txt")
+    first = printed("edition-1.txt")
+    expect first.count("Update sheet for") == 2
+    press(program, "k", "Update sheet for Ann")
+    press(program, "p", "Print edition-1.txt")
+    expect read_file("ames/edition-1-2.txt") is none
+
+    press(program, "\r\r", "up to date")
+    press(program, "p", "Print edition-1")
+    expect printed("edition-1.txt") == first and screen(program).contains("Print edition-1-2.txt")
+    second = printed("edition-1-2.txt")
+    expect second.count("Update sheet for") == 1 and second.contains("Update sheet for Bo")
+
+    press(program, "Ayp", "Print edition-1-3.txt")
+    expect printed("edition-1-3.txt").contains("Nobody needs an update")
+    expect printed("edition-1.txt") == first and printed("edition-1-2.txt") == second
+  })
+}
+
+fn printed(name: Str) -> Text { read_file("ames/{name}") else panic("there's no {name}") }
+
+test "a folder that has only a second printing isn't opened" with scenarios {
+  scene(() => {
+    write_file("ames/edition-1-2.txt", "Tab 1, Complaint")
+    result = run_command("ames")
+    expect result.exit_code == 1 and result.stderr.contains("edition 1 was printed")
+  })
+}
