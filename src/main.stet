@@ -29,8 +29,9 @@ const save_delay = 250ms
 // Nothing reaches the printer that a crash could make the program forget.
 claim before folder.write_packet(place, case) { folder.save(place, case, _) returned _ }
 
-// A case is only ever written by the one function that first looks at what it would replace.
-claim never uses files except [files.read, reserve, folder.replace_if_seen, folder.write_packet]
+// A file is only ever written under a name that's free, or by the one function that first looks at
+// what it would replace.
+claim never uses files except [files.read, reserve, folder.replace_if_seen, io.save_new]
 
 type Failure { message: LogLine }
 

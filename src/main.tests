@@ -487,3 +487,38 @@ test "a folder that has only a second printing isn't opened" with scenarios {
     expect result.exit_code == 1 and result.stderr.contains("edition 1 was printed")
   })
 }
+
+test "p names a file that has the text, or else the first free one, and changes none" with scenarios {
+  scene(() => {
+    program = case_with_a_holder()
+    press(program, "py", "Print edition-1.txt")
+    text = printed("edition-1.txt")
+    remove_file("ames/edition-1.txt")
+
+    // These only look like the edition's files, or are another edition's.
+    for name in ["edition-1-1.txt", "edition-1-02.txt", "edition-1-2.pdf", "edition-0.txt"] {
+      write_file("ames/{name}", text)
+    }
+
+    names = ["edition-1.txt", "edition-1-2.txt", "edition-1-3.txt", "edition-1-4.txt"]
+    var files = Map<Text, Text>()
+    for name in names[..3] {
+      match each(0..4) {
+        0 => {}
+        1 => files[name] = text
+        2 => files[name] = text + "Sent on Monday"
+        else => files[name] = text.replace("Ann", "Amy")
+      }
+    }
+
+    for name, contents in files { write_file("ames/{name}", contents) }
+    due = names.first_where(name => files.get(name) == text)
+      else names.first_where(name => not files.has(name))
+      else panic("the last name is free")
+
+    press(program, "1", "VOLUME 1")
+    press(program, "p", "Print {due} ")
+    files[due] = text
+    for name in names { expect read_file("ames/{name}") == files.get(name) }
+  })
+}
