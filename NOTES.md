@@ -3,7 +3,6 @@
 ## Open questions
 - **What if a volume moves and its last section runs on into the next?** The documents that are left join the section in front of them.
 - **How long may a tab number get?** A section that's kept newest first gains a part with each edition, as in 0.1, 0.0.1 and 0.0.0.1, and the eighth edition has Tab 0.0.0.0.0.0.0.1. Leaving gaps between numbers would slow that, but the first newcomer after Tab 3 would no longer be 3.1.
-- **Should printing again replace an edition's file?** It does, without asking. Once everyone is recorded as having that edition, `p` leaves a file with no sheets in it, even if they were never sent to the printer. The other choice is a second file.
 - **Must everyone change binders when the size is raised?** Their sheets say so, even for volumes that still fit. That handles every document, though none is counted as moved.
 
 ## Rules that must always hold
@@ -16,7 +15,7 @@
 7. Nothing goes to the printer that the program could forget: an edition is saved before its sheets are written, and never changes afterwards.
 8. Two different printings of a document never share a version, so nobody is left with stale paper.
 9. Pulling a document that was issued loses nothing that I did to it.
-10. The program never writes over a change to the case that it hasn't read.
+10. The program never writes over a printed file, or over a change to the case that it hasn't read.
 
 ## Other rules
 - Tab numbers look like 12, 12.1 and 12.0.1. A newcomer after the last numbered document gets the next whole number. One between documents that are out of sequence is numbered after the one in front of it.
@@ -34,11 +33,11 @@
 - No two sections, and no two holders, have the same name, whatever its capitals or invisible marks.
 - Renaming a section replaces its divider. Renaming a document changes only the contents list.
 - Printing issues an edition but doesn't change what anyone holds. The user records that once a binder is really updated.
-- Printing again with no changes rewrites that edition's file, for the holders who still need it.
+- Printing again with no changes makes that edition's sheets for the holders who still need it. If one of the edition's files has exactly that text, the screen names the first such file and nothing is written. A file that the user may not read doesn't count.
 - Undo covers the outline and the binder size, back to the last edition that was issued or the start of the run.
 - A pulled document is restored as it left the outline, with any revision or new title. If case.json has no record of that, it's restored as it was last issued. A document that was never issued can only be brought back by undo.
 - A case.json that was edited so that a document's version goes down, or has two page counts, isn't opened.
-- A case isn't opened if its folder has the file of an edition that case.json doesn't know, as when case.json is missing or came from an old backup. Moving such files away lets it open, and their tab numbers are then free again.
+- A case isn't opened if its folder has any file of an edition that case.json doesn't know, as when case.json is missing or came from an old backup. Moving such files away lets it open, and their tab numbers are then free again.
 - On one computer, a case can be open in only one window.
 - If case.json has changed since a window last read or saved it, the window says so, and won't issue or print again. From then on it saves to case-kept.json, or to the first free name of case-kept-2.json and so on. Quitting names that file again, and the exit code is as usual.
 - A window looks for such a change when it saves, prints or quits. One that has never saved or changed anything leaves no file when it quits.

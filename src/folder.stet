@@ -41,28 +41,38 @@ fn holds(found: file_changes.Snapshot, contents: Frozen<List<u8>>?) -> Bool {
 
 fn case_file(folder: Path) -> Path { "{folder}/case.json" }
 
-fn packet_name(edition: Int) -> Text { "edition-{edition}.txt" }
+// These go from notes.txt to notes-2.txt, notes-3.txt and so on.
+fn numbered_name(stem: Str, number: Int, extension: Str) -> Text {
+  if number > 1 { "{stem}-{number}.{extension}" } else { "{stem}.{extension}" }
+}
 
 fn first_free_name(folder: Path, stem: Str, extension: Str) -> Text {
-  taken = Set.of(io.list_names(folder))
-  var name = "{stem}.{extension}", number = 1
-  while taken.has(name) {
+  listed = Set.of(io.list_names(folder))
+  var number = 1
+  loop {
+    // Only the listing shows a broken link, and only a disk knows whether it ignores capitals.
+    name = numbered_name(stem, number, extension)
+    if not listed.has(name) and not io.exists("{folder}/{name}") { return name }
     number += 1
-    name = "{stem}-{number}.{extension}"
   }
+}
 
-  name
+// One of an edition's files, which are numbered from 1.
+data Printing { edition: Int, number: Int }
+
+fn packet_stem(edition: Int) -> Text { "edition-{edition}" }
+fn Printing.name(self) -> Text { numbered_name(packet_stem(@edition), @number, "txt") }
+
+fn printings(folder: Path) -> List<Printing> {
+  io.list_names(folder).filter_map(name => {
+    (edition, number) = name.trim_prefix("edition-").trim_suffix(".txt").cut('-')
+    printing = Printing { edition: try edition.to_int(), number: try (number else "1").to_int() }
+    if name == printing.name() { printing } else { none }
+  })
 }
 
 // Returns the highest edition that has a file, or else 0.
-fn last_printed(folder: Path) -> Int {
-  numbers = io.list_names(folder).filter_map(name => {
-    number = try name.trim_prefix("edition-").trim_suffix(".txt").to_int()
-    if name == packet_name(number) { number } else { none }
-  })
-
-  numbers.max() else 0
-}
+fn last_printed(folder: Path) -> Int { printings(folder).map(each => each.edition).max() else 0 }
 
 // A case that doesn't know an edition would give that edition's tab numbers out again.
 fn check_editions(folder: Path, seen: Seen) {
@@ -147,11 +157,29 @@ pub fn is_displaced(folder: Path, seen: Seen) -> Bool {
   seen.has_saved and not seen.knows(found)
 }
 
-// Writes the latest edition's printing list, contents and sheets to one file, and returns its name.
+// Returns the name of a file that has the latest edition's printing list, contents and sheets. It
+// writes a new one unless one of that edition's files has just that text.
 pub fn write_packet(folder: Path, case: Case) -> Text {
   require not case.has_changes()
 
-  name = packet_name(case.editions.size)
-  io.save("{folder}/{name}", Packet(case, case.register).text())
+  text = Packet(case, case.register).text()
+  edition = case.editions.size
+  for printing in printings(folder).sorted_by(each => each.number) {
+    name = printing.name()
+    if printing.edition == edition and has_text("{folder}/{name}", text) { return name }
+  }
+
+  name = first_free_name(folder, packet_stem(edition), "txt")
+  io.save_new("{folder}/{name}", text)
   name
+}
+
+// What this user can't read as a file is of no use for printing.
+fn has_text(file: Path, text: Str) -> Bool {
+  found = io.read(file) catch e {
+    if e.reason is :missing | :denied | :is_folder { return false }
+    fail e
+  }
+
+  found == text.bytes
 }

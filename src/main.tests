@@ -138,8 +138,8 @@ test "p writes the packet, and writes it again for a holder who's added later" w
     press(program, "py", "Print edition-1.txt")
     expect read_file("ames/edition-1.txt") is some(text) and text.contains("1 x Tab 1, Complaint")
     press(program, "aBo\r", "Update sheet for Bo")
-    press(program, "p", "Print edition-1.txt")
-    expect read_file("ames/edition-1.txt") is some(text) and text.contains("2 x Tab 1, Complaint")
+    press(program, "p", "Print edition-1-2.txt")
+    expect printed("edition-1-2.txt").contains("2 x Tab 1, Complaint")
     expect saved_case().editions.size == 1
   })
 }
@@ -210,7 +210,9 @@ test "a case opens if, and only if, it knows every edition in its folder" with s
       }
     }
 
-    for name in ["edition-9.pdf", "edition-9 old.txt", "edition-09.txt", "9.txt"] {
+    for name in [
+      "edition-9.pdf", "edition-9 old.txt", "edition-09.txt", "edition-9-1.txt", "9.txt",
+    ] {
       write_file("ames/{name}", "notes")
     }
 
@@ -488,7 +490,8 @@ test "a folder that has only a second printing isn't opened" with scenarios {
   })
 }
 
-test "p names a file that has the text, or else the first free one, and changes none" with scenarios {
+test "p names a file that has the text, or else the first free one, and changes none"
+    with scenarios {
   scene(() => {
     program = case_with_a_holder()
     press(program, "py", "Print edition-1.txt")
@@ -520,5 +523,35 @@ test "p names a file that has the text, or else the first free one, and changes 
     press(program, "p", "Print {due} ")
     files[due] = text
     for name in names { expect read_file("ames/{name}") == files.get(name) }
+  })
+}
+
+test "printing waits only while a later edition has a file, by any of its names" with scenarios {
+  scene(() => {
+    program = case_with_a_holder()
+    name = each("edition-1.txt", "edition-1-2.txt", "edition-12-30.txt")
+    write_file("ames/{name}", "theirs")
+    press(program, "py", "Nothing was issued or printed")
+    remove_file("ames/{name}")
+    press(program, "py", "Print edition-1.txt")
+  })
+}
+
+test "a folder with a printing's name is passed over" with scenarios {
+  scene(() => {
+    write_file("ames/case.json", json.encode(case_of(["1"])))
+    write_file("ames/edition-1.txt/notes", "mine")
+    press(open_case(), "p", "Print edition-1-2.txt")
+  })
+}
+
+test "on a disk that ignores capitals, a name that has them is taken" with scenarios {
+  scene(() => {
+    main_host().edit_disk(disk => disk.ignores_case = true)
+    program = case_with_a_holder()
+    for name in ["Edition-1.txt", "Case-kept.json"] { write_file("ames/{name}", "mine") }
+    press(program, "py", "Print edition-1-2.txt")
+    write_file("ames/case.json", "theirs")
+    press(program, "p", "kept in case-kept-2.json")
   })
 }
