@@ -1,4 +1,4 @@
-import ./sketch { case_of }
+import ./sketch { case_of, outline_of, today }
 
 // The holders are called H0, H1 and so on.
 fn packet_for(editions: [Str], held: [Int?]) -> Packet {
@@ -57,4 +57,39 @@ test "a file's name as a title stays on the paper" {
   )
   case.add_holder("Ann")
   expect Packet(case, case.register).contents.lines.all(line => line.size <= 74)
+}
+
+// Issues the outline in binders of this size, and returns what's printed for a holder of `held`.
+fn reissue(edit case: Case, sketch: Str, capacity: Int, held: Int) -> Packet {
+  case.draft = outline_of(sketch)
+  case.draft.capacity = capacity
+  case.issue(today()) catch _ { panic("it fits") }
+  case.record_edition(0, held)
+  Packet(case, case.register)
+}
+
+// Returns the sheet's steps about binders, and then the printing list's total.
+fn binder_steps(made: Packet) -> List<Text> {
+  sheet = made.sheets[0] else panic("there's something to do")
+  tasks = (sheet.text() + made.printing_list.text()).replace("\n    ", " ")
+    .lines()
+    .filter_map(line => line.strip_prefix("[ ] ").map(task => "{task}"))
+  tasks.filter(task => task.contains("binder"))
+}
+
+test "one thick document has a holder change only the binders that need it" {
+  var case = case_of(["A 1:400 | 2:400 | 3:400"])
+  case.add_holder("Ann")
+  start = "Start Volume 4 in an empty binder for 800 sheets"
+  change = "Change the binder of Volume 2 for one that holds 800 sheets, with the same label. "
+    + "Skip this if it's big enough already"
+
+  second = reissue(edit case, "A 1:400 | 2:400 | 3:400 | 4:700", 800, held: 1)
+  expect binder_steps(second) == [start, "1 empty binder"]
+  third = reissue(edit case, "A 1:400 | 2:400 5:150 | 3:400 | 4:700", 800, held: 2)
+  expect binder_steps(third) == ["{change} for 552 sheets", "1 empty binder"]
+  fourth = "A 1:400 | 2:400 5:150 6:100 | 3:400 | 4:700"
+  expect binder_steps(reissue(edit case, fourth, 800, held: 3)).is_empty()
+  expect binder_steps(reissue(edit case, fourth, 800, held: 1))
+    == ["{change} for 653 sheets", start, "2 empty binders"]
 }
