@@ -7,7 +7,13 @@ import ./packet { Packet }
 import ./sketch { outline_of, random_sketch, sketch_of, today }
 
 // Each item is known by its printed line, such as "Tab 3, Paper 7 (8 pages)".
-type Binder { room: Int, items: List<Text> = [] }
+type Binder {
+  room: Int,
+  items: List<Text> = [],
+  // The least room that it could have had before this sheet, for all that the program knows.
+  least_room: Int = 0,
+  is_to_change: Bool = false,
+}
 
 type Clerk {
   shelf: Map<Int, Binder> = Map(),
@@ -34,9 +40,11 @@ fn Binder.place_of(self, name: Str) -> Size {
   @items.find_where(item => label(item) == name) else panic("{name} isn't in that binder")
 }
 
+fn Binder.thickness(self) -> Int { @items.sum(inside => pages(inside) + 1) }
+
 fn Binder.put(edit self, place: Size, item: Str) {
   @items.insert(place, item)
-  expect @items.sum(inside => pages(inside) + 1) <= @room
+  expect @thickness() <= @room
 }
 
 fn ends_of(bundle: Str) -> (Str, Str) {
@@ -51,7 +59,18 @@ fn tasks_under(page: Str, heading: Str) -> List<Text> {
   joined.lines()[1..].map(line => "{line.trim_prefix("[ ] ")}")
 }
 
-fn Clerk.follow(edit self, sheet: Str, edit supplies: Supplies) {
+// Returns the binder sizes of the editions up to the one that this holder has.
+fn sizes_met(case: Case, holder: Size) -> List<Int> {
+  case.editions[..case.holders[holder].edition else 0].map(edition => edition.outline.capacity)
+}
+
+fn Clerk.follow(edit self, sheet: Str, sizes: [Int], edit supplies: Supplies) {
+  for number in @shelf.keys() {
+    edit binder = @shelf[number]
+    least = sizes.filter(size => size >= binder.thickness()).min() else panic("it was issued")
+    (binder.least_room, binder.is_to_change) = (least, false)
+  }
+
   for task in tasks_under(sheet, "PULL") {
     edit binder = @shelf[numbers_in(task)[0]]
     place = binder.place_of(label(after(task, ": ")))
@@ -69,6 +88,9 @@ fn Clerk.follow(edit self, sheet: Str, edit supplies: Supplies) {
   @handle_binders(tasks_under(sheet, "BINDERS"), edit supplies)
   @file_items(tasks_under(sheet, "MOVE"), edit supplies)
   expect @table.is_empty()
+  for _, binder in @shelf {
+    expect binder.is_to_change == (binder.thickness() > binder.least_room)
+  }
 }
 
 fn Clerk.handle_binders(edit self, tasks: [Text], edit supplies: Supplies) {
@@ -84,10 +106,13 @@ fn Clerk.handle_binders(edit self, tasks: [Text], edit supplies: Supplies) {
     numbers = numbers_in(task)
     if task.starts_with("Change") {
       supplies.binders -= @shelf.size
-      for number in @shelf.keys() { @shelf[number].room = numbers[0] }
+      for number in @shelf.keys() {
+        @shelf[number].room = numbers[0]
+        @shelf[number].is_to_change = true
+      }
     } else if task.starts_with("Start") {
       supplies.binders -= 1
-      @shelve(numbers[0], Binder { room: numbers[1] })
+      @shelve(numbers[0], Binder { room: numbers[1], least_room: numbers[1] })
     }
   }
 }
@@ -203,7 +228,10 @@ test "following the sheets gives the current edition, and uses up just what was 
     var supplies = print_supplies(made.printing_list.text())
     for at, sheet in made.sheets {
       var clerk = copy clerks[at]
-      if sheet is some(page) { clerk.follow(page.text(), edit supplies) }
+      if sheet is some(page) {
+        clerk.follow(page.text(), sizes_met(case, at), edit supplies)
+      }
+
       expect clerk.sketch() == sketch_of(case.draft)
 
       for _, binder in clerk.shelf {
@@ -241,7 +269,10 @@ test "nobody keeps stale paper, whatever is revised, renamed, pulled, restored o
 
     for at, sheet in made.sheets {
       var clerk = copy clerks[at]
-      if sheet is some(page) { clerk.follow(page.text(), edit supplies) }
+      if sheet is some(page) {
+        clerk.follow(page.text(), sizes_met(case, at), edit supplies)
+      }
+
       clerk.read_contents(made.contents.text())
       for tab, text in supplies.texts { expect clerk.texts[tab] == text }
       if rng.below(3) == 0 {

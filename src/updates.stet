@@ -1,6 +1,6 @@
 // What each holder has to do to reach the current outline.
 import ./cases { Case, Holder }
-import ./outline { Item, is_each_once }
+import ./outline { Item, is_each_once, thickness }
 import ./plan { Plan, is_best_plan }
 
 pub data Update { holder: Holder, held_volumes: Size, steps: Plan, needs_bigger_binders: Bool }
@@ -19,6 +19,19 @@ pub fn binders_of(case: Case, edition: Int?) -> List<List<Item>> {
   case.edition(edition else return []).outline.volumes()
 }
 
+// Whatever sheets they followed, a holder's binder has the size of an edition up to theirs, and
+// holds what's in it. This is whether such a binder could be too small for the volume that it
+// becomes. One of the current size never is, though an outline that can't be issued may not fit it.
+spec fn could_overfill(case: Case, edition: Int?, binder: Int, volume: Int) -> Bool {
+  number = edition else return false
+  1 <= number <= case.editions.size
+    and binders_of(case, edition).get(binder) is some(present)
+    and case.draft.volumes().get(volume) is some(wanted)
+    and any earlier in case.editions[..number] {
+      thickness(present) <= earlier.outline.capacity < min(thickness(wanted), case.draft.capacity)
+    }
+}
+
 // Each holder has the best plan from their own edition, unless that's the outline already.
 pub spec fn are_updates(each_holder: [Update?], case: Case) -> Bool {
   each_holder.size <= case.holders.size
@@ -31,6 +44,10 @@ pub spec fn is_update(due: Update?, case: Case, holder: Holder) -> Bool {
       update.holder == holder
         and update.held_volumes == binders_of(case, holder.edition).size
         and is_best_plan(binders_of(case, holder.edition), update.steps, case.draft.volumes())
+        and every volume, binder in update.steps.binders {
+          (binder is not none and update.needs_bigger_binders)
+            == (binder is some(held) and could_overfill(case, holder.edition, held, volume))
+        }
     } else {
       holder.edition is some(number) and case.editions[number - 1].outline == case.draft
     }
