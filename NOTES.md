@@ -3,7 +3,6 @@
 ## Open questions
 - **What if a volume moves and its last section runs on into the next?** The documents that are left join the section in front of them.
 - **How long may a tab number get?** A section that's kept newest first gains a part with each edition, as in 0.1, 0.0.1 and 0.0.0.1, and the eighth edition has Tab 0.0.0.0.0.0.0.1. Leaving gaps between numbers would slow that, but the first newcomer after Tab 3 would no longer be 3.1.
-- **Must everyone change binders when the size is raised?** Their sheets say so, even for volumes that still fit. That handles every document, though none is counted as moved.
 
 ## Rules that must always hold
 1. If I follow my sheet, my binders are exactly the current edition, whichever edition I had.
@@ -16,6 +15,7 @@
 8. Two different printings of a document never share a version, so nobody is left with stale paper.
 9. Pulling a document that was issued loses nothing that I did to it.
 10. The program never writes over a printed file, or over a change to the case that it hasn't read.
+11. Whichever sheets I followed before, following this one never overfills a binder.
 
 ## Other rules
 - Tab numbers look like 12, 12.1 and 12.0.1. A newcomer after the last numbered document gets the next whole number. One between documents that are out of sequence is numbered after the one in front of it.
@@ -23,7 +23,8 @@
 - A sheet may relabel whole binders, or move a divider in place of a document, if that moves fewer documents.
 - A newcomer's number is yellow, and may change, until its edition is issued.
 - Thickness is counted in sheets: one for each page, each tab and each divider. The contents list goes in a pocket, and doesn't count.
-- All of a case's binders are one size, 500 sheets at first. If that's raised, sheets tell their holders to change binders.
+- An edition has one binder size, 500 sheets at first, and every binder that's started or changed is that size.
+- The step that changes a binder comes after any relabeling, and gives the volume's new number and its thickness.
 - A page count or a binder's size is from 1 to 99,999.
 - An outline may be too thick while it's being worked on, but can't be printed. A document that's thicker than a binder needs bigger binders.
 - When a volume is split, what's left over goes to the front of the next volume if it all fits there, and otherwise starts a new one.

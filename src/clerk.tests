@@ -20,6 +20,7 @@ type Clerk {
   table: List<List<Text>> = [],
   // The text that's behind each tab, which no sheet shows.
   texts: Map<Text, Int> = Map(),
+  skips_what_it_may: Bool = false,
 }
 
 // What came back from the printer, for everyone.
@@ -105,11 +106,12 @@ fn Clerk.handle_binders(edit self, tasks: [Text], edit supplies: Supplies) {
   for task in tasks {
     numbers = numbers_in(task)
     if task.starts_with("Change") {
-      supplies.binders -= @shelf.size
-      for number in @shelf.keys() {
-        @shelf[number].room = numbers[0]
-        @shelf[number].is_to_change = true
-      }
+      [volume, size, needed] = numbers else panic("{task} can't be understood")
+      supplies.binders -= 1
+      edit binder = @shelf[volume]
+      binder.is_to_change = true
+      if not (@skips_what_it_may and binder.room >= needed) { binder.room = size }
+      expect binder.thickness() <= binder.room
     } else if task.starts_with("Start") {
       supplies.binders -= 1
       @shelve(numbers[0], Binder { room: numbers[1], least_room: numbers[1] })
@@ -217,7 +219,7 @@ test "following the sheets gives the current edition, and uses up just what was 
   seed: u64,
 ) {
   var rng = random.new(seed), case = Case(), tab_owners = Map<Text, Int>()
-  var clerks = List.filled(3, Clerk {})
+  var clerks = List.filled_by(3, at => Clerk { skips_what_it_may: at > 0 })
   for name in ["Ann", "Bo", "Cy"] { case.add_holder(name) }
   for _ in 0..6 {
     case.draft = outline_of(random_sketch(edit rng))
@@ -256,7 +258,7 @@ test "nobody keeps stale paper, whatever is revised, renamed, pulled, restored o
   seed: u64,
 ) {
   var rng = random.new(seed), paralegal = Paralegal(["Ann", "Bo", "Cy"], 3)
-  var clerks = List.filled(3, Clerk {})
+  var clerks = List.filled_by(3, at => Clerk { skips_what_it_may: at > 0 })
   for _ in 0..10 {
     for _ in 0..rng.below(10) { paralegal.do_anything(edit rng) }
     paralegal.issue()

@@ -76,7 +76,8 @@ fn printing_list(case: Case, register: Register, due: [Update], jobs: [Job]) -> 
 }
 
 fn binders_needed(update: Update) -> Int {
-  update.steps.binders.count(binder => binder is none or update.needs_bigger_binders)
+  update.steps.binders.count(binder => binder is none)
+    + update.outgrown.count(is_outgrown => is_outgrown)
 }
 
 fn contents(case: Case, register: Register) -> Page {

@@ -1,6 +1,6 @@
 // The sheet that tells one holder what to pull, move and insert.
 import ./cases { Case }
-import ./outline { Item }
+import ./outline { Item, Outline, thickness }
 import ./pages { Page }
 import ./plan { Plan }
 import ./tabs { Register }
@@ -23,7 +23,7 @@ pub fn sheet(case: Case, register: Register, update: Update) -> Page {
   }
 
   add_removals(edit page, update.steps, register)
-  add_binders(edit page, update, case.draft.capacity)
+  add_binders(edit page, update, case.draft)
   add_placements(edit page, update.steps, register)
   page.add_heading("FINISH")
   page.add_task("Put the contents list for edition {current} in the front pocket of Volume 1")
@@ -58,7 +58,7 @@ fn add_removals(edit page: Page, steps: Plan, register: Register) {
   }
 }
 
-fn add_binders(edit page: Page, update: Update, capacity: Int) {
+fn add_binders(edit page: Page, update: Update, draft: Outline) {
   binders = update.steps.binders
   var tasks = List<Text>()
   for held in 0..update.held_volumes {
@@ -71,9 +71,14 @@ fn add_binders(edit page: Page, update: Update, capacity: Int) {
   }
 
   heading = if tasks.is_empty() { "BINDERS" } else { "BINDERS, going by the labels they came with" }
-  size = capacity.with_noun("sheet")
-  if update.needs_bigger_binders {
-    tasks.push("Change each binder for one that holds {size}, with the same label")
+  size = draft.capacity.with_noun("sheet")
+  for volume, items in draft.volumes() {
+    if not update.outgrown[volume] { continue }
+    which = if binders[volume] == volume { "of" } else { "that you relabeled as" }
+    tasks.push(
+      "Change the binder {which} Volume {volume + 1} for one that holds {size}, with the same label. "
+        + "Skip this if it's big enough already for {thickness(items).with_noun("sheet")}"
+    )
   }
 
   for volume, binder in binders {

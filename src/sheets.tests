@@ -1,9 +1,10 @@
-import ./sketch { case_of }
+import ./sketch { case_of, outline_of }
 import ./updates
 
 // Returns the sheet for someone who holds the first of these editions.
-fn sheet_for(editions: [Str], capacity: Int = 500) -> Text {
+fn sheet_for(editions: [Str], capacity: Int = 500, draft: Str? = none) -> Text {
   var case = case_of(editions)
+  if draft is some(sketch) { case.draft = outline_of(sketch) }
   case.draft.capacity = capacity
   case.add_holder("Ann") catch _ { panic("there's only one holder") }
   case.record_edition(0, 1)
@@ -46,9 +47,26 @@ test "a sheet says what to do with the binders themselves" {
     [ ] Relabel Volume 2 as Volume 1
     """)
   expect sheet_for(["1", "1 | 2"]).contains("Start Volume 2 in an empty binder for 500 sheets")
-  expect sheet_for(["1"], capacity: 750)
-    .contains("Change each binder for one that holds 750 sheets")
-  expect not sheet_for(["1"], capacity: 250).contains("BINDERS")
+  expect not sheet_for(["1"], capacity: each(250, 750)).contains("BINDERS")
+}
+
+test "a binder is changed once its volume is a sheet too thick for it" {
+  expect not sheet_for(["1:400"], 750, draft: "1:400 2:98").contains("BINDERS")
+  expect sheet_for(["1:400"], 750, draft: "1:400 2:99").contains("Change the binder of Volume 1")
+
+  // A binder of the same size would be no help to an outline that's too thick to issue.
+  expect not sheet_for(["1:400"], 500, draft: "1:400 2:99").contains("BINDERS")
+}
+
+test "a binder that's relabeled and changed goes by its new label" {
+  expect sheet_for(["1:400 | 2"], 750, draft: "2 | 1:400 3:200").contains("""
+    BINDERS, going by the labels they came with
+    [ ] Relabel Volume 1 as Volume 2
+    [ ] Relabel Volume 2 as Volume 1
+    [ ] Change the binder that you relabeled as Volume 2 for one that holds
+        750 sheets, with the same label. Skip this if it's big enough already
+        for 602 sheets
+    """)
 }
 
 test "a holder who skipped an edition does nothing that it would have undone" {

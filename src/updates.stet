@@ -1,9 +1,15 @@
 // What each holder has to do to reach the current outline.
-import ./cases { Case, Holder }
+import ./cases { Case, Edition, Holder }
 import ./outline { Item, is_each_once, thickness }
 import ./plan { Plan, is_best_plan }
 
-pub data Update { holder: Holder, held_volumes: Size, steps: Plan, needs_bigger_binders: Bool }
+pub data Update {
+  holder: Holder,
+  held_volumes: Size,
+  steps: Plan,
+  // For each new volume, whether the binder that it takes over has to be changed for a bigger one.
+  outgrown: List<Bool>,
+}
 
 // Returns what's in the binders of someone who has this edition.
 pub fn binders_of(case: Case, edition: Int?) -> List<List<Item>> {
@@ -32,6 +38,12 @@ spec fn could_overfill(case: Case, edition: Int?, binder: Int, volume: Int) -> B
     }
 }
 
+spec fn are_outgrown(outgrown: [Bool], case: Case, edition: Int?, binders: [Size?]) -> Bool {
+  outgrown.size == binders.size and every volume, binder in binders {
+    outgrown[volume] == (binder is some(held) and could_overfill(case, edition, held, volume))
+  }
+}
+
 // Each holder has the best plan from their own edition, unless that's the outline already.
 pub spec fn are_updates(each_holder: [Update?], case: Case) -> Bool {
   each_holder.size <= case.holders.size
@@ -44,10 +56,7 @@ pub spec fn is_update(due: Update?, case: Case, holder: Holder) -> Bool {
       update.holder == holder
         and update.held_volumes == binders_of(case, holder.edition).size
         and is_best_plan(binders_of(case, holder.edition), update.steps, case.draft.volumes())
-        and every volume, binder in update.steps.binders {
-          (binder is not none and update.needs_bigger_binders)
-            == (binder is some(held) and could_overfill(case, holder.edition, held, volume))
-        }
+        and are_outgrown(update.outgrown, case, holder.edition, update.steps.binders)
     } else {
       holder.edition is some(number) and case.editions[number - 1].outline == case.draft
     }
@@ -73,11 +82,47 @@ pub fn for_holders(case: Case) -> List<Update?> {
     }
 
     held = binders_of(case, holder.edition)
-    needs_bigger_binders =
-      holder.edition is some(number) and case.edition(number).outline.capacity < case.draft.capacity
     steps = plans.get_or_insert_by(holder.edition, () => plan.between(held, wanted))
-    each_holder.push(Update { holder, held_volumes: held.size, steps, needs_bigger_binders })
+    outgrown = find_outgrown(case, holder.edition, held, wanted, steps.binders)
+    each_holder.push(Update { holder, held_volumes: held.size, steps, outgrown })
   }
 
   each_holder
+}
+
+fn find_outgrown(
+  case: Case,
+  edition: Int?,
+  held: [List<Item>],
+  wanted: [List<Item>],
+  binders: [Size?],
+) -> List<Bool> {
+  proved require if edition is some(number) { 1 <= number <= case.editions.size }
+  proved require held == binders_of(case, edition) and wanted == case.draft.volumes()
+  claim are_outgrown(result, case, edition, binders)
+
+  var outgrown = List<Bool>()
+  for volume, binder in binders {
+    invariant are_outgrown(outgrown, case, edition, binders[..volume])
+
+    outgrown.push(
+      edition is some(number)
+        and binder is some(kept)
+        and least_size(case.editions[..number], thickness(held[kept]))
+          < min(thickness(wanted[volume]), case.draft.capacity)
+    )
+  }
+
+  outgrown
+}
+
+// Returns the smallest of these editions' binder sizes that holds this many sheets.
+fn least_size(editions: [Frozen<Edition>], sheets: Int) -> Int {
+  claim result >= sheets and any edition in editions { edition.outline.capacity == result }
+  claim every edition in editions {
+    if edition.outline.capacity >= sheets { result <= edition.outline.capacity }
+  }
+
+  sizes = editions.map(edition => edition.outline.capacity)
+  sizes.filter(size => size >= sheets).min() else panic("an edition fits its own binders")
 }
