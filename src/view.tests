@@ -75,6 +75,30 @@ test "J, K and the arrows with Shift carry the selected row" {
   expect desk.sketch() == "2 1 | 3"
 }
 
+test "a volume isn't carried if that would put a document in another section" {
+  (sketch, keys) = each(
+    ("A 1 | 2 | B 3", "J"),
+    ("A 1 | 2 | B 3", "jjjK"),
+    ("A 1 | 2 | B 3", "jjjJ"),
+    ("1 | A 2", "J"),
+  )
+
+  var desk = desk_with(sketch)
+  screen = desk.press(keys)
+  expect desk.sketch() == sketch and desk.state.is_saved
+  expect screen.contains(`Section "A" is in the way`) and screen.contains("sections or documents")
+  expect desk.press("u").contains("nothing to undo")
+}
+
+test "a volume is carried if every document keeps its section" {
+  (sketch, keys, expected) =
+    each(("A 1 | 2 | B 3", "jjjjjK", "B 3 | A 1 | 2"), ("A 1 | 2 | 3", "jjjJ", "A 1 | 3 | 2"))
+
+  var desk = desk_with(sketch)
+  _ = desk.press(keys)
+  expect desk.sketch() == expected
+}
+
 test "what's picked up is dropped below the cursor" {
   var desk = desk_with("A 1 2 B 3 | 4")
   expect desk.press("\r").contains("Pick something up")
