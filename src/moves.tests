@@ -18,6 +18,14 @@ fn section_of(rows: [Row], row: Row) -> Row? {
   copy ahead.last_where(other => other is :item(:divider(_)))
 }
 
+// Returns the dividers of the sections that documents have left or joined.
+fn sections_crossed(before: [Row], after: [Row]) -> List<Row> {
+  before.filter(row => row is :item(:document(_))).flat_map(row => {
+    (was, now) = (section_of(before, row), section_of(after, row))
+    if was == now { List<Row>() } else { [was, now].filter_map(divider => divider) }
+  })
+}
+
 fn expect_only_moved(before: Outline, after: Outline, chosen: [Size], start: Size) {
   picked = chosen.map(at => copy before.rows[at])
   var others = copy before.rows
@@ -47,6 +55,7 @@ test "carrying a row disturbs no other" {
 
       if row is :volume {
         expect before.volumes().all(items => after.volumes().has(items))
+        expect sections_crossed(before.rows, after.rows).is_empty()
       } else if row is :item(:document(_)) {
         expect start == if is_up { max(at - 1, 1) } else { min(at + 1, before.rows.size - 1) }
       }

@@ -299,6 +299,17 @@ spec fn keeps_sections(before: [Row], after: [Row], chosen: Set<Size>) -> Bool {
   }
 }
 
+// Having no section counts as having one.
+spec fn keeps_every_section(before: [Row], after: [Row]) -> Bool {
+  every was, row in before {
+    every now in 0..after.size {
+      if row is :item(:document(_)) and after[now] == row {
+        last_divider(after[..now]) == last_divider(before[..was])
+      }
+    }
+  }
+}
+
 // Whether the chosen rows, which begin with `first`, could go just before the row at `gap` without
 // taking over documents that belong to another section or volume.
 fn Outline.is_gap_for(self, chosen: Set<Size>, first: Row, gap: Size) -> Bool {
@@ -402,6 +413,7 @@ pub fn Outline.move_up(edit self, at: Size) -> Size {
   require at < @rows.size
   claim is_permutation(@rows, old @rows)
   claim @rows == old @rows and result == at or is_carried(old self, self, at, result)
+  claim if (old @rows)[at] is :volume { keeps_every_section(old @rows, @rows) }
   claim if (old @rows)[at] is :item(:document(_)) { result == max(at - 1, 1) }
 
   chosen = Set.of(@family(at))
@@ -419,6 +431,7 @@ pub fn Outline.move_down(edit self, at: Size) -> Size {
   require at < @rows.size
   claim is_permutation(@rows, old @rows)
   claim @rows == old @rows and result == at or is_carried(old self, self, at, result)
+  claim if (old @rows)[at] is :volume { keeps_every_section(old @rows, @rows) }
   claim if (old @rows)[at] is :item(:document(_)) { result == min(at + 1, @rows.size - 1) }
 
   members = @family(at)
