@@ -1,8 +1,7 @@
 # Notes
 
 ## Open questions
-- **What if a volume moves and its last section runs on into the next?** The documents that are left join the section in front of them.
-- **How long may a tab number get?** A section that's kept newest first gains a part with each edition, as in 0.1, 0.0.1 and 0.0.0.1, and the eighth edition has Tab 0.0.0.0.0.0.0.1. Leaving gaps between numbers would slow that, but the first newcomer after Tab 3 would no longer be 3.1.
+None.
 
 ## Rules that must always hold
 1. If I follow my sheet, my binders are exactly the current edition, whichever edition I had.
@@ -16,6 +15,7 @@
 9. Pulling a document that was issued loses nothing that I did to it.
 10. The program never writes over a printed file, or over a change to the case that it hasn't read.
 11. Whichever sheets I followed before, following this one never overfills a binder.
+12. Carrying a volume never changes any document's section. Having no section counts as a section.
 
 ## Other rules
 - Tab numbers look like 12, 12.1 and 12.0.1. A newcomer after the last numbered document gets the next whole number. One between documents that are out of sequence is numbered after the one in front of it.
@@ -31,6 +31,7 @@
 - A section can run on into the next volume, with no second divider. Removing a divider or a volume's heading leaves its documents where they are.
 - Documents whose divider is removed, or is dropped elsewhere without them, join the section in front.
 - Rows that include a divider land only at the end of a section, so they never take over another's documents. A volume that has a divider therefore steps past a whole section that runs over several volumes.
+- If a volume's step would change a document's section, nothing moves and there's nothing to undo. The screen names the section that the first such document would leave, or the one it would join if it has none.
 - No two sections, and no two holders, have the same name, whatever its capitals or invisible marks.
 - Renaming a section replaces its divider. Renaming a document changes only the contents list.
 - Printing issues an edition but doesn't change what anyone holds. The user records that once a binder is really updated.

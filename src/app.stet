@@ -221,8 +221,13 @@ pub fn App.redo(edit self) {
   @go_to(step)
 }
 
-pub fn App.move_up(edit self) { @change_draft((edit draft, at) => draft.move_up(at)) }
-pub fn App.move_down(edit self) { @change_draft((edit draft, at) => draft.move_down(at)) }
+pub fn App.move_up(edit self) {
+  @change_draft((edit draft, at) => draft.move_up(at)) catch refusal { @refuse(refusal.reason) }
+}
+
+pub fn App.move_down(edit self) {
+  @change_draft((edit draft, at) => draft.move_down(at)) catch refusal { @refuse(refusal.reason) }
+}
 
 // Picks up the selected document, section or volume's contents, or puts them back.
 pub fn App.toggle_pick(edit self) {

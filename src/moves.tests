@@ -45,7 +45,11 @@ test "carrying a row disturbs no other" {
   for before in outlines(each(0..=6)) {
     for at, row in before.rows {
       var after = copy before
-      start = if is_up { after.move_up(at) } else { after.move_down(at) }
+      start = (if is_up { after.move_up(at) } else { after.move_down(at) }) catch _ {
+        expect row is :volume
+        at
+      }
+
       expect if is_up { start <= at } else { start >= at }
       if start == at {
         expect after == before
@@ -59,6 +63,42 @@ test "carrying a row disturbs no other" {
       } else if row is :item(:document(_)) {
         expect start == if is_up { max(at - 1, 1) } else { min(at + 1, before.rows.size - 1) }
       }
+    }
+  }
+}
+
+// Returns the rows with the volume at `at` moved to the nearest place between volumes. If it has a
+// divider, it goes past any place that another volume's document follows before any divider does.
+fn volume_stepped(before: Outline, at: Size, is_up: Bool) -> List<Row> {
+  end = at + before.family(at).size
+  (volume, others) = (before.rows[at..end], before.rows[..at] + before.rows[end..])
+  has_divider = volume.any(row => row is :item(:divider(_)))
+  places = List.filled_by(others.size + 1, place => place).filter(place => {
+    ahead = if is_up { others[min(place, at)..at] } else { others[place..] }
+    is_in_section = ahead.first_where(row => row is :item(_)) is some(:item(:document(_)))
+    others.get(place) is none | some(:volume) and not (has_divider and is_in_section)
+  })
+
+  nearest = if is_up { places.last_where(it => it < at) } else { places.first_where(it => it > at) }
+  place = nearest else return before.rows
+  others[..place] + volume + others[place..]
+}
+
+test "a volume takes its step unless that changes a section, which is then named" {
+  is_up = each(true, false)
+  for before in outlines(each(0..=7)) {
+    for at, row in before.rows {
+      if row is not :volume { continue }
+      stepped = volume_stepped(before, at, is_up)
+      crossed = sections_crossed(before.rows, stepped)
+      var after = copy before
+      _ = (if is_up { after.move_up(at) } else { after.move_down(at) }) catch refusal {
+        expect after == before
+        expect crossed.any(head => head is :item(:divider(name)) and refusal.reason.contains(name))
+        continue
+      }
+
+      expect crossed.is_empty() and after.rows == stepped
     }
   }
 }

@@ -408,20 +408,72 @@ spec fn is_carried(before: Outline, after: Outline, at: Size, start: Size) -> Bo
   }
 }
 
+// Returns the section that each document is in.
+fn Outline.sections(self) -> Map<DocumentId, Text?> {
+  claim are_sections(result, @rows, @rows.size)
+
+  var sections = Map<DocumentId, Text?>(), section: Text? = none
+  for at, row in @rows {
+    invariant is_section(section, @rows[..at]) and are_sections(sections, @rows, at)
+
+    match row {
+      :volume => {}
+      :item(:divider(name)) => section = name
+      :item(:document(document)) => sections[document.id] = section
+    }
+  }
+
+  sections
+}
+
+// Returns a section that some document is in here and not there, or there and not here.
+fn Outline.section_crossed(self, there: Outline) -> Text? {
+  claim if result is none { keeps_every_section(@rows, there.rows) }
+
+  sections_there = there.sections()
+  for id, section in @sections() {
+    if section != sections_there[id] { return section else sections_there[id] }
+  }
+
+  none
+}
+
+// Moves the row at `at` with its family, unless it's a volume and a document's section would
+// change.
+fn Outline.carry(edit self, at: Size, family: Set<Size>, gap: Size) -> Size {
+  proved require at < @rows.size and gap <= @rows.size and takes_over_nothing(@rows, family, gap)
+
+  var carried = copy self
+  start = carried.gather(family, gap)
+  if @rows[at] is :volume and @section_crossed(carried) is some(name) {
+    fail Refusal {
+      reason: "Section \"{name}\" is in the way. Move sections or documents instead, since carrying this volume would change a document's section.",
+    }
+  }
+
+  self = carried
+  start
+}
+
 // Moves a row and its family one place up, if there is one. Returns where the row is then.
 pub fn Outline.move_up(edit self, at: Size) -> Size {
   require at < @rows.size
   claim is_permutation(@rows, old @rows)
-  claim @rows == old @rows and result == at or is_carried(old self, self, at, result)
+  claim if fails {
+    (old @rows)[at] is :volume and identical(self, old self)
+  } else {
+    @rows == old @rows and result == at or is_carried(old self, self, at, result)
+  }
+
   claim if (old @rows)[at] is :volume { keeps_every_section(old @rows, @rows) }
-  claim if (old @rows)[at] is :item(:document(_)) { result == max(at - 1, 1) }
+  claim if succeeds and (old @rows)[at] is :item(:document(_)) { result == max(at - 1, 1) }
 
   chosen = Set.of(@family(at))
   proof none_is_picked(@rows[..max(at - 1, 0)], chosen)
   for gap in reverse 0..at {
     invariant if @rows[at] is :item(:document(_)) { gap == at or at == 1 }
 
-    if @is_gap_for(chosen, @rows[at], gap) { return @gather(chosen, gap) }
+    if @is_gap_for(chosen, @rows[at], gap) { return @carry(at, chosen, gap) }
   }
 
   at
@@ -430,9 +482,16 @@ pub fn Outline.move_up(edit self, at: Size) -> Size {
 pub fn Outline.move_down(edit self, at: Size) -> Size {
   require at < @rows.size
   claim is_permutation(@rows, old @rows)
-  claim @rows == old @rows and result == at or is_carried(old self, self, at, result)
+  claim if fails {
+    (old @rows)[at] is :volume and identical(self, old self)
+  } else {
+    @rows == old @rows and result == at or is_carried(old self, self, at, result)
+  }
+
   claim if (old @rows)[at] is :volume { keeps_every_section(old @rows, @rows) }
-  claim if (old @rows)[at] is :item(:document(_)) { result == min(at + 1, @rows.size - 1) }
+  claim if succeeds and (old @rows)[at] is :item(:document(_)) {
+    result == min(at + 1, @rows.size - 1)
+  }
 
   members = @family(at)
   last = members.last() else panic("a row is in its own family")
@@ -440,7 +499,7 @@ pub fn Outline.move_down(edit self, at: Size) -> Size {
   proof none_is_picked(@rows[..at], chosen)
 
   gap = @next_gap_for(chosen, @rows[at], last + 2) else return at
-  @gather(chosen, gap)
+  @carry(at, chosen, gap)
 }
 
 // Pages are printed on one side, and a tab or a divider is as thick as a sheet.

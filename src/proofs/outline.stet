@@ -106,3 +106,20 @@ proof fn sections_are_kept(before: [Row], after: [Row], chosen: Set<Size>, gap: 
     section_is_kept(before, after, chosen, gap, was)
   }
 }
+
+// Whether these rows end in this section.
+spec fn is_section(section: Text?, rows: [Row]) -> Bool {
+  match last_divider(rows) {
+    some(row) => row is :item(:divider(name)) and section is some(other) and other == name
+    none => section is none
+  }
+}
+
+// Whether the map has the section of each document that comes before `end`.
+spec fn are_sections(sections: Map<DocumentId, Text?>, rows: [Row], end: Int) -> Bool {
+  every at, row in rows {
+    if at < end and row is :item(:document(document)) {
+      sections.get(document.id) is some(section) and is_section(section, rows[..at])
+    }
+  }
+}
