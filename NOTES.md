@@ -18,7 +18,8 @@ None.
 12. Carrying a volume never changes any document's section. Having no section counts as a section.
 
 ## Other rules
-- Tab numbers look like 12, 12.1 and 12.0.1. A newcomer after the last numbered document gets the next whole number. One between documents that are out of sequence is numbered after the one in front of it.
+- Tab numbers look like 12, 12.1 and 12.0.99. A newcomer gets the shortest unused number between its neighbors', and the lowest of those. One after the last numbered document gets the next whole number. One between documents that are out of sequence is numbered after the one in front of it.
+- Where that would give newcomers numbers of three or more parts with 0 next to last, such as 12.0.1, they instead take the highest unused endings, up to 99, that keep them in order between their neighbors. If too few are free for all the newcomers that stand together, none of them does.
 - A document that's moved or revised keeps its tab. Tabs can therefore be out of sequence, so every edition has a contents list. Whether a revision is still the same document is the user's judgment.
 - A sheet may relabel whole binders, or move a divider in place of a document, if that moves fewer documents.
 - A newcomer's number is yellow, and may change, until its edition is issued.
