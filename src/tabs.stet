@@ -18,6 +18,9 @@ pub Tab is Shown, FromText {
   }
 }
 
+// Numbers such as 12.0.99 are given out from this ending downward.
+const top_ending = 99
+
 // Nothing is ever taken out, so a document that's pulled keeps its number.
 pub type Register {
   pub readonly tabs: Map<DocumentId, Tab> = Map(),
@@ -64,14 +67,18 @@ pub fn Register.tab_of(self, id: DocumentId) -> read Tab {
 pub fn Register.number_newcomers(edit self, ids: [DocumentId]) {
   claim every id in ids { @tabs.has(id) }
 
-  // For each document, the nearest number that comes after it.
-  var following = List<Tab?>.filled(ids.size, none)
-  for at in reverse 1..ids.size { following[at - 1] = @tabs.get(ids[at]) else following[at] }
+  // For each document, the nearest number that comes after it, and how many newcomers come first.
+  var following = List<Tab?>.filled(ids.size, none), waiting = List.filled(ids.size, 0)
+  for at in reverse 1..ids.size {
+    following[at - 1] = @tabs.get(ids[at]) else following[at]
+    if not @tabs.has(ids[at]) { waiting[at - 1] = waiting[at] + 1 }
+  }
 
   var previous = List<Size>()
   for at, id in ids {
     if not @tabs.has(id) {
-      tab = unused_between(previous, ceiling(previous, following[at]), @owners)
+      high = ceiling(previous, following[at])
+      tab = leaving_room(unused_between(previous, high, @owners), high, waiting[at], @owners)
       @tabs[id] = tab
       @owners[tab] = id
     }
@@ -87,6 +94,10 @@ fn ceiling(previous: [Size], next: Tab?) -> Tab? {
   if previous < tab.parts[..] { tab } else { Tab { parts: [previous[0] + 1] } }
 }
 
+fn is_below(tab: Tab, high: Tab?) -> Bool {
+  high is none or high is some(limit) and tab.parts < limit.parts
+}
+
 // Returns the shortest unused number above `low` and below `high`.
 fn unused_between(low: [Size], high: Tab?, used: Map<Tab, DocumentId>) -> Tab {
   require if high is some(limit) { low < limit.parts[..] }
@@ -96,11 +107,30 @@ fn unused_between(low: [Size], high: Tab?, used: Map<Tab, DocumentId>) -> Tab {
   loop {
     part = low.get(stem.size) else 0
     var candidate = Tab { parts: stem + [part + 1] }
-    while high is none or high is some(limit) and candidate.parts < limit.parts {
+    while is_below(candidate, high) {
       if not used.has(candidate) { return candidate }
       candidate.parts[stem.size] += 1
     }
 
     stem.push(part)
   }
+}
+
+// Any number between 1 and 1.0.1 is a part longer, so a section that's kept newest first would gain
+// a part with each edition. Such a number therefore gives way to the highest that still leaves one
+// for each of the newcomers that are waiting behind it. If too few are free, it stays as it is.
+fn leaving_room(lowest: Tab, high: Tab?, waiting: Int, used: Map<Tab, DocumentId>) -> Tab {
+  claim result == lowest or not used.has(result)
+
+  last = lowest.parts.size - 1
+  if last < 2 or lowest.parts[last - 1] != 0 { return lowest }
+  var passed = 0
+  for ending in reverse lowest.parts[last]..=top_ending {
+    candidate = Tab { parts: lowest.parts[..last] + [ending] }
+    if used.has(candidate) or not is_below(candidate, high) { continue }
+    if passed == waiting { return candidate }
+    passed += 1
+  }
+
+  lowest
 }
