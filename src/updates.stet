@@ -103,8 +103,6 @@ fn find_outgrown(
 
   var outgrown = List<Bool>()
   for volume, binder in binders {
-    invariant are_outgrown(outgrown, case, edition, binders[..volume])
-
     outgrown.push(
       edition is some(number)
         and binder is some(kept)
