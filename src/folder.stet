@@ -161,6 +161,7 @@ pub fn is_displaced(folder: Path, seen: Seen) -> Bool {
 // writes a new one unless one of that edition's files has just that text.
 pub fn write_packet(folder: Path, case: Case) -> Text {
   require not case.has_changes()
+  claim never uses files except [files.read, io.save_new]
 
   text = Packet(case, case.register).text()
   edition = case.editions.size

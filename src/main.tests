@@ -336,6 +336,7 @@ fn Expected.expect_work_kept(edit self, program: HostProcess) {
 }
 
 test "whatever comes and goes in the folder, neither their work nor mine is lost" with scenarios {
+  set_time_limit(120s)
   scene(() => {
     program = open_case()
     press(program, "aOne\r1\rpy", "Print edition-1.txt")

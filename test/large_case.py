@@ -2,7 +2,8 @@
 """Runs the built program, $PROGRAM, on a case far larger than a real one, and times it.
 
 There are 5,000 documents and 24 editions, each a new shuffle. Eleven people hold different ones,
-and a twelfth has none. The user moves one document and prints.
+and a twelfth has none. The user moves one document and prints, prints again, carries a volume, and
+then finds that the case was changed elsewhere.
 """
 import fcntl
 import json
@@ -60,6 +61,12 @@ try:
     press(b"jjJ", b"Since")
     press(b"2", b"Update sheet")
     press(b"py", b"edition-25.txt")
+    press(b"Ay", b"up to date")
+    press(b"p", b"edition-25-2.txt")
+    press(b"1\x1b[HJ", b"Since")
+    with open("case/case.json", "a") as file:
+        file.write("\n")
+    press(b"J", b"case-kept.json")
     os.write(keyboard, b"q")
     try:
         while os.read(keyboard, 65536):
@@ -70,6 +77,8 @@ try:
 finally:
     program.kill()
 
+with open("case/case.json") as file:
+    assert file.read().endswith("\n")
 with open("case/edition-25.txt") as file:
     printing_list, contents, *sheets = file.read().split("\f")
 assert printing_list.count("[ ] 1 x Tab") == contents.count("Tab") == DOCUMENTS
