@@ -111,6 +111,14 @@ fn replace_if_seen(file: Path, bytes: [u8], edit seen: Seen) -> Bool {
   loop {
     found = file_changes.snapshot(file)
     if not seen.knows(found) { return false }
+
+    // A synced drive would send even the same bytes out, perhaps over a newer case on its way here.
+    if seen.attempt is none and found.bytes is some(held) and held == bytes {
+      io.sync(file)
+      io.sync_parent(file)
+      return true
+    }
+
     if holds(found, seen.attempt) { seen.contents = seen.attempt }
     seen.attempt = Frozen.of(copy bytes)
     found.replace_if_unchanged(file, bytes) catch io.Error { reason: :changed, .. } { continue }
@@ -122,9 +130,16 @@ fn replace_if_seen(file: Path, bytes: [u8], edit seen: Seen) -> Bool {
 
 pub fn save(folder: Path, case: Case, edit seen: Seen) {
   claim if succeeds {
-    any file_changes.Snapshot.replace_if_unchanged(_, path, saved, _) returned _ {
+    (any file_changes.Snapshot.replace_if_unchanged(_, path, saved, _) returned _ {
       path == case_file(folder) and saved == json.encode(case).bytes
-    }
+    })
+      or any file_changes.snapshot(path, _) returned found {
+        path == case_file(folder)
+          and found.bytes is some(held)
+          and held == json.encode(case).bytes
+          and io.sync(path) returned _
+          and io.sync_parent(path) returned _
+      }
   }
 
   // While an edition waited to be saved, somebody else may have printed one with its number.

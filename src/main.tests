@@ -556,3 +556,16 @@ test "on a disk that ignores capitals, a name that has them is taken" with scena
     press(program, "p", "kept in case-kept-2.json")
   })
 }
+
+test "printing the same text again needs no room on the disk, since it writes nothing"
+    with scenarios {
+  scene(() => {
+    program = case_with_a_holder()
+    press(program, "py", "Print edition-1.txt")
+    quit(program)
+    again = open_case()
+    set_disk_fault(:full, optional: true)
+    press(again, "p", "Print edition-1.txt")
+    quit(again)
+  })
+}
