@@ -1,10 +1,10 @@
 # Notes
 
 ## Open questions
-None.
+- Should an outside holder send back their old contents list too? It can name documents that are now team only. The ticket has only documents returned, so their sheet says to discard it, as everyone's does.
 
 ## Rules that must always hold
-1. If I follow my sheet, my binders are exactly the current edition, whichever edition I had.
+1. If I follow my sheet, my binders are exactly my set of the current edition, whichever edition and set I had.
 2. No other way of getting there would have me move fewer documents.
 3. A tab number that was issued means the same document for ever, even after that document is pulled.
 4. Every document is whole and in one volume, and no volume that's issued is thicker than its binder.
@@ -16,6 +16,8 @@ None.
 10. The program never writes over a printed file, or over a change to the case that it hasn't read.
 11. Whichever sheets I followed before, following this one never overfills a binder.
 12. Carrying a volume never changes any document's section. Having no section counts as a section.
+13. An outside holder is never given a team-only document. Nothing printed for them names one, or a section that their set leaves out, except to take back what they already have.
+14. A document loses its mark only when I clear it or undo the marking.
 
 ## Other rules
 - Tab numbers look like 12, 12.1 and 12.0.99. A newcomer gets the shortest unused number between its neighbors', and the lowest of those. One after the last numbered document gets the next whole number. One between documents that are out of sequence is numbered after the one in front of it.
@@ -35,12 +37,18 @@ None.
 - If a volume's step would change a document's section, nothing moves and there's nothing to undo. The screen names the section that the first such document would leave, or the one it would join if it has none.
 - No two sections, and no two holders, have the same name, whatever its capitals or invisible marks.
 - Renaming a section replaces its divider. Renaming a document changes only the contents list.
+- A new document starts as team only if its section has other documents and all are marked. The documents in front of the first divider count as a section. A restored document comes back with its own mark, wherever it goes.
+- Marking is a change to issue, and makes no new version. A team holder's sheet then only changes their contents list.
+- An edition's outside set goes by that edition's marks. It also leaves out a section or a volume that was empty to begin with.
+- A new holder starts as outside if the outline has a marked document. Switching a holder changes nothing that they hold, needs no new edition, and isn't covered by undo.
+- An outside holder returns any copy of a document that's marked now, under the title and page count that they know. A pulled document has the mark that it would be restored with. Dividers are discarded.
+- An outside holder is up to date if they have an outside set with the current one's volumes, contents and titles, whatever the binder size. `A` leaves their record alone if theirs matches the latest edition's in that way. Someone who has the other set always gets a sheet, if only to change the contents list.
 - Printing issues an edition but doesn't change what anyone holds. The user records that once a binder is really updated.
-- Printing again with no changes makes that edition's sheets for the holders who still need it. If one of the edition's files has exactly that text, the screen names the first such file and nothing is written. A file that the user may not read doesn't count.
-- Undo covers the outline and the binder size, back to the last edition that was issued or the start of the run.
-- A pulled document is restored as it left the outline, with any revision or new title. If case.json has no record of that, it's restored as it was last issued. A document that was never issued can only be brought back by undo.
+- Printing again with no changes makes that edition's sheets for the holders who still need it. If one of the edition's files has exactly that text, the screen names the first such file and nothing is written. A file that the user may not read doesn't count. The team's files and the outside ones are compared and numbered separately.
+- Undo covers the outline, its marks and the binder size, back to the last edition that was issued or the start of the run.
+- A pulled document is restored as it left the outline, with any revision, new title or mark. If case.json has no record of that, it's restored as it was last issued. A document that was never issued can only be brought back by undo.
 - A case.json that was edited so that a document's version goes down, or has two page counts, isn't opened.
-- A case isn't opened if its folder has any file of an edition that case.json doesn't know, as when case.json is missing or came from an old backup. Moving such files away lets it open, and their tab numbers are then free again.
+- A case isn't opened if its folder has any file, the team's or an outside one, of an edition that case.json doesn't know, as when case.json is missing or came from an old backup. Moving such files away lets it open, and their tab numbers are then free again.
 - On one computer, a case can be open in only one window.
 - If case.json has changed since a window last read or saved it, the window says so, and won't issue or print again. From then on it saves to case-kept.json, or to the first free name of case-kept-2.json and so on. Quitting names that file again, and the exit code is as usual.
 - A window looks for such a change when it saves, prints or quits. One that has never saved or changed anything leaves no file when it quits.
