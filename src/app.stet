@@ -245,6 +245,13 @@ pub fn App.drop_picked(edit self) {
   @change_draft((edit draft, at) => draft.move_after(picked, at))
 }
 
+pub fn App.toggle_marks(edit self) {
+  @change_draft((edit draft, at) => {
+    draft.toggle_marks(at)
+    at
+  })
+}
+
 pub fn App.start_rename(edit self) {
   match @case.draft.rows[@cursor] {
     :volume => @refuse("Volumes are numbered in order, and have no names.")

@@ -569,3 +569,82 @@ test "printing the same text again needs no room on the disk, since it writes no
     quit(again)
   })
 }
+
+// The program wrote these two files before it had marks or an outside set.
+fn older_case() -> Text {
+  `{"title":"Trial binder","draft":{"rows":["volume",{"item":{"divider":"A"}},{"item":{"docum`
+    + `ent":{"id":1,"title":"One","pages":1,"version":1}}}],"capacity":500},"register":[[1,"1"],[`
+    + `2,"2"]],"editions":[{"date":"2027-01-09","outline":{"rows":["volume",{"item":{"divider":"A`
+    + `"}},{"item":{"document":{"id":1,"title":"One","pages":1,"version":1}}},{"item":{"document"`
+    + `:{"id":2,"title":"Two","pages":2,"version":1}}}],"capacity":500}},{"date":"2027-01-09","ou`
+    + `tline":{"rows":["volume",{"item":{"divider":"A"}},{"item":{"document":{"id":1,"title":"One`
+    + `","pages":1,"version":1}}}],"capacity":500}}],"holders":[{"name":"Ann"},{"name":"Bo","edit`
+    + `ion":1}],"set_aside":[{"id":2,"title":"Two","pages":2,"version":1}]}`
+}
+
+const older_printing = """
+  Trial binder
+  Printing list for edition 2
+  ==========================================================================
+  For: Ann; Bo
+
+  PRINT, on one side, with a tab for each document
+  [ ] 1 x divider "A"
+  [ ] 1 x Tab 1, One (1 page)
+
+  IN ALL
+  [ ] 1 page
+  [ ] 1 tab
+  [ ] 1 divider
+  [ ] 1 empty binder
+  [ ] 2 contents lists
+  [ ] 2 update sheets
+  \x0cTrial binder
+  Contents of edition 2
+  ==========================================================================
+
+  VOLUME 1 (3 sheets)
+    A
+      Tab 1      One (1 page)
+  \x0cTrial binder
+  Update sheet for Ann
+  ==========================================================================
+  This makes up a new set of edition 2.
+
+  BINDERS
+  [ ] Start Volume 1 in an empty binder for 500 sheets
+
+  MOVE AND INSERT, in this order
+  [ ] Insert in Volume 1, at the front:
+      + divider "A"
+      + Tab 1, One (1 page)
+
+  FINISH
+  [ ] Put the contents list for edition 2 in the front pocket of Volume 1
+  \x0cTrial binder
+  Update sheet for Bo
+  ==========================================================================
+  This turns edition 1, of 2027-01-09, into edition 2.
+  Check your contents list first, and stop if it isn't for edition 1.
+
+  PULL these, with their tabs, and discard them
+  [ ] Volume 1: Tab 2, Two (2 pages)
+
+  FINISH
+  [ ] Put the contents list for edition 2 in the front pocket of Volume 1
+  [ ] Discard the contents list for edition 1
+
+  """
+
+test "an older case prints as it did, so p names the file that's there and writes nothing"
+    with scenarios {
+  scene(() => {
+    write_file("ames/case.json", older_case())
+    write_file("ames/edition-2.txt", older_printing)
+    program = open_case()
+    set_disk_fault(:full, optional: true)
+    press(program, "p", "Print edition-2.txt from")
+    quit(program)
+    expect read_file("ames/case.json") == older_case()
+  })
+}

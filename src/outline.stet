@@ -7,14 +7,25 @@ import ./fields { Name, Refusal, Sheets, name_key }
 // Stays with a document wherever it moves, and whatever it's renamed to.
 pub type DocumentId = distinct Int
 
-// `version` goes up when paper that was issued has to be replaced.
-pub data Document { id: DocumentId, title: Name, pages: Sheets, version: Int = 1 }
+pub type Restriction = | team_only
+
+pub data Document {
+  id: DocumentId,
+  title: Name,
+  pages: Sheets,
+  // This goes up when paper that was issued has to be replaced.
+  version: Int = 1,
+  // A none isn't saved, as a false would be, so an older case.json needn't be written again.
+  restriction: Restriction? = none,
+}
+
+pub fn Document.is_team_only(self) -> Bool { @restriction is some(:team_only) }
 
 // Something that's on a binder's rings. A divider begins a section, which lasts until the next
 // divider, even if that's in a later volume.
 pub type Item = divider(Name) | document(Document)
 
-// What makes two items the same paper. A document's title is only on the contents list.
+// What makes two items the same paper. A document's title and mark are only on the contents list.
 pub type Paper = divider(Name) | document(id: DocumentId, pages: Sheets, version: Int)
 
 pub fn Item.paper(self) -> Paper {
@@ -25,10 +36,10 @@ pub fn Item.paper(self) -> Paper {
 }
 
 // The plans' claims are all about papers, so this says what those are without `paper`'s help.
-pub proof fn only_titles_are_ignored(one: Item, other: Item) {
+pub proof fn only_titles_and_marks_are_ignored(one: Item, other: Item) {
   claim (one.paper() == other.paper())
     == if one is :document(a) and other is :document(b) {
-      Document { ..a, title: b.title } == b
+      Document { ..a, title: b.title, restriction: b.restriction } == b
     } else {
       one == other
     }
@@ -214,6 +225,32 @@ pub fn Outline.revise(edit self, at: Size, pages: Sheets, version: Int) {
 
   // allow(slow-guard): One pass over the rows for each key that's pressed costs little.
   @rows[at] = :item(:document(Document { ..document, pages, version }))
+}
+
+// Marks the documents in a row's family as team only, or clears them if all were marked.
+pub fn Outline.toggle_marks(edit self, at: Size) {
+  require at < @rows.size
+
+  members = @family(at)
+  restriction: Restriction? = if members.any(member => @rows[member].is_unmarked_document()) {
+    :team_only
+  } else {
+    none
+  }
+
+  // The guard on the rows runs once this way, and not for each document.
+  var rows = copy @rows
+  for member in members {
+    if rows[member] is :item(:document(document)) {
+      rows[member] = :item(:document(Document { ..document, restriction }))
+    }
+  }
+
+  @rows = rows
+}
+
+fn Row.is_unmarked_document(self) -> Bool {
+  self is :item(:document(document)) and not document.is_team_only()
 }
 
 // Removes just that row, so a section's or a volume's documents join the one before it.

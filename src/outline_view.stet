@@ -18,6 +18,7 @@ pub const hints: List<(Str, Str)> = [
   ("Space", "pick up"),
   ("e", "rename"),
   ("r", "revise"),
+  ("w", "team only"),
   ("x", "remove"),
   ("R", "restore"),
   ("f", "fit"),
@@ -53,6 +54,7 @@ fn keys(edit state: App) {
   if ui.is_pressed(:escape) { state.picked.clear() }
   if ui.is_pressed(:char('e')) { state.start_rename() }
   if ui.is_pressed(:char('r')) { state.start_revision() }
+  if ui.is_pressed(:char('w')) { state.toggle_marks() }
   if ui.is_pressed(:char('R')) { state.start_restore() }
   if ui.is_pressed(:char('x')) { state.remove() }
   if ui.is_pressed(:char('f')) { state.fit() }
@@ -79,6 +81,7 @@ fn row(state: App, at: Size) {
 
         ui.label("   " + "{state.preview.register.tab_of(document.id)}".pad_end(6), style: style)
         ui.label(versioned_title(document), width: :fill)
+        if document.is_team_only() { ui.label("team only", style: Style { color: :red }) }
         mark(state.preview.mark_of(item))
         ui.label("{document.pages} pp", align: :right, width: :fixed(pages_columns))
       }

@@ -1,16 +1,18 @@
 // A short way for tests to write an outline. In "A 1 2 | 3:40", A is a divider, 1 and 2 are the ids
-// of one-page documents, | begins the next volume, and document 3 has 40 pages.
+// of one-page documents, | begins the next volume, and document 3 has 40 pages. A * after a
+// document marks it as team only.
 import random
 import time
 import ./cases { Case }
-import ./outline { Document, DocumentId, Outline, Row }
+import ./outline { Document, DocumentId, Outline, Restriction, Row }
 
 pub fn row_of(word: Str) -> Row {
   if word == "|" { return :volume }
-  (head, tail) = word.cut(':')
+  (head, tail) = word.trim_suffix("*").cut(':')
   id = head.to_int() else return :item(:divider(word))
   pages = (tail else "1").to_int() else panic("pages are a number")
-  :item(:document(Document { id: DocumentId(id), title: "Paper {id}", pages }))
+  restriction: Restriction? = if word.ends_with("*") { :team_only } else { none }
+  :item(:document(Document { id: DocumentId(id), title: "Paper {id}", pages, restriction }))
 }
 
 pub fn outline_of(sketch: Str) -> Outline {
@@ -26,8 +28,9 @@ pub fn sketch_of(drawn: Outline) -> Text {
   words: List<Text> = drawn.rows[1..].map(row => match row {
     :volume => "|"
     :item(:divider(name)) => "{name}"
-    :item(:document(document)) if document.pages == 1 => "{Int(document.id)}"
-    :item(:document(document)) => "{Int(document.id)}:{document.pages}"
+    :item(:document(document)) => "{Int(document.id)}"
+      + (if document.pages == 1 { "" } else { ":{document.pages}" })
+      + if document.is_team_only() { "*" } else { "" }
   })
 
   words.join(" ")

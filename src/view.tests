@@ -211,6 +211,42 @@ test "a document that's revised, pulled and restored still has its old copy repl
   expect line_with(desk.press("\r2"), "Ann") == "Ann edition 1 1 to pull, 1 to insert"
 }
 
+test "w marks a section or a volume, or clears it if it's all marked" {
+  var desk = desk_with("A 1 2* | 3 B 4")
+  _ = desk.press("jw")
+  expect desk.sketch() == "A 1* 2* | 3* B 4"
+  _ = desk.press("w")
+  expect desk.sketch() == "A 1 2 | 3 B 4"
+  _ = desk.press("uu")
+  expect desk.sketch() == "A 1 2* | 3 B 4"
+  _ = desk.press("jjjw")
+  expect desk.sketch() == "A 1 2* | 3* B 4*"
+  _ = desk.press("kk jjjjj\r")
+  expect desk.sketch() == "A 2* | 3* B 4* 1"
+  _ = desk.press("kkx")
+  expect desk.sketch() == "A 2* | 3* 4* 1"
+}
+
+test "a mark is shown, and is a change to issue, but makes no new version" {
+  var desk = desk_with("1 2", ["1 2"])
+  screen = desk.press("jw")
+  expect line_with(screen, "Paper 1") == "1 Paper 1 team only 1 pp"
+  expect line_with(screen, "Paper 2") == "2 Paper 2 1 pp"
+  expect desk.press("p").contains("Issue edition 2")
+  expect line_with(desk.press("yw"), "Paper 1") == "1 Paper 1 1 pp"
+}
+
+test "w on a row that has no documents changes nothing" {
+  var desk = desk_with("A | B 1")
+  expect desk.press("wjwu").contains("nothing to undo") and desk.sketch() == "A | B 1"
+}
+
+test "a document keeps its mark when it's moved, renamed, revised, pulled and restored" {
+  var desk = desk_with("1 2", ["1 2"])
+  _ = desk.press("jwJe, draft\rr0\rxpyR\r")
+  expect desk.sketch() == "2 1:10*"
+}
+
 // A prompt needs an answer before anything comes of it, so some of these are several keys.
 const moves: List<Str> = [
   "j",
@@ -237,6 +273,7 @@ const moves: List<Str> = [
   "e",
   "r",
   "b",
+  "w",
   "Z\r",
   "9\r",
   "300\r",
