@@ -249,6 +249,22 @@ pub fn Outline.toggle_marks(edit self, at: Size) {
   @rows = rows
 }
 
+// Returns the mark for a new document that goes just after a row. It's team only if its section has
+// other documents and all of them are. Having no section counts as having one.
+pub fn Outline.restriction_after(self, at: Size) -> Restriction? {
+  require at < @rows.size
+
+  start = @rows[..=at].find_last_where(row => row is :item(:divider(_))) else 0
+  length = @rows[start + 1..].find_where(row => row is :item(:divider(_))) else @rows.size
+  section = @rows[start + 1..].first_items(length)
+  has_documents = section.any(row => row is :item(_))
+  if has_documents and not section.any(row => row.is_unmarked_document()) {
+    :team_only
+  } else {
+    none
+  }
+}
+
 fn Row.is_unmarked_document(self) -> Bool {
   self is :item(:document(document)) and not document.is_team_only()
 }

@@ -247,6 +247,30 @@ test "a document keeps its mark when it's moved, renamed, revised, pulled and re
   expect desk.sketch() == "2 1:10*"
 }
 
+test "a new document starts marked if its section has others, and all are marked" {
+  (sketch, keys, expected) = each(
+    ("A 1 B 2*", "jjjj", "A 1 B 2* 3*"),
+    ("A 1 B 2*", "jjj", "A 1 B 3* 2*"),
+    ("A 1* B 2", "jj", "A 1* 3* B 2"),
+    ("A 1* | B 2", "jjj", "A 1* | 3* B 2"),
+    ("1* A 2", "", "3* 1* A 2"),
+    ("A 1* | 2", "jj", "A 1* 3 | 2"),
+    ("A 1 | 2*", "jjjj", "A 1 | 2* 3"),
+    ("1* A | B 2*", "jj", "1* A 3 | B 2*"),
+    ("A 1* 2*", "", "3 A 1* 2*"),
+  )
+
+  var desk = desk_with(sketch)
+  _ = desk.press("{keys}aNew\r1\r")
+  expect desk.sketch() == expected
+}
+
+test "a document that's restored among marked ones isn't marked" {
+  var desk = desk_with("A 1*", ["A 1* 2", "A 1*"])
+  _ = desk.press("jjR\r")
+  expect desk.sketch() == "A 1* 2"
+}
+
 // A prompt needs an answer before anything comes of it, so some of these are several keys.
 const moves: List<Str> = [
   "j",
