@@ -555,6 +555,41 @@ pub fn Outline.move_down(edit self, at: Size) -> Size {
   @carry(at, chosen, gap)
 }
 
+// Who a set of binders is for.
+pub type Audience = team | outside
+
+pub fn Outline.volumes_for(self, audience: Audience) -> List<List<Item>> {
+  claim is_each_once(result)
+
+  match audience {
+    :team => @volumes()
+    :outside => @outside_set().volumes()
+  }
+}
+
+// Leaves out the marked documents, and the dividers and volumes that then have nothing. No other
+// row moves, so a divider can be alone in a volume if its section goes on in the next.
+pub fn Outline.outside_set(self) -> Outline {
+  var rows = List<Row>()
+  for at, row in @rows {
+    if @goes_outside(at) { rows.push(row) }
+  }
+
+  if rows.is_empty() { rows.push(:volume) }
+  Outline { rows, capacity: @capacity }
+}
+
+fn Outline.goes_outside(self, at: Size) -> Bool {
+  match @rows[at] {
+    :volume => @family(at).any(member => member != at and @has_unmarked_document(member))
+    :item(_) => @has_unmarked_document(at)
+  }
+}
+
+fn Outline.has_unmarked_document(self, at: Size) -> Bool {
+  @family(at).any(member => @rows[member].is_unmarked_document())
+}
+
 // Pages are printed on one side, and a tab or a divider is as thick as a sheet.
 pub fn Item.sheets(self) -> Int {
   match self {

@@ -133,3 +133,32 @@ test "after a fit, only a volume of one document can be too thick" (choices: Lis
   expect draft.volumes().all(items => thickness(items) <= 10 or items.size == 1)
   if before.first_overfull() is none { expect draft == before }
 }
+
+fn outside(sketch: Str) -> Text { sketch_of(outline_of(sketch).outside_set()) }
+
+expect outside("A 1 2* 3 | B 4* 5* | C 6") == "A 1 3 | C 6"
+expect outside("A 1* | 2 B") == "A | 2"
+expect outside("A 1* | 2*") == ""
+expect outside("| A B 1 | | C") == "B 1"
+
+// Takes the ticket's three steps in turn, on the words of a sketch.
+fn plain_outside(sketch: Str) -> Text {
+  unmarked = sketch.words().filter(word => not word.ends_with("*"))
+  var left = List<Text>()
+  for at, word in unmarked {
+    next = unmarked[at + 1..].first_where(other => other != "|") else "S"
+    if not (word.starts_with("S") and next.starts_with("S")) { left.push(word) }
+  }
+
+  left.join(" ").split('|').map(volume => volume.trim()).filter(volume => volume != "").join(" | ")
+}
+
+test "every small outline's outside set is the plain model's" {
+  var sketches: List<Text> = [""]
+  for at in 0..each(0..=7) {
+    sketches =
+      sketches.flat_map(start => ["{start} |", "{start} S{at}", "{start} {at}", "{start} {at}*"])
+  }
+
+  for sketch in sketches { expect outside(sketch) == plain_outside(sketch) }
+}
