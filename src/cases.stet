@@ -2,14 +2,24 @@
 import json { Json }
 import time
 import ./fields { Name, Refusal, name_key }
-import ./outline { Document, DocumentId, Outline, Row }
+import ./outline { Audience, Document, DocumentId, Outline, Row }
 import ./tabs { Register, keeps_tabs }
 import ./versions { are_in_order, is_current, is_new_version, last_issued, was_issued }
 
 pub data Edition { date: time.Date, outline: Outline }
 
-// Editions are numbered from 1. Someone who has no binders yet has none.
-pub data Holder { name: Name, edition: Int? = none }
+pub data Holder {
+  name: Name,
+  // Editions are numbered from 1. Someone who has no binders yet has none.
+  edition: Int? = none,
+  // Which set they should have, and which set of `edition` they do have. The team's is none, which
+  // isn't saved, so an older case.json needn't be written again.
+  due_set: Audience? = none,
+  held_set: Audience? = none,
+}
+
+pub fn Holder.audience(self) -> Audience { @due_set else :team }
+pub fn Holder.held_audience(self) -> Audience { @held_set else :team }
 
 pub type Case {
   pub title: Name = "Trial binder",
@@ -178,9 +188,28 @@ pub fn Case.remove_holder(edit self, at: Size) {
   @holders.remove(at)
 }
 
+pub fn Case.switch_audience(edit self, at: Size) {
+  require at < @holders.size
+
+  @holders[at].due_set = match @holders[at].audience() {
+    :team => :outside
+    :outside => none
+  }
+}
+
+// Whether this is an outside holder whose outside set has the same volumes, contents and titles as
+// the outline's.
+pub fn Case.has_outside_set(self, holder: Holder, outline: Outline) -> Bool {
+  holder.audience() is :outside
+    and holder.held_audience() is :outside
+    and holder.edition is some(number)
+    and @edition(number).outline.volumes_for(:outside) == outline.volumes_for(:outside)
+}
+
 pub fn Case.record_edition(edit self, at: Size, edition: Int?) {
   require at < @holders.size
   require if edition is some(number) { 1 <= number <= @editions.size }
 
   @holders[at].edition = edition
+  @holders[at].held_set = @holders[at].due_set
 }

@@ -26,8 +26,9 @@ spec fn holders_without(case: Case, paper: Paper, count: Int) -> Int {
   decreases count
 
   if count <= 0 { return 0 }
-  is_lacking = has_paper(case.draft.volumes(), paper)
-    and not has_paper(binders_of(case, case.holders[count - 1].edition), paper)
+  holder = case.holders[count - 1]
+  is_lacking = has_paper(case.draft.volumes_for(holder.audience()), paper)
+    and not has_paper(binders_of(case, holder.edition, holder.held_audience()), paper)
   holders_without(case, paper, count - 1) + if is_lacking { 1 } else { 0 }
 }
 
@@ -124,6 +125,6 @@ proof fn sheets_insert_what_is_lacking(case: Case, each_holder: [Update?], paper
 
   if each_holder.last() is some(due) {
     sheets_insert_what_is_lacking(case, each_holder[..each_holder.size - 1], paper)
-    each_counts_once(case.draft.volumes(), paper)
+    each_counts_once(case.draft.volumes_for(case.holders[each_holder.size - 1].audience()), paper)
   }
 }

@@ -1,20 +1,23 @@
 // The sheet that tells one holder what to pull, move and insert.
 import ./cases { Case }
-import ./outline { Item, Outline, thickness }
+import ./outline { Audience, Item, Outline, thickness }
 import ./pages { Page }
 import ./plan { Plan }
 import ./tabs { Register }
 import ./updates { Update }
-import ./wording { document_count, full_name, short_name }
+import ./wording { document_count, full_name, set_name, short_name }
 
 pub fn sheet(case: Case, register: Register, update: Update) -> Page {
-  current = case.current_number()
-  var page = Page(case.title, "Update sheet for {update.holder.name}")
-  if update.holder.edition is some(held) {
-    page.add("This turns edition {held}, of {case.edition(held).date}, into edition {current}.")
-    page.add("Check your contents list first, and stop if it isn't for edition {held}.")
+  holder = update.holder
+  current = name_beside(case.current_number(), holder.audience(), holder.held_audience())
+  var page = Page(case.title, "Update sheet for {holder.name}")
+  if holder.edition is some(number) {
+    held = name_beside(number, holder.held_audience(), holder.audience())
+    page.add("This turns {held}, of {case.edition(number).date}, into {current}.")
+    page.add("Check your contents list first, and stop if it isn't for {held}.")
   } else {
-    page.add("This makes up a new set of edition {current}.")
+    kind = if holder.audience() is :outside { "outside set" } else { "set" }
+    page.add("This makes up a new {kind} of edition {case.current_number()}.")
   }
 
   // Tabs can be out of sequence, so "Tab 3 through Tab 9" could be misread as a range of numbers.
@@ -26,12 +29,19 @@ pub fn sheet(case: Case, register: Register, update: Update) -> Page {
   add_binders(edit page, update, case.draft)
   add_placements(edit page, update.steps, register)
   page.add_heading("FINISH")
-  page.add_task("Put the contents list for edition {current} in the front pocket of Volume 1")
-  if update.holder.edition is some(held) {
-    page.add_task("Discard the contents list for edition {held}")
+  page.add_task("Put the contents list for {current} in the front pocket of Volume 1")
+  if holder.edition is some(number) {
+    held = name_beside(number, holder.held_audience(), holder.audience())
+    page.add_task("Discard the contents list for {held}")
   }
 
   page
+}
+
+// A sheet that leads from one set to the other may name the same edition twice.
+fn name_beside(edition: Int, audience: Audience, other: Audience) -> Text {
+  name = set_name(edition, audience)
+  if audience is :team and other is :outside { "the team's set of {name}" } else { name }
 }
 
 fn add_removals(edit page: Page, steps: Plan, register: Register) {
@@ -72,7 +82,7 @@ fn add_binders(edit page: Page, update: Update, draft: Outline) {
 
   heading = if tasks.is_empty() { "BINDERS" } else { "BINDERS, going by the labels they came with" }
   size = draft.capacity.with_noun("sheet")
-  for volume, items in draft.volumes() {
+  for volume, items in draft.volumes_for(update.holder.audience()) {
     if not update.outgrown[volume] { continue }
     which = if binders[volume] == volume { "of" } else { "that you relabeled as" }
     tasks.push(

@@ -1,13 +1,22 @@
+import ./outline { Audience }
 import ./sketch { case_of, outline_of }
 import ./updates
 
 // Returns the sheet for someone who holds the first of these editions.
-fn sheet_for(editions: [Str], capacity: Int = 500, draft: Str? = none) -> Text {
+fn sheet_for(
+  editions: [Str],
+  capacity: Int = 500,
+  draft: Str? = none,
+  from: Audience = :team,
+  to: Audience = :team,
+) -> Text {
   var case = case_of(editions)
   if draft is some(sketch) { case.draft = outline_of(sketch) }
   case.draft.capacity = capacity
   case.add_holder("Ann") catch _ { panic("there's only one holder") }
+  if case.holders[0].audience() != from { case.switch_audience(0) }
   case.record_edition(0, 1)
+  if from != to { case.switch_audience(0) }
   update = updates.for_holders(case)[0] else return "nothing to do"
   sheet(case, case.current_register(), update).text()
 }
@@ -75,3 +84,71 @@ test "a holder who skipped an edition does nothing that it would have undone" {
 }
 
 expect sheet_for(["1 2"]) == "nothing to do"
+
+fn outside_sheet(editions: [Str]) -> Text { sheet_for(editions, from: :outside, to: :outside) }
+
+test "the fewest moves go by the holder's own set" {
+  editions: List<Str> = ["A 1 2* 3* 4* 5 6", "A 5 6 1 2* 3* 4*"]
+  expect sheet_for(editions).contains("Move Tab 5 through Tab 6 to")
+  expect outside_sheet(editions).lines()[3..].join("\n") == """
+    This turns the outside set of edition 1, of 2027-01-09, into the outside
+    set of edition 2.
+    Check your contents list first, and stop if it isn't for the outside set
+    of edition 1.
+
+    LIFT OUT these, with their tabs, and set each aside in its order
+    [ ] Volume 1: Tab 1, Paper 1 (1 page)
+
+    MOVE AND INSERT, in this order
+    [ ] Move Tab 1 to Volume 1, right after Tab 6
+
+    FINISH
+    [ ] Put the contents list for the outside set of edition 2 in the front
+        pocket of Volume 1
+    [ ] Discard the contents list for the outside set of edition 1
+    """
+}
+
+test "someone who joins the team gets what their set left out" {
+  expect sheet_for(["A 1 2* 3 | B 4* 5* | C 6"], from: :outside).lines()[3..].join("\n") == """
+    This turns the outside set of edition 1, of 2027-01-09, into the team's
+    set of edition 1.
+    Check your contents list first, and stop if it isn't for the outside set
+    of edition 1.
+
+    BINDERS, going by the labels they came with
+    [ ] Relabel Volume 2 as Volume 3
+    [ ] Start Volume 2 in an empty binder for 500 sheets
+
+    MOVE AND INSERT, in this order
+    [ ] Insert in Volume 1, right after Tab 1:
+        + Tab 2, Paper 2 (1 page)
+    [ ] Insert in Volume 2, at the front:
+        + divider "B"
+        + Tab 4, Paper 4 (1 page)
+        + Tab 5, Paper 5 (1 page)
+
+    FINISH
+    [ ] Put the contents list for the team's set of edition 1 in the front
+        pocket of Volume 1
+    [ ] Discard the contents list for the outside set of edition 1
+    """
+}
+
+test "an outside holder has nothing to do while only the team's set changes" {
+  expect outside_sheet(["A 1 2*", "B 3* | A 2* 1 4* C"]) == "nothing to do"
+  expect sheet_for(["1"], capacity: 800, from: :outside, to: :outside) == "nothing to do"
+  expect outside_sheet(["A 1 2* 3", "A 1 2* | 3"]).contains("Start Volume 2")
+}
+
+test "someone who has the other set changes their contents list, even if nothing is marked" {
+  expect sheet_for(["A 1"], to: :outside).contains("Discard the contents list for the team's set")
+  expect sheet_for(["A 1"], from: :outside).contains("Discard the contents list for the outside")
+}
+
+test "a binder is changed by the thickness of the holder's own volume" {
+  (held, draft) = ("A 1:300 2:100*", "A 1:300 2:100* 3:150")
+  expect sheet_for([held], 800, draft).contains("big enough already for 554")
+  expect not sheet_for([held], 800, draft, :outside, :outside).contains("BINDERS")
+  expect sheet_for([held], 800, "{draft} 4:50", :outside, :outside).contains("already for 504")
+}

@@ -1,5 +1,5 @@
 // How items and plans are put into words, on the screen and on paper.
-import ./outline { Document, Item }
+import ./outline { Audience, Document, Item }
 import ./plan { Plan }
 import ./tabs { Register }
 
@@ -27,6 +27,13 @@ pub fn versioned_title(document: Document) -> Text {
     document.title
   } else {
     "{document.title}, version {document.version}"
+  }
+}
+
+pub fn set_name(edition: Int, audience: Audience) -> Text {
+  match audience {
+    :team => "edition {edition}"
+    :outside => "the outside set of edition {edition}"
   }
 }
 
