@@ -174,6 +174,12 @@ pub fn Case.kept_copies(self) -> Map<DocumentId, Document> {
   copies
 }
 
+// Returns the documents that are marked now, whether they're in the outline or pulled.
+pub fn Case.team_only_ids(self) -> Set<DocumentId> {
+  marked = (@draft.documents() + @set_aside).filter(document => document.is_team_only())
+  Set.of(marked.map(document => document.id))
+}
+
 pub fn Case.add_holder(edit self, take name: Name) {
   if @holders.any(holder => name_key(holder.name) == name_key(name)) {
     fail Refusal { reason: "There's already a holder with that name." }

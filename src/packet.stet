@@ -23,7 +23,9 @@ pub fn Packet.new(case: Case, register: Register) -> Packet {
     printing_list: printing_list(case, register, each_holder.filter_map(update => update), jobs),
     contents: contents(case, register),
     sheets: each_holder.map(due => due.map(update => sheets.sheet(case, register, update))),
-    summaries: each_holder.map(due => due.map(update => summary(update.steps))),
+    summaries: each_holder.map(
+      due => due.map(update => summary(update.steps, update.returns.size))
+    ),
   }
 }
 

@@ -56,6 +56,12 @@ pub fn Page.add_heading(edit self, text: Str) {
 
 pub fn Page.add_task(edit self, text: Str) { @add(text, lead: "[ ] ") }
 
+// A heading with no tasks is left out.
+pub fn Page.add_tasks(edit self, heading: Str, tasks: [Text]) {
+  if not tasks.is_empty() { @add_heading(heading) }
+  for task in tasks { @add_task(task) }
+}
+
 pub fn Page.text(self) -> Text { @lines.join("\n") + "\n" }
 
 test "a long task wraps under itself" {

@@ -25,7 +25,8 @@ pub fn sheet(case: Case, register: Register, update: Update) -> Page {
     page.add(`"Through" takes in all that lies between, whatever its tab numbers.`)
   }
 
-  add_removals(edit page, update.steps, register)
+  add_pulls(edit page, update, register)
+  add_lifts(edit page, update.steps, register)
   add_binders(edit page, update, case.draft)
   add_placements(edit page, update.steps, register)
   page.add_heading("FINISH")
@@ -44,15 +45,19 @@ fn name_beside(edition: Int, audience: Audience, other: Audience) -> Text {
   if audience is :team and other is :outside { "the team's set of {name}" } else { name }
 }
 
-fn add_removals(edit page: Page, steps: Plan, register: Register) {
-  if not steps.pulls.is_empty() {
-    page.add_heading("PULL these, with their tabs, and discard them")
+fn add_pulls(edit page: Page, update: Update, register: Register) {
+  var returned = List<Text>(), discarded = List<Text>()
+  for (volume, item) in update.steps.pulls {
+    is_returned = item is :document(document) and update.returns.has(document.id)
+    edit tasks = if is_returned { returned } else { discarded }
+    tasks.push("Volume {volume + 1}: {full_name(item, register)}")
   }
 
-  for (volume, item) in steps.pulls {
-    page.add_task("Volume {volume + 1}: {full_name(item, register)}")
-  }
+  page.add_tasks("RETURN these, with their tabs: take them out and send them back to us", returned)
+  page.add_tasks("PULL these, with their tabs, and discard them", discarded)
+}
 
+fn add_lifts(edit page: Page, steps: Plan, register: Register) {
   if not steps.lifts.is_empty() {
     page.add_heading("LIFT OUT these, with their tabs, and set each aside in its order")
   }
@@ -97,8 +102,7 @@ fn add_binders(edit page: Page, update: Update, draft: Outline) {
     }
   }
 
-  if not tasks.is_empty() { page.add_heading(heading) }
-  for task in tasks { page.add_task(task) }
+  page.add_tasks(heading, tasks)
 }
 
 fn add_placements(edit page: Page, steps: Plan, register: Register) {

@@ -11,7 +11,7 @@ fn sheet_for(
   to: Audience = :team,
 ) -> Text {
   var case = case_of(editions)
-  if draft is some(sketch) { case.draft = outline_of(sketch) }
+  if draft is some(sketch) { case.set_draft(outline_of(sketch)) }
   case.draft.capacity = capacity
   case.add_holder("Ann") catch _ { panic("there's only one holder") }
   if case.holders[0].audience() != from { case.switch_audience(0) }
@@ -151,4 +151,43 @@ test "a binder is changed by the thickness of the holder's own volume" {
   expect sheet_for([held], 800, draft).contains("big enough already for 554")
   expect not sheet_for([held], 800, draft, :outside, :outside).contains("BINDERS")
   expect sheet_for([held], 800, "{draft} 4:50", :outside, :outside).contains("already for 504")
+}
+
+test "someone who leaves the team returns its documents, and moves none" {
+  expect sheet_for(["A 1 2* 3 | B 4* 5* | C 6"], to: :outside).lines()[3..].join("\n") == """
+    This turns the team's set of edition 1, of 2027-01-09, into the outside
+    set of edition 1.
+    Check your contents list first, and stop if it isn't for the team's set of
+    edition 1.
+
+    RETURN these, with their tabs: take them out and send them back to us
+    [ ] Volume 1: Tab 2, Paper 2 (1 page)
+    [ ] Volume 2: Tab 4, Paper 4 (1 page)
+    [ ] Volume 2: Tab 5, Paper 5 (1 page)
+
+    PULL these, with their tabs, and discard them
+    [ ] Volume 2: divider "B"
+
+    BINDERS, going by the labels they came with
+    [ ] Put away Volume 2, which is now empty
+    [ ] Relabel Volume 3 as Volume 2
+
+    FINISH
+    [ ] Put the contents list for the outside set of edition 1 in the front
+        pocket of Volume 1
+    [ ] Discard the contents list for the team's set of edition 1
+    """
+}
+
+test "what's returned goes by today's marks, and the team returns nothing" {
+  // Document 1 was marked as it was pulled, and 2 was cleared before it was.
+  editions: List<Str> = ["1 2* 3", "1* 2 3"]
+  expect sheet_for(editions, draft: "3", to: :outside).contains("""
+    send them back to us
+    [ ] Volume 1: Tab 1, Paper 1 (1 page)
+
+    PULL these, with their tabs, and discard them
+    [ ] Volume 1: Tab 2, Paper 2 (1 page)
+    """)
+  expect not sheet_for(editions, draft: "3", from: each(:team, :outside)).contains("RETURN")
 }

@@ -1,6 +1,6 @@
 // What each holder has to do to reach their set of the current outline.
 import ./cases { Case, Edition, Holder }
-import ./outline { Audience, Item, is_each_once, thickness }
+import ./outline { Audience, DocumentId, Item, is_each_once, thickness }
 import ./plan { Plan, is_best_plan }
 
 pub data Update {
@@ -9,6 +9,8 @@ pub data Update {
   steps: Plan,
   // For each new volume, whether the binder that it takes over has to be changed for a bigger one.
   outgrown: List<Bool>,
+  // The pulled documents that have to be sent back, and not discarded.
+  returns: Set<DocumentId>,
 }
 
 // Returns what's in the binders of someone who has this set of this edition.
@@ -99,10 +101,25 @@ pub fn for_holders(case: Case) -> List<Update?> {
     wanted = case.draft.volumes_for(route.to)
     steps = plans.get_or_insert_by(route, () => plan.between(held, wanted))
     outgrown = find_outgrown(case, holder, held, wanted, steps.binders)
-    each_holder.push(Update { holder, held_volumes: held.size, steps, outgrown })
+    returns = find_returns(case, holder, held)
+    each_holder.push(Update { holder, held_volumes: held.size, steps, outgrown, returns })
   }
 
   each_holder
+}
+
+// The copy that's held has the mark of its own edition, so it's the case's that counts.
+fn find_returns(case: Case, holder: Holder, held: [List<Item>]) -> Set<DocumentId> {
+  var returns = Set<DocumentId>()
+  if holder.audience() is :team { return returns }
+  marked = case.team_only_ids()
+  for items in held {
+    for item in items {
+      if item is :document(document) and marked.has(document.id) { returns.add(document.id) }
+    }
+  }
+
+  returns
 }
 
 fn find_outgrown(

@@ -38,10 +38,12 @@ pub fn set_name(edition: Int, audience: Audience) -> Text {
 }
 
 // As in "1 to pull, 2 to move". It counts documents, and not dividers or labels.
-pub fn summary(steps: Plan) -> Text {
+// `returned` is how many of the pulled documents are to be sent back.
+pub fn summary(steps: Plan, returned: Int = 0) -> Text {
   inserted = steps.placements.filter(placement => not placement.is_move)
   counts = [
-    (document_count(steps.pulls.map(pull => pull.1)), "pull"),
+    (returned, "return"),
+    (document_count(steps.pulls.map(pull => pull.1)) - returned, "pull"),
     (steps.lifts.sum(lift => document_count(lift.items)), "move"),
     (inserted.sum(placement => document_count(placement.items)), "insert"),
   ]
