@@ -1,17 +1,20 @@
 // Everything that goes to the printer for the current edition.
 import ./cases { Case }
-import ./outline { thickness }
+import ./outline { Audience, thickness }
 import ./pages { Page }
 import ./printing { Job, jobs_for }
 import ./sheets
 import ./tabs { Register }
 import ./updates { Update }
-import ./wording { description, full_name, short_name, summary }
+import ./wording { description, full_name, mark_suffix, set_name, short_name, summary }
 
 pub data Packet {
   printing_list: Page,
   contents: Page,
-  // These have an entry for each holder in turn, which is none if they have the current edition.
+  // This is none unless an outside holder needs a sheet.
+  outside_contents: Page?,
+  // These have an entry for each holder in turn. One who's up to date has no sheet or summary.
+  audiences: List<Audience>,
   sheets: List<Page?>,
   summaries: List<Text?>,
 }
@@ -19,9 +22,13 @@ pub data Packet {
 pub fn Packet.new(case: Case, register: Register) -> Packet {
   each_holder = updates.for_holders(case)
   jobs = jobs_for(case, each_holder)
+  all_due = each_holder.filter_map(update => update)
+  is_due_outside = count_for(all_due, :outside) > 0
   Packet {
-    printing_list: printing_list(case, register, each_holder.filter_map(update => update), jobs),
-    contents: contents(case, register),
+    printing_list: printing_list(case, register, all_due, jobs),
+    contents: contents(case, register, :team),
+    outside_contents: if is_due_outside { contents(case, register, :outside) } else { none },
+    audiences: case.holders.map(holder => holder.audience()),
     sheets: each_holder.map(due => due.map(update => sheets.sheet(case, register, update))),
     summaries: each_holder.map(
       due => due.map(update => summary(update.steps, update.returns.size))
@@ -29,10 +36,27 @@ pub fn Packet.new(case: Case, register: Register) -> Packet {
   }
 }
 
-// A form feed starts a new piece of paper.
+// Returns what stays in the firm.
 pub fn Packet.text(self) -> Text {
-  parts = [@printing_list.text(), @contents.text()]
-  (parts + @sheets.filter_map(sheet => sheet?.text())).join("\x0c")
+  @with_sheets([@printing_list.text(), @contents.text()], :team)
+}
+
+// Returns what leaves the firm, if anything does.
+pub fn Packet.outside_text(self) -> Text? {
+  @with_sheets([try @outside_contents?.text()], :outside)
+}
+
+// A form feed starts a new piece of paper.
+fn Packet.with_sheets(self, take parts: List<Text>, audience: Audience) -> Text {
+  for at, sheet in @sheets {
+    if @audiences[at] == audience and sheet is some(page) { parts.push(page.text()) }
+  }
+
+  parts.join("\x0c")
+}
+
+fn count_for(due: [Update], audience: Audience) -> Int {
+  due.count(update => update.holder.audience() == audience)
 }
 
 fn printing_list(case: Case, register: Register, due: [Update], jobs: [Job]) -> Page {
@@ -50,7 +74,7 @@ fn printing_list(case: Case, register: Register, due: [Update], jobs: [Job]) -> 
   var page_count = 0, tab_count = 0, divider_count = 0
   for job in jobs {
     Job { item, copies } = job
-    page.add(full_name(item, register), lead: "[ ] {copies} x ")
+    page.add(full_name(item, register) + mark_suffix(item), lead: "[ ] {copies} x ")
     match item {
       :divider(_) => divider_count += copies
       :document(document) => {
@@ -66,7 +90,8 @@ fn printing_list(case: Case, register: Register, due: [Update], jobs: [Job]) -> 
     (tab_count, "tab"),
     (divider_count, "divider"),
     (due.sum(update => binders_needed(update)), "empty binder"),
-    (due.size, "contents list"),
+    (count_for(due, :team), "contents list"),
+    (count_for(due, :outside), "outside contents list"),
     (due.size, "update sheet"),
   ]
 
@@ -82,16 +107,16 @@ fn binders_needed(update: Update) -> Int {
     + update.outgrown.count(is_outgrown => is_outgrown)
 }
 
-fn contents(case: Case, register: Register) -> Page {
-  var page = Page(case.title, "Contents of edition {case.current_number()}")
-  for volume, items in case.draft.volumes() {
+fn contents(case: Case, register: Register, audience: Audience) -> Page {
+  var page = Page(case.title, "Contents of {set_name(case.current_number(), audience)}")
+  for volume, items in case.draft.volumes_for(audience) {
     page.add_heading("VOLUME {volume + 1} ({thickness(items).with_noun("sheet")})")
     for item in items {
       match item {
         :divider(name) => page.add(name, lead: "  ")
         :document(document) => {
           page.add(
-            description(document),
+            description(document) + mark_suffix(item),
             lead: "    " + "{short_name(item, register)} ".pad_end(11),
           )
         }

@@ -93,3 +93,75 @@ test "one thick document has a holder change only the binders that need it" {
   expect binder_steps(reissue(edit case, fourth, 800, held: 1))
     == ["{change} for 653 sheets", start, "2 empty binders"]
 }
+
+// Ann is on the team, and Judge is outside. Neither has any binders.
+fn ann_and_judge(first_edition: Str) -> Case {
+  var case = case_of([first_edition])
+  for at, name in ["Ann", "Judge"] {
+    case.add_holder(name) catch _ { panic("the names differ") }
+    if (case.holders[at].audience() is :outside) != (name == "Judge") { case.switch_audience(at) }
+  }
+
+  case
+}
+
+test "one printing list serves both sets, and the outside set's pages are kept apart" {
+  case = ann_and_judge("A 1:10 2:10* 3:10 | B 4:10* 5:10* | C 6:10")
+  made = Packet(case, case.register)
+  expect made.printing_list.lines[3..].join("\n") == """
+    For: Ann; Judge
+
+    PRINT, on one side, with a tab for each document
+    [ ] 2 x divider "A"
+    [ ] 2 x Tab 1, Paper 1 (10 pages)
+    [ ] 1 x Tab 2, Paper 2 (10 pages) - team only
+    [ ] 2 x Tab 3, Paper 3 (10 pages)
+    [ ] 1 x divider "B"
+    [ ] 1 x Tab 4, Paper 4 (10 pages) - team only
+    [ ] 1 x Tab 5, Paper 5 (10 pages) - team only
+    [ ] 2 x divider "C"
+    [ ] 2 x Tab 6, Paper 6 (10 pages)
+
+    IN ALL
+    [ ] 90 pages
+    [ ] 9 tabs
+    [ ] 5 dividers
+    [ ] 5 empty binders
+    [ ] 1 contents list
+    [ ] 1 outside contents list
+    [ ] 2 update sheets
+    """
+  expect made.contents.text()
+    .contains("Paper 1 (10 pages)\n    Tab 2      Paper 2 (10 pages) - team")
+  expect made.text().contains("sheet for Ann") and not made.text().contains("sheet for Judge")
+  expect not made.text().contains("outside set")
+
+  outside = made.outside_text() else panic("Judge needs a sheet")
+  [listed, sheet] = outside.split('\x0c').list() else panic("there are two parts")
+  expect listed.lines()[1..].filter(line => not line.starts_with("=")).join("\n") == """
+    Contents of the outside set of edition 1
+
+    VOLUME 1 (23 sheets)
+      A
+        Tab 1      Paper 1 (10 pages)
+        Tab 3      Paper 3 (10 pages)
+
+    VOLUME 2 (12 sheets)
+      C
+        Tab 6      Paper 6 (10 pages)
+    """
+  expect sheet.contains("sheet for Judge") and sheet.contains("a new outside set of edition 1")
+  for word in ["Tab 2", "Tab 4", "Tab 5", "Paper 2", "Paper 4", "Paper 5", `"B"`, "Ann"] {
+    expect not outside.contains(word)
+  }
+}
+
+test "bigger binders are counted only for the set that outgrows its own" {
+  var case = ann_and_judge("A 1:300 2:100*")
+  case.record_edition(1, 1)
+  made = reissue(edit case, "A 1:300 2:100* 3:150", 800, held: 1)
+  expect binder_steps(made) is [change, "1 empty binder"] and change.ends_with("for 554 sheets")
+  expect made.outside_text() is some(text)
+    and text.contains("(453 sheets)")
+    and not text.contains("BINDERS")
+}

@@ -22,6 +22,11 @@ pub fn description(document: Document) -> Text {
   "{versioned_title(document)} ({document.pages.with_noun("page")})"
 }
 
+// This follows an item's name on the lists that the team keeps.
+pub fn mark_suffix(item: Item) -> Str {
+  if item is :document(document) and document.is_team_only() { " - team only" } else { "" }
+}
+
 pub fn versioned_title(document: Document) -> Text {
   if document.version == 1 {
     document.title
