@@ -3,6 +3,7 @@ import file_changes
 import io
 import json
 import ./cases { Case }
+import ./outline { Audience }
 import ./packet { Packet }
 import ./versions
 
@@ -57,16 +58,30 @@ fn first_free_name(folder: Path, stem: Str, extension: Str) -> Text {
   }
 }
 
-// One of an edition's files, which are numbered from 1.
-data Printing { edition: Int, number: Int }
+// One of an edition's files. Each set's are numbered from 1.
+data Printing { edition: Int, audience: Audience, number: Int }
 
-fn packet_stem(edition: Int) -> Text { "edition-{edition}" }
-fn Printing.name(self) -> Text { numbered_name(packet_stem(@edition), @number, "txt") }
+fn packet_stem(edition: Int, audience: Audience) -> Text {
+  match audience {
+    :team => "edition-{edition}"
+    :outside => "edition-{edition}-outside"
+  }
+}
+
+fn Printing.name(self) -> Text {
+  numbered_name(packet_stem(@edition, @audience), @number, "txt")
+}
 
 fn printings(folder: Path) -> List<Printing> {
   io.list_names(folder).filter_map(name => {
-    (edition, number) = name.trim_prefix("edition-").trim_suffix(".txt").cut('-')
-    printing = Printing { edition: try edition.to_int(), number: try (number else "1").to_int() }
+    numbers = name.trim_prefix("edition-").trim_suffix(".txt").replace("-outside", "")
+    (edition, number) = numbers.cut('-')
+    printing = Printing {
+      edition: try edition.to_int(),
+      audience: if name.contains("-outside") { :outside } else { :team },
+      number: try (number else "1").to_int(),
+    }
+
     if name == printing.name() { printing } else { none }
   })
 }
@@ -172,20 +187,29 @@ pub fn is_displaced(folder: Path, seen: Seen) -> Bool {
   seen.has_saved and not seen.knows(found)
 }
 
-// Returns the name of a file that has the latest edition's printing list, contents and sheets. It
-// writes a new one unless one of that edition's files has just that text.
-pub fn write_packet(folder: Path, case: Case) -> Text {
+// Returns the names of the files to print for the latest edition: the team's, and then the outside
+// one if anybody needs it.
+pub fn write_packet(folder: Path, case: Case) -> List<Text> {
   require not case.has_changes()
   claim never uses files except [files.read, io.save_new]
 
-  text = Packet(case, case.register).text()
+  made = Packet(case, case.register)
   edition = case.editions.size
-  for printing in printings(folder).sorted_by(each => each.number) {
+  team_file = write_printing(folder, edition, :team, made.text())
+  outside_text = made.outside_text() else return [team_file]
+  [team_file, write_printing(folder, edition, :outside, outside_text)]
+}
+
+// Returns the name of a file that has this text. It writes a new one unless the set has such a
+// file.
+fn write_printing(folder: Path, edition: Int, audience: Audience, text: Str) -> Text {
+  earlier = printings(folder).filter(each => each.edition == edition and each.audience == audience)
+  for printing in earlier.sorted_by(each => each.number) {
     name = printing.name()
-    if printing.edition == edition and has_text("{folder}/{name}", text) { return name }
+    if has_text("{folder}/{name}", text) { return name }
   }
 
-  name = first_free_name(folder, packet_stem(edition), "txt")
+  name = first_free_name(folder, packet_stem(edition, audience), "txt")
   io.save_new("{folder}/{name}", text)
   name
 }

@@ -51,8 +51,8 @@ fn try_to_save(place: Path, edit state: App) {
   }
 }
 
-// Issues any changes as an edition, and returns the name of the file to print.
-fn print(place: Path, edit state: App, today: time.Date) -> Text {
+// Issues any changes as an edition, and returns the names of the files to print.
+fn print(place: Path, edit state: App, today: time.Date) -> List<Text> {
   folder.check_up_to_date(place, edit state.seen)
   if state.case.has_changes() { state.issue(today) }
   folder.save(place, state.case.value, edit state.seen)
@@ -62,7 +62,7 @@ fn print(place: Path, edit state: App, today: time.Date) -> Text {
 
 fn print_if_asked(place: Path, edit state: App, today: time.Date) {
   if not replace(edit state.wants_packet, false) { return }
-  name = print(place, edit state, today) catch e {
+  names = print(place, edit state, today) catch e {
     return match e {
       io.Error(problem) =>
         state.refuse("The sheets weren't written, so press p again. {problem.unquoted()}")
@@ -74,8 +74,9 @@ fn print_if_asked(place: Path, edit state: App, today: time.Date) {
     }
   }
 
+  files = names.join(" and ")
   state.notice = Notice {
-    text: "Print {name} from the case's folder. When a binder is updated, record it under Holders.",
+    text: "Print {files} from the case's folder. When a binder is updated, record it under Holders.",
   }
 }
 

@@ -212,6 +212,7 @@ test "a case opens if, and only if, it knows every edition in its folder" with s
 
     for name in [
       "edition-9.pdf", "edition-9 old.txt", "edition-09.txt", "edition-9-1.txt", "9.txt",
+      "edition-9-2-outside.txt", "edition-9-outside-1.txt", "edition-9-outside-outside.txt",
     ] {
       write_file("ames/{name}", "notes")
     }
@@ -483,9 +484,10 @@ test "printing again leaves the sheets that went out" with scenarios {
 
 fn printed(name: Str) -> Text { read_file("ames/{name}") else panic("there's no {name}") }
 
-test "a folder that has only a second printing isn't opened" with scenarios {
+test "a folder that has only a second printing, or an outside one, isn't opened" with scenarios {
   scene(() => {
-    write_file("ames/edition-1-2.txt", "Tab 1, Complaint")
+    name = each("edition-1-2.txt", "edition-1-outside.txt", "edition-1-outside-2.txt")
+    write_file("ames/{name}", "Tab 1, Complaint")
     result = run_command("ames")
     expect result.exit_code == 1 and result.stderr.contains("edition 1 was printed")
   })
@@ -530,7 +532,7 @@ test "p names a file that has the text, or else the first free one, and changes 
 test "printing waits only while a later edition has a file, by any of its names" with scenarios {
   scene(() => {
     program = case_with_a_holder()
-    name = each("edition-1.txt", "edition-1-2.txt", "edition-12-30.txt")
+    name = each("edition-1.txt", "edition-1-2.txt", "edition-12-30.txt", "edition-1-outside.txt")
     write_file("ames/{name}", "theirs")
     press(program, "py", "Nothing was issued or printed")
     remove_file("ames/{name}")
@@ -646,5 +648,53 @@ test "an older case prints as it did, so p names the file that's there and write
     press(program, "p", "Print edition-2.txt from")
     quit(program)
     expect read_file("ames/case.json") == older_case()
+  })
+}
+
+// Opens a case whose first edition isn't printed yet. Its one holder, Judge, is outside.
+fn case_with_a_judge() -> HostProcess {
+  var case = case_of(["1 2*"])
+  case.add_holder("Judge") catch _ { panic("there's only one holder") }
+  if case.holders[0].audience() is :team { case.switch_audience(0) }
+  write_file("ames/case.json", json.encode(case))
+  open_case()
+}
+
+test "an outside holder's sheet goes in a file of its own, which is never replaced" with scenarios {
+  scene(() => {
+    program = case_with_a_judge()
+    press(program, "p", "Print edition-1.txt and edition-1-outside.txt from")
+    text = printed("edition-1-outside.txt")
+    expect text.contains("sheet for Judge") and not printed("edition-1.txt").contains("sheet for")
+
+    // A file with one of the team's names doesn't count, whatever it has.
+    write_file("ames/edition-1-outside.txt", "Sent on Monday")
+    write_file("ames/edition-1-2.txt", text)
+    for _ in 0..2 {
+      program.type_text("p")
+      wait(1s)
+      expect screen(program).contains("Print edition-1.txt and edition-1-outside-2.txt from")
+    }
+
+    expect printed("edition-1-outside.txt") == "Sent on Monday"
+    expect printed("edition-1-outside-2.txt") == text
+  })
+}
+
+test "whatever fails, an outside file is of a saved edition, and p finishes the job"
+    with scenarios {
+  scene(() => {
+    program = case_with_a_judge()
+    simulate(() => {
+      program.type_text("vaReply\r2\rpyq")
+      _ = program.wait_for_exit(1m)
+    })
+
+    power_loss()
+    if saved_case().editions.size == 2 {
+      press(open_case(), "p", "Print edition-2.txt and edition-2-outside.txt from")
+    } else {
+      expect read_file("ames/edition-2-outside.txt") is none
+    }
   })
 }
