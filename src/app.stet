@@ -312,6 +312,11 @@ pub fn App.fit(edit self) {
   }
 }
 
+pub fn App.switch_audience(edit self) {
+  at = @holder
+  @change_case((edit case) => case.switch_audience(at))
+}
+
 pub fn App.record_edition(edit self, edition: Int?) {
   @dialog = none
   at = @holder
@@ -332,9 +337,7 @@ pub fn App.confirm(edit self, action: Confirmation) {
       @holder = max(at - 1, 0)
     }
     :issue => @wants_packet = true
-    :update_everyone => @change_case((edit case) => {
-      for at in 0..case.holders.size { case.record_edition(at, case.editions.size) }
-    })
+    :update_everyone => @change_case((edit case) => case.record_latest_for_all())
   }
 }
 

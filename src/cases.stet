@@ -185,7 +185,8 @@ pub fn Case.add_holder(edit self, take name: Name) {
     fail Refusal { reason: "There's already a holder with that name." }
   }
 
-  @holders.push(Holder { name })
+  has_marks = @draft.documents().any(document => document.is_team_only())
+  @holders.push(Holder { name, due_set: if has_marks { :outside } else { none } })
 }
 
 pub fn Case.remove_holder(edit self, at: Size) {
@@ -218,4 +219,14 @@ pub fn Case.record_edition(edit self, at: Size, edition: Int?) {
 
   @holders[at].edition = edition
   @holders[at].held_set = @holders[at].due_set
+}
+
+// An outside holder who needed no sheet still has the contents list with the old edition's number.
+pub fn Case.record_latest_for_all(edit self) {
+  require not @editions.is_empty()
+
+  latest = @editions.size
+  for at in 0..@holders.size {
+    if not @has_outside_set(@holders[at], @edition(latest).outline) { @record_edition(at, latest) }
+  }
 }

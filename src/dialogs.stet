@@ -64,9 +64,11 @@ fn confirm(edit state: App, action: Confirmation) {
 // The latest edition is first, and "nothing" is last.
 fn choose_edition(edit state: App, selected: Size) {
   editions = List<Int?>.filled_by(state.case.editions.size, at => at + 1).reversed() + [none]
-  title = "What does {state.case.holders[state.holder].name} hold?"
+  holder = state.case.holders[state.holder]
+  title = "What does {holder.name} hold?"
+  kind = if holder.audience() is :outside { " (outside set)" } else { "" }
   entries = editions.map(edition => match edition {
-    some(number) => "Edition {number}, of {state.case.edition(number).date}"
+    some(number) => "Edition {number}, of {state.case.edition(number).date}{kind}"
     none => "Nothing yet"
   })
 

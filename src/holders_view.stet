@@ -2,19 +2,22 @@
 import extra/term_ui as ui
 import extra/tui { Style }
 import ./app { App }
+import ./cases { Holder }
 import ./widgets { page_panel, step_by_letter }
 
 pub const hints: List<(Str, Str)> = [
   ("a", "add"),
   ("Enter", "record edition"),
   ("A", "all have the latest"),
+  ("o", "team/outside"),
   ("x", "remove"),
   ("Tab", "scroll the sheet"),
 ]
 
 const columns = [
   ui.TableColumn { title: "Name" },
-  ui.TableColumn { title: "Holds", width: :fixed(11) },
+  ui.TableColumn { title: "Set", width: :fit },
+  ui.TableColumn { title: "Holds", width: :fit },
   ui.TableColumn { title: "To do", width: :fixed(39) },
 ]
 
@@ -43,6 +46,7 @@ pub fn show(edit state: App) {
   step_by_letter(edit state.holder, count)
   if ui.is_pressed(:enter) { state.dialog = :choose_edition(selected: 0) }
   if ui.is_pressed(:char('A')) { state.ask_to_update_everyone() }
+  if ui.is_pressed(:char('o')) { state.switch_audience() }
   if ui.is_pressed(:char('x')) { state.dialog = :confirm(:remove_holder) }
 }
 
@@ -50,10 +54,18 @@ fn cell(state: App, row: Size, column: Size) {
   holder = state.case.holders[row]
   match column {
     0 => ui.label(holder.name)
-    1 => ui.label(if holder.edition is some(number) { "edition {number}" } else { "nothing yet" })
+    1 => ui.label(holder.audience().name)
+    2 => ui.label(holding(holder))
     else => match state.preview.packet.summaries[row] {
       some(work) => ui.label(work, style: Style { color: :yellow })
       none => ui.label("up to date", style: Style { color: :green })
     }
   }
+}
+
+// The set is only named if it isn't the one that they should have.
+fn holding(holder: Holder) -> Text {
+  number = holder.edition else return "nothing yet"
+  held = holder.held_audience()
+  if held == holder.audience() { "edition {number}" } else { "{held.name} ed. {number}" }
 }

@@ -6,7 +6,7 @@ import server/scenarios {
   set_disk_fault, start_command, wait, write_file,
 }
 import ./cases { Case }
-import ./sketch { case_of, sketch_of }
+import ./sketch { case_of, outline_of, sketch_of }
 
 fn screen(program: HostProcess) -> Text {
   var pane = tui.Pane.new(80, 24, 0)
@@ -655,7 +655,6 @@ test "an older case prints as it did, so p names the file that's there and write
 fn case_with_a_judge() -> HostProcess {
   var case = case_of(["1 2*"])
   case.add_holder("Judge") catch _ { panic("there's only one holder") }
-  if case.holders[0].audience() is :team { case.switch_audience(0) }
   write_file("ames/case.json", json.encode(case))
   open_case()
 }
@@ -696,5 +695,78 @@ test "whatever fails, an outside file is of a saved edition, and p finishes the 
     } else {
       expect read_file("ames/edition-2-outside.txt") is none
     }
+  })
+}
+
+// Prints the ticket's first case, and records that Ann, on the team, and Judge both have it. The
+// Holders screen is showing, and Judge is selected.
+fn ann_and_judge() -> HostProcess {
+  var case = Case()
+  case.draft = outline_of("A 1:10 2:10* 3:10 | B 4:10* 5:10* | C 6:10")
+  write_file("ames/case.json", json.encode(case))
+  program = open_case()
+  press(program, "2aAnn\roaJudge\rpy", "Print edition-1.txt and edition-1-outside.txt from")
+  press(program, "Ay", "up to date")
+  program
+}
+
+test "an outside holder sits out an edition that only changes the team's set" with scenarios {
+  scene(() => {
+    program = ann_and_judge()
+    press(program, "1jjjjjjjjaNotes\r10\rpy", "Print edition-2.txt from")
+    expect printed("edition-2.txt").contains("1 x Tab 5.1, Notes (10 pages) - team only")
+    expect read_file("ames/edition-2-outside.txt") is none
+
+    press(program, "2Ay1kkkkkkaReply\r10\rpy", "Print edition-3.txt and edition-3-outside.txt")
+    expect saved_case().holders.map(holder => holder.edition else 0) == [2, 1]
+    expect printed("edition-3.txt").contains("right after Tab 2:\n    + Tab 2.1, Reply")
+    outside = printed("edition-3-outside.txt")
+    expect outside.contains("right after Tab 1:\n    + Tab 2.1, Reply")
+    expect outside.contains("This turns the outside set of edition 1, of ")
+    expect outside.contains("into the outside\nset of edition 3.")
+  })
+}
+
+test "a holder who's switched gets a sheet in their new set's file, with no new edition"
+    with scenarios {
+  scene(() => {
+    program = ann_and_judge()
+    if each(true, false) {
+      press(program, "kop", "Print edition-1-2.txt and edition-1-outside-2.txt from")
+      expect printed("edition-1-outside-2.txt").contains("sheet for Ann")
+      expect not printed("edition-1-2.txt").contains("sheet for")
+    } else {
+      press(program, "op", "Print edition-1-2.txt from")
+      expect printed("edition-1-2.txt").contains("sheet for Judge")
+      expect read_file("ames/edition-1-outside-2.txt") is none
+    }
+
+    expect saved_case().editions.size == 1
+  })
+}
+
+test "a marked document is asked for as its holder knows it, even once it's pulled" with scenarios {
+  scene(() => {
+    program = open_case()
+    press(program, "sA\raOne\r10\raMemo\r10\raThree\r10\r2aAnn\raJudge\ropy", "Print edition-1")
+    press(program, "Ay1kwe\x15Weak points\rr\x1512\rpy", "Print edition-2")
+    memo = "\n[ ] Volume 1: Tab 2, Memo (10 pages)\n\n"
+    expect printed("edition-2.txt").contains("discard them{memo}")
+    expect printed("edition-2.txt").contains("+ Tab 2, Weak points, version 2 (12 pages)")
+    press(program, "2", "1 to return")
+
+    press(program, "1xpy", "Print edition-3")
+    expect printed("edition-3.txt").contains("discard them{memo}")
+    for outside in [printed("edition-2-outside.txt"), printed("edition-3-outside.txt")] {
+      expect outside.contains("send them back to us{memo}FINISH")
+      expect not outside.contains("Weak points")
+    }
+
+    quit(program)
+    again = open_case()
+    press(again, "2", "1 to return")
+    press(again, "1R\r", "Weak points")
+    quit(again)
+    expect sketch_of(saved_case().draft) == "2:12* A 1:10 3:10"
   })
 }

@@ -154,9 +154,9 @@ test "the case has a title" {
 test "each holder's sheet starts from the edition that's recorded for them" {
   var desk = desk_with("2 3 1", ["1 2", "1 2 3"])
   screen = desk.press("2aAnn\r\r\raBo\r\rj\raCy\rk")
-  expect line_with(screen, "Ann") == "Ann edition 2 1 to move"
-  expect line_with(screen, "Bo") == "Bo edition 1 1 to move, 1 to insert"
-  expect line_with(screen, "Cy") == "Cy nothing yet 3 to insert"
+  expect line_with(screen, "Ann") == "Ann team edition 2 1 to move"
+  expect line_with(screen, "Bo") == "Bo team edition 1 1 to move, 1 to insert"
+  expect line_with(screen, "Cy") == "Cy team nothing yet 3 to insert"
   expect screen.contains("Update sheet for Bo") and screen.contains("LIFT OUT")
   expect desk.press("\t\x1b[F").contains("Discard the contents list for edition 1")
   expect desk.press("3").contains("2 x Tab 3")
@@ -165,7 +165,7 @@ test "each holder's sheet starts from the edition that's recorded for them" {
 test "everyone is brought up to date, or a holder removed, only after y" {
   var desk = desk_with("1", ["1"])
   expect not desk.press("2aAnn\raBo\rAnxn").contains("up to date")
-  expect line_with(desk.press("Ay"), "Bo") == "Bo edition 1 up to date"
+  expect line_with(desk.press("Ay"), "Bo") == "Bo team edition 1 up to date"
   expect not desk.press("xy").contains("Bo")
   expect desk.press("xy").contains("Press a to add")
 }
@@ -187,7 +187,7 @@ test "a revised document keeps its tab, and its old copy is pulled" {
   var desk = desk_with("1:5 2", ["1:5 2"])
   screen = desk.press("2aAnn\r\r\r1jr\rr\r2")
   expect screen.contains("Volume 1: Tab 1, Paper 1 (5 pages)")
-  expect line_with(screen, "Ann") == "Ann edition 1 1 to pull, 1 to insert"
+  expect line_with(screen, "Ann") == "Ann team edition 1 1 to pull, 1 to insert"
   expect desk.press("3").contains("1 x Tab 1, Paper 1, version 2 (5 pages)")
   expect desk.press("1pyr\x156\r").contains("Paper 1, version 3") and desk.sketch() == "1:6 2"
 }
@@ -201,14 +201,14 @@ test "a pulled document comes back with its tab, and a holder who never pulled i
   var desk = desk_with("3", ["1 2 3", "3"])
   expect line_with(desk.press("Rj\r"), "Paper 2") == "2 Paper 2 insert 1 pp"
   expect desk.press("kR\rR").contains("Every document") and desk.sketch() == "1 2 3"
-  expect line_with(desk.press("2aAnn\r\rj\r"), "Ann") == "Ann edition 1 no documents to handle"
+  expect line_with(desk.press("2aAnn\r\rj\r"), "Ann") == "Ann team edition 1 no documents to handle"
 }
 
 test "a document that's revised, pulled and restored still has its old copy replaced" {
   var desk = desk_with("1:5 2", ["1:5 2"])
   _ = desk.press("2aAnn\r\r\r1jr\x159\re, signed\rx")
   expect line_with(desk.press("R"), "Tab 1").contains("Paper 1, signed, version 2 (9 pages)")
-  expect line_with(desk.press("\r2"), "Ann") == "Ann edition 1 1 to pull, 1 to insert"
+  expect line_with(desk.press("\r2"), "Ann") == "Ann team edition 1 1 to pull, 1 to insert"
 }
 
 test "w marks a section or a volume, or clears it if it's all marked" {
@@ -271,6 +271,42 @@ test "a document that's restored among marked ones isn't marked" {
   expect desk.sketch() == "A 1* 2"
 }
 
+test "a new holder starts as outside if the outline has a marked document" {
+  var desk = desk_with("1 2", ["1 2"])
+  screen = desk.press("2aAnn\r1jw2aJudge\r1x2aBo\r")
+  expect line_with(screen, "Ann") == "Ann team nothing yet 1 to insert"
+  expect line_with(screen, "Judge") == "Judge outside nothing yet 1 to insert"
+  expect line_with(screen, "Bo") == "Bo team nothing yet 1 to insert"
+}
+
+test "o switches a holder, who holds the same set until Enter or A records another" {
+  var desk = desk_with("1 2*", ["1 2*"])
+  expect desk.press("2aAnn\r\r").contains("Edition 1, of 2027-01-09 (outside set)")
+  expect line_with(desk.press("\r"), "Ann") == "Ann outside edition 1 up to date"
+  expect line_with(desk.press("o"), "Ann") == "Ann team outside ed. 1 1 to insert"
+  expect line_with(desk.press("o"), "Ann") == "Ann outside edition 1 up to date"
+
+  record = each("\r\r", "Ay")
+  expect line_with(desk.press("o{record}"), "Ann") == "Ann team edition 1 up to date"
+  expect line_with(desk.press("o"), "Ann") == "Ann outside team ed. 1 1 to return"
+  expect line_with(desk.press(record), "Ann") == "Ann outside edition 1 up to date"
+  expect not desk.state.case.has_changes()
+}
+
+test "a new title alone gives an outside holder a new contents list" {
+  var desk = desk_with("1 2*", ["1 2*"])
+  screen = desk.press("2aJudge\rAy1je, signed\r2")
+  expect line_with(screen, "Judge") == "Judge outside edition 1 no documents to handle"
+  expect line_with(desk.press("pyAy"), "Judge") == "Judge outside edition 2 up to date"
+}
+
+test "A compares an outside holder's set with the latest edition's, and not with the outline's" {
+  var desk = desk_with("1 2*", ["1 2*"])
+  screen = desk.press("2aJudge\rAy1jjxpyw2Ay")
+  expect line_with(screen, "Judge") == "Judge outside edition 1 1 to return"
+  expect line_with(desk.press("py1w2Ay"), "Judge") == "Judge outside edition 3 1 to insert"
+}
+
 // A prompt needs an answer before anything comes of it, so some of these are several keys.
 const moves: List<Str> = [
   "j",
@@ -298,6 +334,7 @@ const moves: List<Str> = [
   "r",
   "b",
   "w",
+  "o",
   "Z\r",
   "9\r",
   "300\r",
