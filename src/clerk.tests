@@ -2,9 +2,10 @@
 // sheets.
 import random
 import ./cases { Case }
+import ./outline { DocumentId }
 import ./paralegal { Paralegal }
 import ./packet { Packet }
-import ./sketch { outline_of, random_sketch, sketch_of, today }
+import ./sketch { outline_of, plain_outside, random_sketch, sketch_of, today }
 
 // Each item is known by its printed line, such as "Tab 3, Paper 7 (8 pages)".
 type Binder {
@@ -25,6 +26,8 @@ type Clerk {
 
 // What came back from the printer, for everyone.
 type Supplies { copies: Map<Text, Int> = Map(), texts: Map<Text, Int> = Map(), binders: Int = 0 }
+
+const mark = " - team only"
 
 fn numbers_in(line: Str) -> List<Int> {
   line.words().filter_map(word => word.trim_chars(ascii_set(",:()")).to_int())
@@ -72,7 +75,7 @@ fn Clerk.follow(edit self, sheet: Str, sizes: [Int], edit supplies: Supplies) {
     (binder.least_room, binder.is_to_change) = (least, false)
   }
 
-  for task in tasks_under(sheet, "PULL") {
+  for task in tasks_under(sheet, "RETURN") + tasks_under(sheet, "PULL") {
     edit binder = @shelf[numbers_in(task)[0]]
     place = binder.place_of(label(after(task, ": ")))
     expect binder.items.remove(place) == after(task, ": ")
@@ -157,7 +160,7 @@ fn Clerk.read_contents(edit self, contents: Str) {
   expect volumes.size == @shelf.size
   for at, volume in volumes {
     listed = volume.lines()[1..].map(line => {
-      words = line.words().list()
+      words = line.trim_suffix(mark).words().list()
       if line.starts_with("    Tab") {
         "Tab {words[1]}, {words[2..].join(" ")}"
       } else {
@@ -198,7 +201,7 @@ fn total_of(list: Str, noun: Str) -> Int {
 fn print_supplies(list: Str) -> Supplies {
   var supplies = Supplies {}
   for task in tasks_under(list, "PRINT") {
-    supplies.copies[after(task, " x ")] = numbers_in(task)[0]
+    supplies.copies[after(task, " x ").trim_suffix(mark)] = numbers_in(task)[0]
   }
 
   for task in tasks_under(list, "IN ALL") {
@@ -215,26 +218,71 @@ fn print_supplies(list: Str) -> Supplies {
   supplies
 }
 
+// A sheet that can be followed names nothing else but what its holder ends up with, so only these
+// two lists could give a team-only document away.
+fn expect_returns(sheet: Str, case: Case, holder: Size, marked: Set<DocumentId>) {
+  is_outside = case.holders[holder].audience() is :outside
+  due = if is_outside { marked.keys() } else { [] }
+  tabs = due.filter_map(id => case.register.tabs.get(id).map(tab => "Tab {tab}"))
+  expect tasks_under(sheet, "RETURN").all(task => tabs.has(label(after(task, ": "))))
+  expect not tasks_under(sheet, "PULL").any(task => tabs.has(label(after(task, ": "))))
+}
+
+// Each sheet is in its holder's file alone, and comes with one contents list of the right kind.
+fn expect_filed(made: Packet, case: Case) {
+  (team_text, outside_text) = (made.text(), made.outside_text() else "")
+  var team_sheets = 0, outside_sheets = 0
+  for at, holder in case.holders {
+    page = made.sheets[at] else continue
+    is_outside = holder.audience() is :outside
+    expect outside_text.contains(page.text()) == is_outside
+    expect team_text.contains(page.text()) != is_outside
+    if is_outside { outside_sheets += 1 } else { team_sheets += 1 }
+  }
+
+  list = made.printing_list.text()
+  expect total_of(list, "outside contents") == outside_sheets
+  expect total_of(list, "contents") == team_sheets + outside_sheets
+  expect outside_text.count("\x0c") == outside_sheets
+    and outside_text.is_empty() == (outside_sheets == 0)
+}
+
+// The first three are always on the team, and the others come and go.
+const names: List<Str> = ["Ann", "Bo", "Cy", "Di", "Ed", "Flo"]
+
+fn random_switches(edit rng: random.Rng) -> List<Size> {
+  List<Size>.filled_by(3, at => at + 3).filter(_ => rng.below(3) == 0)
+}
+
 test "following the sheets gives the current edition, and uses up just what was printed" (
   seed: u64,
 ) {
   var rng = random.new(seed), case = Case(), tab_owners = Map<Text, Int>()
-  var clerks = List.filled_by(3, at => Clerk { skips_what_it_may: at > 0 })
-  for name in ["Ann", "Bo", "Cy"] { case.add_holder(name) }
+  var clerks = List.filled_by(names.size, at => Clerk { skips_what_it_may: at % 3 > 0 })
+  var marks = Map<DocumentId, Bool>()
+  for name in names { case.add_holder(name) }
   for _ in 0..6 {
-    case.draft = outline_of(random_sketch(edit rng))
+    for at in random_switches(edit rng) { case.switch_audience(at) }
+    case.set_draft(outline_of(random_sketch(edit rng)))
+    for _ in 0..rng.below(4) { case.draft.toggle_marks(rng.below(case.draft.rows.size)) }
+    for document in case.draft.documents() { marks[document.id] = document.is_team_only() }
     case.draft.capacity = 14 + 8 * rng.below(3)
     case.draft.fit()
     case.issue(today())
     made = Packet(case, case.register)
+    expect_filed(made, case)
     var supplies = print_supplies(made.printing_list.text())
     for at, sheet in made.sheets {
       var clerk = copy clerks[at]
       if sheet is some(page) {
         clerk.follow(page.text(), sizes_met(case, at), edit supplies)
+        expect_returns(page.text(), case, at, Set.of(marks.keys().filter(id => marks[id])))
       }
 
-      expect clerk.sketch() == sketch_of(case.draft)
+      expect clerk.sketch() == match case.holders[at].audience() {
+        :team => sketch_of(case.draft).replace("*", "")
+        :outside => plain_outside(sketch_of(case.draft))
+      }
 
       for _, binder in clerk.shelf {
         for item in binder.items.filter(item => item.starts_with("Tab")) {
@@ -257,9 +305,10 @@ test "following the sheets gives the current edition, and uses up just what was 
 test "nobody keeps stale paper, whatever is revised, renamed, pulled, restored or undone" (
   seed: u64,
 ) {
-  var rng = random.new(seed), paralegal = Paralegal(["Ann", "Bo", "Cy"], 3)
-  var clerks = List.filled_by(3, at => Clerk { skips_what_it_may: at > 0 })
+  var rng = random.new(seed), paralegal = Paralegal(names, 3)
+  var clerks = List.filled_by(names.size, at => Clerk { skips_what_it_may: at % 3 > 0 })
   for _ in 0..10 {
+    for at in random_switches(edit rng) { paralegal.switch_audience(at) }
     for _ in 0..rng.below(10) { paralegal.do_anything(edit rng) }
     paralegal.issue()
     case = copy paralegal.app.case.value
@@ -273,10 +322,27 @@ test "nobody keeps stale paper, whatever is revised, renamed, pulled, restored o
       var clerk = copy clerks[at]
       if sheet is some(page) {
         clerk.follow(page.text(), sizes_met(case, at), edit supplies)
+        expect_returns(page.text(), case, at, paralegal.marked)
       }
 
-      clerk.read_contents(made.contents.text())
-      for tab, text in supplies.texts { expect clerk.texts[tab] == text }
+      is_outside = case.holders[at].audience() is :outside
+      if not is_outside {
+        clerk.read_contents(made.contents.text())
+      } else if sheet is not none {
+        clerk.read_contents(made.outside_contents?.text() else panic("it goes with the sheet"))
+      }
+
+      // An outside holder who gets no new contents list has to have the current titles already.
+      due = case.draft.documents()
+        .filter(each => not (is_outside and paralegal.marked.has(each.id)))
+      shelved = clerk.shelf.values().flat_map(binder => binder.items)
+      expect shelved.count(item => item.starts_with("Tab")) == due.size
+      for document in due {
+        tab = "Tab {case.register.tab_of(document.id)}"
+        expect clerk.texts[tab] == supplies.texts[tab]
+        expect shelved.any(item => item.starts_with("{tab}, {document.title}"))
+      }
+
       if rng.below(3) == 0 {
         clerks[at] = clerk
         paralegal.record_update(at)

@@ -1,4 +1,4 @@
-import ./sketch { outline_of, row_of, sketch_of }
+import ./sketch { outline_of, plain_outside, row_of, sketch_of }
 
 test "a row goes in after the one that's named" {
   var draft = outline_of("A 1 | 2")
@@ -140,18 +140,6 @@ expect outside("A 1 2* 3 | B 4* 5* | C 6") == "A 1 3 | C 6"
 expect outside("A 1* | 2 B") == "A | 2"
 expect outside("A 1* | 2*") == ""
 expect outside("| A B 1 | | C") == "B 1"
-
-// Takes the ticket's three steps in turn, on the words of a sketch.
-fn plain_outside(sketch: Str) -> Text {
-  unmarked = sketch.words().filter(word => not word.ends_with("*"))
-  var left = List<Text>()
-  for at, word in unmarked {
-    next = unmarked[at + 1..].first_where(other => other != "|") else "S"
-    if not (word.starts_with("S") and next.starts_with("S")) { left.push(word) }
-  }
-
-  left.join(" ").split('|').map(volume => volume.trim()).filter(volume => volume != "").join(" | ")
-}
 
 test "every small outline's outside set is the plain model's" {
   var sketches: List<Text> = [""]

@@ -4,7 +4,7 @@ import json
 import random
 import ./app { App, Prompt, Question }
 import ./cases { Case }
-import ./outline { Document, DocumentId }
+import ./outline { Document, DocumentId, Row }
 import ./sketch { today }
 
 pub type Paralegal {
@@ -14,9 +14,11 @@ pub type Paralegal {
   last_seen: Map<DocumentId, Document> = Map(),
   // The text and the page count that each version of a document was printed with.
   printings: Map<(DocumentId, Int), (Int, Int)> = Map(),
-  // What `texts` would be after each undo, and each redo.
-  earlier: List<Map<DocumentId, Int>> = [],
-  later: List<Map<DocumentId, Int>> = [],
+  // The documents that she has marked, or that began that way, whether or not they're pulled.
+  pub readonly marked: Set<DocumentId> = Set(),
+  // What `texts` and `marked` would be after each undo, and each redo.
+  earlier: List<(Map<DocumentId, Int>, Set<DocumentId>)> = [],
+  later: List<(Map<DocumentId, Int>, Set<DocumentId>)> = [],
   turn: Int = 0,
 }
 
@@ -26,6 +28,7 @@ type Action =
   | volume
   | revise
   | rename
+  | mark
   | remove
   | restore
   | up
@@ -37,7 +40,7 @@ type Action =
 
 // The actions that could leave someone with stale paper are the likeliest.
 const actions: List<Action> =
-  Action.all.list() + [:revise, :revise, :remove, :restore, :undo, :undo, :redo]
+  Action.all.list() + [:revise, :revise, :mark, :remove, :restore, :undo, :undo, :redo]
 
 pub fn Paralegal.new(holders: [Str], documents: Size) -> Paralegal {
   var paralegal = Paralegal {}
@@ -58,16 +61,21 @@ fn Paralegal.answer_if_asked(edit self, typed: Str) {
 pub fn Paralegal.do_anything(edit self, edit rng: random.Rng) {
   @app.cursor = rng.below(@app.case.draft.rows.size)
   @change(actions[rng.below(actions.size)], rng.below(6))
+  for document in @app.case.draft.documents() + @app.case.pulled() {
+    expect document.is_team_only() == @marked.has(document.id)
+  }
 }
 
 fn Paralegal.change(edit self, action: Action, choice: Size) {
   @turn += 1
-  (draft, texts) = (copy @app.case.draft, copy @texts)
+  (draft, texts, marked) = (copy @app.case.draft, copy @texts, copy @marked)
   for document in draft.documents() { @last_seen[document.id] = document }
   match action {
     :add => {
+      others = ids_in_section(draft.rows, @app.cursor)
       @answer(:new_pages("Paper {@turn}"), "{1 + choice}")
       @note_text(@turn)
+      @note_marks(not others.is_empty() and others.all(id => @marked.has(id)))
     }
     :section => @answer(:new_section, "S{@turn}")
     :volume => @app.add_volume()
@@ -79,6 +87,10 @@ fn Paralegal.change(edit self, action: Action, choice: Size) {
     :rename => {
       @app.start_rename()
       @answer_if_asked("Renamed{@turn}")
+    }
+    :mark => {
+      @app.toggle_marks()
+      @note_marks(not @selected_ids().all(id => @marked.has(id)))
     }
     :remove => @app.remove()
     :restore => @restore(choice)
@@ -92,13 +104,31 @@ fn Paralegal.change(edit self, action: Action, choice: Size) {
   }
 
   if @app.case.draft != draft {
-    @earlier.push(texts)
+    @earlier.push((texts, marked))
     @later.clear()
   }
 }
 
 fn Paralegal.note_text(edit self, text: Int) {
   if @app.case.draft.rows[@app.cursor] is :item(:document(document)) { @texts[document.id] = text }
+}
+
+fn Paralegal.selected_ids(self) -> List<DocumentId> {
+  ids_in(@app.case.draft.family(@app.cursor).map(at => copy @app.case.draft.rows[at]))
+}
+
+fn Paralegal.note_marks(edit self, is_marked: Bool) {
+  ids = Set.of(@selected_ids())
+  @marked = if is_marked { @marked.union(ids) } else { @marked.difference(ids) }
+}
+
+fn ids_in(rows: [Row]) -> List<DocumentId> {
+  rows.filter_map(row => if row is :item(:document(document)) { document.id } else { none })
+}
+
+fn ids_in_section(rows: [Row], at: Size) -> List<DocumentId> {
+  section = rows[..=at].count(row => row is :item(:divider(_)))
+  ids_in(rows.split_where(row => row is :item(:divider(_)))[section])
 }
 
 // Pulling a document doesn't change it, so it comes back as it left, and with the same text.
@@ -117,9 +147,11 @@ fn Paralegal.retrace(edit self, action: Action) {
   if action is :undo { @app.undo() } else { @app.redo() }
   if @app.notice is not none { return }
   if action is :undo {
-    @later.push(replace(edit @texts, @earlier.pop() else panic("nothing was done")))
+    @later.push((@texts, @marked))
+    (@texts, @marked) = @earlier.pop() else panic("nothing was done")
   } else {
-    @earlier.push(replace(edit @texts, @later.pop() else panic("nothing was undone")))
+    @earlier.push((@texts, @marked))
+    (@texts, @marked) = @later.pop() else panic("nothing was undone")
   }
 }
 
@@ -127,7 +159,7 @@ fn Paralegal.retrace(edit self, action: Action) {
 pub fn Paralegal.issue(edit self) {
   if @app.case.draft.first_overfull() is not none {
     @app.fit()
-    @earlier.push(@texts)
+    @earlier.push((@texts, @marked))
   }
 
   @app.ask_to_print()
@@ -146,6 +178,11 @@ pub fn Paralegal.issue(edit self) {
 pub fn Paralegal.record_update(edit self, holder: Size) {
   @app.holder = holder
   @app.record_edition(@app.case.editions.size)
+}
+
+pub fn Paralegal.switch_audience(edit self, holder: Size) {
+  @app.holder = holder
+  @app.switch_audience()
 }
 
 // Tries every run of this many steps on the outline's last row, and returns how many there were.

@@ -36,6 +36,19 @@ pub fn sketch_of(drawn: Outline) -> Text {
   words.join(" ")
 }
 
+// Makes a sketch's outside set by leaving out documents, then dividers and then volumes.
+pub fn plain_outside(sketch: Str) -> Text {
+  unmarked = sketch.words().filter(word => not word.ends_with("*"))
+  var left = List<Text>()
+  for at, word in unmarked {
+    next = unmarked[at + 1..].first_where(other => other != "|")
+    has_documents = next is some(following) and following[0].is_digit()
+    if has_documents or not word[0].is_letter() { left.push(word) }
+  }
+
+  left.join(" ").split('|').map(volume => volume.trim()).filter(volume => volume != "").join(" | ")
+}
+
 // Shuffles most of eight documents and three dividers into at most four volumes.
 pub fn random_sketch(edit rng: random.Rng) -> Text {
   var words = "1 2 3 4:2 5:3 6:5 7:8 8:13 A B C | | |".words().filter(_ => rng.below(5) > 0)
