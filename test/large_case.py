@@ -2,8 +2,8 @@
 """Runs the built program, $PROGRAM, on a case far larger than a real one, and times it.
 
 There are 5,000 documents and 24 editions, each a new shuffle. Eleven people hold different ones,
-and a twelfth has none. The user moves one document and prints, prints again, carries a volume, and
-then finds that the case was changed elsewhere.
+and a twelfth has none. The user moves one document and prints, prints again, and carries a volume.
+She marks that volume and prints with everyone outside, and then finds that the case was changed elsewhere.
 """
 import fcntl
 import json
@@ -64,6 +64,11 @@ try:
     press(b"Ay", b"up to date")
     press(b"p", b"edition-25-2.txt")
     press(b"1\x1b[HJ", b"Since")
+    press(b"wjj", b"only")
+    press(b"2\x1b[H" + b"oj" * 12, b"return")
+    press(b"py", b"edition-26-outside.txt")
+    press(b"Ay", b"up to date")
+    press(b"1", b"VOLUME")
     with open("case/case.json", "a") as file:
         file.write("\n")
     press(b"J", b"case-kept.json")
@@ -85,3 +90,10 @@ assert printing_list.count("[ ] 1 x Tab") == contents.count("Tab") == DOCUMENTS
 assert len(sheets) == 12
 assert sheets[10].count("[ ] Move") == 1, sheets[10]
 assert sheets[11].count("+ Tab") == DOCUMENTS
+
+with open("case/edition-26-outside.txt") as file:
+    contents, *sheets = file.read().split("\f")
+assert contents.count("Tab") == DOCUMENTS - PER_VOLUME
+assert len(sheets) == 12
+for sheet in sheets:
+    assert sheet.count("Tab") == PER_VOLUME and "RETURN" in sheet, sheet
