@@ -136,12 +136,17 @@ pub spec fn is_each_once(volumes: [List<Item>]) -> Bool {
   }
 }
 
+pub spec fn has_item(volumes: [List<Item>], item: Item) -> Bool {
+  any items in volumes { items.has(item) }
+}
+
 // Returns what's in each volume, from front to back.
 pub fn Outline.volumes(self) -> List<List<Item>> {
   // Each item is in just one volume, whole and in its order.
   claim result.flat_map(items => items) == items_in(@rows)
   claim result.size == @rows.count(row => row is :volume)
   claim is_each_once(result)
+  claim every item: Item { has_item(result, item) == @rows.has(:item(item)) }
 
   // The volumes begin where the outline says they do.
   claim rows_of(result) == @rows
@@ -150,9 +155,7 @@ pub fn Outline.volumes(self) -> List<List<Item>> {
   for at, row in @rows {
     invariant found.flat_map(items => items) == items_in(@rows[..at])
     invariant is_each_once(found) and rows_of(found) == @rows[..at]
-    invariant every items in found {
-      every item in items { @rows[..at].has(:item(item)) }
-    }
+    invariant every item: Item { has_item(found, item) == @rows[..at].has(:item(item)) }
 
     match row {
       :volume => found.push([])
@@ -560,6 +563,16 @@ pub type Audience = team | outside
 
 pub fn Outline.volumes_for(self, audience: Audience) -> List<List<Item>> {
   claim is_each_once(result)
+  claim every item: Item {
+    if has_item(result, item) { @rows.has(:item(item)) }
+  }
+
+  // Outsiders get every document that isn't marked, and no other.
+  claim every document: Document {
+    has_item(result, :document(document))
+      == (@rows.has(:item(:document(document)))
+        and (audience is :team or document.restriction is none))
+  }
 
   match audience {
     :team => @volumes()
@@ -567,11 +580,55 @@ pub fn Outline.volumes_for(self, audience: Audience) -> List<List<Item>> {
   }
 }
 
+// Whether this row is a document that isn't marked, or a divider whose section has one.
+spec fn is_item_left(rows: [Row], at: Int) -> Bool {
+  any member, row in rows {
+    (member == at or is_under(rows, at, member))
+      and row is :item(:document(document))
+      and document.restriction is none
+  }
+}
+
+spec fn is_row_left(rows: [Row], at: Int) -> Bool {
+  if rows.get(at) is some(:volume) {
+    any member in 0..rows.size { is_under(rows, at, member) and is_item_left(rows, member) }
+  } else {
+    is_item_left(rows, at)
+  }
+}
+
+// Returns the rows before `end` that the outside set has.
+spec fn rows_left(rows: [Row], end: Int) -> [Row] {
+  decreases end
+
+  last = rows.get(end - 1) else return []
+  rows_left(rows, end - 1) + if is_row_left(rows, end - 1) { [last] } else { [] }
+}
+
 // Leaves out the marked documents, and the dividers and volumes that then have nothing. No other
 // row moves, so a divider can be alone in a volume if its section goes on in the next.
 pub fn Outline.outside_set(self) -> Outline {
+  claim result.rows
+    == if rows_left(@rows, @rows.size).is_empty() {
+      [Row.volume]
+    } else {
+      rows_left(@rows, @rows.size)
+    }
+
+  claim every row in result.rows { @rows.has(row) }
+  claim every document: Document {
+    result.rows.has(:item(:document(document)))
+      == (@rows.has(:item(:document(document))) and document.restriction is none)
+  }
+
   var rows = List<Row>()
   for at, row in @rows {
+    invariant rows == rows_left(@rows, at) and every left in rows { @rows.has(left) }
+    invariant every document: Document {
+      rows.has(:item(:document(document)))
+        == (@rows[..at].has(:item(:document(document))) and document.restriction is none)
+    }
+
     if @goes_outside(at) { rows.push(row) }
   }
 
@@ -580,6 +637,8 @@ pub fn Outline.outside_set(self) -> Outline {
 }
 
 fn Outline.goes_outside(self, at: Size) -> Bool {
+  claim result == is_row_left(@rows, at)
+
   match @rows[at] {
     :volume => @family(at).any(member => member != at and @has_unmarked_document(member))
     :item(_) => @has_unmarked_document(at)
@@ -587,6 +646,8 @@ fn Outline.goes_outside(self, at: Size) -> Bool {
 }
 
 fn Outline.has_unmarked_document(self, at: Size) -> Bool {
+  claim result == is_item_left(@rows, at)
+
   @family(at).any(member => @rows[member].is_unmarked_document())
 }
 
