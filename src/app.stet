@@ -3,7 +3,7 @@ import time
 import ./cases { Case, is_kept_copy, keeps_documents }
 import ./fields { Name, Refusal, Sheets, parse_name, parse_sheets }
 import ./folder { Seen }
-import ./outline { Document, DocumentId, Outline, Row }
+import ./outline { Document, DocumentId, Outline, Row, keeps_marks }
 import ./preview { Preview }
 import ./tabs { keeps_tabs }
 import ./versions { follows, is_current, is_new_version, is_sound }
@@ -70,6 +70,11 @@ pub type App {
   // A document that has a tab is never lost: it leaves the outline only to be set aside, just as it
   // was, and stays there until it's back.
   claim every method { keeps_documents(old @case.value, @case.value) }
+
+  // Nothing else changes the mark of a document that stays in the outline.
+  claim every pub method except [toggle_marks, undo, redo] {
+    keeps_marks(old @case.draft.rows, @case.draft.rows)
+  }
 
   // What has gone out on paper is never rewritten, and undo never goes back past it.
   claim every method {
@@ -190,6 +195,7 @@ fn App.change_draft<E>(edit self, change: fn(edit Outline, Size) -> Size fails E
 // Every change to the outline goes through here.
 fn App.take_step(edit self, take draft: Outline, cursor: Size) {
   proved require follows(draft, @case.editions)
+  claim @case.draft == old draft
 
   if draft != @case.draft {
     @undo_steps.push(@current_step())
@@ -305,6 +311,7 @@ pub fn App.fit(edit self) {
     draft.rows.find(selected) else panic("a fit keeps every item")
   })
 
+  prove keeps_marks(old @case.draft.rows, @case.draft.rows)
   if @case.draft.first_overfull() is some(number) {
     @refuse(
       "The document in Volume {number} is thicker than a binder. Choose bigger binders with b."

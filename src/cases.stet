@@ -174,8 +174,15 @@ pub fn Case.kept_copies(self) -> Map<DocumentId, Document> {
   copies
 }
 
+pub spec fn Case.is_marked(self, id: DocumentId) -> Bool {
+  @draft.is_marked(id)
+    or any document in @set_aside { document.id == id and document.restriction is not none }
+}
+
 // Returns the documents that are marked now, whether they're in the outline or pulled.
 pub fn Case.team_only_ids(self) -> Set<DocumentId> {
+  claim every id: DocumentId { result.has(id) == @is_marked(id) }
+
   marked = (@draft.documents() + @set_aside).filter(document => document.is_team_only())
   Set.of(marked.map(document => document.id))
 }

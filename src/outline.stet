@@ -109,6 +109,12 @@ pub spec fn Outline.has_document(self, id: DocumentId) -> Bool {
   any row in @rows { row is :item(:document(document)) and document.id == id }
 }
 
+pub spec fn Outline.is_marked(self, id: DocumentId) -> Bool {
+  any row in @rows {
+    row is :item(:document(document)) and document.id == id and document.restriction is not none
+  }
+}
+
 pub fn Outline.ids(self) -> Set<DocumentId> {
   claim every id: DocumentId { result.has(id) == @has_document(id) }
 
@@ -230,6 +236,17 @@ pub fn Outline.revise(edit self, at: Size, pages: Sheets, version: Int) {
   @rows[at] = :item(:document(Document { ..document, pages, version }))
 }
 
+// Each document that's in both has the same mark in both.
+pub spec fn keeps_marks(before: [Row], after: [Row]) -> Bool {
+  every was in before {
+    every now in after {
+      if was is :item(:document(one)) and now is :item(:document(other)) and one.id == other.id {
+        one.restriction == other.restriction
+      }
+    }
+  }
+}
+
 // Marks the documents in a row's family as team only, or clears them if all were marked.
 pub fn Outline.toggle_marks(edit self, at: Size) {
   require at < @rows.size
@@ -258,8 +275,8 @@ pub fn Outline.restriction_after(self, at: Size) -> Restriction? {
   require at < @rows.size
 
   start = @rows[..=at].find_last_where(row => row is :item(:divider(_))) else 0
-  length = @rows[start + 1..].find_where(row => row is :item(:divider(_))) else @rows.size
-  section = @rows[start + 1..].first_items(length)
+  rest = @rows[start + 1..]
+  section = rest[..rest.find_where(row => row is :item(:divider(_))) else rest.size]
   has_documents = section.any(row => row is :item(_))
   if has_documents and not section.any(row => row.is_unmarked_document()) {
     :team_only
@@ -680,6 +697,7 @@ pub fn Outline.first_overfull(self) -> Int? {
 // set. A document that's too thick for any binder ends up in a volume of its own.
 pub fn Outline.fit(edit self) {
   claim @rows.filter(row => row is :item(_)) == (old @rows).filter(row => row is :item(_))
+  claim keeps_marks(old @rows, @rows)
 
   sizes = @volumes().map(items => thickness(items))
   var fitted = List<Row>(), volumes_seen = 0, used = 0, is_leftover = false

@@ -1,7 +1,9 @@
 // What each holder has to do to reach their set of the current outline.
 import ./cases { Case, Edition, Holder }
 import ./outline { Audience, DocumentId, Item, is_each_once, thickness }
-import ./plan { Plan, is_best_plan }
+import ./plan { Plan, inserted, is_best_plan }
+import ./spots { each_counts_once, has_paper, no_paper_is_twice }
+import ./versions { is_sound }
 
 pub data Update {
   holder: Holder,
@@ -46,6 +48,25 @@ spec fn are_outgrown(outgrown: [Bool], case: Case, holder: Holder, binders: [Siz
   }
 }
 
+// An outside holder returns each document that they have and that's marked now. Nobody returns
+// anything else.
+spec fn are_returns(
+  returns: Set<DocumentId>,
+  case: Case,
+  holder: Holder,
+  held: [List<Item>],
+) -> Bool {
+  every id: DocumentId {
+    returns.has(id) == (holder.audience() is :outside and case.is_marked(id) and has_copy(held, id))
+  }
+}
+
+spec fn has_copy(volumes: [List<Item>], id: DocumentId) -> Bool {
+  any items in volumes {
+    any item in items { item is :document(document) and document.id == id }
+  }
+}
+
 // Each holder has the best plan from the set that they have to their set of the outline, unless
 // they have that already.
 pub spec fn are_updates(each_holder: [Update?], case: Case) -> Bool {
@@ -62,11 +83,41 @@ pub spec fn is_update(due: Update?, case: Case, holder: Holder) -> Bool {
       and update.held_volumes == held.size
       and is_best_plan(held, update.steps, wanted)
       and are_outgrown(update.outgrown, case, holder, update.steps.binders)
+      and are_returns(update.returns, case, holder, held)
   } else {
     holder.edition is some(number)
       and holder.held_audience() == holder.audience()
       and held == wanted
       and if holder.audience() is :team { case.editions[number - 1].outline == case.draft }
+  }
+}
+
+// Whatever an outside holder has now, nothing that's marked is printed for them, in any version, or
+// stays in their binders.
+pub proof fn outsiders_get_nothing_marked(
+  case: Case,
+  holder: Holder,
+  due: Update?,
+  id: DocumentId,
+) {
+  require is_sound(case), is_update(due, case, holder)
+  require holder.audience() is :outside, case.is_marked(id)
+  claim if due is some(update) {
+    not has_copy(case.draft.volumes_for(:outside), id)
+      and every paper in inserted(update.steps.placements) {
+        not (paper is :document(other, _, _) and other == id)
+      }
+  } else {
+    not has_copy(binders_of(case, holder.edition, holder.held_audience()), id)
+  }
+
+  wanted = case.draft.volumes_for(:outside)
+  prove not has_copy(wanted, id)
+  no_paper_is_twice(wanted)
+  if due is some(update) {
+    prove every paper in inserted(update.steps.placements) { has_paper(wanted, paper) } by {
+      each_counts_once(wanted, paper)
+    }
   }
 }
 
@@ -110,16 +161,23 @@ pub fn for_holders(case: Case) -> List<Update?> {
 
 // The copy that's held has the mark of its own edition, so it's the case's that counts.
 fn find_returns(case: Case, holder: Holder, held: [List<Item>]) -> Set<DocumentId> {
-  var returns = Set<DocumentId>()
-  if holder.audience() is :team { return returns }
-  marked = case.team_only_ids()
-  for items in held {
-    for item in items {
-      if item is :document(document) and marked.has(document.id) { returns.add(document.id) }
-    }
+  claim are_returns(result, case, holder, held)
+
+  if holder.audience() is :team { return Set() }
+  case.team_only_ids().intersection(ids_in(held))
+}
+
+fn ids_in(volumes: [List<Item>]) -> Set<DocumentId> {
+  claim every id: DocumentId { result.has(id) == has_copy(volumes, id) }
+
+  var ids = Set<DocumentId>()
+  for at, items in volumes {
+    invariant every id: DocumentId { ids.has(id) == has_copy(volumes[..at], id) }
+
+    ids.extend(items.filter_map(item => if item is :document(held) { held.id } else { none }))
   }
 
-  returns
+  ids
 }
 
 fn find_outgrown(
