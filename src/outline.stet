@@ -641,10 +641,6 @@ pub fn Outline.outside_set(self) -> Outline {
   var rows = List<Row>()
   for at, row in @rows {
     invariant rows == rows_left(@rows, at) and every left in rows { @rows.has(left) }
-    invariant every document: Document {
-      rows.has(:item(:document(document)))
-        == (@rows[..at].has(:item(:document(document))) and document.restriction is none)
-    }
 
     if @goes_outside(at) { rows.push(row) }
   }

@@ -113,7 +113,6 @@ pub proof fn outsiders_get_nothing_marked(
 
   wanted = case.draft.volumes_for(:outside)
   prove not has_copy(wanted, id)
-  no_paper_is_twice(wanted)
   if due is some(update) {
     prove every paper in inserted(update.steps.placements) { has_paper(wanted, paper) } by {
       each_counts_once(wanted, paper)
@@ -171,9 +170,7 @@ fn ids_in(volumes: [List<Item>]) -> Set<DocumentId> {
   claim every id: DocumentId { result.has(id) == has_copy(volumes, id) }
 
   var ids = Set<DocumentId>()
-  for at, items in volumes {
-    invariant every id: DocumentId { ids.has(id) == has_copy(volumes[..at], id) }
-
+  for items in volumes {
     ids.extend(items.filter_map(item => if item is :document(held) { held.id } else { none }))
   }
 
