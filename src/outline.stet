@@ -579,6 +579,7 @@ pub fn Outline.move_down(edit self, at: Size) -> Size {
 pub type Audience = team | outside
 
 pub fn Outline.volumes_for(self, audience: Audience) -> List<List<Item>> {
+  claim rows_of(result) == if audience is :team { @rows } else { outside_rows(@rows) }
   claim is_each_once(result)
   claim every item: Item {
     if has_item(result, item) { @rows.has(:item(item)) }
@@ -622,16 +623,15 @@ spec fn rows_left(rows: [Row], end: Int) -> [Row] {
   rows_left(rows, end - 1) + if is_row_left(rows, end - 1) { [last] } else { [] }
 }
 
+spec fn outside_rows(rows: [Row]) -> [Row] {
+  left = rows_left(rows, rows.size)
+  if left.is_empty() { [Row.volume] } else { left }
+}
+
 // Leaves out the marked documents, and the dividers and volumes that then have nothing. No other
 // row moves, so a divider can be alone in a volume if its section goes on in the next.
 pub fn Outline.outside_set(self) -> Outline {
-  claim result.rows
-    == if rows_left(@rows, @rows.size).is_empty() {
-      [Row.volume]
-    } else {
-      rows_left(@rows, @rows.size)
-    }
-
+  claim result.rows == outside_rows(@rows)
   claim every row in result.rows { @rows.has(row) }
   claim every document: Document {
     result.rows.has(:item(:document(document)))
