@@ -225,7 +225,7 @@ pub fn Case.record_edition(edit self, at: Size, edition: Int?) {
   require if edition is some(number) { 1 <= number <= @editions.size }
 
   @holders[at].edition = edition
-  @holders[at].held_set = @holders[at].due_set
+  @holders[at].held_set = if edition is none { none } else { @holders[at].due_set }
 }
 
 // An outside holder who needed no sheet still has the contents list with the old edition's number.

@@ -74,3 +74,12 @@ test "a case reads back as it was saved, unless it has been edited to break a ru
     expect json.decode_saved<Case>(saved.replace(from, to)) fails json.Error { .. }
   }
 }
+
+test "a holder who's recorded as having nothing has no set either" {
+  var case = case_of(["1 2*"])
+  case.add_holder("Ann")
+  case.record_edition(0, 1)
+  case.record_edition(0, none)
+  case.switch_audience(0)
+  expect case.holders == [Holder { name: "Ann" }]
+}
