@@ -1,7 +1,7 @@
 # Notes
 
 ## Open questions
-- Should an outside holder send back their old contents list too? It can name documents that are now team only. The ticket has only documents returned, so their sheet says to discard it, as everyone's does.
+- Should the outside index say that a team-only document was withdrawn? The ticket gives every withdrawn tab a line, but rule 13 forbids naming such a document, so it has none there. A line with the tab and no title would be possible. I also left out one whose mark was cleared just before it was pulled, since its line would have a title that was issued as team only.
 
 ## Rules that must always hold
 1. If I follow my sheet, my binders are exactly my set of the current edition, whichever edition and set I had.
@@ -18,11 +18,16 @@
 12. Carrying a volume never changes any document's section. Having no section counts as a section.
 13. An outside holder is never given a team-only document. Nothing printed for them names one, or a section that their set leaves out, except to take back what they already have.
 14. A document loses its mark only when I clear it or undo the marking.
+15. A tab is in the volume and the section that my index says, and every tab in my binders has just one line there.
+16. My index never calls a tab withdrawn while it's in the edition.
 
 ## Other rules
 - Tab numbers look like 12, 12.1 and 12.0.99. A newcomer gets the shortest unused number between its neighbors', and the lowest of those. One after the last numbered document gets the next whole number. One between documents that are out of sequence is numbered after the one in front of it.
 - Where that would give newcomers numbers of three or more parts with 0 next to last, such as 12.0.1, they instead take the highest unused endings, up to 99, that keep them in order between their neighbors. If too few are free for all the newcomers that stand together, none of them does.
 - A document that's moved or revised keeps its tab. Tabs can therefore be out of sequence, so every edition has a contents list. Whether a revision is still the same document is the user's judgment.
+- Every contents list ends with an index of its tabs and the withdrawn ones, in number order, unless there are none. A line has the title, the volume and any section in that list's own set, with no version, page count or mark. The index changes no thickness or total, and gives nobody a sheet.
+- A tab is withdrawn if an earlier edition had its document and this one doesn't. Its line has the title from the last edition that had it, and the number of the edition after that one. A document that was never issued has no line.
+- The outside index has no line for a document that's marked now, whether it's in the edition or pulled, or for a withdrawn one that was marked in the last edition that had it.
 - A sheet may relabel whole binders, or move a divider in place of a document, if that moves fewer documents.
 - A newcomer's number is yellow, and may change, until its edition is issued.
 - Thickness is counted in sheets: one for each page, each tab and each divider. The contents list goes in a pocket, and doesn't count.
@@ -41,7 +46,7 @@
 - Marking is a change to issue, and makes no new version. A team holder's sheet then only changes their contents list.
 - An edition's outside set goes by that edition's marks. It also leaves out a section or a volume that was empty to begin with.
 - A new holder starts as outside if the outline has a marked document. Switching a holder changes nothing that they hold, needs no new edition, and isn't covered by undo.
-- An outside holder returns any copy of a document that's marked now, under the title and page count that they know. A pulled document has the mark that it would be restored with. Dividers are discarded.
+- An outside holder returns any copy of a document that's marked now, under the title and page count that they know. A pulled document has the mark that it would be restored with. Dividers are discarded. A sheet that has anything under RETURN has the old contents list sent back too, and any other has it discarded.
 - An outside holder is up to date if they have an outside set with the current one's volumes, contents and titles, whatever the binder size. `A` leaves their record alone if theirs matches the latest edition's in that way. Someone who has the other set always gets a sheet, if only to change the contents list.
 - Printing issues an edition but doesn't change what anyone holds. The user records that once a binder is really updated.
 - Printing again with no changes makes that edition's sheets for the holders who still need it. If one of the edition's files has exactly that text, the screen names the first such file and nothing is written. A file that the user may not read doesn't count. The team's files and the outside ones are compared and numbered separately.
