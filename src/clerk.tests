@@ -226,6 +226,11 @@ fn expect_returns(sheet: Str, case: Case, holder: Size, marked: Set<DocumentId>)
   tabs = due.filter_map(id => case.register.tabs.get(id).map(tab => "Tab {tab}"))
   expect tasks_under(sheet, "RETURN").all(task => tabs.has(label(after(task, ": "))))
   expect not tasks_under(sheet, "PULL").any(task => tabs.has(label(after(task, ": "))))
+
+  if case.holders[holder].edition is none { return }
+  verb = if tasks_under(sheet, "RETURN").is_empty() { "Discard" } else { "Send back" }
+  expect tasks_under(sheet, "FINISH") is [_, last]
+    and last.starts_with("{verb} the contents list for")
 }
 
 // Each sheet is in its holder's file alone, and comes with one contents list of the right kind.

@@ -33,7 +33,10 @@ pub fn sheet(case: Case, register: Register, update: Update) -> Page {
   page.add_task("Put the contents list for {current} in the front pocket of Volume 1")
   if holder.edition is some(number) {
     held = name_beside(number, holder.held_audience(), holder.audience())
-    page.add_task("Discard the contents list for {held}")
+
+    // The old list names whatever is returned.
+    verb = if update.returns.is_empty() { "Discard" } else { "Send back" }
+    page.add_task("{verb} the contents list for {held}")
   }
 
   page

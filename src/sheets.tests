@@ -175,7 +175,7 @@ test "someone who leaves the team returns its documents, and moves none" {
     FINISH
     [ ] Put the contents list for the outside set of edition 1 in the front
         pocket of Volume 1
-    [ ] Discard the contents list for the team's set of edition 1
+    [ ] Send back the contents list for the team's set of edition 1
     """
 }
 
@@ -190,4 +190,11 @@ test "what's returned goes by today's marks, and the team returns nothing" {
     [ ] Volume 1: Tab 2, Paper 2 (1 page)
     """)
   expect not sheet_for(editions, draft: "3", from: each(:team, :outside)).contains("RETURN")
+}
+
+test "the old contents list is sent back only along with a document" {
+  expect outside_sheet(["1 2", "1 2*"])
+    .ends_with("[ ] Send back the contents list for the outside set of edition 1\n")
+  expect outside_sheet(["1 2 3*", "1"])
+    .ends_with("[ ] Discard the contents list for the outside set of edition 1\n")
 }
