@@ -2,7 +2,7 @@
 // sheets.
 import random
 import ./cases { Case }
-import ./outline { DocumentId }
+import ./outline { Audience, DocumentId }
 import ./paralegal { Paralegal }
 import ./packet { Packet }
 import ./sketch { outline_of, plain_outside, random_sketch, sketch_of, today }
@@ -233,9 +233,15 @@ fn expect_returns(sheet: Str, case: Case, holder: Size, marked: Set<DocumentId>)
     and last.starts_with("{verb} the contents list for")
 }
 
+fn contents_in(made: Packet, case: Case, audience: Audience) -> Text {
+  file = if audience is :team { some(made.text(case)) } else { made.outside_text(case) }
+  pages = (file else panic("it goes with the sheet")).split('\x0c').list()
+  pages[if audience is :team { 1 } else { 0 }]
+}
+
 // Each sheet is in its holder's file alone, and comes with one contents list of the right kind.
 fn expect_filed(made: Packet, case: Case) {
-  (team_text, outside_text) = (made.text(), made.outside_text() else "")
+  (team_text, outside_text) = (made.text(case), made.outside_text(case) else "")
   var team_sheets = 0, outside_sheets = 0
   for at, holder in case.holders {
     page = made.sheets[at] else continue
@@ -331,10 +337,8 @@ test "nobody keeps stale paper, whatever is revised, renamed, pulled, restored o
       }
 
       is_outside = case.holders[at].audience() is :outside
-      if not is_outside {
-        clerk.read_contents(made.contents.text())
-      } else if sheet is not none {
-        clerk.read_contents(made.outside_contents?.text() else panic("it goes with the sheet"))
+      if not is_outside or sheet is not none {
+        clerk.read_contents(contents_in(made, case, case.holders[at].audience()))
       }
 
       // An outside holder who gets no new contents list has to have the current titles already.

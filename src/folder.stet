@@ -195,8 +195,8 @@ pub fn write_packet(folder: Path, case: Case) -> List<Text> {
 
   made = Packet(case, case.register)
   edition = case.editions.size
-  team_file = write_printing(folder, edition, :team, made.text())
-  outside_text = made.outside_text() else return [team_file]
+  team_file = write_printing(folder, edition, :team, made.text(case))
+  outside_text = made.outside_text(case) else return [team_file]
   [team_file, write_printing(folder, edition, :outside, outside_text)]
 }
 

@@ -8,11 +8,13 @@ import ./tabs { Register }
 import ./updates { Update }
 import ./wording { description, full_name, mark_suffix, set_name, short_name, summary }
 
+// A form feed starts a new piece of paper.
+const page_break = "\x0c"
+
+// These pages are made again after every change, for the screen. It never shows a contents list, so
+// those are only made for printing.
 pub data Packet {
   printing_list: Page,
-  contents: Page,
-  // This is none unless an outside holder needs a sheet.
-  outside_contents: Page?,
   // These have an entry for each holder in turn. One who's up to date has no sheet or summary.
   audiences: List<Audience>,
   sheets: List<Page?>,
@@ -23,11 +25,8 @@ pub fn Packet.new(case: Case, register: Register) -> Packet {
   each_holder = updates.for_holders(case)
   jobs = jobs_for(case, each_holder)
   all_due = each_holder.filter_map(update => update)
-  is_due_outside = count_for(all_due, :outside) > 0
   Packet {
     printing_list: printing_list(case, register, all_due, jobs),
-    contents: contents(case, register, :team),
-    outside_contents: if is_due_outside { contents(case, register, :outside) } else { none },
     audiences: case.holders.map(holder => holder.audience()),
     sheets: each_holder.map(due => due.map(update => sheets.sheet(case, register, update))),
     summaries: each_holder.map(
@@ -37,22 +36,24 @@ pub fn Packet.new(case: Case, register: Register) -> Packet {
 }
 
 // Returns what stays in the firm.
-pub fn Packet.text(self) -> Text {
-  @with_sheets([@printing_list.text(), @contents.text()], :team)
+pub fn Packet.text(self, case: Case) -> Text {
+  ([@printing_list.text(), contents(case, :team).text()] + @sheets_for(:team)).join(page_break)
 }
 
 // Returns what leaves the firm, if anything does.
-pub fn Packet.outside_text(self) -> Text? {
-  @with_sheets([try @outside_contents?.text()], :outside)
+pub fn Packet.outside_text(self, case: Case) -> Text? {
+  due = @sheets_for(:outside)
+  if due.is_empty() { return none }
+  ([contents(case, :outside).text()] + due).join(page_break)
 }
 
-// A form feed starts a new piece of paper.
-fn Packet.with_sheets(self, take parts: List<Text>, audience: Audience) -> Text {
+fn Packet.sheets_for(self, audience: Audience) -> List<Text> {
+  var texts = List<Text>()
   for at, sheet in @sheets {
-    if @audiences[at] == audience and sheet is some(page) { parts.push(page.text()) }
+    if @audiences[at] == audience and sheet is some(page) { texts.push(page.text()) }
   }
 
-  parts.join("\x0c")
+  texts
 }
 
 fn count_for(due: [Update], audience: Audience) -> Int {
@@ -107,7 +108,8 @@ fn binders_needed(update: Update) -> Int {
     + update.outgrown.count(is_outgrown => is_outgrown)
 }
 
-fn contents(case: Case, register: Register, audience: Audience) -> Page {
+fn contents(case: Case, audience: Audience) -> Page {
+  register = case.current_register()
   var page = Page(case.title, "Contents of {set_name(case.current_number(), audience)}")
   for volume, items in case.draft.volumes_for(audience) {
     page.add_heading("VOLUME {volume + 1} ({thickness(items).with_noun("sheet")})")

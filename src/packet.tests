@@ -1,18 +1,24 @@
 import ./sketch { case_of, outline_of, today }
 
 // The holders are called H0, H1 and so on.
-fn packet_for(editions: [Str], held: [Int?]) -> Packet {
+fn case_for(editions: [Str], held: [Int?]) -> Case {
   var case = case_of(editions)
   for at, edition in held {
     case.add_holder("H{at}") catch _ { panic("the names differ") }
     case.record_edition(at, edition)
   }
 
+  case
+}
+
+fn packet_for(editions: [Str], held: [Int?]) -> Packet {
+  case = case_for(editions, held)
   Packet(case, case.current_register())
 }
 
 test "the printing list adds up what holders of different editions need" {
-  made = packet_for(["1:2", "1:2 2:10", "A 1:2 2:10 | 3:100"], [1, 2, 3, none])
+  case = case_for(["1:2", "1:2 2:10", "A 1:2 2:10 | 3:100"], [1, 2, 3, none])
+  made = Packet(case, case.register)
   expect made.printing_list.lines[3..].join("\n") == """
     For: H0; H1; H3
 
@@ -30,7 +36,7 @@ test "the printing list adds up what holders of different editions need" {
     [ ] 3 contents lists
     [ ] 3 update sheets
     """
-  expect made.text().count("\x0c") == 4
+  expect made.text(case).count("\x0c") == 4
 }
 
 test "a reordering prints no documents" {
@@ -39,7 +45,7 @@ test "a reordering prints no documents" {
 }
 
 test "the contents list is in the binders' order" {
-  expect packet_for(["1 2:5", "A 2:5 | 1"], []).contents.lines[4..].join("\n") == """
+  expect contents(case_of(["1 2:5", "A 2:5 | 1"]), :team).lines[4..].join("\n") == """
     VOLUME 1 (7 sheets)
       A
         Tab 2      Paper 2 (5 pages)
@@ -56,7 +62,7 @@ test "a file's name as a title stays on the paper" {
     "2026-03-15_Defendants_Opposition_to_Motion_for_Summary_Judgment_CORRECTED.pdf",
   )
   case.add_holder("Ann")
-  expect Packet(case, case.register).contents.lines.all(line => line.size <= 74)
+  expect contents(case, :team).lines.all(line => line.size <= 74)
 }
 
 // Issues the outline in binders of this size, and returns what's printed for a holder of `held`.
@@ -131,12 +137,12 @@ test "one printing list serves both sets, and the outside set's pages are kept a
     [ ] 1 outside contents list
     [ ] 2 update sheets
     """
-  expect made.contents.text()
-    .contains("Paper 1 (10 pages)\n    Tab 2      Paper 2 (10 pages) - team")
-  expect made.text().contains("sheet for Ann") and not made.text().contains("sheet for Judge")
-  expect not made.text().contains("outside set")
+  expect made.text(case).contains("Paper 1 (10 pages)\n    Tab 2      Paper 2 (10 pages) - team")
+  expect made.text(case).contains("sheet for Ann")
+    and not made.text(case).contains("sheet for Judge")
+  expect not made.text(case).contains("outside set")
 
-  outside = made.outside_text() else panic("Judge needs a sheet")
+  outside = made.outside_text(case) else panic("Judge needs a sheet")
   [listed, sheet] = outside.split('\x0c').list() else panic("there are two parts")
   expect listed.lines()[1..].filter(line => not line.starts_with("=")).join("\n") == """
     Contents of the outside set of edition 1
@@ -161,7 +167,7 @@ test "bigger binders are counted only for the set that outgrows its own" {
   case.record_edition(1, 1)
   made = reissue(edit case, "A 1:300 2:100* 3:150", 800, held: 1)
   expect binder_steps(made) is [change, "1 empty binder"] and change.ends_with("for 554 sheets")
-  expect made.outside_text() is some(text)
+  expect made.outside_text(case) is some(text)
     and text.contains("(453 sheets)")
     and not text.contains("BINDERS")
 }
