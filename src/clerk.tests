@@ -28,6 +28,7 @@ type Clerk {
 type Supplies { copies: Map<Text, Int> = Map(), texts: Map<Text, Int> = Map(), binders: Int = 0 }
 
 const mark = " - team only"
+const index_heading = "\n\nINDEX BY TAB\n"
 
 fn numbers_in(line: Str) -> List<Int> {
   line.words().filter_map(word => word.trim_chars(ascii_set(",:()")).to_int())
@@ -156,7 +157,7 @@ fn Clerk.file_items(edit self, tasks: [Text], edit supplies: Supplies) {
 
 // Checks the binders against a new contents list, which may give the same paper another title.
 fn Clerk.read_contents(edit self, contents: Str) {
-  volumes = contents.split_text("\n\n").list()[1..]
+  volumes = contents.cut_text(index_heading).0.split_text("\n\n").list()[1..]
   expect volumes.size == @shelf.size
   for at, volume in volumes {
     listed = volume.lines()[1..].map(line => {
@@ -172,6 +173,31 @@ fn Clerk.read_contents(edit self, contents: Str) {
     expect binder.items.map(item => untitled(item)) == listed.map(item => untitled(item))
     binder.items = listed
   }
+
+  @check_index(contents)
+}
+
+// Returns the index's lines, with wrapped ones joined again and single spaces between words.
+fn index_in(contents: Str) -> List<Text> {
+  below = contents.cut_text(index_heading).1 else return []
+  below.replace("\n     ", " ").lines().map(line => line.words().list().join(" "))
+}
+
+// Leafs through the binders. Each tab has one line, which says where it was found.
+fn Clerk.check_index(self, contents: Str) {
+  var found = List<Text>(), section = ""
+  for number in 1..=@shelf.size {
+    for item in @shelf[number].items {
+      if item.strip_prefix("divider ") is some(name) {
+        section = ", " + name.replace("\"", "")
+      } else {
+        title = label(after(item, ", ").cut_text(" (").0)
+        found.push("{label(item)} {title} - Volume {number}{section}")
+      }
+    }
+  }
+
+  expect index_in(contents).sorted() == found.sorted()
 }
 
 fn untitled(item: Str) -> Text {
@@ -288,6 +314,7 @@ test "following the sheets gives the current edition, and uses up just what was 
       if sheet is some(page) {
         clerk.follow(page.text(), sizes_met(case, at), edit supplies)
         expect_returns(page.text(), case, at, Set.of(marks.keys().filter(id => marks[id])))
+        clerk.check_index(contents_in(made, case, case.holders[at].audience()))
       }
 
       expect clerk.sketch() == match case.holders[at].audience() {

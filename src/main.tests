@@ -638,11 +638,17 @@ const older_printing = """
 
   """
 
-test "an older case prints as it did, so p names the file that's there and writes nothing"
-    with scenarios {
+// Returns an older program's file, with an index at the end of its contents list.
+fn with_index(printing: Str, lines: [Str]) -> Text {
+  var pages = printing.split('\x0c').map(page => "{page}")
+  pages[1].add("\nINDEX BY TAB\n" + lines.map(line => "    {line}\n").join(""))
+  pages.join("\x0c")
+}
+
+test "an older case prints as it did but for the index, and isn't saved again" with scenarios {
   scene(() => {
     write_file("ames/case.json", older_case())
-    write_file("ames/edition-2.txt", older_printing)
+    write_file("ames/edition-2.txt", with_index(older_printing, ["Tab 1      One - Volume 1, A"]))
     program = open_case()
     set_disk_fault(:full, optional: true)
     press(program, "p", "Print edition-2.txt from")

@@ -1,12 +1,13 @@
 // Everything that goes to the printer for the current edition.
 import ./cases { Case }
-import ./outline { Audience, thickness }
+import ./index { Entry }
+import ./outline { Audience, DocumentId, thickness }
 import ./pages { Page }
 import ./printing { Job, jobs_for }
 import ./sheets
-import ./tabs { Register }
+import ./tabs { Register, Tab }
 import ./updates { Update }
-import ./wording { description, full_name, mark_suffix, set_name, short_name, summary }
+import ./wording { description, full_name, mark_suffix, set_name, summary }
 
 // A form feed starts a new piece of paper.
 const page_break = "\x0c"
@@ -116,15 +117,31 @@ fn contents(case: Case, audience: Audience) -> Page {
     for item in items {
       match item {
         :divider(name) => page.add(name, lead: "  ")
-        :document(document) => {
-          page.add(
-            description(document) + mark_suffix(item),
-            lead: "    " + "{short_name(item, register)} ".pad_end(11),
-          )
-        }
+        :document(document) => add_tab(
+          edit page,
+          register.tab_of(document.id),
+          description(document) + mark_suffix(item),
+        )
       }
     }
   }
 
+  add_index(edit page, index.entries(case, audience), register)
   page
+}
+
+fn add_tab(edit page: Page, tab: Tab, text: Str) {
+  page.add(text, lead: "    " + "Tab {tab} ".pad_end(11))
+}
+
+fn add_index(edit page: Page, entries: Map<DocumentId, Entry>, register: Register) {
+  if not entries.is_empty() { page.add_heading("INDEX BY TAB") }
+  for id in register.in_tab_order(entries.keys()) {
+    add_tab(edit page, register.tab_of(id), index_line(entries[id]))
+  }
+}
+
+fn index_line(entry: Entry) -> Text {
+  line = "{entry.title} - Volume {entry.volume}"
+  if entry.section is some(name) { "{line}, {name}" } else { line }
 }

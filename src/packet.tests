@@ -44,7 +44,7 @@ test "a reordering prints no documents" {
   expect packet_for(["1 2"], [1]).printing_list.text().contains("Nobody needs an update.")
 }
 
-test "the contents list is in the binders' order" {
+test "the contents list is in the binders' order, and its index is in the tabs'" {
   expect contents(case_of(["1 2:5", "A 2:5 | 1"]), :team).lines[4..].join("\n") == """
     VOLUME 1 (7 sheets)
       A
@@ -52,6 +52,10 @@ test "the contents list is in the binders' order" {
 
     VOLUME 2 (2 sheets)
         Tab 1      Paper 1 (1 page)
+
+    INDEX BY TAB
+        Tab 1      Paper 1 - Volume 2, A
+        Tab 2      Paper 2 - Volume 1, A
     """
 }
 
@@ -155,6 +159,11 @@ test "one printing list serves both sets, and the outside set's pages are kept a
     VOLUME 2 (12 sheets)
       C
         Tab 6      Paper 6 (10 pages)
+
+    INDEX BY TAB
+        Tab 1      Paper 1 - Volume 1, A
+        Tab 3      Paper 3 - Volume 1, A
+        Tab 6      Paper 6 - Volume 2, C
     """
   expect sheet.contains("sheet for Judge") and sheet.contains("a new outside set of edition 1")
   for word in ["Tab 2", "Tab 4", "Tab 5", "Paper 2", "Paper 4", "Paper 5", `"B"`, "Ann"] {
@@ -170,4 +179,44 @@ test "bigger binders are counted only for the set that outgrows its own" {
   expect made.outside_text(case) is some(text)
     and text.contains("(453 sheets)")
     and not text.contains("BINDERS")
+}
+
+// Returns the lines below the index's heading, without their margin.
+fn index_of(case: Case, audience: Audience = :team) -> List<Text> {
+  text = contents(case, audience).text()
+  below = text.cut_text("\n\nINDEX BY TAB\n").1 else panic("there's no index")
+  below.lines().map(line => "{line.trim_prefix("    ")}")
+}
+
+test "the index compares tab numbers part by part" {
+  (added, rest) = ("11 12 13 14 15 16 17 18 19 20", "3 4 5 6 7 8 9 10")
+  lines = index_of(case_of(["1 2 {rest}", "1 2 {added} {rest}", "1 2 21 {added} {rest}"]))
+  expect lines.map(line => "{line.words().list()[1]}").join(" ")
+    == "1 2 2.0.99 2.1 2.2 2.3 2.4 2.5 2.6 2.7 2.8 2.9 2.10 {rest}"
+  expect lines.all(line => line.ends_with(" - Volume 1"))
+}
+
+test "each set's index has its own volumes, and no versions or marks" {
+  var case = case_of(["Exhibits 1:10 | | 2:10"])
+  expect index_of(case, :team)[1] == "Tab 2      Paper 2 - Volume 3, Exhibits"
+  expect index_of(case, :outside)[1] == "Tab 2      Paper 2 - Volume 2, Exhibits"
+
+  case.draft.revise(2, 12, version: 2)
+  case.draft.toggle_marks(2)
+  expect index_of(case, :team)[0] == "Tab 1      Paper 1 - Volume 1, Exhibits"
+  expect index_of(case, :outside) == ["Tab 2      Paper 2 - Volume 2, Exhibits"]
+}
+
+test "an index with no lines has no heading" {
+  expect not contents(case_of(["Exhibits"]), :team).text().contains("INDEX")
+  expect not contents(case_of(["Exhibits 1*"]), :outside).text().contains("INDEX")
+}
+
+test "a long line of the index wraps under its title" {
+  var case = case_of(["Motions 1"])
+  case.draft.rename(2, "Defendant's Opposition to Motion for Summary Judgment")
+  expect index_of(case) == [
+    "Tab 1      Defendant's Opposition to Motion for Summary Judgment -",
+    "           Volume 1, Motions",
+  ]
 }

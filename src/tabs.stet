@@ -63,6 +63,10 @@ pub fn Register.tab_of(self, id: DocumentId) -> read Tab {
   @tabs.get(id) else panic("newcomers are numbered before they're shown")
 }
 
+pub fn Register.in_tab_order(self, ids: [DocumentId]) -> List<DocumentId> {
+  ids.sorted_by(id => @tab_of(id).parts[..])
+}
+
 // Gives a number to each of these documents that has none. They're in the binders' order.
 pub fn Register.number_newcomers(edit self, ids: [DocumentId]) {
   claim every id in ids { @tabs.has(id) }

@@ -86,14 +86,17 @@ with open("case/case.json") as file:
     assert file.read().endswith("\n")
 with open("case/edition-25.txt") as file:
     printing_list, contents, *sheets = file.read().split("\f")
+contents, index = contents.split("INDEX BY TAB\n")
 assert printing_list.count("[ ] 1 x Tab") == contents.count("Tab") == DOCUMENTS
+assert [int(line.split()[1]) for line in index.splitlines()] == list(range(1, DOCUMENTS + 1))
 assert len(sheets) == 12
 assert sheets[10].count("[ ] Move") == 1, sheets[10]
 assert sheets[11].count("+ Tab") == DOCUMENTS
 
 with open("case/edition-26-outside.txt") as file:
     contents, *sheets = file.read().split("\f")
-assert contents.count("Tab") == DOCUMENTS - PER_VOLUME
+contents, index = contents.split("INDEX BY TAB\n")
+assert contents.count("Tab") == index.count("Tab") == DOCUMENTS - PER_VOLUME
 assert len(sheets) == 12
 for sheet in sheets:
     assert sheet.count("Tab") == PER_VOLUME and "RETURN" in sheet, sheet
