@@ -197,7 +197,9 @@ fn Clerk.check_index(self, contents: Str) {
     }
   }
 
-  expect index_in(contents).sorted() == found.sorted()
+  lines = index_in(contents)
+  expect lines.filter(line => not line.contains(" - withdrawn")).sorted() == found.sorted()
+  expect Set.of(lines.map(line => "{line.words().list()[1]}")).size == lines.size
 }
 
 fn untitled(item: Str) -> Text {

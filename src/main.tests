@@ -648,7 +648,8 @@ fn with_index(printing: Str, lines: [Str]) -> Text {
 test "an older case prints as it did but for the index, and isn't saved again" with scenarios {
   scene(() => {
     write_file("ames/case.json", older_case())
-    write_file("ames/edition-2.txt", with_index(older_printing, ["Tab 1      One - Volume 1, A"]))
+    lines: List<Str> = ["Tab 1      One - Volume 1, A", "Tab 2      Two - withdrawn in edition 2"]
+    write_file("ames/edition-2.txt", with_index(older_printing, lines))
     program = open_case()
     set_disk_fault(:full, optional: true)
     press(program, "p", "Print edition-2.txt from")

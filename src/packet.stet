@@ -142,6 +142,9 @@ fn add_index(edit page: Page, entries: Map<DocumentId, Entry>, register: Registe
 }
 
 fn index_line(entry: Entry) -> Text {
-  line = "{entry.title} - Volume {entry.volume}"
-  if entry.section is some(name) { "{line}, {name}" } else { line }
+  match entry {
+    :filed(title, volume, some(section)) => "{title} - Volume {volume}, {section}"
+    :filed(title, volume, none) => "{title} - Volume {volume}"
+    :withdrawn(title, edition) => "{title} - withdrawn in edition {edition}"
+  }
 }

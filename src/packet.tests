@@ -220,3 +220,36 @@ test "a long line of the index wraps under its title" {
     "           Volume 1, Motions",
   ]
 }
+
+test "a withdrawn tab keeps its line, even in empty binders" {
+  editions: List<Str> = ["Exhibits", "Exhibits 1:10", "Exhibits", "Exhibits |"]
+  expect index_of(case_of(editions[..each(3, 4)]), each(:team, :outside))
+    == ["Tab 1      Paper 1 - withdrawn in edition 3"]
+}
+
+test "the outside index has no line for a team-only document, in the edition or out of it" {
+  var case = Case()
+  history = each(
+    "1 2 / 1 2*",
+    "1 2* / 1",
+    "1 2 / 1 2* / 1",
+    "1 2 / 1 2* unissued / 1",
+    "1 2 / 1 / 1 2*",
+    "1 2 / 1 / 1 2* unissued / 1",
+    "1 2* / 1 2 unissued / 1",
+  )
+
+  for step in history.split('/') {
+    case.set_draft(outline_of(step.replace("unissued", "")))
+    if not step.contains("unissued") { case.issue(today()) }
+  }
+
+  expect index_of(case, :outside) == ["Tab 1      Paper 1 - Volume 1"]
+  [_, line] = index_of(case, :team) else panic("the team has both tabs")
+  expect line.contains("Paper 2 - withdrawn") == history.ends_with("/ 1")
+}
+
+test "a document that was issued with its mark cleared is withdrawn from both sets" {
+  expect index_of(case_of(["1 2*", "1 2", "1"]), each(:team, :outside))[1]
+    == "Tab 2      Paper 2 - withdrawn in edition 3"
+}
