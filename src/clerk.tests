@@ -2,7 +2,7 @@
 // sheets.
 import random
 import ./cases { Case }
-import ./outline { Audience, DocumentId }
+import ./outline { Audience, Document, DocumentId }
 import ./paralegal { Paralegal }
 import ./packet { Packet }
 import ./sketch { outline_of, plain_outside, random_sketch, sketch_of, today }
@@ -286,6 +286,34 @@ fn expect_filed(made: Packet, case: Case) {
     and outside_text.is_empty() == (outside_sheets == 0)
 }
 
+// Someone who notes what each edition drops, and crosses it off if it comes back.
+type Archivist { latest: List<Document> = [], dropped: List<(Document, Int)> = [] }
+
+fn Archivist.note(edit self, case: Case) {
+  for document in replace(edit @latest, case.draft.documents()) {
+    @dropped.push((document, case.editions.size))
+  }
+
+  @dropped.retain(((gone, _)) => @latest.all(document => document.id != gone.id))
+}
+
+fn Archivist.check_indexes(self, made: Packet, case: Case, marked: Set<DocumentId>) {
+  for audience in Audience.all {
+    if audience is :outside and made.outside_text(case) is none { continue }
+    due = @dropped
+      .filter(((gone, _)) => audience is :team or not (marked.has(gone.id) or gone.is_team_only()))
+      .map(
+        ((
+          gone,
+          edition,
+        )) => "Tab {case.register.tab_of(gone.id)} {gone.title} - withdrawn in edition {edition}"
+      )
+    lines = index_in(contents_in(made, case, audience))
+    expect lines.filter(line => line.contains(" - withdrawn")).sorted() == due.sorted()
+    expect lines.map(line => numbers_in(line.words().list()[1].replace(".", " "))).is_sorted()
+  }
+}
+
 // The first three are always on the team, and the others come and go.
 const names: List<Str> = ["Ann", "Bo", "Cy", "Di", "Ed", "Flo"]
 
@@ -345,7 +373,7 @@ test "following the sheets gives the current edition, and uses up just what was 
 test "nobody keeps stale paper, whatever is revised, renamed, pulled, restored or undone" (
   seed: u64,
 ) {
-  var rng = random.new(seed), paralegal = Paralegal(names, 3)
+  var rng = random.new(seed), paralegal = Paralegal(names, 3), archivist = Archivist {}
   var clerks = List.filled_by(names.size, at => Clerk { skips_what_it_may: at % 3 > 0 })
   for _ in 0..10 {
     for at in random_switches(edit rng) { paralegal.switch_audience(at) }
@@ -353,6 +381,8 @@ test "nobody keeps stale paper, whatever is revised, renamed, pulled, restored o
     paralegal.issue()
     case = copy paralegal.app.case.value
     made = Packet(case, case.register)
+    archivist.note(case)
+    archivist.check_indexes(made, case, paralegal.marked)
     var supplies = print_supplies(made.printing_list.text())
     for document in case.draft.documents() {
       supplies.texts["Tab {case.register.tab_of(document.id)}"] = paralegal.texts[document.id]
