@@ -64,6 +64,8 @@ pub fn Register.tab_of(self, id: DocumentId) -> read Tab {
 }
 
 pub fn Register.in_tab_order(self, ids: [DocumentId]) -> List<DocumentId> {
+  claim is_permutation(result, ids)
+
   ids.sorted_by(id => @tab_of(id).parts[..])
 }
 
