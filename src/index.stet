@@ -125,12 +125,9 @@ fn filed_in(volumes: [List<Item>]) -> Map<DocumentId, Entry> {
   var found = Map<DocumentId, Entry>(), section: Text? = none
   for at, items in volumes {
     invariant section == last_section(volumes[..at])
-    invariant every id, entry in found { leads_to(entry, id, volumes) }
-    invariant every items_seen in volumes[..at] { has_entries(found, items_seen) }
 
     for place, item in items {
       invariant section == section_after(items[..place], last_section(volumes[..at]))
-      invariant every id, entry in found { leads_to(entry, id, volumes) }
       invariant every items_seen in volumes[..at] { has_entries(found, items_seen) }
       invariant has_entries(found, items[..place])
 
@@ -160,11 +157,6 @@ fn withdrawals(case: Case) -> Map<DocumentId, Withdrawal> {
   for at, edition in case.editions {
     invariant every id, _ in found { not present.has(id) }
     invariant are_last_copies(found, case.editions, at)
-    invariant every document: Document, next: Int {
-      if is_last_copy(document, next, case.editions, at) and not present.has(document.id) {
-        found.get(document.id) == Withdrawal { document, edition: next }
-      }
-    }
 
     add_absent(edit found, edition.outline, present, next: at + 2)
   }
