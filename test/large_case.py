@@ -1,8 +1,9 @@
 #!/usr/bin/env python3
 """Runs the built program, $PROGRAM, on a case far larger than a real one, and times it.
 
-There are 5,000 documents and 24 editions, each a new shuffle. Eleven people hold different ones,
-and a twelfth has none. The user moves one document and prints, prints again, and carries a volume.
+There are 5,000 documents and 24 editions, each a new shuffle. The first had 5,000 more, which were
+withdrawn. Eleven people hold different editions, and a twelfth has none.
+The user moves one document and prints, prints again, and carries a volume.
 She marks that volume and prints with everyone outside, and then finds that the case was changed elsewhere.
 """
 import fcntl
@@ -16,13 +17,14 @@ import subprocess
 import termios
 import time
 
-DOCUMENTS, PER_VOLUME, EDITIONS = 5000, 100, 24
+DOCUMENTS, WITHDRAWN, PER_VOLUME, EDITIONS = 5000, 5000, 100, 24
+TABS = DOCUMENTS + WITHDRAWN
 rng = random.Random(1)
 
 
-def shuffled_outline():
+def shuffled_outline(count):
     rows = []
-    for at, number in enumerate(rng.sample(range(1, DOCUMENTS + 1), DOCUMENTS)):
+    for at, number in enumerate(rng.sample(range(1, count + 1), count)):
         if at % PER_VOLUME == 0:
             rows += ["volume", {"item": {"divider": f"Part {at // PER_VOLUME}"}}]
         document = {"id": number, "title": f"Exhibit {number}", "pages": 1 + number % 8}
@@ -30,13 +32,14 @@ def shuffled_outline():
     return {"rows": rows, "capacity": 1000}
 
 
-editions = [{"date": "2027-01-04", "outline": shuffled_outline()} for _ in range(EDITIONS)]
+counts = [TABS] + [DOCUMENTS] * (EDITIONS - 1)
+editions = [{"date": "2027-01-04", "outline": shuffled_outline(count)} for count in counts]
 holders = [{"name": f"Holder {n}", "edition": n} for n in range(EDITIONS - 10, EDITIONS + 1)]
 os.mkdir("case")
 with open("case/case.json", "w") as file:
     json.dump({
         "draft": editions[-1]["outline"],
-        "register": [[number, str(number)] for number in range(1, DOCUMENTS + 1)],
+        "register": [[number, str(number)] for number in range(1, TABS + 1)],
         "editions": editions,
         "holders": holders + [{"name": "Newcomer"}],
     }, file)
@@ -88,7 +91,8 @@ with open("case/edition-25.txt") as file:
     printing_list, contents, *sheets = file.read().split("\f")
 contents, index = contents.split("INDEX BY TAB\n")
 assert printing_list.count("[ ] 1 x Tab") == contents.count("Tab") == DOCUMENTS
-assert [int(line.split()[1]) for line in index.splitlines()] == list(range(1, DOCUMENTS + 1))
+assert [int(line.split()[1]) for line in index.splitlines()] == list(range(1, TABS + 1))
+assert index.count("withdrawn in edition 2\n") == WITHDRAWN
 assert len(sheets) == 12
 assert sheets[10].count("[ ] Move") == 1, sheets[10]
 assert sheets[11].count("+ Tab") == DOCUMENTS
@@ -96,7 +100,8 @@ assert sheets[11].count("+ Tab") == DOCUMENTS
 with open("case/edition-26-outside.txt") as file:
     contents, *sheets = file.read().split("\f")
 contents, index = contents.split("INDEX BY TAB\n")
-assert contents.count("Tab") == index.count("Tab") == DOCUMENTS - PER_VOLUME
+assert contents.count("Tab") == index.count("Volume") == DOCUMENTS - PER_VOLUME
+assert index.count("Tab") == TABS - PER_VOLUME
 assert len(sheets) == 12
 for sheet in sheets:
     assert sheet.count("Tab") == PER_VOLUME and "RETURN" in sheet, sheet
