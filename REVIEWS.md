@@ -26,3 +26,27 @@ Each of these follows README.md and NOTES.md, but could hurt. I saw each one, an
 3. **Should a new holder start as outside if only a pulled document is marked?** Issue a marked Strategy memo, pull it, and add Judge. Judge starts on the team, whose set is now the same but for its index. That says `Strategy memo - withdrawn in edition 2`, with no mark to warn anyone.
 4. **Should a copy that was issued as team only always be returned?** Expert has a marked Memo. Clear its mark, revise it (say, to redact it), and switch Expert to outside. The sheet says to discard the unredacted copy. Likewise, someone who leaves the team after a marked document was pulled is told to discard the contents list whose index names it.
 5. **Should an outsider get a new contents list when their index names something that's now marked?** Judge's index says that Memo was withdrawn in edition 2. Restore it, mark it and issue edition 3. Judge is "up to date", and keeps a list that names it and calls it withdrawn.
+
+## 2027-01-09, a second look, at 35f460f
+I looked at editing, numbering and the terminal, since the review above concentrated on the sheets and the folder. I found one small bug, which wastes a binder and loses nothing.
+
+**Tried,** all on the built program:
+- 3,563 newcomers' tab numbers in 60 cases, against a model of the rules in NOTES.md. In 100 more cases, undoing and redoing everything gave back the same outline, marks and pulled documents.
+- 100,000 random keys, clicks, turns of the wheel and resizes, down to a screen of no size. Nothing panicked, and every case opened again.
+- 120 kills during printing, SIGTERM, SIGHUP, SIGINT and SIGQUIT, Ctrl-Z and then a closed terminal, and files too large to write. No printed edition was forgotten, and `p` finished the job. case.json keeps its permissions, and case-kept.json opens as README.md says.
+- Cases from four earlier versions of the program, which all open and print. Those versions refuse a case with marks, and so can't drop them.
+- Odd folder names and locales, and every space, control and format character beyond ASCII in a title.
+- 400 moves in a row among 5,000 documents, which took 5 s and 290 MB.
+
+### Bug: `f` passes over an empty next volume, and each holder gets a binder with nothing in it
+**Input.** Ann holds edition 1, which is Lease (300 pages) in a binder for 500. Add Deposition (300 pages), so that Volume 1 is too thick. Press `v` to add a volume for the overflow, then `f`, and print.
+
+**Right answer.** `| Lease | Deposition`, and one empty binder on the printing list. NOTES.md says that what's left over "goes to the front of the next volume if it all fits there, and otherwise starts a new one". It fits in Volume 2.
+
+**What it did.** It made `| Lease | Deposition |`, whose Volume 3 has 0 sheets. The printing list has 2 empty binders, and Ann's sheet says to start Volume 3 and puts nothing in it. If she already holds the empty Volume 2, she still has to start a third. A line in src/outline.tests expects this, so either that test or NOTES.md is wrong.
+
+### For the owner to decide
+Each of these follows the written rules, but could hurt. I saw each one, and the worst is first.
+1. **Should an outsider be "up to date" when a printed sheet gave them something that's now marked?** Judge holds edition 1. Add "Cross outline", forget to mark it, and print edition 2, whose sheet has him insert it. Notice the slip before his update is recorded, mark it, and print edition 3. Judge is "up to date" and gets no sheet, so nothing asks for it back, and `A` leaves him at edition 1. A team holder in that position is caught by "Check your contents list first", but he gets no page to check. The RETURN depends on the user first recording edition 2 for him.
+2. **Should `w` on an empty section say that it did nothing?** Add the section "Work product", press `w` on it, and then add "Cross outline". There's no message, the document starts unmarked, and Judge's sheet inserts it. The same happens if a section's only marked document is removed before its replacement is added. Likewise, `w` with several rows picked up marks only the cursor's row, and drops the picks. The only sign each time is that "team only" is missing from the row.
+3. **Should tab numbers still grow a part with each edition where two sections meet?** Keep Exhibits oldest first and, right after it, Letters newest first, and add one to each in every edition. The pairs are 1.1 and 1.2, then 1.1.1 and 1.1.2, and by edition 8 there's a Tab 1.1.1.1.1.1.1.1. That's as long as the number that the ticket of 9c18c5d says "fits on no tab", but its rule covers only numbers with 0 next to last.
