@@ -916,3 +916,38 @@ test "an edition from before there were indexes gets one, under the next free na
     expect printed("edition-2-2.txt") == with_index(printing_before_indexes, second_index)
   })
 }
+
+test "the outside index doesn't name what was pulled before its section was marked" with scenarios {
+  scene(() => {
+    program = open_case()
+    press(program, "sExhibits\raLease\r10\rsWork product\raCross outline\r10\r", "Cross outline")
+    press(program, "aWhy Smith is lying\r10\r2aAnn\rpy", "Print edition-1.txt")
+    press(program, "1xpy", "Print edition-2.txt")
+    press(program, "kw2aJudge\rpy", "Print edition-3.txt and edition-3-outside.txt")
+    expect printed_index("edition-3.txt")[2]
+      == "Tab 3      Why Smith is lying - withdrawn in edition 2"
+    outside = printed("edition-3-outside.txt")
+    expect not outside.contains("Smith")
+    expect outside.contains("""
+      INDEX BY TAB
+          Tab 1      Lease - Volume 1, Exhibits
+          Tab 3      withdrawn in edition 2
+      \x0c
+      """)
+  })
+}
+
+test "an outsider's sheet names what they're to pull, and their index doesn't" with scenarios {
+  scene(() => {
+    program = open_case()
+    press(program, "aLease\r10\raMemo\r10\r2aJudge\ropy", "Print edition-1.txt")
+    press(program, "Ay1xpy", "Print edition-2.txt and edition-2-outside.txt")
+    outside = printed("edition-2-outside.txt")
+    expect outside.contains("discard them\n[ ] Volume 1: Tab 2, Memo (10 pages)\n")
+    expect outside.contains("\n    Tab 2      withdrawn in edition 2\n")
+
+    press(program, "2Ay1R\rwpy", "Print edition-3.txt from")
+    press(program, "2", "up to date")
+    expect not screen(program).contains("CHECK") and read_file("ames/edition-3-outside.txt") is none
+  })
+}
