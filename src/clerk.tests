@@ -198,8 +198,15 @@ fn Clerk.check_index(self, contents: Str) {
   }
 
   lines = index_in(contents)
-  expect lines.filter(line => not line.contains(" - withdrawn")).sorted() == found.sorted()
+  expect lines.filter(line => not line.contains(" withdrawn")).sorted() == found.sorted()
   expect Set.of(lines.map(line => "{line.words().list()[1]}")).size == lines.size
+
+  // An outsider reads no title that isn't in the binders.
+  if contents.contains("Contents of the outside set") {
+    expect lines.all(
+      line => found.has(line) or line.words().list() is ["Tab", _, "withdrawn", "in", "edition", _]
+    )
+  }
 }
 
 fn untitled(item: Str) -> Text {

@@ -6,7 +6,7 @@ import ./versions { is_sound }
 // Volumes and editions are numbered from 1.
 pub type Entry =
   | filed(title: Text, volume: Int, section: Text?)
-  | withdrawn(title: Text, edition: Int)
+  | withdrawn(title: Text?, edition: Int)
 
 // A document as the last edition that had it did, and the number of the edition after that one.
 data Withdrawal { document: Document, edition: Int }
@@ -76,6 +76,13 @@ pub fn entries(case: Case, audience: Audience) -> Map<DocumentId, Entry> {
           and is_last_copy(document, next, case.editions, case.editions.size)
           and may_see(audience, document, case)
       }
+    }
+  }
+
+  // The only titles that an outsider reads are those in their binders.
+  claim if audience is :outside {
+    every id, entry in result {
+      entry is :withdrawn(none, _) or leads_to(entry, id, case.draft.volumes_for(:outside))
     }
   }
 

@@ -145,6 +145,7 @@ fn index_line(entry: Entry) -> Text {
   match entry {
     :filed(title, volume, some(section)) => "{title} - Volume {volume}, {section}"
     :filed(title, volume, none) => "{title} - Volume {volume}"
-    :withdrawn(title, edition) => "{title} - withdrawn in edition {edition}"
+    :withdrawn(some(title), edition) => "{title} - withdrawn in edition {edition}"
+    :withdrawn(none, edition) => "withdrawn in edition {edition}"
   }
 }
