@@ -1,7 +1,7 @@
 # Notes
 
 ## Open questions
-- Should the outside index say that a team-only document was withdrawn? The ticket gives every withdrawn tab a line, but rule 13 forbids naming such a document, so it has none there. A line with the tab and no title would be possible. I also left out one whose mark was cleared just before it was pulled, since its line would have a title that was issued as team only.
+None.
 
 ## Rules that must always hold
 1. If I follow my sheet, my binders are exactly my set of the current edition, whichever edition and set I had.
@@ -20,13 +20,14 @@
 14. A document loses its mark only when I clear it or undo the marking.
 15. A tab is in the volume and the section that my index says, and every tab in my binders has just one line there.
 16. My index never calls a tab withdrawn while it's in the edition.
+17. An outside index gives no title that isn't in its binders.
 
 ## Other rules
 - Tab numbers look like 12, 12.1 and 12.0.99. A newcomer gets the shortest unused number between its neighbors', and the lowest of those. One after the last numbered document gets the next whole number. One between documents that are out of sequence is numbered after the one in front of it.
 - Where that would give newcomers numbers of three or more parts with 0 next to last, such as 12.0.1, they instead take the highest unused endings, up to 99, that keep them in order between their neighbors. If too few are free for all the newcomers that stand together, none of them does.
 - A document that's moved or revised keeps its tab. Tabs can therefore be out of sequence, so every edition has a contents list. Whether a revision is still the same document is the user's judgment.
 - Every contents list ends with an index of its tabs and the withdrawn ones, in number order, unless there are none. A line has the title, the volume and any section in that list's own set, with no version, page count or mark. The index changes no thickness or total, and gives nobody a sheet.
-- A tab is withdrawn if an earlier edition had its document and this one doesn't. Its line has the title from the last edition that had it, and the number of the edition after that one. A document that was never issued has no line.
+- A tab is withdrawn if an earlier edition had its document and this one doesn't. Its line has the number of the edition after the last one that had it, and in the team's index, its title from that last one. A document that was never issued has no line.
 - The outside index has no line for a document that's marked now, whether it's in the edition or pulled, or for a withdrawn one that was marked in the last edition that had it.
 - A sheet may relabel whole binders, or move a divider in place of a document, if that moves fewer documents.
 - A newcomer's number is yellow, and may change, until its edition is issued.

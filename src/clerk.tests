@@ -309,14 +309,13 @@ fn Archivist.check_indexes(self, made: Packet, case: Case, marked: Set<DocumentI
     if audience is :outside and made.outside_text(case) is none { continue }
     due = @dropped
       .filter(((gone, _)) => audience is :team or not (marked.has(gone.id) or gone.is_team_only()))
-      .map(
-        ((
-          gone,
-          edition,
-        )) => "Tab {case.register.tab_of(gone.id)} {gone.title} - withdrawn in edition {edition}"
-      )
+      .map(((gone, edition)) => {
+        title = if audience is :team { "{gone.title} - " } else { "" }
+        "Tab {case.register.tab_of(gone.id)} {title}withdrawn in edition {edition}"
+      })
+
     lines = index_in(contents_in(made, case, audience))
-    expect lines.filter(line => line.contains(" - withdrawn")).sorted() == due.sorted()
+    expect lines.filter(line => line.contains(" withdrawn")).sorted() == due.sorted()
     expect lines.map(line => numbers_in(line.words().list()[1].replace(".", " "))).is_sorted()
   }
 }

@@ -47,6 +47,10 @@ spec fn may_see(audience: Audience, document: Document, case: Case) -> Bool {
   audience is :team or document.restriction is none and not case.is_marked(document.id)
 }
 
+spec fn title_for(audience: Audience, withdrawn: Document) -> Text? {
+  if audience is :team { withdrawn.title } else { none }
+}
+
 // Returns an entry for each document that has a line in this set's index of the current outline.
 pub fn entries(case: Case, audience: Audience) -> Map<DocumentId, Entry> {
   // Each document in the binders has an entry that leads to it.
@@ -62,7 +66,7 @@ pub fn entries(case: Case, audience: Audience) -> Map<DocumentId, Entry> {
     if is_last_copy(document, next, case.editions, case.editions.size)
         and not case.draft.has_document(document.id)
         and may_see(audience, document, case) {
-      result.get(document.id) == :withdrawn(document.title, next)
+      result.get(document.id) == :withdrawn(title_for(audience, document), next)
     }
   }
 
@@ -72,7 +76,7 @@ pub fn entries(case: Case, audience: Audience) -> Map<DocumentId, Entry> {
       :filed(_, _, _) => leads_to(entry, id, case.draft.volumes_for(audience))
       :withdrawn(title, next) => not case.draft.has_document(id) and any document: Document {
         document.id == id
-          and document.title == title
+          and title == title_for(audience, document)
           and is_last_copy(document, next, case.editions, case.editions.size)
           and may_see(audience, document, case)
       }
@@ -101,16 +105,17 @@ pub fn entries(case: Case, audience: Audience) -> Map<DocumentId, Entry> {
         == if gone.get(other) is some(done)
             and not _rest.has(other)
             and may_see(audience, done.document, case) {
-              some(Entry.withdrawn(done.document.title, done.edition))
+              some(Entry.withdrawn(title_for(audience, done.document), done.edition))
             } else {
               filed.get(other)
             }
     }
 
-    // Even if its mark has been cleared, the title here would be one that was issued as team only.
-    is_team_only = marked.has(id) or withdrawal.document.is_team_only()
-    if audience is :team or not is_team_only {
+    if audience is :team {
       found[id] = :withdrawn(withdrawal.document.title, withdrawal.edition)
+    } else if not marked.has(id) and not withdrawal.document.is_team_only() {
+      // It could be work product that was pulled before anyone marked it, so it has no title.
+      found[id] = :withdrawn(none, withdrawal.edition)
     }
   }
 

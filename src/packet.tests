@@ -223,8 +223,9 @@ test "a long line of the index wraps under its title" {
 
 test "a withdrawn tab keeps its line, even in empty binders" {
   editions: List<Str> = ["Exhibits", "Exhibits 1:10", "Exhibits", "Exhibits |"]
-  expect index_of(case_of(editions[..each(3, 4)]), each(:team, :outside))
-    == ["Tab 1      Paper 1 - withdrawn in edition 3"]
+  case = case_of(editions[..each(3, 4)])
+  expect index_of(case, :team) == ["Tab 1      Paper 1 - withdrawn in edition 3"]
+  expect index_of(case, :outside) == ["Tab 1      withdrawn in edition 3"]
 }
 
 test "the outside index has no line for a team-only document, in the edition or out of it" {
@@ -250,6 +251,7 @@ test "the outside index has no line for a team-only document, in the edition or 
 }
 
 test "a document that was issued with its mark cleared is withdrawn from both sets" {
-  expect index_of(case_of(["1 2*", "1 2", "1"]), each(:team, :outside))[1]
-    == "Tab 2      Paper 2 - withdrawn in edition 3"
+  case = case_of(["1 2*", "1 2", "1"])
+  expect index_of(case, :team)[1] == "Tab 2      Paper 2 - withdrawn in edition 3"
+  expect index_of(case, :outside)[1] == "Tab 2      withdrawn in edition 3"
 }
