@@ -951,3 +951,40 @@ test "an outsider's sheet names what they're to pull, and their index doesn't" w
     expect not screen(program).contains("CHECK") and read_file("ames/edition-3-outside.txt") is none
   })
 }
+
+test "an outsider whose last sheet gave them something that's now marked has to be checked"
+    with scenarios {
+  scene(() => {
+    program = open_case()
+    press(program, "aLease\r10\r2aJudge\ropy", "Print edition-1.txt")
+    press(program, "Ay1aCross outline\r10\rpy", "Print edition-2.txt")
+    press(program, "wpy", "Print edition-3.txt and edition-3-outside.txt")
+    expect printed("edition-3.txt")
+      .contains("For: Judge\n\nIN ALL\n[ ] 1 outside contents list\n[ ] 1 update sheet\n\x0c")
+
+    outside = printed("edition-3-outside.txt")
+    expect ["Cross outline", "Tab 2", "edition 2"].all(words => not outside.contains(words))
+    expect outside.ends_with("""
+      Check your contents list first, and stop if it isn't for the outside set
+      of edition 1.
+
+      FINISH
+      [ ] Put the contents list for the outside set of edition 3 in the front
+          pocket of Volume 1
+      [ ] Discard the contents list for the outside set of edition 1
+
+      """)
+
+    press(program, "2", "CHECK, no documents to handle")
+    expect screen(program).contains("Tab 2 from edition 2")
+    expect screen(program).contains("record the edition that they really hold")
+    if each(true, false) {
+      press(program, "\rj\r", "1 to return")
+    } else {
+      press(program, "A", "1 holder has, or may have, something to return.")
+      press(program, "y", "edition 3 up to date")
+    }
+
+    expect not screen(program).contains("CHECK")
+  })
+}

@@ -307,6 +307,34 @@ test "A compares an outside holder's set with the latest edition's, and not with
   expect line_with(desk.press("py1w2Ay"), "Judge") == "Judge outside edition 3 1 to insert"
 }
 
+test "an outsider who holds nothing yet is checked as soon as an issued document is marked" {
+  var desk = desk_with("1 2", ["1 2"])
+  screen = desk.press("2aAnn\raJudge\ro1jjw2")
+  expect line_with(screen, "Ann") == "Ann team nothing yet 2 to insert"
+  expect line_with(screen, "Judge") == "Judge outside nothing yet CHECK, 1 to insert"
+  expect screen.contains("Tab 2 from edition 1") and not desk.press("k").contains("really hold")
+  expect line_with(desk.press("1x2"), "Judge") == "Judge outside nothing yet CHECK, 1 to insert"
+  expect line_with(desk.press("1uu2"), "Judge") == "Judge outside nothing yet 2 to insert"
+}
+
+test "a check names the earliest edition in doubt, and the first such tab in its binders" {
+  var desk = desk_with("1* 2* 3* 4* 5", ["1 2* 3* 4* 5", "1 2* 4 3 5", "1 2 3 4 5"])
+  screen = desk.press("2aJudge\r\rjj\r")
+  expect line_with(screen, "Judge") == "Judge outside edition 1 CHECK, 1 to return"
+  expect screen.contains("Tab 4 from edition 2")
+  expect desk.press("aExpert\r").contains("Tab 1 from edition 1")
+  expect desk.press("A").contains("2 holders have, or may have, something to return.")
+}
+
+test "A first says how many holders have something to return, if any do" {
+  var desk = desk_with("1 2*", ["1 2*"])
+  screen = desk.press("2aAnn\roaJudge\rA")
+  expect line_with(screen, "Does every").contains("Does every holder now have edition 1?")
+  expect not screen.contains("CHECK") and not screen.contains("return")
+  expect line_with(desk.press("yko"), "Ann") == "Ann outside team ed. 1 1 to return"
+  expect desk.press("A").contains("1 holder has, or may have, something to return. Does every")
+}
+
 // A prompt needs an answer before anything comes of it, so some of these are several keys.
 const moves: List<Str> = [
   "j",
