@@ -426,3 +426,47 @@ test "nobody keeps stale paper, whatever is revised, renamed, pulled, restored o
     expect supplies.copies.all((_, left) => left == 0) and supplies.binders == 0
   }
 }
+
+// Returns the tabs of the documents that are marked now, such as "Tab 3".
+fn marked_tabs(paralegal: Paralegal) -> List<Text> {
+  tabs = paralegal.app.case.register.tabs
+  paralegal.marked.keys().filter_map(id => tabs.get(id).map(tab => "Tab {tab}"))
+}
+
+test "an outsider is checked or asked for whatever marked paper any sheet could have given them" (
+  seed: u64,
+) {
+  var rng = random.new(seed), paralegal = Paralegal(["Judge"], 3)
+  paralegal.switch_audience(0)
+
+  // The tabs that he had when he was last recorded, and those that his sheets have had since.
+  var recorded = Set<Text>(), offered = Set<Text>()
+  for _ in 0..40 {
+    paralegal.do_anything(edit rng)
+    if rng.below(3) == 0 {
+      paralegal.issue()
+      if paralegal.app.preview.packet.sheets[0] is some(page) {
+        inserts = tasks_under(page.text(), "MOVE")
+          .filter_map(task => task.strip_prefix("+ ").map(item => "{label(item)}"))
+        offered.extend(inserts)
+      }
+
+      if rng.below(4) == 0 {
+        paralegal.record_everyone()
+        case = paralegal.app.case.value
+        due = case.draft.documents().filter(document => not paralegal.marked.has(document.id))
+        recorded = Set.of(due.map(document => "Tab {case.register.tab_of(document.id)}"))
+        offered.clear()
+      }
+    }
+
+    to_do = paralegal.app.preview.packet.summaries[0] else "up to date"
+    for tab in marked_tabs(paralegal) {
+      if recorded.has(tab) {
+        expect to_do.contains("to return")
+      } else if offered.has(tab) {
+        expect to_do.starts_with("CHECK")
+      }
+    }
+  }
+}

@@ -180,6 +180,8 @@ pub fn Paralegal.record_update(edit self, holder: Size) {
   @app.record_edition(@app.case.editions.size)
 }
 
+pub fn Paralegal.record_everyone(edit self) { @app.confirm(:update_everyone) }
+
 pub fn Paralegal.switch_audience(edit self, holder: Size) {
   @app.holder = holder
   @app.switch_audience()

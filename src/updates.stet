@@ -120,6 +120,17 @@ pub proof fn outsiders_get_nothing_marked(
   }
 }
 
+// An outsider who's called up to date has nothing marked, even if they followed a later sheet than
+// the one that's recorded.
+pub proof fn up_to_date_is_safe(case: Case, holder: Holder, id: DocumentId, really_held: Int) {
+  require is_sound(case), is_update(none, case, holder)
+  require holder.audience() is :outside, case.is_marked(id)
+  require (holder.edition else 1) <= really_held <= case.editions.size
+  claim not has_copy(binders_of(case, really_held, :outside), id)
+
+  outsiders_get_nothing_marked(case, holder, none, id)
+}
+
 // Holders who have the same route share a plan.
 data Route { edition: Int?, from: Audience, to: Audience }
 
