@@ -1,7 +1,7 @@
 # Notes
 
 ## Open questions
-None.
+- Which is an edition's "first such tab", for a holder who has CHECK? I took the first in that edition's binders, which needn't be the lowest number.
 
 ## Rules that must always hold
 1. If I follow my sheet, my binders are exactly my set of the current edition, whichever edition and set I had.
@@ -21,6 +21,7 @@ None.
 15. A tab is in the volume and the section that my index says, and every tab in my binders has just one line there.
 16. My index never calls a tab withdrawn while it's in the edition.
 17. An outside index gives no title that isn't in its binders.
+18. An outside holder is never "up to date" while they have, or may have, a marked document.
 
 ## Other rules
 - Tab numbers look like 12, 12.1 and 12.0.99. A newcomer gets the shortest unused number between its neighbors', and the lowest of those. One after the last numbered document gets the next whole number. One between documents that are out of sequence is numbered after the one in front of it.
@@ -48,7 +49,7 @@ None.
 - An edition's outside set goes by that edition's marks. It also leaves out a section or a volume that was empty to begin with.
 - A new holder starts as outside if the outline has a marked document. Switching a holder changes nothing that they hold, needs no new edition, and isn't covered by undo.
 - An outside holder returns any copy of a document that's marked now, under the title and page count that they know. A pulled document has the mark that it would be restored with. Dividers are discarded. A sheet that has anything under RETURN has the old contents list sent back too, and any other has it discarded.
-- An outside holder is up to date if they have an outside set with the current one's volumes, contents and titles, whatever the binder size. `A` leaves their record alone if theirs matches the latest edition's in that way. Someone who has the other set always gets a sheet, if only to change the contents list.
+- An outside holder is up to date if they have no CHECK, and have an outside set with the current one's volumes, contents and titles, whatever the binder size. `A` leaves their record alone if they have no CHECK and their set matches the latest edition's in that way. Someone who has the other set always gets a sheet, if only to change the contents list.
 - Printing issues an edition but doesn't change what anyone holds. The user records that once a binder is really updated.
 - Printing again with no changes makes that edition's sheets for the holders who still need it. If one of the edition's files has exactly that text, the screen names the first such file and nothing is written. A file that the user may not read doesn't count. The team's files and the outside ones are compared and numbered separately.
 - Undo covers the outline, its marks and the binder size, back to the last edition that was issued or the start of the run.

@@ -1,6 +1,7 @@
 // A case: its outline as it stands, the editions that were issued, and who holds which.
 import json { Json }
 import time
+import ./doubts { first_doubt }
 import ./fields { Name, Refusal, name_key }
 import ./outline { Audience, Document, DocumentId, Outline, Row }
 import ./tabs { Register, keeps_tabs }
@@ -234,6 +235,8 @@ pub fn Case.record_latest_for_all(edit self) {
 
   latest = @editions.size
   for at in 0..@holders.size {
-    if not @has_outside_set(@holders[at], @edition(latest).outline) { @record_edition(at, latest) }
+    needed_no_sheet = @has_outside_set(@holders[at], @edition(latest).outline)
+      and first_doubt(self, @holders[at]) is none
+    if not needed_no_sheet { @record_edition(at, latest) }
   }
 }

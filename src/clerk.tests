@@ -457,6 +457,7 @@ test "an outsider is checked or asked for whatever marked paper any sheet could 
         due = case.draft.documents().filter(document => not paralegal.marked.has(document.id))
         recorded = Set.of(due.map(document => "Tab {case.register.tab_of(document.id)}"))
         offered.clear()
+        expect paralegal.app.preview.packet.summaries == [none]
       }
     }
 

@@ -50,7 +50,8 @@ fn confirm(edit state: App, action: Confirmation) {
     :remove_holder => "Forget {state.case.holders[state.holder].name}, and which edition they hold?"
     :issue => "Issue edition {state.case.current_number()}, and write its sheets for printing? "
       + "Its tab numbers are then permanent."
-    :update_everyone => "Does every holder now have edition {state.case.editions.size}?"
+    :update_everyone => returns_warning(state.preview.packet.returners)
+      + "Does every holder now have edition {state.case.editions.size}?"
   }
 
   ui.dialog("confirm", "Confirm", width: width, gap: 1, () => {
@@ -59,6 +60,11 @@ fn confirm(edit state: App, action: Confirmation) {
     if ui.is_pressed(:char('y')) { state.confirm(action) }
     if ui.is_pressed(:char('n')) or ui.is_pressed(:escape) { state.dialog = none }
   })
+}
+
+fn returns_warning(holders: Int) -> Text {
+  if holders == 0 { return "" }
+  "{holders.with_noun("holder has", "holders have")}, or may have, something to return. "
 }
 
 // The latest edition is first, and "nothing" is last.

@@ -38,6 +38,15 @@ pub fn show(edit state: App) {
     })
   })
 
+  if state.preview.packet.doubts[state.holder] is some(doubt) {
+    tab = state.case.register.tab_of(doubt.id)
+    ui.text(
+      "They may have Tab {tab} from edition {doubt.edition}, and it's now team only.\n"
+        + "Check, and press Enter to record the edition that they really hold.",
+      style: Style { color: :red, bold: true },
+    )
+  }
+
   ui.component("sheet {state.holder}", () => {
     sheet = state.preview.packet.sheets[state.holder]
     page_panel("Sheet", if sheet is some(page) { page.lines } else { ["There's nothing to do."] })

@@ -1,5 +1,6 @@
 // Everything that goes to the printer for the current edition.
 import ./cases { Case }
+import ./doubts { Doubt }
 import ./index { Entry }
 import ./outline { Audience, DocumentId, thickness }
 import ./pages { Page }
@@ -20,6 +21,10 @@ pub data Packet {
   audiences: List<Audience>,
   sheets: List<Page?>,
   summaries: List<Text?>,
+  // These are only for the screen, since nothing that's printed for an outsider may hint at them.
+  doubts: List<Doubt?>,
+  // How many holders have, or may have, something to return.
+  returners: Int,
 }
 
 pub fn Packet.new(case: Case, register: Register) -> Packet {
@@ -30,10 +35,15 @@ pub fn Packet.new(case: Case, register: Register) -> Packet {
     printing_list: printing_list(case, register, all_due, jobs),
     audiences: case.holders.map(holder => holder.audience()),
     sheets: each_holder.map(due => due.map(update => sheets.sheet(case, register, update))),
-    summaries: each_holder.map(
-      due => due.map(update => summary(update.steps, update.returns.size))
-    ),
+    summaries: each_holder.map(due => due.map(update => to_do(update))),
+    doubts: each_holder.map(due => (try due).doubt),
+    returners: all_due.count(update => not update.returns.is_empty() or update.doubt is not none),
   }
+}
+
+fn to_do(update: Update) -> Text {
+  work = summary(update.steps, update.returns.size)
+  if update.doubt is none { work } else { "CHECK, {work}" }
 }
 
 // Returns what stays in the firm.

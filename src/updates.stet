@@ -1,5 +1,6 @@
 // What each holder has to do to reach their set of the current outline.
 import ./cases { Case, Edition, Holder }
+import ./doubts { Doubt, first_doubt, is_first_doubt, is_in_set, may_have }
 import ./outline { Audience, DocumentId, Item, is_each_once, thickness }
 import ./plan { Plan, inserted, is_best_plan }
 import ./spots { each_counts_once, has_paper, no_paper_is_twice }
@@ -13,6 +14,7 @@ pub data Update {
   outgrown: List<Bool>,
   // The pulled documents that have to be sent back, and not discarded.
   returns: Set<DocumentId>,
+  doubt: Doubt?,
 }
 
 // Returns what's in the binders of someone who has this set of this edition.
@@ -68,7 +70,7 @@ spec fn has_copy(volumes: [List<Item>], id: DocumentId) -> Bool {
 }
 
 // Each holder has the best plan from the set that they have to their set of the outline, unless
-// they have that already.
+// they have that already and there's no doubt about it.
 pub spec fn are_updates(each_holder: [Update?], case: Case) -> Bool {
   each_holder.size <= case.holders.size
     and every at, due in each_holder { is_update(due, case, case.holders[at]) }
@@ -84,10 +86,12 @@ pub spec fn is_update(due: Update?, case: Case, holder: Holder) -> Bool {
       and is_best_plan(held, update.steps, wanted)
       and are_outgrown(update.outgrown, case, holder, update.steps.binders)
       and are_returns(update.returns, case, holder, held)
+      and is_first_doubt(update.doubt, case, holder)
   } else {
     holder.edition is some(number)
       and holder.held_audience() == holder.audience()
       and held == wanted
+      and is_first_doubt(none, case, holder)
       and if holder.audience() is :team { case.editions[number - 1].outline == case.draft }
   }
 }
@@ -126,9 +130,15 @@ pub proof fn up_to_date_is_safe(case: Case, holder: Holder, id: DocumentId, real
   require is_sound(case), is_update(none, case, holder)
   require holder.audience() is :outside, case.is_marked(id)
   require (holder.edition else 1) <= really_held <= case.editions.size
-  claim not has_copy(binders_of(case, really_held, :outside), id)
+  claim if binders_of(case, holder.edition, :outside) returns _ {
+    not has_copy(binders_of(case, really_held, :outside), id)
+  }
 
   outsiders_get_nothing_marked(case, holder, none, id)
+  prove not may_have(case, holder, id, really_held)
+  prove if binders_of(case, holder.edition, :outside) returns _ {
+    not is_in_set(id, case, really_held, :outside)
+  }
 }
 
 // Holders who have the same route share a plan.
@@ -152,8 +162,9 @@ pub fn for_holders(case: Case) -> List<Update?> {
     }
 
     route = Route { edition: holder.edition, from: holder.held_audience(), to: holder.audience() }
+    doubt = first_doubt(case, holder)
     if route == Route { edition: current, from: :team, to: :team }
-        or case.has_outside_set(holder, case.draft) {
+        or doubt is none and case.has_outside_set(holder, case.draft) {
       each_holder.push(none)
       continue
     }
@@ -163,7 +174,7 @@ pub fn for_holders(case: Case) -> List<Update?> {
     steps = plans.get_or_insert_by(route, () => plan.between(held, wanted))
     outgrown = find_outgrown(case, holder, held, wanted, steps.binders)
     returns = find_returns(case, holder, held)
-    each_holder.push(Update { holder, held_volumes: held.size, steps, outgrown, returns })
+    each_holder.push(Update { holder, held_volumes: held.size, steps, outgrown, returns, doubt })
   }
 
   each_holder

@@ -275,7 +275,7 @@ test "a new holder starts as outside if the outline has a marked document" {
   var desk = desk_with("1 2", ["1 2"])
   screen = desk.press("2aAnn\r1jw2aJudge\r1x2aBo\r")
   expect line_with(screen, "Ann") == "Ann team nothing yet 1 to insert"
-  expect line_with(screen, "Judge") == "Judge outside nothing yet 1 to insert"
+  expect line_with(screen, "Judge") == "Judge outside nothing yet CHECK, 1 to insert"
   expect line_with(screen, "Bo") == "Bo team nothing yet 1 to insert"
 }
 

@@ -1,0 +1,74 @@
+// What an outside holder may have, if they followed a sheet and nobody recorded that.
+import ./cases { Case, Holder }
+import ./outline { Audience, DocumentId, Outline }
+
+// A document that's marked now, and an edition whose outside set has it.
+pub data Doubt { edition: Int, id: DocumentId }
+
+// This set of the edition has some version of the document.
+pub spec fn is_in_set(id: DocumentId, case: Case, edition: Int, audience: Audience) -> Bool {
+  1 <= edition <= case.editions.size and gives(case.editions[edition - 1].outline, audience, id)
+}
+
+spec fn gives(issued: Outline, audience: Audience, id: DocumentId) -> Bool {
+  any row in issued.rows {
+    row is :item(:document(document))
+      and document.id == id
+      and (audience is :team or document.restriction is none)
+  }
+}
+
+// If they hold nothing yet, every edition counts.
+pub spec fn may_have(case: Case, holder: Holder, id: DocumentId, edition: Int) -> Bool {
+  holder.audience() is :outside
+    and case.is_marked(id)
+    and is_in_set(id, case, edition, :outside)
+    and if holder.edition is some(recorded) {
+      recorded < edition and not is_in_set(id, case, recorded, holder.held_audience())
+    }
+}
+
+// There's a doubt just if they may have something, and it's about the earliest such edition.
+pub spec fn is_first_doubt(doubt: Doubt?, case: Case, holder: Holder) -> Bool {
+  (if doubt is some(first) { may_have(case, holder, first.id, first.edition) })
+    and every id: DocumentId, edition: Int {
+      if may_have(case, holder, id, edition) { doubt is some(first) and first.edition <= edition }
+    }
+}
+
+// Returns the first document that they may have, in the earliest edition that has one.
+pub fn first_doubt(case: Case, holder: Holder) -> Doubt? {
+  require if holder.edition is some(number) { 1 <= number <= case.editions.size }
+  claim is_first_doubt(result, case, holder)
+
+  if holder.audience() is :team { return none }
+  var suspects = case.team_only_ids()
+  if holder.edition is some(number) {
+    suspects =
+      suspects.difference(Set.of(ids_given(case.edition(number).outline, holder.held_audience())))
+  }
+
+  if suspects.is_empty() { return none }
+  for at in (holder.edition else 0)..case.editions.size {
+    invariant every id: DocumentId, edition: Int {
+      if may_have(case, holder, id, edition) { edition > at }
+    }
+
+    given = ids_given(case.editions[at].outline, :outside)
+    if given.first_where(id => suspects.has(id)) is some(id) {
+      return Doubt { edition: at + 1, id }
+    }
+  }
+
+  none
+}
+
+// Returns the documents in one set of an edition, in the binders' order.
+fn ids_given(issued: Outline, audience: Audience) -> List<DocumentId> {
+  claim every id: DocumentId { result.has(id) == gives(issued, audience, id) }
+
+  issued.rows.filter_map(row => {
+    :item(:document(document)) = row else return none
+    if audience is :outside and document.is_team_only() { none } else { document.id }
+  })
+}
