@@ -241,6 +241,22 @@ test "w on a row that has no documents changes nothing" {
   expect desk.press("wjwu").contains("nothing to undo") and desk.sketch() == "A | B 1"
 }
 
+test "w on a section or a volume with no documents says to add one" {
+  var desk = desk_with("1 Work |")
+  expect desk.press(each("jjw", "jjjw")).contains("add a document and then mark it")
+  expect desk.sketch() == "1 Work |" and desk.press("u").contains("nothing to undo")
+}
+
+test "w marks nothing while rows are picked up, and says to put them back" {
+  var desk = desk_with("1 2 3")
+  screen = desk.press("j j jw")
+  expect desk.sketch() == "1 2 3" and screen.count("»") == 2
+  expect screen.contains("put them back first") and desk.press("u").contains("nothing to undo")
+  _ = desk.press(escape)
+  _ = desk.press("w")
+  expect desk.sketch() == "1 2 3*"
+}
+
 test "a document keeps its mark when it's moved, renamed, revised, pulled and restored" {
   var desk = desk_with("1 2", ["1 2"])
   _ = desk.press("jwJe, draft\rr0\rxpyR\r")
