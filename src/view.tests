@@ -1,7 +1,7 @@
 // A Session runs the view with no terminal.
 import random
 import ./preview { Preview }
-import ./sketch { case_of, outline_of, sketch_of, today }
+import ./sketch { case_of, outline_of, random_sketch, sketch_of, today }
 
 const down = "\x1b[B"
 const escape = "\x1b"
@@ -255,6 +255,40 @@ test "w marks nothing while rows are picked up, and says to put them back" {
   _ = desk.press(escape)
   _ = desk.press("w")
   expect desk.sketch() == "1 2 3*"
+}
+
+test "w either does all that was selected, or changes nothing and says why" (seed: u64) {
+  var rng = random.new(seed), desk = desk_with(random_sketch(edit rng))
+  for _ in 0..20 {
+    desk.state.cursor = rng.below(desk.state.case.draft.rows.size)
+    _ = desk.press(["w", " ", escape, escape][rng.below(4)])
+    desk.state.cursor = rng.below(desk.state.case.draft.rows.size)
+    var before = copy desk.state
+    _ = desk.press("w")
+
+    meant = before.picked.keys() + before.case.draft.family(before.cursor)
+    marks = marks_at(meant, desk.state)
+    if desk.state.notice is some(notice) {
+      expect notice.is_problem and (marks.is_empty() or not before.picked.is_empty())
+      expect desk.state.case.value == before.case.value and desk.state.picked == before.picked
+
+      var after = copy desk.state
+      before.undo()
+      after.undo()
+      expect after.case.value == before.case.value
+    } else {
+      were_all_marked = not marks_at(meant, before).has(false)
+      expect not marks.is_empty() and not marks.has(were_all_marked)
+    }
+  }
+}
+
+// Returns whether each document among these rows is marked.
+fn marks_at(places: [Size], state: App) -> List<Bool> {
+  places.filter_map(at => {
+    :item(:document(document)) = state.case.draft.rows[at] else return none
+    document.is_team_only()
+  })
 }
 
 test "a document keeps its mark when it's moved, renamed, revised, pulled and restored" {
