@@ -45,6 +45,7 @@
 - No two sections, and no two holders, have the same name, whatever its capitals or invisible marks.
 - Renaming a section replaces its divider. Renaming a document changes only the contents list.
 - A new document starts as team only if its section has other documents and all are marked. The documents in front of the first divider count as a section. A restored document comes back with its own mark, wherever it goes.
+- A `w` that's refused leaves any rows picked up, and nothing to undo.
 - Marking is a change to issue, and makes no new version. A team holder's sheet then only changes their contents list.
 - An edition's outside set goes by that edition's marks. It also leaves out a section or a volume that was empty to begin with.
 - A new holder starts as outside if the outline has a marked document. Switching a holder changes nothing that they hold, needs no new edition, and isn't covered by undo.

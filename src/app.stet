@@ -253,6 +253,14 @@ pub fn App.drop_picked(edit self) {
 }
 
 pub fn App.toggle_marks(edit self) {
+  if not @picked.is_empty() {
+    return @refuse("No mark was changed. Rows are picked up, so put them back first with Esc.")
+  }
+
+  if not @case.draft.family(@cursor).any(at => @case.draft.rows[at] is :item(:document(_))) {
+    return @refuse("There's nothing here to mark yet, so add a document and then mark it.")
+  }
+
   @change_draft((edit draft, at) => {
     draft.toggle_marks(at)
     at
