@@ -104,6 +104,47 @@ test "one thick document has a holder change only the binders that need it" {
     == ["{change} for 653 sheets", start, "2 empty binders"]
 }
 
+// Ann holds edition 2. Her Volume 1 has these documents in a binder for 100, and her Volume 2 has
+// document 9 in one for 500.
+fn small_and_big_binder(first_volume: Str) -> Case {
+  var case = Case()
+  case.add_holder("Ann") catch _ { panic("there's only one holder") }
+  _ = reissue(edit case, first_volume, 100, held: 1)
+  _ = reissue(edit case, "{first_volume} | 9:300", 500, held: 2)
+  case
+}
+
+// Returns the tasks of the first holder's sheet, up to FINISH.
+fn tasks_in(made: Packet) -> List<Text> {
+  sheet = made.sheets[0] else panic("there's something to do")
+  lines = sheet.text().cut_text("FINISH").0.replace("\n    ", " ").lines()
+  lines.filter_map(line => line.strip_prefix("[ ] ").map(task => "{task}"))
+}
+
+test "a big binder isn't put away while a small one is changed, if that moves more documents" {
+  var case = small_and_big_binder("1:20")
+  made = reissue(edit case, "1:20 9:300", 500, held: 2)
+  expect tasks_in(made) == [
+    "Volume 1: Tab 1, Paper 1 (20 pages)",
+    "Put away Volume 1, which is now empty",
+    "Relabel Volume 2 as Volume 1",
+    "Move Tab 1 to Volume 1, at the front",
+  ]
+  expect not made.printing_list.text().contains("empty binder")
+
+  case = small_and_big_binder("1:20 2:20 3:20")
+  three = reissue(edit case, "1:20 2:20 3:20 9:300", 500, held: 2)
+  expect three.summaries == ["3 to move"] and binder_steps(three).is_empty()
+}
+
+test "a volume that has merely outgrown its binder is changed in one step" {
+  var case = small_and_big_binder("1:20")
+  made = reissue(edit case, each("1:20 2:100 | 9:300", "1:20 2:100"), 500, held: 2)
+  expect binder_steps(made) is [change, "1 empty binder"]
+    and change.starts_with("Change the binder of Volume 1")
+  expect not tasks_in(made).any(task => task.starts_with("Move"))
+}
+
 // Ann is on the team, and Judge is outside. Neither has any binders.
 fn ann_and_judge(first_edition: Str) -> Case {
   var case = case_of([first_edition])

@@ -146,6 +146,14 @@ test "the outline shows each tab, and what a holder of the last edition would do
   expect screen.contains("Since edition 1: 1 to pull, 1 to move, 1 to insert")
 }
 
+test "the outline's hints allow for the sizes of the latest edition's binders" {
+  var desk = desk_with("1:20")
+  _ = desk.press("b\x15100\rpyb\x15500\rjvaDeposition\r300\rpy")
+  screen = desk.press("kx")
+  expect line_with(screen, "Paper 1") == "1 Paper 1 move 20 pp"
+  expect line_with(screen, "Deposition") == "2 Deposition 300 pp"
+}
+
 test "the case has a title" {
   var desk = desk_with("")
   expect line_with(desk.press("t\x15Ames v. Boyd\r"), "Ames") == "Ames v. Boyd Nothing issued yet"
