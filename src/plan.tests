@@ -1,6 +1,9 @@
 import random
-import ./outline { Document }
-import ./sketch { outline_of, random_sketch, row_of }
+import ./cases { Case }
+import ./outline { Document, thickness }
+import ./preview { Mark, Preview }
+import ./sketch { outline_of, random_sketch, row_of, today }
+import ./updates { binders_of }
 
 fn papers_of(items: [Item]) -> List<Paper> { items.map(item => item.paper()) }
 
@@ -219,4 +222,71 @@ test "no other way moves fewer of forty documents, when some are revised or rena
     after.flatten().count(document => before.flatten().any(had => is_same_copy(had, document)))
   expect moved_documents(steps) == usable - most_kept(before, after)
   expect documents_in(steps.pulls.map(pull => pull.1)).size == 40 - usable
+}
+
+// A third model, which knows how many sheets each held binder takes. It returns the most documents
+// that can stay in binders that aren't changed, and then the most that can also stay on their
+// rings.
+fn most_spared(held: [(List<Item>, Int)], wanted: [List<Item>]) -> (Int, Int) {
+  [volume, ..] = wanted else return (0, 0)
+  var most = most_spared(held, wanted[1..])
+  for at, (items, room) in held {
+    kept = longest_in_common(documents_in(items), documents_in(volume))
+    if kept == 0 { continue }
+    rest = most_spared(held[..at] + held[at + 1..], wanted[1..])
+    both = (rest.0 + if thickness(volume) <= room { kept } else { 0 }, rest.1 + kept)
+    if both > most { most = both }
+  }
+
+  most
+}
+
+// Ann holds the second of two editions. Those and the outline each have a binder size of their own.
+fn case_with_mixed_sizes(edit rng: random.Rng) -> Case {
+  var case = Case()
+  for edition in 1..=3 {
+    var draft = outline_of(random_sketch(edit rng))
+    draft.capacity = 14 + rng.below(10 * edition)
+    draft.fit()
+    case.set_draft(draft)
+    if edition < 3 { case.issue(today()) }
+  }
+
+  case.add_holder("Ann")
+  case.record_edition(0, case.editions.size)
+  case
+}
+
+test "no other way moves fewer documents, counting those in a changed binder" (seed: u64) {
+  var rng = random.new(seed)
+  for _ in 0..10 {
+    case = case_with_mixed_sizes(edit rng)
+    update = updates.for_holders(case)[0] else continue
+    (held, wanted) = (binders_of(case, case.editions.size, :team), case.draft.volumes())
+    expect works(held, update.steps, wanted)
+
+    lifted = update.steps.lifts.flat_map(lift => papers_of(lift.items))
+    var spared = 0, kept = 0
+    for volume, items in wanted {
+      stayers = items.count(
+        item => item is :document(_) and held.flatten().has(item) and not lifted.has(item.paper())
+      )
+      kept += stayers
+      if not update.outgrown[volume] { spared += stayers }
+    }
+
+    sizes = case.editions.map(edition => edition.outline.capacity).sorted()
+    with_room = held.map(
+      items => (
+        items,
+        Int(sizes.first_where(size => size >= thickness(items)) else panic("it was issued")),
+      )
+    )
+    expect (spared, kept) == most_spared(with_room, wanted)
+
+    hints = Preview(case)
+    for item in wanted.flatten() {
+      expect (hints.mark_of(item) == Mark.move) == lifted.has(item.paper())
+    }
+  }
 }
