@@ -5,7 +5,7 @@
 
 ## Rules that must always hold
 1. If I follow my sheet, my binders are exactly my set of the current edition, whichever edition and set I had.
-2. No other way of getting there would have me move fewer documents.
+2. No other way of getting there would have me move fewer documents, counting those in a changed binder.
 3. A tab number that was issued means the same document for ever, even after that document is pulled.
 4. Every document is whole and in one volume, and no volume that's issued is thicker than its binder.
 5. Rearranging never loses a document, or doubles one. The rows that I didn't pick keep their order, and keep their section unless I moved its divider.
@@ -31,6 +31,8 @@
 - A tab is withdrawn if an earlier edition had its document and this one doesn't. Its line has the number of the edition after the last one that had it, and in the team's index, its title from that last one. A document that was never issued has no line.
 - The outside index has no line for a document that's marked now, whether it's in the edition or pulled, or for a withdrawn one that was marked in the last edition that had it.
 - A sheet may relabel whole binders, or move a divider in place of a document, if that moves fewer documents.
+- Of the ways that move the fewest documents, a sheet takes one that lifts out the fewest. So a volume that has merely outgrown its binder is changed in one step, even if a bigger binder is being put away.
+- The outline's "move" hints are the moves on the sheet of a team holder who has the latest edition. Neither they nor "to move" count a document that only goes along when its binder is changed.
 - A newcomer's number is yellow, and may change, until its edition is issued.
 - Thickness is counted in sheets: one for each page, each tab and each divider. The contents list goes in a pocket, and doesn't count.
 - An edition has one binder size, 500 sheets at first, and every binder that's started or changed is that size.

@@ -2,13 +2,18 @@
 part of plan
 
 // The steps give just what's wanted. They have only what the holder lacks printed, and no other way
-// of using the rest would move fewer documents.
-pub spec fn is_best_plan(held: [List<Item>], steps: Plan, wanted: [List<Item>]) -> Bool {
+// of using the rest would move fewer documents, counting those in a changed binder.
+pub spec fn is_best_plan(
+  held: [List<Item>],
+  steps: Plan,
+  wanted: [List<Item>],
+  sizes: Sizes,
+) -> Bool {
   leads_to(held, steps, wanted)
     and inserted(steps.placements) == lacking(held, wanted)
     and every other: Keeping {
       if is_possible(other, held, wanted) {
-        documents(moved(steps.placements)) <= moves_needed(other, held, wanted)
+        documents_moved(held, steps, sizes) <= moves_needed(other, held, wanted, sizes)
       }
     }
 }
@@ -25,9 +30,31 @@ pub spec fn lacking(held: [List<Item>], wanted: [List<Item>]) -> [Paper] {
   all_papers(wanted).filter(paper => not has_paper(held, paper))
 }
 
-// A document that the holder has and still needs is either kept on its rings or moved.
-spec fn moves_needed(keeping: Keeping, held: [List<Item>], wanted: [List<Item>]) -> Int {
-  documents(all_papers(wanted).filter(paper => has_paper(held, paper))) - documents_kept(keeping)
+// Counts the documents that are lifted out, and those that are still in a binder when it's changed.
+spec fn documents_moved(held: [List<Item>], steps: Plan, sizes: Sizes) -> Int {
+  documents(moved(steps.placements))
+    + range_list(0, steps.binders.size).sum(volume => carried_over(held, steps, sizes, volume))
+}
+
+spec fn carried_over(held: [List<Item>], steps: Plan, sizes: Sizes, volume: Int) -> Int {
+  if is_changed(sizes, steps.binders, volume)
+      and steps.binders.get(volume) is some(some(binder))
+      and left_in(held, steps, binder) is some(left) {
+    documents(left)
+  } else {
+    0
+  }
+}
+
+// A document that the holder has and still needs is either spared or moved.
+spec fn moves_needed(
+  keeping: Keeping,
+  held: [List<Item>],
+  wanted: [List<Item>],
+  sizes: Sizes,
+) -> Int {
+  documents(all_papers(wanted).filter(paper => has_paper(held, paper)))
+    - documents_spared(keeping, sizes)
 }
 
 // The steps can all be done, in order, and give just what's wanted with no paper left over.

@@ -9,6 +9,21 @@ import ./staying { Candidate, best_choice, can_stay, worth_of }
 // For each new volume, the old one whose binder it takes over, and the papers that stay in that.
 pub data Keeping { binders: List<Size?>, papers: List<List<Paper>> }
 
+// How many sheets each old binder is taken to hold, and how many each new volume needs room for.
+pub data Sizes { rooms: List<Int>, needs: List<Int> }
+
+// Whether this binder would have to be changed for a bigger one, to become this volume.
+pub fn Sizes.is_too_small(self, binder: Int, volume: Int) -> Bool {
+  @rooms.get(binder) is some(room) and @needs.get(volume) is some(need) and room < need
+}
+
+pub spec fn is_changed(sizes: Sizes, binders: [Size?], volume: Int) -> Bool {
+  binders.get(volume) is some(some(binder))
+    and sizes.rooms.get(binder) is some(room)
+    and sizes.needs.get(volume) is some(need)
+    and room < need
+}
+
 pub spec fn place_in(items: [Item], paper: Paper) -> Int {
   items.find_where(item => item.paper() == paper) else -1
 }
@@ -37,17 +52,33 @@ pub spec fn is_possible(keeping: Keeping, held: [List<Item>], wanted: [List<Item
 
 pub spec fn documents(papers: [Paper]) -> Int { papers.count(paper => paper is :document(_, _, _)) }
 
-pub spec fn documents_kept(keeping: Keeping) -> Int { keeping.papers.sum(kept => documents(kept)) }
+// Whatever is in a binder that's changed has to be moved to the new one.
+pub spec fn spared_in(keeping: Keeping, sizes: Sizes, volume: Int) -> Int {
+  kept = keeping.papers.get(volume) else return 0
+  if is_changed(sizes, keeping.binders, volume) { 0 } else { documents(kept) }
+}
 
-// A divider that stays is worth 1, and so is a label. A document is worth more than all of those
-// together.
-pub fn keep_most(held: [List<Item>], wanted: [List<Item>], targets: Map<Paper, Spot>) -> Keeping {
+pub spec fn documents_spared(keeping: Keeping, sizes: Sizes) -> Int {
+  range_list(0, keeping.papers.size).sum(volume => spared_in(keeping, sizes, volume))
+}
+
+// Of the ways that spare the most documents, this takes the one whose stayers are worth the most,
+// even in a binder that's changed. A divider that stays is worth 1, and so is a label. A document
+// is worth more than all of those together.
+pub fn keep_most(
+  held: [List<Item>],
+  wanted: [List<Item>],
+  targets: Map<Paper, Spot>,
+  sizes: Sizes,
+) -> Keeping {
   proved require has_no_paper_twice(held)
     and has_no_paper_twice(wanted)
     and locates(targets, wanted)
   claim is_possible(result, held, wanted)
   claim every other: Keeping {
-    if is_possible(other, held, wanted) { documents_kept(other) <= documents_kept(result) }
+    if is_possible(other, held, wanted) {
+      documents_spared(other, sizes) <= documents_spared(result, sizes)
+    }
   }
 
   document_worth = u32(wanted.sum(items => items.count(item => item is :divider(_)) + 1) + 1)
@@ -59,8 +90,8 @@ pub fn keep_most(held: [List<Item>], wanted: [List<Item>], targets: Map<Paper, S
     runs.push(best_runs(items, wanted, targets, document_worth))
   }
 
-  gains = gains_for(runs, wanted.size, document_worth)
-  binders = best_pairing(gains, held.size)
+  gains = gains_for(runs, wanted.size, sizes)
+  binders = best_pairing(gains, worths_for(runs, wanted.size, document_worth), held.size)
   var papers = List<List<Paper>>()
   for volume, given in binders {
     invariant papers.size == volume and every done, kept in papers {
@@ -73,15 +104,16 @@ pub fn keep_most(held: [List<Item>], wanted: [List<Item>], targets: Map<Paper, S
   best = Keeping { binders, papers }
   prove is_possible(best, held, wanted)
 
-  // To keep one more document would be to gain more than the best pairing does.
-  proof gain_is_mostly_documents(best, held, wanted, runs, gains, document_worth, wanted.size)
-  prove total_gain(gains, best.binders) < document_worth * (documents_kept(best) + 1)
+  // To spare one more document would be to gain more than the best pairing does.
+  proof gain_is_spared(best, runs, gains, sizes, wanted.size)
+  prove every items in wanted { dividers(items) < document_worth }
   prove every other: Keeping {
-    if is_possible(other, held, wanted) { documents_kept(other) <= documents_kept(best) }
+    if is_possible(other, held, wanted) {
+      documents_spared(other, sizes) <= documents_spared(best, sizes)
+    }
   } by {
-    documents_are_gained(other, held, wanted, runs, gains, document_worth, wanted.size)
+    spared_are_gained(other, held, wanted, runs, gains, sizes, document_worth, wanted.size)
     prove total_gain(gains, other.binders) <= total_gain(gains, best.binders)
-    prove document_worth * documents_kept(other) < document_worth * (documents_kept(best) + 1)
   }
 
   best
@@ -91,22 +123,30 @@ fn worth(paper: Paper, document_worth: u32) -> u32 {
   if paper is :document(_, _, _) { document_worth } else { 1 }
 }
 
-fn gains_for(runs: [List<List<Paper>>], volumes: Size, document_worth: u32) -> List<List<Int>> {
+// Returns how many documents each pair of a volume and a binder would spare.
+fn gains_for(runs: [List<List<Paper>>], volumes: Size, sizes: Sizes) -> List<List<Int>> {
   proved require every row in runs { row.size == volumes }
-  claim result.size == volumes and are_gains(result, runs, document_worth)
+  claim result.size == volumes and are_gains(result, runs, sizes)
 
   var gains = List<List<Int>>()
   for volume in 0..volumes {
     var row = List<Int>()
     for binder, options in runs {
-      label = if binder == volume { 1 } else { 0 }
-      row.push(options[volume].sum(paper => Int(worth(paper, document_worth))) + label)
+      kept = options[volume].count(paper => paper is :document(_, _, _))
+      row.push(if sizes.is_too_small(binder, volume) { 0 } else { kept })
     }
 
     gains.push(row)
   }
 
   gains
+}
+
+fn worths_for(runs: [List<List<Paper>>], volumes: Size, document_worth: u32) -> List<List<Int>> {
+  List.filled_by(volumes, volume => List.filled_by(runs.size, binder => {
+    label = if binder == volume { 1 } else { 0 }
+    runs[binder][volume].sum(paper => Int(worth(paper, document_worth))) + label
+  }))
 }
 
 // Returns, for each volume, what's best left on one binder's rings if it becomes that volume.

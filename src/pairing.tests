@@ -26,11 +26,22 @@ test "the check passes every best pairing, and no other" (seed: u64) {
   gains = random_gains(volumes, count, 1 + rng.below(6), edit rng)
   pairings = every_pairing(volumes, count)
   most = pairings.map(binders => gain_in_all(gains, binders)).max()
-  expect gain_in_all(gains, best_pairing(gains, count)) == most
+  expect gain_in_all(gains, best_pairing(gains, gains, count)) == most
   for binders in pairings {
     expect shows_best(prices_for(gains, binders, count), gains, binders)
       == (gain_in_all(gains, binders) == most)
   }
+}
+
+test "the extras choose among the best pairings, and never outweigh a gain" (seed: u64) {
+  var rng = random.new(seed)
+  (volumes, count) = (rng.below(5), rng.below(5))
+  gains = random_gains(volumes, count, 1 + rng.below(4), edit rng)
+  extras = random_gains(volumes, count, 1 + rng.below(100), edit rng)
+  scores = every_pairing(volumes, count)
+    .map(other => (gain_in_all(gains, other), gain_in_all(extras, other)))
+  binders = best_pairing(gains, extras, count)
+  expect (gain_in_all(gains, binders), gain_in_all(extras, binders)) == scores.max()
 }
 
 test "the check passes on large tables, and no binder is left over while a volume has none" (
@@ -39,5 +50,12 @@ test "the check passes on large tables, and no binder is left over while a volum
   var rng = random.new(seed)
   (volumes, count) = (rng.below(40), rng.below(40))
   gains = random_gains(volumes, count, 1 << rng.below(24), edit rng)
-  expect best_pairing(gains, count).count(binder => binder is not none) == min(volumes, count)
+  extras = if rng.below(2) == 0 {
+    gains
+  } else {
+    random_gains(volumes, count, 1 << rng.below(24), edit rng)
+  }
+
+  expect best_pairing(gains, extras, count).count(binder => binder is not none)
+    == min(volumes, count)
 }

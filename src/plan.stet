@@ -2,8 +2,8 @@
 part following, proofs/plan
 
 import ./keeping {
-  Keeping, documents, documents_kept, is_in_order, is_possible, keep_most, place_in,
-  places_are_found,
+  Keeping, Sizes, documents, documents_spared, is_changed, is_in_order, is_possible, keep_most,
+  place_in, places_are_found, spared_in,
 }
 import ./outline { Item, Paper, is_each_once }
 import ./pairing { is_pairing }
@@ -30,9 +30,9 @@ pub data Plan {
   placements: List<Placement>,
 }
 
-pub fn between(held: [List<Item>], wanted: [List<Item>]) -> Plan {
+pub fn between(held: [List<Item>], wanted: [List<Item>], sizes: Sizes) -> Plan {
   proved require is_each_once(held) and is_each_once(wanted)
-  claim is_best_plan(held, result, wanted)
+  claim is_best_plan(held, result, wanted, sizes)
 
   targets = spots(wanted)
   survivors = held.map(items => items.filter(item => targets.has(item.paper())))
@@ -41,7 +41,7 @@ pub fn between(held: [List<Item>], wanted: [List<Item>]) -> Plan {
   proof pulling_adds_nothing(held, survivors, targets)
   origins = spots(survivors)
 
-  keeping = keep_most(held, wanted, targets)
+  keeping = keep_most(held, wanted, targets, sizes)
   stayers = stayers_of(keeping)
   placements = place_the_rest(wanted, stayers, origins)
   lifts = lifts_for(placements, survivors, origins)
@@ -51,6 +51,7 @@ pub fn between(held: [List<Item>], wanted: [List<Item>]) -> Plan {
   proof the_rest_is_placed(
     steps.placements, held, wanted, survivors, targets, origins, kept, stayers,
   )
+  proof stayers_are_spared_or_carried(steps, held, kept, sizes, wanted.size)
   steps
 }
 

@@ -41,9 +41,13 @@ fn follow(held: [List<Item>], steps: Plan) -> List<List<Paper>>? {
   if table.is_empty() and shelf.all(left => left.is_empty()) { relabeled } else { none }
 }
 
+fn one_size(held: [List<Item>], wanted: [List<Item>]) -> Sizes {
+  Sizes { rooms: held.map(_ => 500), needs: wanted.map(items => thickness(items)) }
+}
+
 // `leads_to` is proved and never runs, so every plan here is also followed by this second model.
 fn checked_plan(held: [List<Item>], wanted: [List<Item>]) -> Plan {
-  steps = between(held, wanted)
+  steps = between(held, wanted, one_size(held, wanted))
   expect works(held, steps, wanted)
   steps
 }
@@ -91,7 +95,7 @@ test "someone with no binders inserts everything" {
 test "the check rejects a plan that has a step missing or wrong" {
   held = outline_of("1 2 3 4 | 5").volumes()
   wanted = outline_of("3 4 1 6 | 5").volumes()
-  var steps = between(held, wanted)
+  var steps = between(held, wanted, one_size(held, wanted))
   match each(0..5) {
     0 => steps.pulls.clear()
     1 => steps.lifts.clear()
@@ -283,6 +287,18 @@ test "no other way moves fewer documents, counting those in a changed binder" (s
       )
     )
     expect (spared, kept) == most_spared(with_room, wanted)
+
+    // Sizes are no reason to depart from steps that change no binder.
+    usual = checked_plan(held, wanted)
+    if not List
+        .filled_by(
+          wanted.size,
+          volume => usual.binders[volume] is some(binder)
+            and with_room[binder].1 < thickness(wanted[volume]),
+        )
+        .has(true) {
+      expect update.steps == usual
+    }
 
     hints = Preview(case)
     for item in wanted.flatten() {

@@ -4,6 +4,7 @@ import ./outline { Item, Paper }
 import ./packet { Packet }
 import ./plan
 import ./tabs { Register }
+import ./updates { sizes_for }
 import ./wording { summary }
 
 // What someone who holds the latest edition would do with an item.
@@ -22,7 +23,8 @@ pub fn Preview.new(case: Case) -> Preview {
   latest = case.editions.last()
     else return Preview { register, packet: printable, status: "Nothing issued yet", marks: Map() }
 
-  steps = plan.between(latest.outline.volumes(), case.draft.volumes())
+  (held, wanted) = (latest.outline.volumes(), case.draft.volumes())
+  steps = plan.between(held, wanted, sizes_for(case, case.editions.size, held, wanted))
   var marks = Map<Paper, Mark>()
   for placement in steps.placements {
     for item in placement.items {

@@ -1,6 +1,7 @@
 // What each holder has to do to reach their set of the current outline.
 import ./cases { Case, Edition, Holder }
 import ./doubts { Doubt, first_doubt, is_first_doubt, is_in_set, may_have }
+import ./keeping { Sizes }
 import ./outline { Audience, DocumentId, Item, is_each_once, thickness }
 import ./plan { Plan, inserted, is_best_plan }
 import ./spots { each_counts_once, has_paper, no_paper_is_twice }
@@ -34,20 +35,23 @@ pub fn binders_of(case: Case, edition: Int?, audience: Audience) -> List<List<It
 // Whatever sheets they followed, a holder's binder has the size of an edition up to theirs, and
 // holds what's in it. This is whether such a binder could be too small for the volume that it
 // becomes. One of the current size never is, though an outline that can't be issued may not fit it.
-spec fn could_overfill(case: Case, holder: Holder, binder: Int, volume: Int) -> Bool {
-  number = holder.edition else return false
-  1 <= number <= case.editions.size
-    and binders_of(case, holder.edition, holder.held_audience()).get(binder) is some(present)
-    and case.draft.volumes_for(holder.audience()).get(volume) is some(wanted)
+spec fn could_overfill(case: Case, edition: Int?, present: [Item], wanted: [Item]) -> Bool {
+  edition is some(number)
+    and 1 <= number <= case.editions.size
     and any earlier in case.editions[..number] {
       thickness(present) <= earlier.outline.capacity < min(thickness(wanted), case.draft.capacity)
     }
 }
 
-spec fn are_outgrown(outgrown: [Bool], case: Case, holder: Holder, binders: [Size?]) -> Bool {
-  outgrown.size == binders.size and every volume, binder in binders {
-    outgrown[volume] == (binder is some(held) and could_overfill(case, holder, held, volume))
-  }
+spec fn are_outgrown(update: Update, case: Case, held: [List<Item>], wanted: [List<Item>]) -> Bool {
+  update.outgrown.size == update.steps.binders.size
+    and every volume, given in update.steps.binders {
+      update.outgrown[volume]
+        == (given is some(binder)
+          and held.get(binder) is some(present)
+          and wanted.get(volume) is some(items)
+          and could_overfill(case, update.holder.edition, present, items))
+    }
 }
 
 // An outside holder returns each document that they have and that's marked now. Nobody returns
@@ -83,8 +87,8 @@ pub spec fn is_update(due: Update?, case: Case, holder: Holder) -> Bool {
   if due is some(update) {
     update.holder == holder
       and update.held_volumes == held.size
-      and is_best_plan(held, update.steps, wanted)
-      and are_outgrown(update.outgrown, case, holder, update.steps.binders)
+      and is_best_plan(held, update.steps, wanted, sizes_for(case, holder.edition, held, wanted))
+      and are_outgrown(update, case, held, wanted)
       and are_returns(update.returns, case, holder, held)
       and is_first_doubt(update.doubt, case, holder)
   } else {
@@ -158,6 +162,12 @@ pub fn for_holders(case: Case) -> List<Update?> {
           binders_of(case, route.edition, route.from),
           steps,
           case.draft.volumes_for(route.to),
+          sizes_for(
+            case,
+            route.edition,
+            binders_of(case, route.edition, route.from),
+            case.draft.volumes_for(route.to),
+          ),
         )
     }
 
@@ -171,8 +181,9 @@ pub fn for_holders(case: Case) -> List<Update?> {
 
     held = binders_of(case, route.edition, route.from)
     wanted = case.draft.volumes_for(route.to)
-    steps = plans.get_or_insert_by(route, () => plan.between(held, wanted))
-    outgrown = find_outgrown(case, holder, held, wanted, steps.binders)
+    sizes = sizes_for(case, route.edition, held, wanted)
+    steps = plans.get_or_insert_by(route, () => plan.between(held, wanted, sizes))
+    outgrown = find_outgrown(sizes, steps.binders)
     returns = find_returns(case, holder, held)
     each_holder.push(Update { holder, held_volumes: held.size, steps, outgrown, returns, doubt })
   }
@@ -199,26 +210,30 @@ fn ids_in(volumes: [List<Item>]) -> Set<DocumentId> {
   ids
 }
 
-fn find_outgrown(
-  case: Case,
-  holder: Holder,
-  held: [List<Item>],
-  wanted: [List<Item>],
-  binders: [Size?],
-) -> List<Bool> {
-  proved require if holder.edition is some(number) { 1 <= number <= case.editions.size }
-  proved require held == binders_of(case, holder.edition, holder.held_audience())
-    and wanted == case.draft.volumes_for(holder.audience())
-  claim are_outgrown(result, case, holder, binders)
+// Returns the sizes to assume for someone who has `held` of this edition, and needs `wanted`.
+pub fn sizes_for(case: Case, edition: Int?, held: [List<Item>], wanted: [List<Item>]) -> Sizes {
+  require if edition is some(number) { 1 <= number <= case.editions.size }
+  claim every binder, present in held {
+    every volume, items in wanted {
+      result.is_too_small(binder, volume) == could_overfill(case, edition, present, items)
+    }
+  }
+
+  met = case.editions[..edition else 0]
+  Sizes {
+    rooms: held.map(items => least_size(met, thickness(items))),
+    needs: wanted.map(items => min(thickness(items), case.draft.capacity)),
+  }
+}
+
+fn find_outgrown(sizes: Sizes, binders: [Size?]) -> List<Bool> {
+  claim result.size == binders.size and every volume, given in binders {
+    result[volume] == (given is some(binder) and sizes.is_too_small(binder, volume))
+  }
 
   var outgrown = List<Bool>()
-  for volume, binder in binders {
-    outgrown.push(
-      holder.edition is some(number)
-        and binder is some(kept)
-        and least_size(case.editions[..number], thickness(held[kept]))
-          < min(thickness(wanted[volume]), case.draft.capacity)
-    )
+  for volume, given in binders {
+    outgrown.push(given is some(binder) and sizes.is_too_small(binder, volume))
   }
 
   outgrown

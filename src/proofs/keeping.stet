@@ -1,4 +1,4 @@
-// Why the best runs, in the best pairing, keep the most documents.
+// Why the best runs, in the best pairing, spare the most documents.
 part of keeping
 
 spec fn run_worth(run: [Paper], document_worth: u32) -> Int {
@@ -23,12 +23,12 @@ spec fn are_best_runs(
     and every volume, run in runs { is_best_run(run, items, wanted[volume], document_worth) }
 }
 
-spec fn are_gains(gains: [List<Int>], runs: [List<List<Paper>>], document_worth: u32) -> Bool {
+spec fn are_gains(gains: [List<Int>], runs: [List<List<Paper>>], sizes: Sizes) -> Bool {
   every volume, row in gains {
     row.size == runs.size and every binder, gain in row {
       volume < runs[binder].size
         and gain
-          == run_worth(runs[binder][volume], document_worth) + if binder == volume { 1 } else { 0 }
+          == if sizes.is_too_small(binder, volume) { 0 } else { documents(runs[binder][volume]) }
     }
   }
 }
@@ -199,54 +199,74 @@ proof fn few_dividers_stay(run: [Paper], items: [Item], end: Int) {
   }
 }
 
-proof fn gain_is_mostly_documents(
+proof fn best_run_has_most_documents(
+  run: [Paper],
+  other: List<Paper>,
+  items: [Item],
+  wanted: [Item],
+  document_worth: u32,
+) {
+  require is_best_run(run, items, wanted, document_worth), dividers(wanted) < document_worth
+  require is_in_order(other, items), is_in_order(other, wanted)
+  claim documents(other) <= documents(run)
+
+  worth_by_kind(run, document_worth)
+  worth_by_kind(other, document_worth)
+  few_dividers_stay(run, wanted, wanted.size)
+  prove document_worth * documents(other) < document_worth * (documents(run) + 1)
+}
+
+proof fn gain_is_spared(
   keeping: Keeping,
-  held: [List<Item>],
-  wanted: [List<Item>],
   runs: [List<List<Paper>>],
   gains: [List<Int>],
-  document_worth: u32,
+  sizes: Sizes,
   volumes: Int,
 ) {
-  require is_possible(keeping, held, wanted), 0 <= volumes <= wanted.size
-  require runs.size == held.size, gains.size == wanted.size, are_gains(gains, runs, document_worth)
+  require is_pairing(keeping.binders, gains.size, runs.size), are_gains(gains, runs, sizes)
+  require 0 <= volumes <= gains.size, keeping.papers.size == gains.size
   require every volume, given in keeping.binders {
     if given is some(binder) { runs[binder].get(volume) == keeping.papers[volume] }
   }
 
   claim range_list(0, volumes).sum(volume => gain_at(gains, keeping.binders, volume))
-    <= document_worth * keeping.papers[..volumes].sum(kept => documents(kept))
-      + wanted[..volumes].sum(items => dividers(items) + 1)
+    <= range_list(0, volumes).sum(volume => spared_in(keeping, sizes, volume))
   decreases volumes
 
-  if volumes > 0 {
-    last = volumes - 1
-    gain_is_mostly_documents(keeping, held, wanted, runs, gains, document_worth, last)
-    worth_by_kind(keeping.papers[last], document_worth)
-    few_dividers_stay(keeping.papers[last], wanted[last], wanted[last].size)
-  }
+  if volumes > 0 { gain_is_spared(keeping, runs, gains, sizes, volumes - 1) }
 }
 
-proof fn documents_are_gained(
+proof fn spared_are_gained(
   keeping: Keeping,
   held: [List<Item>],
   wanted: [List<Item>],
   runs: [List<List<Paper>>],
   gains: [List<Int>],
+  sizes: Sizes,
   document_worth: u32,
   volumes: Int,
 ) {
   require is_possible(keeping, held, wanted), 0 <= volumes <= wanted.size
-  require runs.size == held.size, gains.size == wanted.size, are_gains(gains, runs, document_worth)
+  require runs.size == held.size, gains.size == wanted.size, are_gains(gains, runs, sizes)
   require every binder, row in runs { are_best_runs(row, held[binder], wanted, document_worth) }
+  require every items in wanted { dividers(items) < document_worth }
   claim range_list(0, volumes).sum(volume => gain_at(gains, keeping.binders, volume))
-    >= document_worth * keeping.papers[..volumes].sum(kept => documents(kept))
+    >= range_list(0, volumes).sum(volume => spared_in(keeping, sizes, volume))
   decreases volumes
 
   if volumes > 0 {
     last = volumes - 1
-    documents_are_gained(keeping, held, wanted, runs, gains, document_worth, last)
-    worth_by_kind(keeping.papers[last], document_worth)
-    prove gain_at(gains, keeping.binders, last) >= run_worth(keeping.papers[last], document_worth)
+    spared_are_gained(keeping, held, wanted, runs, gains, sizes, document_worth, last)
+    if keeping.binders[last] is some(binder) {
+      best_run_has_most_documents(
+        runs[binder][last],
+        keeping.papers[last],
+        held[binder],
+        wanted[last],
+        document_worth,
+      )
+    }
+
+    prove gain_at(gains, keeping.binders, last) >= spared_in(keeping, sizes, last)
   }
 }

@@ -486,6 +486,14 @@ proof fn only_stayers_are_left(
   stayers_survive(held[binder], targets, stayers)
 }
 
+spec fn leaves_stayers(held: [List<Item>], steps: Plan, keeping: Keeping) -> Bool {
+  steps.binders == keeping.binders
+    and keeping.papers.size == keeping.binders.size
+    and every volume, given in keeping.binders {
+      if given is some(binder) { left_in(held, steps, binder) == keeping.papers[volume] }
+    }
+}
+
 proof fn steps_lead_there(
   steps: Plan,
   held: [List<Item>],
@@ -507,7 +515,7 @@ proof fn steps_lead_there(
   require are_pulls(steps.pulls, held, targets),
     are_lifts(steps.lifts, steps.placements, survivors),
     are_placements(steps.placements, wanted, stayers, origins)
-  claim leads_to(held, steps, wanted)
+  claim leads_to(held, steps, wanted) and leaves_stayers(held, steps, keeping)
 
   prove every paper in stayers { targets.has(paper) } by {
     stayers_are_placed(held, wanted, keeping, stayers, paper)
@@ -529,6 +537,14 @@ proof fn steps_lead_there(
     stayers_in_volume(held, wanted, keeping, stayers, volume)
     if keeping.binders[volume] is some(binder) {
       stayers_in_binder(held, wanted, keeping, stayers, binder, volume)
+    }
+  }
+
+  prove every volume, given in keeping.binders {
+    if given is some(binder) { left_in(held, steps, binder) == keeping.papers[volume] }
+  } by {
+    if keeping.binders[volume] is some(taken) {
+      stayers_in_binder(held, wanted, keeping, stayers, taken, volume)
     }
   }
 }
@@ -590,7 +606,8 @@ proof fn the_rest_is_placed(
     are_stayers(stayers, keeping.papers),
     are_placements(placements, wanted, stayers, origins)
   claim inserted(placements) == lacking(held, wanted)
-  claim documents(moved(placements)) == moves_needed(keeping, held, wanted)
+  claim documents(moved(placements)) + keeping.papers.sum(run => documents(run))
+    == documents(all_papers(wanted).filter(paper => has_paper(held, paper)))
 
   all = all_papers(wanted)
   prove every paper in all { targets.has(paper) } by { each_counts_once(wanted, paper) }
@@ -606,4 +623,22 @@ proof fn the_rest_is_placed(
 
   stayers_add_up(wanted, keeping.papers, stayers)
   each_stays_or_moves(all, stayers, origins)
+}
+
+proof fn stayers_are_spared_or_carried(
+  steps: Plan,
+  held: [List<Item>],
+  keeping: Keeping,
+  sizes: Sizes,
+  volumes: Int,
+) {
+  require leaves_stayers(held, steps, keeping), 0 <= volumes <= keeping.papers.size
+  claim keeping.papers[..volumes].sum(run => documents(run))
+    == range_list(0, volumes).sum(volume => spared_in(keeping, sizes, volume))
+      + range_list(0, volumes).sum(volume => carried_over(held, steps, sizes, volume))
+  decreases volumes
+
+  if volumes > 0 {
+    stayers_are_spared_or_carried(steps, held, keeping, sizes, volumes - 1)
+  }
 }
