@@ -114,7 +114,10 @@ test "tabs and dividers count toward a volume's thickness" {
 expect fitted_to_10("1:4 2:4 3:4 4:4 5:4") == "1:4 2:4 | 3:4 4:4 | 5:4"
 expect fitted_to_10("1:4 2:4 3:4 | 4:4 | 5") == "1:4 2:4 | 3:4 4:4 | 5"
 expect fitted_to_10("1:4 2:4 3:4 | 4:5 | 5") == "1:4 2:4 | 3:4 | 4:5 | 5"
-expect fitted_to_10("1:4 2:4 3:4 | | 4") == "1:4 2:4 | 3:4 | | 4"
+expect fitted_to_10("1:4 2:4 3:4 | | 4:4") == "1:4 2:4 | 3:4 | 4:4"
+expect fitted_to_10("1:4 2:4 3:4 4:4 5:4 | |") == "1:4 2:4 | 3:4 4:4 | 5:4"
+expect fitted_to_10("1:4 2:4 3:4 4:4 5:4 | | 6:4") == "1:4 2:4 | 3:4 4:4 | 5:4 6:4"
+expect fitted_to_10("| 1:4 2:4 3:4 | |") == "| 1:4 2:4 | 3:4 |"
 expect fitted_to_10("1:7 A 2:3") == "1:7 | A 2:3"
 expect fitted_to_10("1:7 A 2:9") == "1:7 A | 2:9"
 expect fitted_to_10("1 2:10 3") == "1 | 2:10 | 3"

@@ -130,6 +130,12 @@ test "a volume that's too thick says so, and f splits it" {
   expect desk.sketch() == "Exhibits 1:300 | 2:209" and desk.state.cursor == 4
 }
 
+test "f uses the empty volume that was added for the overflow" {
+  var desk = desk_with("1:300", ["1:300"])
+  screen = desk.press("2aAnn\r\r\r1jaDeposition\r300\rvf3")
+  expect desk.sketch() == "1:300 | 2:300" and screen.contains("1 empty binder")
+}
+
 test "a document that's thicker than a binder isn't split" {
   var desk = desk_with("1:600")
   expect desk.press("f").contains("thicker than a binder") and desk.sketch() == "1:600"
