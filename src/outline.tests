@@ -137,6 +137,40 @@ test "after a fit, only a volume of one document can be too thick" (choices: Lis
   if before.first_overfull() is none { expect draft == before }
 }
 
+// Splits each volume by itself, and then finds a place for each piece after the first.
+fn plain_fit(sketch: Str) -> Text {
+  var volumes = sketch.split('|').map(volume => "{volume.trim()}"), at = 0
+  while at < volumes.size {
+    pieces = fitted_to_10(volumes[at]).split('|').map(piece => "{piece.trim()}")
+    volumes[at] = pieces[0]
+    for index in 1..pieces.size {
+      at += 1
+      joined = "{pieces[index]} {volumes.get(at) else ""}"
+      is_last_and_fits =
+        index == pieces.size - 1 and thickness(outline_of(joined).items_of(0)) <= 10
+      if at < volumes.size and (volumes[at].is_empty() or is_last_and_fits) {
+        volumes[at] = joined
+      } else {
+        volumes.insert(at, pieces[index])
+      }
+    }
+
+    at += 1
+  }
+
+  sketch_of(outline_of(volumes.join(" | ")))
+}
+
+test "a fit starts a volume only for what the ones behind can't take, in every small outline" {
+  var sketches: List<Text> = [""]
+  for at in 0..each(0..=7) {
+    sketches =
+      sketches.flat_map(start => ["{start} |", "{start} S{at}", "{start} {at}:3", "{start} {at}:7"])
+  }
+
+  for sketch in sketches { expect fitted_to_10(sketch) == plain_fit(sketch) }
+}
+
 fn outside(sketch: Str) -> Text { sketch_of(outline_of(sketch).outside_set()) }
 
 expect outside("A 1 2* 3 | B 4* 5* | C 6") == "A 1 3 | C 6"
