@@ -39,7 +39,7 @@
 - The step that changes a binder comes after any relabeling, and gives the volume's new number and its thickness.
 - A page count or a binder's size is from 1 to 99,999.
 - An outline may be too thick while it's being worked on, but can't be printed. A document that's thicker than a binder needs bigger binders.
-- When a volume is split, what's left over goes to the front of the next volume if it all fits there, and otherwise starts a new one.
+- When a volume is split, the empty volumes right behind it are used first, in order, and any that aren't needed stay. What's still left goes to the front of the next volume if it all fits there, and otherwise starts a new one.
 - A section can run on into the next volume, with no second divider. Removing a divider or a volume's heading leaves its documents where they are.
 - Documents whose divider is removed, or is dropped elsewhere without them, join the section in front.
 - Rows that include a divider land only at the end of a section, so they never take over another's documents. A volume that has a divider therefore steps past a whole section that runs over several volumes.

@@ -688,32 +688,41 @@ pub fn Outline.first_overfull(self) -> Int? {
   (try @volumes().find_where(items => thickness(items) > @capacity)) + 1
 }
 
-// Splits each volume that's too thick, between two documents. What's left over goes to the front of
-// the next volume if it all fits there, so that one new document never pushes paper along the whole
-// set. A document that's too thick for any binder ends up in a volume of its own.
+// Splits each volume that's too thick, between two documents. Any empty volumes right behind it are
+// used first. What's still left goes to the front of the next volume if it all fits there, so that
+// one new document never pushes paper along the whole set. A document that's too thick for any
+// binder ends up in a volume of its own.
 pub fn Outline.fit(edit self) {
   claim @rows.filter(row => row is :item(_)) == (old @rows).filter(row => row is :item(_))
   claim keeps_marks(old @rows, @rows)
 
   sizes = @volumes().map(items => thickness(items))
-  var fitted = List<Row>(), volumes_seen = 0, used = 0, is_leftover = false
+  var fitted = List<Row>(), volumes_seen = 0, used = 0
+
+  // How many volumes the last split began, less the empty ones that they've taken the place of.
+  var added = 0
   for at, row in @rows {
     match row {
       :volume => {
         size = sizes[volumes_seen]
-        if not (is_leftover and size > 0 and used + size <= @capacity) {
+        volumes_seen += 1
+        if added > 0 and size == 0 {
+          added -= 1
+          continue
+        }
+
+        if not (added > 0 and used + size <= @capacity) {
           fitted.push(:volume)
           used = 0
         }
 
-        volumes_seen += 1
-        is_leftover = false
+        added = 0
       }
       :item(item) => {
         if used > 0 and used + @room_needed(item, at) > @capacity {
           fitted.push(:volume)
           used = 0
-          is_leftover = true
+          added += 1
         }
 
         fitted.push(row)
