@@ -988,3 +988,24 @@ test "an outsider whose last sheet gave them something that's now marked has to 
     expect not screen(program).contains("CHECK")
   })
 }
+
+test "documents are added to a case whose saved id is the largest there is" with scenarios {
+  scene(() => {
+    first = open_case()
+    press(first, "aLease\r10\r", "10 pp")
+    quit(first)
+    write_file("ames/case.json", printed("case.json").replace(`"id":1`, `"id":9223372036854775807`))
+
+    program = open_case()
+    press(program, "jaPhotos\r11\r", "11 pp")
+    press(program, "aSurvey\r12\rpy", "Print edition-1.txt")
+    expect printed_index("edition-1.txt") == [
+      "Tab 1      Lease - Volume 1",
+      "Tab 2      Photos - Volume 1",
+      "Tab 3      Survey - Volume 1",
+    ]
+
+    quit(program)
+    press(open_case(), "", "Survey")
+  })
+}
