@@ -1,7 +1,10 @@
 // A Session runs the view with no terminal.
+import json
 import random
+import ./cases { Case }
 import ./preview { Preview }
 import ./sketch { case_of, outline_of, random_sketch, sketch_of, today }
+import ./versions
 
 const down = "\x1b[B"
 const escape = "\x1b"
@@ -446,6 +449,55 @@ test "no keys leave a selection off its list, or the screen behind the case" (se
     expect desk.state.holder < max(case.holders.size, 1)
     expect desk.state.picked.all(at => case.draft.rows[at] is :item(_))
     expect desk.state.preview.packet == Preview(case).packet
+  }
+}
+
+// Returns an issued case of three documents, whose ids, versions and tabs are near their limits.
+fn case_with_extreme_numbers(edit rng: random.Rng) -> Case {
+  var numbers = [Int.min_value(), -1, 0, 1, 2, Int.max_value() - 1, Int.max_value()]
+  var tabs = [1, Size.largest() - 1, Size.largest()].flat_map(part => [
+    "{part}",
+    "1.{part}",
+    "{Size.largest()}.0.{part}",
+  ])
+
+  rng.shuffle(edit numbers)
+  rng.shuffle(edit tabs)
+  var saved = json.encode(case_of(["11 12 13"]))
+  for at in 0..3 {
+    (id, version) = (numbers[at], numbers[rng.below(numbers.size)])
+    saved = saved
+      .replace(`"id":` + "{11 + at},", `"id":` + "{id},")
+      .replace(
+        `Paper ` + "{11 + at}" + `","pages":1,"version":1`,
+        "Paper\",\"pages\":1,\"version\":{version}",
+      )
+      .replace("[{11 + at},\"{1 + at}\"]", "[{id},\"{tabs[at]}\"]")
+  }
+
+  json.decode_saved<Case>(saved) catch _ { panic("any such numbers can be read") }
+}
+
+test "whatever numbers were saved, documents are added, and revised unless no version is left" (
+  seed: u64,
+) {
+  var rng = random.new(seed), desk = Desk { state: App(case_with_extreme_numbers(edit rng)) }
+  for added in 1..=4 {
+    desk.state.cursor = 1 + rng.below(desk.state.case.draft.rows.size - 1)
+    before = desk.state.case.draft.documents()[desk.state.cursor - 1]
+    screen = desk.press("r\r")
+    after = desk.state.case.draft.documents()[desk.state.cursor - 1]
+    if before.version == Int.max_value() {
+      expect after == before and screen.contains("as a new document")
+      _ = desk.press(escape)
+    } else {
+      expect after.version == before.version + 1
+    }
+
+    _ = desk.press("aNew\r1\rpy")
+    reopened = json.decode_saved<Case>(json.encode(desk.state.case.value))
+    expect versions.check(reopened) and not reopened.has_changes()
+    expect reopened.draft.documents().size == 3 + added and reopened.register.tabs.size == 3 + added
   }
 }
 
