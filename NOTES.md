@@ -58,6 +58,7 @@
 - Undo covers the outline, its marks and the binder size, back to the last edition that was issued or the start of the run.
 - A pulled document is restored as it left the outline, with any revision, new title or mark. If case.json has no record of that, it's restored as it was last issued. A document that was never issued can only be brought back by undo.
 - A case.json that was edited so that a document's version goes down, or has two page counts, isn't opened.
+- In a case.json that was edited to have the largest numbers that can be read, documents can still be added. A newcomer after such a tab gets another part. A document that was issued with such a version can't be revised, and the screen says to add it as a new one.
 - A case isn't opened if its folder has any file, the team's or an outside one, of an edition that case.json doesn't know, as when case.json is missing or came from an old backup. Moving such files away lets it open, and their tab numbers are then free again.
 - On one computer, a case can be open in only one window.
 - If case.json has changed since a window last read or saved it, the window says so, and won't issue or print again. From then on it saves to case-kept.json, or to the first free name of case-kept-2.json and so on. Quitting names that file again, and the exit code is as usual.

@@ -164,8 +164,12 @@ fn App.answer(edit self, question: Question, typed: Str) {
 }
 
 fn App.revise(edit self, pages: Sheets) {
-  claim @case.draft.rows.get(@cursor) is some(:item(:document(revised)))
-    and is_new_version(revised.id, revised.version, @case.editions)
+  claim if succeeds {
+    @case.draft.rows.get(@cursor) is some(:item(:document(revised)))
+      and is_new_version(revised.id, revised.version, @case.editions)
+  } else {
+    identical(self, old self)
+  }
 
   :item(:document(document)) = @case.draft.rows[@cursor] else panic("only a document is revised")
   var draft = copy @case.draft

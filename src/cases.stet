@@ -121,18 +121,27 @@ pub fn Case.issue(edit self, date: time.Date) {
 }
 
 pub fn Case.unused_id(self) -> DocumentId {
-  claim not @register.tabs.has(result)
+  claim not @register.tabs.has(result) and not @draft.has_document(result)
 
   ids = @register.tabs.keys() + @draft.documents().map(document => document.id)
   highest = ids.map(id => Int(id)).max() else 0
-  DocumentId(highest + 1)
+  if highest.checked_add(1) is some(next) { return DocumentId(next) }
+
+  // A case.json can have any ids, and their order means nothing.
+  taken = Set.of(ids)
+  var free = 1
+  while taken.has(DocumentId(free)) { free += 1 }
+
+  DocumentId(free)
 }
 
 // However often a document is revised between two editions, that's one new version.
 pub fn Case.next_version(self, id: DocumentId) -> Int {
-  claim if are_in_order(@editions) { is_new_version(id, result, @editions) }
+  claim if succeeds and are_in_order(@editions) { is_new_version(id, result, @editions) }
 
-  (last_issued(@editions).get(id)?.version else 0) + 1
+  issued = last_issued(@editions).get(id)?.version else 0
+  issued.checked_add(1)
+    else fail Refusal { reason: "Its version can't go any higher, so add it as a new document." }
 }
 
 // Returns the documents that were issued and aren't in the outline now.

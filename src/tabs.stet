@@ -97,7 +97,7 @@ pub fn Register.number_newcomers(edit self, ids: [DocumentId]) {
 // sequence, it's numbered after the one in front of it.
 fn ceiling(previous: [Size], next: Tab?) -> Tab? {
   tab = try next
-  if previous < tab.parts[..] { tab } else { Tab { parts: [previous[0] + 1] } }
+  if previous < tab.parts[..] { tab } else { Tab { parts: [try Size.of(previous[0] + 1)] } }
 }
 
 fn is_below(tab: Tab, high: Tab?) -> Bool {
@@ -112,10 +112,10 @@ fn unused_between(low: [Size], high: Tab?, used: Map<Tab, DocumentId>) -> Tab {
   var stem = List<Size>()
   loop {
     part = low.get(stem.size) else 0
-    var candidate = Tab { parts: stem + [part + 1] }
-    while is_below(candidate, high) {
+    for ending in part + 1..=Size.largest() {
+      candidate = Tab { parts: stem + [ending] }
+      if not is_below(candidate, high) { break }
       if not used.has(candidate) { return candidate }
-      candidate.parts[stem.size] += 1
     }
 
     stem.push(part)

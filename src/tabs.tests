@@ -50,6 +50,11 @@ test "newcomers count down only if there's an ending for each of them" {
   expect numbered(["a x y z b"], older: "1 1.0.3") == "1 1.0.1 1.0.2 1.0.2.1 1.0.3"
 }
 
+test "a newcomer after the largest number that a part can be gets another part" {
+  most = Size.largest()
+  expect numbered([each("a b x", "b x a")], older: "1 {most}").contains("{most} {most}.1")
+}
+
 test "a hundred editions of newest first need only three parts" {
   var register = Register.new(), ids: List<DocumentId> = [DocumentId(0), DocumentId(1)]
   register.number_newcomers(ids)
