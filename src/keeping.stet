@@ -106,14 +106,12 @@ pub fn keep_most(
 
   // To spare one more document would be to gain more than the best pairing does.
   proof gain_is_spared(best, runs, gains, sizes, wanted.size)
-  prove every items in wanted { dividers(items) < document_worth }
   prove every other: Keeping {
     if is_possible(other, held, wanted) {
       documents_spared(other, sizes) <= documents_spared(best, sizes)
     }
   } by {
     spared_are_gained(other, held, wanted, runs, gains, sizes, document_worth, wanted.size)
-    prove total_gain(gains, other.binders) <= total_gain(gains, best.binders)
   }
 
   best

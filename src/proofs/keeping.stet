@@ -213,7 +213,6 @@ proof fn best_run_has_most_documents(
   worth_by_kind(run, document_worth)
   worth_by_kind(other, document_worth)
   few_dividers_stay(run, wanted, wanted.size)
-  prove document_worth * documents(other) < document_worth * (documents(run) + 1)
 }
 
 proof fn gain_is_spared(
