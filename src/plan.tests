@@ -261,6 +261,11 @@ fn case_with_mixed_sizes(edit rng: random.Rng) -> Case {
   case
 }
 
+fn assumed_room(case: Case, items: [Item]) -> Int {
+  sizes = case.editions.map(edition => edition.outline.capacity).sorted()
+  sizes.first_where(size => size >= thickness(items)) else panic("it was issued")
+}
+
 test "no other way moves fewer documents, counting those in a changed binder" (seed: u64) {
   var rng = random.new(seed)
   for _ in 0..10 {
@@ -279,26 +284,18 @@ test "no other way moves fewer documents, counting those in a changed binder" (s
       if not update.outgrown[volume] { spared += stayers }
     }
 
-    sizes = case.editions.map(edition => edition.outline.capacity).sorted()
-    with_room = held.map(
-      items => (
-        items,
-        Int(sizes.first_where(size => size >= thickness(items)) else panic("it was issued")),
-      )
-    )
+    with_room = held.map(items => (items, assumed_room(case, items)))
     expect (spared, kept) == most_spared(with_room, wanted)
 
     // Sizes are no reason to depart from steps that change no binder.
     usual = checked_plan(held, wanted)
-    if not List
-        .filled_by(
-          wanted.size,
-          volume => usual.binders[volume] is some(binder)
-            and with_room[binder].1 < thickness(wanted[volume]),
-        )
-        .has(true) {
-      expect update.steps == usual
-    }
+    changes = List
+      .filled_by(wanted.size, at => at)
+      .count(
+        at => usual.binders[at] is some(binder) and with_room[binder].1 < thickness(wanted[at])
+      )
+
+    if changes == 0 { expect update.steps == usual }
 
     hints = Preview(case)
     for item in wanted.flatten() {

@@ -94,7 +94,7 @@ pub fn Register.number_newcomers(edit self, ids: [DocumentId]) {
 }
 
 // Returns what a newcomer's number has to stay below. Where a move has left its neighbors out of
-// sequence, it's numbered after the one in front of it.
+// sequence, it's numbered after the one in front of it. The largest whole number has no ceiling.
 fn ceiling(previous: [Size], next: Tab?) -> Tab? {
   tab = try next
   if previous < tab.parts[..] { tab } else { Tab { parts: [try Size.of(previous[0] + 1)] } }

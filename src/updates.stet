@@ -15,6 +15,7 @@ pub data Update {
   outgrown: List<Bool>,
   // The pulled documents that have to be sent back, and not discarded.
   returns: Set<DocumentId>,
+  // The first marked document that they may have, beyond what's recorded.
   doubt: Doubt?,
 }
 
