@@ -1,92 +1,14 @@
 // These tests run the real main on a simulated machine, where waiting takes no time.
 import sim
-import extra/tui
 import server/scenarios {
   HostProcess, becomes_true, main_host, power_loss, read_file, remove_file, run_command,
   set_disk_fault, start_command, wait, write_file,
 }
 import ./cases { Case }
 import ./sketch { case_of, outline_of, sketch_of }
+import ./scenes/window { case_with_a_holder, open_case, press, printed, quit, saved_case, screen }
 
-fn screen(program: HostProcess) -> Text {
-  var pane = tui.Pane.new(80, 24, 0)
-  _ = pane.push(program.terminal_output().bytes)
-  pane.frame(0).text()
-}
-
-// Types the keys, and waits for the screen to show the text.
-fn press(program: HostProcess, keys: Str, expected: Str) {
-  program.type_text(keys)
-  expect becomes_true(2s, () => screen(program).contains(expected))
-}
-
-fn open_case() -> HostProcess {
-  program = start_command("ames", has_terminal: true)
-  press(program, "", "VOLUME 1")
-  program
-}
-
-fn saved_case(name: Str = "case.json") -> Case {
-  text = read_file("ames/{name}") else return Case()
-  json.try_decode<Case>(text) else panic("the saved case can't be read")
-}
-
-fn scene(story: fn()) { scenarios.run(main, autostart: false, story) }
-
-test "however the program is stopped, it saves and puts the terminal back" with scenarios {
-  scene(() => {
-    program = open_case()
-    press(program, "aComplaint\r12\r", "12 pp")
-    match each(0..3) {
-      0 => {
-        program.type_text("q")
-        expect program.wait_for_exit(2s) == 0
-      }
-      1 => {
-        program.type_text("\x03")
-        expect program.wait_for_exit(2s) == 130
-      }
-      else => {
-        program.signal(:term)
-        expect program.wait_for_exit(2s) is not none
-      }
-    }
-
-    // This leaves the terminal's alternate screen.
-    expect program.terminal_output().contains("\x1b[?1049l")
-    press(open_case(), "", "Complaint")
-  })
-}
-
-test "a change that's a second old survives a power cut" with scenarios {
-  scene(() => {
-    press(open_case(), "aComplaint\r12\r", "12 pp")
-    wait(1s)
-    power_loss()
-    expect sketch_of(saved_case().draft) == "1:12"
-  })
-}
-
-test "a full disk is shown until the save works" with scenarios {
-  scene(() => {
-    program = open_case()
-    set_disk_fault(:full)
-    press(program, "v", "NOT SAVED")
-    set_disk_fault(:ok)
-    expect becomes_true(2s, () => not screen(program).contains("NOT SAVED"))
-    expect sketch_of(saved_case().draft) == "|"
-  })
-}
-
-test "a case that can't be saved is printed at the end" with scenarios {
-  scene(() => {
-    program = open_case()
-    set_disk_fault(:full)
-    program.type_text("sMotions\rq")
-    expect program.wait_for_exit(2s) == 1
-    expect program.terminal_output().contains(`{"divider":"Motions"}`)
-  })
-}
+pub fn scene(story: fn()) { scenarios.run(main, autostart: false, story) }
 
 test "of two windows that open a case at once, one is refused" with scenarios {
   scene(() => {
@@ -124,12 +46,6 @@ test "it says so if there's no terminal" with scenarios {
     result = run_command("ames")
     expect result.exit_code == 1 and result.stderr.contains("can't use the terminal")
   })
-}
-
-fn case_with_a_holder() -> HostProcess {
-  program = open_case()
-  press(program, "aComplaint\r12\r2aAnn\r", "Update sheet for Ann")
-  program
 }
 
 test "p writes the packet, and writes it again for a holder who's added later" with scenarios {
@@ -238,11 +154,6 @@ fn case_that_went_on_elsewhere() -> HostProcess {
 
 fn copy_file(name: Str, from: Str, to: Str) {
   write_file("{to}/{name}", read_file("{from}/{name}") else panic("there's no {name}"))
-}
-
-fn quit(program: HostProcess) {
-  program.type_text("q")
-  expect program.wait_for_exit(2s) == 0
 }
 
 test "a newer case that arrives while this one is open isn't written over" with scenarios {
@@ -390,19 +301,6 @@ test "a change elsewhere is reported even if the disk is too full to keep my wor
   })
 }
 
-test "a save that fails partway isn't taken for a change elsewhere" with scenarios {
-  scene(() => {
-    program = case_with_a_holder()
-    wait(1s)
-    set_disk_fault(:error_after(each(0, 1)))
-    press(program, "1v", "NOT SAVED")
-    program.type_text("v")
-    wait(1s)
-    set_disk_fault(:ok)
-    press(program, "py", "Print edition-1.txt")
-  })
-}
-
 test "an edition that's waiting to be saved gives way to one that's printed" with scenarios {
   scene(() => {
     program = case_with_a_holder()
@@ -481,8 +379,6 @@ test "printing again leaves the sheets that went out" with scenarios {
     expect printed("edition-1.txt") == first and printed("edition-1-2.txt") == second
   })
 }
-
-fn printed(name: Str) -> Text { read_file("ames/{name}") else panic("there's no {name}") }
 
 test "a folder that has only a second printing, or an outside one, isn't opened" with scenarios {
   scene(() => {
