@@ -5,6 +5,7 @@ import ./cases { Case }
 import ./outline { Audience, Document, DocumentId }
 import ./paralegal { Paralegal }
 import ./packet { Packet }
+import ./reading { index_heading, index_in, single_spaced, tasks_in }
 import ./sketch { outline_of, plain_outside, random_sketch, sketch_of, today }
 
 // Each item is known by its printed line, such as "Tab 3, Paper 7 (8 pages)".
@@ -28,7 +29,6 @@ type Clerk {
 type Supplies { copies: Map<Text, Int> = Map(), texts: Map<Text, Int> = Map(), binders: Int = 0 }
 
 const mark = " - team only"
-const index_heading = "\n\nINDEX BY TAB\n"
 
 fn numbers_in(line: Str) -> List<Int> {
   line.words().filter_map(word => word.trim_chars(ascii_set(",:()")).to_int())
@@ -57,13 +57,6 @@ fn ends_of(bundle: Str) -> (Str, Str) {
   (first, last else first)
 }
 
-// Returns the tasks below a heading, with wrapped lines joined again.
-fn tasks_under(page: Str, heading: Str) -> List<Text> {
-  part = page.split_text("\n\n").first_where(part => part.starts_with(heading)) else return []
-  joined = part.replace("\n    + ", "\n+ ").replace("\n    ", " ")
-  joined.lines()[1..].map(line => "{line.trim_prefix("[ ] ")}")
-}
-
 // Returns the binder sizes of the editions up to the one that this holder has.
 fn sizes_met(case: Case, holder: Size) -> List<Int> {
   case.editions[..case.holders[holder].edition else 0].map(edition => edition.outline.capacity)
@@ -76,13 +69,13 @@ fn Clerk.follow(edit self, sheet: Str, sizes: [Int], edit supplies: Supplies) {
     (binder.least_room, binder.is_to_change) = (least, false)
   }
 
-  for task in tasks_under(sheet, "RETURN") + tasks_under(sheet, "PULL") {
+  for task in tasks_in(sheet, under: "RETURN") + tasks_in(sheet, under: "PULL") {
     edit binder = @shelf[numbers_in(task)[0]]
     place = binder.place_of(label(after(task, ": ")))
     expect binder.items.remove(place) == after(task, ": ")
   }
 
-  for task in tasks_under(sheet, "LIFT") {
+  for task in tasks_in(sheet, under: "LIFT") {
     edit binder = @shelf[numbers_in(task)[0]]
     (first, last) = ends_of(after(task, ": "))
     (start, end) = (binder.place_of(first), binder.place_of(last) + 1)
@@ -90,8 +83,8 @@ fn Clerk.follow(edit self, sheet: Str, sizes: [Int], edit supplies: Supplies) {
     binder.items.remove_range(start, end)
   }
 
-  @handle_binders(tasks_under(sheet, "BINDERS"), edit supplies)
-  @file_items(tasks_under(sheet, "MOVE"), edit supplies)
+  @handle_binders(tasks_in(sheet, under: "BINDERS"), edit supplies)
+  @file_items(tasks_in(sheet, under: "MOVE"), edit supplies)
   expect @table.is_empty()
   for _, binder in @shelf {
     expect binder.is_to_change == (binder.thickness() > binder.least_room)
@@ -177,12 +170,6 @@ fn Clerk.read_contents(edit self, contents: Str) {
   @check_index(contents)
 }
 
-// Returns the index's lines, with wrapped ones joined again and single spaces between words.
-fn index_in(contents: Str) -> List<Text> {
-  below = contents.cut_text(index_heading).1 else return []
-  below.replace("\n     ", " ").lines().map(line => line.words().list().join(" "))
-}
-
 // Leafs through the binders. Each tab has one line, which says where it was found.
 fn Clerk.check_index(self, contents: Str) {
   var found = List<Text>(), section = ""
@@ -197,7 +184,7 @@ fn Clerk.check_index(self, contents: Str) {
     }
   }
 
-  lines = index_in(contents)
+  lines = index_in(contents).map(line => single_spaced(line))
   expect lines.filter(line => not line.contains(" withdrawn")).sorted() == found.sorted()
   expect Set.of(lines.map(line => "{line.words().list()[1]}")).size == lines.size
 
@@ -230,16 +217,18 @@ fn Clerk.sketch(self) -> Text {
 }
 
 fn total_of(list: Str, noun: Str) -> Int {
-  tasks_under(list, "IN ALL").filter(task => task.contains(noun)).sum(task => numbers_in(task)[0])
+  tasks_in(list, under: "IN ALL")
+    .filter(task => task.contains(noun))
+    .sum(task => numbers_in(task)[0])
 }
 
 fn print_supplies(list: Str) -> Supplies {
   var supplies = Supplies {}
-  for task in tasks_under(list, "PRINT") {
+  for task in tasks_in(list, under: "PRINT") {
     supplies.copies[after(task, " x ").trim_suffix(mark)] = numbers_in(task)[0]
   }
 
-  for task in tasks_under(list, "IN ALL") {
+  for task in tasks_in(list, under: "IN ALL") {
     if task.contains("binder") { supplies.binders = numbers_in(task)[0] }
   }
 
@@ -259,12 +248,12 @@ fn expect_returns(sheet: Str, case: Case, holder: Size, marked: Set<DocumentId>)
   is_outside = case.holders[holder].audience() is :outside
   due = if is_outside { marked.keys() } else { [] }
   tabs = due.filter_map(id => case.register.tabs.get(id).map(tab => "Tab {tab}"))
-  expect tasks_under(sheet, "RETURN").all(task => tabs.has(label(after(task, ": "))))
-  expect not tasks_under(sheet, "PULL").any(task => tabs.has(label(after(task, ": "))))
+  expect tasks_in(sheet, under: "RETURN").all(task => tabs.has(label(after(task, ": "))))
+  expect not tasks_in(sheet, under: "PULL").any(task => tabs.has(label(after(task, ": "))))
 
   if case.holders[holder].edition is none { return }
-  verb = if tasks_under(sheet, "RETURN").is_empty() { "Discard" } else { "Send back" }
-  expect tasks_under(sheet, "FINISH") is [_, last]
+  verb = if tasks_in(sheet, under: "RETURN").is_empty() { "Discard" } else { "Send back" }
+  expect tasks_in(sheet, under: "FINISH") is [_, last]
     and last.starts_with("{verb} the contents list for")
 }
 
@@ -314,7 +303,7 @@ fn Archivist.check_indexes(self, made: Packet, case: Case, marked: Set<DocumentI
         "Tab {case.register.tab_of(gone.id)} {title}withdrawn in edition {edition}"
       })
 
-    lines = index_in(contents_in(made, case, audience))
+    lines = index_in(contents_in(made, case, audience)).map(line => single_spaced(line))
     expect lines.filter(line => line.contains(" withdrawn")).sorted() == due.sorted()
     expect lines.map(line => numbers_in(line.words().list()[1].replace(".", " "))).is_sorted()
   }
@@ -446,7 +435,7 @@ test "an outsider is checked or asked for whatever marked paper any sheet could 
     if rng.below(3) == 0 {
       paralegal.issue()
       if paralegal.app.preview.packet.sheets[0] is some(page) {
-        inserts = tasks_under(page.text(), "MOVE")
+        inserts = tasks_in(page.text(), under: "MOVE")
           .filter_map(task => task.strip_prefix("+ ").map(item => "{label(item)}"))
         offered.extend(inserts)
       }

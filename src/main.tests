@@ -5,6 +5,7 @@ import server/scenarios {
   set_disk_fault, start_command, wait, write_file,
 }
 import ./cases { Case }
+import ./reading { index_in }
 import ./sketch { case_of, outline_of, sketch_of }
 import ./scenes/window { case_with_a_holder, open_case, press, printed, quit, saved_case, screen }
 
@@ -319,13 +320,6 @@ test "a marked document is asked for as its holder knows it, even once it's pull
   })
 }
 
-// Returns the lines of the index in one of the team's files, without their margin.
-fn printed_index(name: Str) -> List<Text> {
-  contents = printed(name).split('\x0c').get(1) else panic("there's no contents list")
-  below = contents.cut_text("\n\nINDEX BY TAB\n").1 else panic("there's no index")
-  below.lines().map(line => "{line.strip_prefix("    ") else panic("it has no margin")}")
-}
-
 const home = "\x1b[H"
 
 const second_index: List<Text> = [
@@ -341,7 +335,7 @@ test "the index follows each tab as it's moved, withdrawn and restored" with sce
     program = open_case()
     press(program, "sPleadings\raComplaint\r10\raAnswer\r10\r", "Answer")
     press(program, "vsExhibits\raLease\r10\raPhotos\r10\r2aAnn\rpy", "Print edition-1.txt")
-    expect printed_index("edition-1.txt") == [
+    expect index_in(printed("edition-1.txt")) == [
       "Tab 1      Complaint - Volume 1, Pleadings",
       "Tab 2      Answer - Volume 1, Pleadings",
       "Tab 3      Lease - Volume 2, Exhibits",
@@ -349,7 +343,7 @@ test "the index follows each tab as it's moved, withdrawn and restored" with sce
     ]
 
     press(program, "Ay1aSurvey\r10\r{home}jjjx{home}jjjjjKKKjr\rpy", "Print edition-2.txt")
-    expect printed_index("edition-2.txt") == second_index
+    expect index_in(printed("edition-2.txt")) == second_index
     expect not printed("edition-2.txt").contains("RETURN")
     expect printed("edition-2.txt").ends_with("[ ] Discard the contents list for edition 1\n")
 
@@ -358,15 +352,15 @@ test "the index follows each tab as it's moved, withdrawn and restored" with sce
     press(program, "xaDraft\r10\r", "Draft")
     press(program, "xpy", "Print edition-3.txt")
     lines[3] = "Tab 4      Photos - withdrawn in edition 3"
-    expect printed_index("edition-3.txt") == lines
+    expect index_in(printed("edition-3.txt")) == lines
 
     press(program, "R\rpy", "Print edition-4.txt")
     lines[1] = "Tab 2      Answer - Volume 2, Exhibits"
-    expect printed_index("edition-4.txt") == lines
+    expect index_in(printed("edition-4.txt")) == lines
 
     press(program, "xpy", "Print edition-5.txt")
     lines[1] = "Tab 2      Answer - withdrawn in edition 5"
-    expect printed_index("edition-5.txt") == lines
+    expect index_in(printed("edition-5.txt")) == lines
   })
 }
 
@@ -465,7 +459,7 @@ test "the outside index doesn't name what was pulled before its section was mark
     press(program, "aWhy Smith is lying\r10\r2aAnn\rpy", "Print edition-1.txt")
     press(program, "1xpy", "Print edition-2.txt")
     press(program, "kw2aJudge\rpy", "Print edition-3.txt and edition-3-outside.txt")
-    expect printed_index("edition-3.txt")[2]
+    expect index_in(printed("edition-3.txt"))[2]
       == "Tab 3      Why Smith is lying - withdrawn in edition 2"
     outside = printed("edition-3-outside.txt")
     expect not outside.contains("Smith")
@@ -540,7 +534,7 @@ test "documents are added to a case whose saved id is the largest there is" with
     program = open_case()
     press(program, "jaPhotos\r11\r", "11 pp")
     press(program, "aSurvey\r12\rpy", "Print edition-1.txt")
-    expect printed_index("edition-1.txt") == [
+    expect index_in(printed("edition-1.txt")) == [
       "Tab 1      Lease - Volume 1",
       "Tab 2      Photos - Volume 1",
       "Tab 3      Survey - Volume 1",

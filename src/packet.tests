@@ -1,3 +1,4 @@
+import ./reading { index_in, tasks_in }
 import ./sketch { case_of, outline_of, today }
 
 // The holders are called H0, H1 and so on.
@@ -78,12 +79,13 @@ fn reissue(edit case: Case, sketch: Str, capacity: Int, held: Int) -> Packet {
   Packet(case, case.register)
 }
 
-// Returns the sheet's steps about binders, and then the printing list's total.
+fn first_sheet(made: Packet) -> Text {
+  (made.sheets[0] else panic("there's something to do")).text()
+}
+
+// Returns the first sheet's steps about binders, and then the printing list's total.
 fn binder_steps(made: Packet) -> List<Text> {
-  sheet = made.sheets[0] else panic("there's something to do")
-  tasks = (sheet.text() + made.printing_list.text()).replace("\n    ", " ")
-    .lines()
-    .filter_map(line => line.strip_prefix("[ ] ").map(task => "{task}"))
+  tasks = tasks_in(first_sheet(made)) + tasks_in(made.printing_list.text())
   tasks.filter(task => task.contains("binder"))
 }
 
@@ -114,21 +116,16 @@ fn small_and_big_binder(first_volume: Str) -> Case {
   case
 }
 
-// Returns the tasks of the first holder's sheet, up to FINISH.
-fn tasks_in(made: Packet) -> List<Text> {
-  sheet = made.sheets[0] else panic("there's something to do")
-  lines = sheet.text().cut_text("FINISH").0.replace("\n    ", " ").lines()
-  lines.filter_map(line => line.strip_prefix("[ ] ").map(task => "{task}"))
-}
-
 test "a big binder isn't put away while a small one is changed, if that moves more documents" {
   var case = small_and_big_binder("1:20")
   made = reissue(edit case, "1:20 9:300", 500, held: 2)
-  expect tasks_in(made) == [
+  expect tasks_in(first_sheet(made)) == [
     "Volume 1: Tab 1, Paper 1 (20 pages)",
     "Put away Volume 1, which is now empty",
     "Relabel Volume 2 as Volume 1",
     "Move Tab 1 to Volume 1, at the front",
+    "Put the contents list for edition 3 in the front pocket of Volume 1",
+    "Discard the contents list for edition 2",
   ]
   expect not made.printing_list.text().contains("empty binder")
 
@@ -142,7 +139,7 @@ test "a volume that has merely outgrown its binder is changed in one step" {
   made = reissue(edit case, each("1:20 2:100 | 9:300", "1:20 2:100"), 500, held: 2)
   expect binder_steps(made) is [change, "1 empty binder"]
     and change.starts_with("Change the binder of Volume 1")
-  expect not tasks_in(made).any(task => task.starts_with("Move"))
+  expect not tasks_in(first_sheet(made)).any(task => task.starts_with("Move"))
 }
 
 // Ann is on the team, and Judge is outside. Neither has any binders.
@@ -222,16 +219,10 @@ test "bigger binders are counted only for the set that outgrows its own" {
     and not text.contains("BINDERS")
 }
 
-// Returns the lines below the index's heading, without their margin.
-fn index_of(case: Case, audience: Audience = :team) -> List<Text> {
-  text = contents(case, audience).text()
-  below = text.cut_text("\n\nINDEX BY TAB\n").1 else panic("there's no index")
-  below.lines().map(line => "{line.trim_prefix("    ")}")
-}
-
 test "the index compares tab numbers part by part" {
   (added, rest) = ("11 12 13 14 15 16 17 18 19 20", "3 4 5 6 7 8 9 10")
-  lines = index_of(case_of(["1 2 {rest}", "1 2 {added} {rest}", "1 2 21 {added} {rest}"]))
+  case = case_of(["1 2 {rest}", "1 2 {added} {rest}", "1 2 21 {added} {rest}"])
+  lines = index_in(contents(case, :team).text())
   expect lines.map(line => "{line.words().list()[1]}").join(" ")
     == "1 2 2.0.99 2.1 2.2 2.3 2.4 2.5 2.6 2.7 2.8 2.9 2.10 {rest}"
   expect lines.all(line => line.ends_with(" - Volume 1"))
@@ -239,13 +230,13 @@ test "the index compares tab numbers part by part" {
 
 test "each set's index has its own volumes, and no versions or marks" {
   var case = case_of(["Exhibits 1:10 | | 2:10"])
-  expect index_of(case, :team)[1] == "Tab 2      Paper 2 - Volume 3, Exhibits"
-  expect index_of(case, :outside)[1] == "Tab 2      Paper 2 - Volume 2, Exhibits"
+  expect index_in(contents(case, :team).text())[1] == "Tab 2      Paper 2 - Volume 3, Exhibits"
+  expect index_in(contents(case, :outside).text())[1] == "Tab 2      Paper 2 - Volume 2, Exhibits"
 
   case.draft.revise(2, 12, version: 2)
   case.draft.toggle_marks(2)
-  expect index_of(case, :team)[0] == "Tab 1      Paper 1 - Volume 1, Exhibits"
-  expect index_of(case, :outside) == ["Tab 2      Paper 2 - Volume 2, Exhibits"]
+  expect index_in(contents(case, :team).text())[0] == "Tab 1      Paper 1 - Volume 1, Exhibits"
+  expect index_in(contents(case, :outside).text()) == ["Tab 2      Paper 2 - Volume 2, Exhibits"]
 }
 
 test "an index with no lines has no heading" {
@@ -256,17 +247,17 @@ test "an index with no lines has no heading" {
 test "a long line of the index wraps under its title" {
   var case = case_of(["Motions 1"])
   case.draft.rename(2, "Defendant's Opposition to Motion for Summary Judgment")
-  expect index_of(case) == [
-    "Tab 1      Defendant's Opposition to Motion for Summary Judgment -",
-    "           Volume 1, Motions",
+  expect index_in(contents(case, :team).text()) == [
+    "Tab 1      Defendant's Opposition to Motion for Summary Judgment -\n"
+      + "           Volume 1, Motions",
   ]
 }
 
 test "a withdrawn tab keeps its line, even in empty binders" {
   editions: List<Str> = ["Exhibits", "Exhibits 1:10", "Exhibits", "Exhibits |"]
   case = case_of(editions[..each(3, 4)])
-  expect index_of(case, :team) == ["Tab 1      Paper 1 - withdrawn in edition 3"]
-  expect index_of(case, :outside) == ["Tab 1      withdrawn in edition 3"]
+  expect index_in(contents(case, :team).text()) == ["Tab 1      Paper 1 - withdrawn in edition 3"]
+  expect index_in(contents(case, :outside).text()) == ["Tab 1      withdrawn in edition 3"]
 }
 
 test "the outside index has no line for a team-only document, in the edition or out of it" {
@@ -286,13 +277,13 @@ test "the outside index has no line for a team-only document, in the edition or 
     if not step.contains("unissued") { case.issue(today()) }
   }
 
-  expect index_of(case, :outside) == ["Tab 1      Paper 1 - Volume 1"]
-  [_, line] = index_of(case, :team) else panic("the team has both tabs")
+  expect index_in(contents(case, :outside).text()) == ["Tab 1      Paper 1 - Volume 1"]
+  [_, line] = index_in(contents(case, :team).text()) else panic("the team has both tabs")
   expect line.contains("Paper 2 - withdrawn") == history.ends_with("/ 1")
 }
 
 test "a document that was issued with its mark cleared is withdrawn from both sets" {
   case = case_of(["1 2*", "1 2", "1"])
-  expect index_of(case, :team)[1] == "Tab 2      Paper 2 - withdrawn in edition 3"
-  expect index_of(case, :outside)[1] == "Tab 2      withdrawn in edition 3"
+  expect index_in(contents(case, :team).text())[1] == "Tab 2      Paper 2 - withdrawn in edition 3"
+  expect index_in(contents(case, :outside).text())[1] == "Tab 2      withdrawn in edition 3"
 }

@@ -3,6 +3,7 @@ import json
 import random
 import ./cases { Case }
 import ./preview { Preview }
+import ./reading { single_spaced }
 import ./sketch { case_of, outline_of, random_sketch, sketch_of, today }
 import ./versions
 
@@ -20,7 +21,7 @@ fn desk_with(sketch: Str, editions: [Str] = []) -> Desk {
 // Returns the first line that has this text, with single spaces and no border.
 fn line_with(screen: Str, text: Str) -> Text {
   line = screen.lines().first_where(line => line.contains(text)) else return "not shown"
-  line.replace("│", " ").words().list().join(" ")
+  single_spaced(line.replace("│", " "))
 }
 
 // Types the keys, and returns what's then on the screen.
