@@ -1,17 +1,7 @@
 // Tries every move on every small outline, and looks at what became of the rows that weren't
 // picked.
 import ./outline { Outline, Row }
-import ./sketch { outline_of }
-
-// Returns every outline that has this many rows after its first.
-fn outlines(size: Size) -> List<Outline> {
-  var sketches: List<Text> = [""]
-  for at in 0..size {
-    sketches = sketches.flat_map(start => ["{start} |", "{start} S{at}", "{start} {at}"])
-  }
-
-  sketches.map(sketch => outline_of(sketch))
-}
+import ./sketch { every_sketch, outline_of }
 
 fn section_of(rows: [Row], row: Row) -> Row? {
   ahead = rows[..rows.find(row) else panic("a row was lost")]
@@ -42,7 +32,8 @@ fn expect_only_moved(before: Outline, after: Outline, chosen: [Size], start: Siz
 
 test "carrying a row disturbs no other" {
   is_up = each(true, false)
-  for before in outlines(each(0..=6)) {
+  for sketch in every_sketch(each(0..=6)) {
+    before = outline_of(sketch)
     for at, row in before.rows {
       var after = copy before
       start = (if is_up { after.move_up(at) } else { after.move_down(at) }) catch _ {
@@ -86,7 +77,8 @@ fn volume_stepped(before: Outline, at: Size, is_up: Bool) -> List<Row> {
 
 test "a volume takes its step unless that changes a section, which is then named" {
   is_up = each(true, false)
-  for before in outlines(each(0..=7)) {
+  for sketch in every_sketch(each(0..=7)) {
+    before = outline_of(sketch)
     for at, row in before.rows {
       if row is not :volume { continue }
       stepped = volume_stepped(before, at, is_up)
@@ -104,7 +96,8 @@ test "a volume takes its step unless that changes a section, which is then named
 }
 
 test "dropping any rows anywhere disturbs no other" {
-  for before in outlines(each(1..=5)) {
+  for sketch in every_sketch(each(1..=5)) {
+    before = outline_of(sketch)
     var choices: List<List<Size>> = [[]]
     for at, row in before.rows {
       if row is :item(_) { choices += choices.map(choice => choice + [at]) }

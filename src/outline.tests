@@ -1,4 +1,4 @@
-import ./sketch { outline_of, plain_outside, row_of, sketch_of }
+import ./sketch { every_sketch, outline_of, plain_outside, row_of, sketch_of }
 
 test "a row goes in after the one that's named" {
   var draft = outline_of("A 1 | 2")
@@ -162,13 +162,9 @@ fn plain_fit(sketch: Str) -> Text {
 }
 
 test "a fit starts a volume only for what the ones behind can't take, in every small outline" {
-  var sketches: List<Text> = [""]
-  for at in 0..each(0..=7) {
-    sketches =
-      sketches.flat_map(start => ["{start} |", "{start} S{at}", "{start} {at}:3", "{start} {at}:7"])
+  for sketch in every_sketch(each(0..=7), [":3", ":7"]) {
+    expect fitted_to_10(sketch) == plain_fit(sketch)
   }
-
-  for sketch in sketches { expect fitted_to_10(sketch) == plain_fit(sketch) }
 }
 
 fn outside(sketch: Str) -> Text { sketch_of(outline_of(sketch).outside_set()) }
@@ -179,11 +175,7 @@ expect outside("A 1* | 2*") == ""
 expect outside("| A B 1 | | C") == "B 1"
 
 test "every small outline's outside set is the plain model's" {
-  var sketches: List<Text> = [""]
-  for at in 0..each(0..=7) {
-    sketches =
-      sketches.flat_map(start => ["{start} |", "{start} S{at}", "{start} {at}", "{start} {at}*"])
+  for sketch in every_sketch(each(0..=7), ["", "*"]) {
+    expect outside(sketch) == plain_outside(sketch)
   }
-
-  for sketch in sketches { expect outside(sketch) == plain_outside(sketch) }
 }

@@ -56,6 +56,17 @@ pub fn random_sketch(edit rng: random.Rng) -> Text {
   words.join(" ")
 }
 
+// Returns every sketch of this many rows, with a document of each kind, such as ":3" or "*".
+pub fn every_sketch(rows: Size, kinds: [Str] = [""]) -> List<Text> {
+  var sketches: List<Text> = [""]
+  for at in 0..rows {
+    words: List<Text> = ["|", "S{at}"] + kinds.map(kind => "{at}{kind}")
+    sketches = sketches.flat_map(start => words.map(word => "{start} {word}"))
+  }
+
+  sketches
+}
+
 pub fn today() -> time.Date { time.Date.of(2027, 1, 9) else panic("that's a date") }
 
 // Issues each of these outlines in turn.
