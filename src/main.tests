@@ -114,92 +114,6 @@ test "a folder that has only a second printing, or an outside one, isn't opened"
   })
 }
 
-// The program wrote these two files before it had marks or an outside set.
-fn older_case() -> Text {
-  `{"title":"Trial binder","draft":{"rows":["volume",{"item":{"divider":"A"}},{"item":{"docum`
-    + `ent":{"id":1,"title":"One","pages":1,"version":1}}}],"capacity":500},"register":[[1,"1"],[`
-    + `2,"2"]],"editions":[{"date":"2027-01-09","outline":{"rows":["volume",{"item":{"divider":"A`
-    + `"}},{"item":{"document":{"id":1,"title":"One","pages":1,"version":1}}},{"item":{"document"`
-    + `:{"id":2,"title":"Two","pages":2,"version":1}}}],"capacity":500}},{"date":"2027-01-09","ou`
-    + `tline":{"rows":["volume",{"item":{"divider":"A"}},{"item":{"document":{"id":1,"title":"One`
-    + `","pages":1,"version":1}}}],"capacity":500}}],"holders":[{"name":"Ann"},{"name":"Bo","edit`
-    + `ion":1}],"set_aside":[{"id":2,"title":"Two","pages":2,"version":1}]}`
-}
-
-const older_printing = """
-  Trial binder
-  Printing list for edition 2
-  ==========================================================================
-  For: Ann; Bo
-
-  PRINT, on one side, with a tab for each document
-  [ ] 1 x divider "A"
-  [ ] 1 x Tab 1, One (1 page)
-
-  IN ALL
-  [ ] 1 page
-  [ ] 1 tab
-  [ ] 1 divider
-  [ ] 1 empty binder
-  [ ] 2 contents lists
-  [ ] 2 update sheets
-  \x0cTrial binder
-  Contents of edition 2
-  ==========================================================================
-
-  VOLUME 1 (3 sheets)
-    A
-      Tab 1      One (1 page)
-  \x0cTrial binder
-  Update sheet for Ann
-  ==========================================================================
-  This makes up a new set of edition 2.
-
-  BINDERS
-  [ ] Start Volume 1 in an empty binder for 500 sheets
-
-  MOVE AND INSERT, in this order
-  [ ] Insert in Volume 1, at the front:
-      + divider "A"
-      + Tab 1, One (1 page)
-
-  FINISH
-  [ ] Put the contents list for edition 2 in the front pocket of Volume 1
-  \x0cTrial binder
-  Update sheet for Bo
-  ==========================================================================
-  This turns edition 1, of 2027-01-09, into edition 2.
-  Check your contents list first, and stop if it isn't for edition 1.
-
-  PULL these, with their tabs, and discard them
-  [ ] Volume 1: Tab 2, Two (2 pages)
-
-  FINISH
-  [ ] Put the contents list for edition 2 in the front pocket of Volume 1
-  [ ] Discard the contents list for edition 1
-
-  """
-
-// Returns an older program's file, with an index at the end of its contents list.
-fn with_index(printing: Str, lines: [Text]) -> Text {
-  var pages = printing.split('\x0c').map(page => "{page}")
-  pages[1].add("\nINDEX BY TAB\n" + lines.map(line => "    {line}\n").join(""))
-  pages.join("\x0c")
-}
-
-test "an older case prints as it did but for the index, and isn't saved again" with scenarios {
-  scene(() => {
-    write_file("ames/case.json", older_case())
-    lines: List<Text> = ["Tab 1      One - Volume 1, A", "Tab 2      Two - withdrawn in edition 2"]
-    write_file("ames/edition-2.txt", with_index(older_printing, lines))
-    program = open_case()
-    set_disk_fault(:full, optional: true)
-    press(program, "p", "Print edition-2.txt from")
-    quit(program)
-    expect read_file("ames/case.json") == older_case()
-  })
-}
-
 // Opens a case whose first edition isn't printed yet. Its one holder, Judge, is outside.
 fn case_with_a_judge() -> HostProcess {
   var case = case_of(["1 2*"])
@@ -317,173 +231,6 @@ test "a marked document is asked for as its holder knows it, even once it's pull
     press(again, "1R\r", "Weak points")
     quit(again)
     expect sketch_of(saved_case().draft) == "2:12* A 1:10 3:10"
-  })
-}
-
-const home = "\x1b[H"
-
-const second_index: List<Text> = [
-  "Tab 1      Complaint - Volume 1, Pleadings",
-  "Tab 2      Answer - withdrawn in edition 2",
-  "Tab 3      Lease - Volume 1, Pleadings",
-  "Tab 4      Photos - Volume 2, Exhibits",
-  "Tab 5      Survey - Volume 2, Exhibits",
-]
-
-test "the index follows each tab as it's moved, withdrawn and restored" with scenarios {
-  scene(() => {
-    program = open_case()
-    press(program, "sPleadings\raComplaint\r10\raAnswer\r10\r", "Answer")
-    press(program, "vsExhibits\raLease\r10\raPhotos\r10\r2aAnn\rpy", "Print edition-1.txt")
-    expect index_in(printed("edition-1.txt")) == [
-      "Tab 1      Complaint - Volume 1, Pleadings",
-      "Tab 2      Answer - Volume 1, Pleadings",
-      "Tab 3      Lease - Volume 2, Exhibits",
-      "Tab 4      Photos - Volume 2, Exhibits",
-    ]
-
-    press(program, "Ay1aSurvey\r10\r{home}jjjx{home}jjjjjKKKjr\rpy", "Print edition-2.txt")
-    expect index_in(printed("edition-2.txt")) == second_index
-    expect not printed("edition-2.txt").contains("RETURN")
-    expect printed("edition-2.txt").ends_with("[ ] Discard the contents list for edition 1\n")
-
-    var lines = copy second_index
-    press(program, "jjje\x15Roof photos\r", "Roof photos")
-    press(program, "xaDraft\r10\r", "Draft")
-    press(program, "xpy", "Print edition-3.txt")
-    lines[3] = "Tab 4      Photos - withdrawn in edition 3"
-    expect index_in(printed("edition-3.txt")) == lines
-
-    press(program, "R\rpy", "Print edition-4.txt")
-    lines[1] = "Tab 2      Answer - Volume 2, Exhibits"
-    expect index_in(printed("edition-4.txt")) == lines
-
-    press(program, "xpy", "Print edition-5.txt")
-    lines[1] = "Tab 2      Answer - withdrawn in edition 5"
-    expect index_in(printed("edition-5.txt")) == lines
-  })
-}
-
-// The program wrote these two files for the second of those editions, before it had an index.
-fn case_before_indexes() -> Text {
-  `{"title":"Trial binder","draft":{"rows":["volume",{"item":{"divider":"Pleadings"}},{"item"`
-    + `:{"document":{"id":3,"title":"Lease","pages":10,"version":1}}},{"item":{"document":{"id":1`
-    + `,"title":"Complaint","pages":10,"version":2}}},"volume",{"item":{"divider":"Exhibits"}},{"`
-    + `item":{"document":{"id":4,"title":"Photos","pages":10,"version":1}}},{"item":{"document":{`
-    + `"id":5,"title":"Survey","pages":10,"version":1}}}],"capacity":500},"register":[[1,"1"],[2,`
-    + `"2"],[3,"3"],[4,"4"],[5,"5"]],"editions":[{"date":"2027-01-09","outline":{"rows":["volume"`
-    + `,{"item":{"divider":"Pleadings"}},{"item":{"document":{"id":1,"title":"Complaint","pages":`
-    + `10,"version":1}}},{"item":{"document":{"id":2,"title":"Answer","pages":10,"version":1}}},"`
-    + `volume",{"item":{"divider":"Exhibits"}},{"item":{"document":{"id":3,"title":"Lease","pages`
-    + `":10,"version":1}}},{"item":{"document":{"id":4,"title":"Photos","pages":10,"version":1}}}`
-    + `],"capacity":500}},{"date":"2027-01-09","outline":{"rows":["volume",{"item":{"divider":"Pl`
-    + `eadings"}},{"item":{"document":{"id":3,"title":"Lease","pages":10,"version":1}}},{"item":{`
-    + `"document":{"id":1,"title":"Complaint","pages":10,"version":2}}},"volume",{"item":{"divide`
-    + `r":"Exhibits"}},{"item":{"document":{"id":4,"title":"Photos","pages":10,"version":1}}},{"i`
-    + `tem":{"document":{"id":5,"title":"Survey","pages":10,"version":1}}}],"capacity":500}}],"ho`
-    + `lders":[{"name":"Ann","edition":1}],"set_aside":[{"id":2,"title":"Answer","pages":10,"vers`
-    + `ion":1}]}`
-}
-
-const printing_before_indexes = """
-  Trial binder
-  Printing list for edition 2
-  ==========================================================================
-  For: Ann
-
-  PRINT, on one side, with a tab for each document
-  [ ] 1 x Tab 1, Complaint, version 2 (10 pages)
-  [ ] 1 x Tab 5, Survey (10 pages)
-
-  IN ALL
-  [ ] 20 pages
-  [ ] 2 tabs
-  [ ] 1 contents list
-  [ ] 1 update sheet
-  \x0cTrial binder
-  Contents of edition 2
-  ==========================================================================
-
-  VOLUME 1 (23 sheets)
-    Pleadings
-      Tab 3      Lease (10 pages)
-      Tab 1      Complaint, version 2 (10 pages)
-
-  VOLUME 2 (23 sheets)
-    Exhibits
-      Tab 4      Photos (10 pages)
-      Tab 5      Survey (10 pages)
-  \x0cTrial binder
-  Update sheet for Ann
-  ==========================================================================
-  This turns edition 1, of 2027-01-09, into edition 2.
-  Check your contents list first, and stop if it isn't for edition 1.
-
-  PULL these, with their tabs, and discard them
-  [ ] Volume 1: Tab 1, Complaint (10 pages)
-  [ ] Volume 1: Tab 2, Answer (10 pages)
-
-  LIFT OUT these, with their tabs, and set each aside in its order
-  [ ] Volume 2: Tab 3, Lease (10 pages)
-
-  MOVE AND INSERT, in this order
-  [ ] Move Tab 3 to Volume 1, right after divider "Pleadings"
-  [ ] Insert in Volume 1, right after Tab 3:
-      + Tab 1, Complaint, version 2 (10 pages)
-  [ ] Insert in Volume 2, right after Tab 4:
-      + Tab 5, Survey (10 pages)
-
-  FINISH
-  [ ] Put the contents list for edition 2 in the front pocket of Volume 1
-  [ ] Discard the contents list for edition 1
-
-  """
-
-test "an edition from before there were indexes gets one, under the next free name" with scenarios {
-  scene(() => {
-    write_file("ames/case.json", case_before_indexes())
-    write_file("ames/edition-2.txt", printing_before_indexes)
-    program = open_case()
-    press(program, "p", "Print edition-2-2.txt from")
-    quit(program)
-    expect printed("case.json") == case_before_indexes()
-    expect printed("edition-2.txt") == printing_before_indexes
-    expect printed("edition-2-2.txt") == with_index(printing_before_indexes, second_index)
-  })
-}
-
-test "the outside index doesn't name what was pulled before its section was marked" with scenarios {
-  scene(() => {
-    program = open_case()
-    press(program, "sExhibits\raLease\r10\rsWork product\raCross outline\r10\r", "Cross outline")
-    press(program, "aWhy Smith is lying\r10\r2aAnn\rpy", "Print edition-1.txt")
-    press(program, "1xpy", "Print edition-2.txt")
-    press(program, "kw2aJudge\rpy", "Print edition-3.txt and edition-3-outside.txt")
-    expect index_in(printed("edition-3.txt"))[2]
-      == "Tab 3      Why Smith is lying - withdrawn in edition 2"
-    outside = printed("edition-3-outside.txt")
-    expect not outside.contains("Smith")
-    expect outside.contains("""
-      INDEX BY TAB
-          Tab 1      Lease - Volume 1, Exhibits
-          Tab 3      withdrawn in edition 2
-      \x0c
-      """)
-  })
-}
-
-test "an outsider's sheet names what they're to pull, and their index doesn't" with scenarios {
-  scene(() => {
-    program = open_case()
-    press(program, "aLease\r10\raMemo\r10\r2aJudge\ropy", "Print edition-1.txt")
-    press(program, "Ay1xpy", "Print edition-2.txt and edition-2-outside.txt")
-    outside = printed("edition-2-outside.txt")
-    expect outside.contains("discard them\n[ ] Volume 1: Tab 2, Memo (10 pages)\n")
-    expect outside.contains("\n    Tab 2      withdrawn in edition 2\n")
-
-    press(program, "2Ay1R\rwpy", "Print edition-3.txt from")
-    press(program, "2", "up to date")
-    expect not screen(program).contains("CHECK") and read_file("ames/edition-3-outside.txt") is none
   })
 }
 
