@@ -1,5 +1,5 @@
 import ./reading { index_in, tasks_in }
-import ./sketch { case_of, outline_of, today }
+import ./sketch { ann_and_judge, case_of, outline_of, today }
 
 // The holders are called H0, H1 and so on.
 fn case_for(editions: [Str], held: [Int?]) -> Case {
@@ -140,17 +140,6 @@ test "a volume that has merely outgrown its binder is changed in one step" {
   expect binder_steps(made) is [change, "1 empty binder"]
     and change.starts_with("Change the binder of Volume 1")
   expect not tasks_in(first_sheet(made)).any(task => task.starts_with("Move"))
-}
-
-// Ann is on the team, and Judge is outside. Neither has any binders.
-fn ann_and_judge(first_edition: Str) -> Case {
-  var case = case_of([first_edition])
-  for at, name in ["Ann", "Judge"] {
-    case.add_holder(name) catch _ { panic("the names differ") }
-    if (case.holders[at].audience() is :outside) != (name == "Judge") { case.switch_audience(at) }
-  }
-
-  case
 }
 
 test "one printing list serves both sets, and the outside set's pages are kept apart" {

@@ -79,3 +79,14 @@ pub fn case_of(editions: [Str]) -> Case {
 
   case
 }
+
+// Issues one edition. Ann is on the team, and Judge is outside. Neither has any binders.
+pub fn ann_and_judge(first_edition: Str) -> Case {
+  var case = case_of([first_edition])
+  for at, name in ["Ann", "Judge"] {
+    case.add_holder(name) catch _ { panic("the names differ") }
+    if (case.holders[at].audience() is :outside) != (name == "Judge") { case.switch_audience(at) }
+  }
+
+  case
+}

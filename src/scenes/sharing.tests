@@ -8,7 +8,9 @@ import server/scenarios {
 import ../cases { Case }
 import ../main { scene }
 import ../sketch { case_of, outline_of, sketch_of }
-import ./window { case_with_a_holder, open_case, press, printed, quit, saved_case, screen }
+import ./window {
+  case_with_a_holder, open_case, open_saved, press, printed, quit, saved_case, screen,
+}
 
 fn copy_file(name: Str, from: Str, to: Str) {
   write_file("{to}/{name}", read_file("{from}/{name}") else panic("there's no {name}"))
@@ -47,8 +49,7 @@ test "a newer case that arrives while this one is open isn't written over" with 
 
 test "a window that only looked at a case leaves no file behind" with scenarios {
   scene(() => {
-    write_file("ames/case.json", json.encode(case_of(["1"])))
-    program = open_case()
+    program = open_saved(case_of(["1"]))
     write_file("ames/case.json", "theirs")
     quit(program)
     expect read_file("ames/case.json") == "theirs" and read_file("ames/case-kept.json") is none

@@ -2,7 +2,7 @@
 // These helpers work its window, and read the case's folder, which is called ames.
 import json
 import extra/tui
-import server/scenarios { HostProcess, becomes_true, read_file, start_command }
+import server/scenarios { HostProcess, becomes_true, read_file, start_command, write_file }
 import ../cases { Case }
 
 pub fn screen(program: HostProcess) -> Text {
@@ -21,6 +21,11 @@ pub fn open_case() -> HostProcess {
   program = start_command("ames", has_terminal: true)
   press(program, "", "VOLUME 1")
   program
+}
+
+pub fn open_saved(case: Case) -> HostProcess {
+  write_file("ames/case.json", json.encode(case))
+  open_case()
 }
 
 pub fn case_with_a_holder() -> HostProcess {
