@@ -1,12 +1,8 @@
 // Which cases the program opens, and which it refuses. Its other tests of main are in scenes/.
-import sim
-import server/scenarios {
-  HostProcess, becomes_true, main_host, power_loss, read_file, remove_file, run_command,
-  set_disk_fault, start_command, wait, write_file,
-}
+import server/scenarios { read_file, remove_file, run_command, start_command, wait, write_file }
 import ./reading { index_in }
-import ./sketch { case_of, outline_of, sketch_of }
-import ./scenes/window { case_with_a_holder, open_case, press, printed, quit, saved_case, screen }
+import ./sketch { case_of }
+import ./scenes/window { open_case, press, printed, quit, saved_case, screen }
 
 // Runs the real main on a simulated machine.
 pub fn scene(story: fn()) { scenarios.run(main, autostart: false, story) }

@@ -1,14 +1,7 @@
 // What the printed indexes say, from one edition to the next.
-import json
-import sim
-import server/scenarios {
-  HostProcess, becomes_true, main_host, power_loss, read_file, remove_file, run_command,
-  set_disk_fault, start_command, wait, write_file,
-}
-import ../cases { Case }
+import server/scenarios { read_file }
 import ../main { scene }
-import ../sketch { case_of, outline_of, sketch_of }
-import ./window { case_with_a_holder, open_case, press, printed, quit, saved_case, screen }
+import ./window { open_case, press, printed, screen }
 import ../reading { index_in }
 
 const home = "\x1b[H"

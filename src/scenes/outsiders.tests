@@ -1,16 +1,8 @@
 // What's printed for outside holders, and what they're asked to return.
-import json
-import sim
-import server/scenarios {
-  HostProcess, becomes_true, main_host, power_loss, read_file, remove_file, run_command,
-  set_disk_fault, start_command, wait, write_file,
-}
-import ../cases { Case }
+import server/scenarios { HostProcess, power_loss, read_file, wait, write_file }
 import ../main { scene }
-import ../sketch { ann_and_judge, case_of, outline_of, sketch_of }
-import ./window {
-  case_with_a_holder, open_case, open_saved, press, printed, quit, saved_case, screen,
-}
+import ../sketch { ann_and_judge, case_of, sketch_of }
+import ./window { open_case, open_saved, press, printed, quit, saved_case, screen }
 
 // Opens a case whose first edition isn't printed yet. Its one holder, Judge, is outside.
 fn case_with_a_judge() -> HostProcess {

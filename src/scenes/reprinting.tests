@@ -1,13 +1,11 @@
 // Which files p writes and names, the first time and when an edition is printed again.
 import json
-import sim
 import server/scenarios {
-  HostProcess, becomes_true, main_host, power_loss, read_file, remove_file, run_command,
-  set_disk_fault, start_command, wait, write_file,
+  main_host, power_loss, read_file, remove_file, set_disk_fault, write_file,
 }
 import ../cases { Case }
 import ../main { scene }
-import ../sketch { case_of, outline_of, sketch_of }
+import ../sketch { case_of }
 import ./window { case_with_a_holder, open_case, press, printed, quit, saved_case, screen }
 
 test "p writes the packet, and writes it again for a holder who's added later" with scenarios {

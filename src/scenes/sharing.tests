@@ -2,15 +2,11 @@
 import json
 import sim
 import server/scenarios {
-  HostProcess, becomes_true, main_host, power_loss, read_file, remove_file, run_command,
-  set_disk_fault, start_command, wait, write_file,
+  HostProcess, main_host, read_file, remove_file, set_disk_fault, start_command, wait, write_file,
 }
-import ../cases { Case }
 import ../main { scene }
-import ../sketch { case_of, outline_of, sketch_of }
-import ./window {
-  case_with_a_holder, open_case, open_saved, press, printed, quit, saved_case, screen,
-}
+import ../sketch { case_of, sketch_of }
+import ./window { case_with_a_holder, open_case, open_saved, press, quit, saved_case, screen }
 
 fn copy_file(name: Str, from: Str, to: Str) {
   write_file("{to}/{name}", read_file("{from}/{name}") else panic("there's no {name}"))
