@@ -1,8 +1,11 @@
 // What's printed for outside holders, and what they're asked to return.
-import server/scenarios { HostProcess, power_loss, read_file, wait, write_file }
+import server/scenarios { HostProcess, power_loss, read_file, set_disk_fault, wait, write_file }
 import ../main { scene }
+import ../reading { tasks_in }
 import ../sketch { ann_and_judge, case_of, sketch_of }
-import ./window { open_case, open_saved, press, printed, quit, saved_case, screen }
+import ./window {
+  files_in_folder, open_case, open_saved, press, printed, quit, row_with, saved_case, screen,
+}
 
 // Opens a case whose first edition isn't printed yet. Its one holder, Judge, is outside.
 fn case_with_a_judge() -> HostProcess {
@@ -29,6 +32,22 @@ test "an outside holder's sheet goes in a file of its own, which is never replac
 
     expect printed("edition-1-outside.txt") == "Sent on Monday"
     expect printed("edition-1-outside-2.txt") == text
+  })
+}
+
+test "an outsider whose set has nothing gets an empty binder, and reads no names" with scenarios {
+  scene(() => {
+    program = open_case()
+    press(program, "sWork product\raMemo\r10\rw2aJudge\rpy", "and edition-1-outside.txt")
+    outside = printed("edition-1-outside.txt")
+    [contents, sheet] = outside.split('\x0c').list() else panic("Judge has a sheet")
+    expect contents.ends_with("\n\nVOLUME 1 (0 sheets)\n")
+    expect tasks_in(sheet) == [
+      "Start Volume 1 in an empty binder for 500 sheets",
+      "Put the contents list for the outside set of edition 1 in the front pocket of Volume 1",
+    ]
+
+    expect not outside.contains("Memo") and not outside.contains("Work product")
   })
 }
 
@@ -94,6 +113,36 @@ test "a holder who's switched gets a sheet in their new set's file, with no new 
   })
 }
 
+test "switched holders' sets are saved under their old names, and print the same when reopened"
+    with scenarios {
+  scene(() => {
+    program = open_case()
+    press(program, "aLease\r10\raMemo\r10\rw2aAnn\roaJudge\raExpert\rpy", "Print edition-1.txt")
+    both = "Print edition-1-2.txt and edition-1-outside-2.txt from"
+    press(program, "Ayokkop", both)
+    quit(program)
+
+    saved = printed("case.json")
+    expect saved.contains(`"title":"Lease","pages":10,"version":1}`)
+    expect saved.contains(`"title":"Memo","pages":10,"version":1,"restriction":"team_only"}`)
+    holders = [
+      `{"name":"Ann","edition":1,"due_set":"outside"}`,
+      `{"name":"Judge","edition":1,"due_set":"outside","held_set":"outside"}`,
+      `{"name":"Expert","edition":1,"held_set":"outside"}`,
+    ]
+
+    expect saved.contains(`"holders":[` + holders.join(",") + "]")
+
+    // Any write would fail on a full disk.
+    files = files_in_folder()
+    again = open_case()
+    set_disk_fault(:full, optional: true)
+    press(again, "p", both)
+    quit(again)
+    expect printed("case.json") == saved and files_in_folder() == files
+  })
+}
+
 test "a marked document is asked for as its holder knows it, even once it's pulled" with scenarios {
   scene(() => {
     program = open_case()
@@ -154,5 +203,24 @@ test "an outsider whose last sheet gave them something that's now marked has to 
     }
 
     expect not screen(program).contains("CHECK")
+  })
+}
+
+test "an outsider who's checked returns what's recorded, and isn't told of the rest"
+    with scenarios {
+  scene(() => {
+    program = open_case()
+    press(program, "aLease\r10\raMemo\r10\r2aJudge\ropy", "Print edition-1.txt")
+    press(program, "Ay1aNotes\r10\rpy", "Print edition-2.txt")
+    press(program, "wkw2py", "Print edition-3.txt and edition-3-outside.txt")
+    expect row_with(program, "Judge") == "Judge outside edition 1 CHECK, 1 to return"
+    expect screen(program).contains("Tab 3 from edition 2")
+    press(program, "A", "1 holder has, or may have, something to return.")
+
+    outside = printed("edition-3-outside.txt")
+    [_, sheet] = outside.split('\x0c').list() else panic("Judge has a sheet")
+    expect tasks_in(sheet, under: "RETURN") == ["Volume 1: Tab 2, Memo (10 pages)"]
+    expect sheet.ends_with("[ ] Send back the contents list for the outside set of edition 1\n")
+    expect not outside.contains("Notes") and not outside.contains("Tab 3")
   })
 }

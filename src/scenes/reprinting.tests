@@ -6,7 +6,10 @@ import server/scenarios {
 import ../cases { Case }
 import ../main { scene }
 import ../sketch { case_of }
-import ./window { case_with_a_holder, open_case, press, printed, quit, saved_case, screen }
+import ./window {
+  case_with_a_holder, files_in_folder, open_case, press, printed, quit, row_with, saved_case,
+  screen,
+}
 
 test "p writes the packet, and writes it again for a holder who's added later" with scenarios {
   scene(() => {
@@ -39,6 +42,19 @@ test "printing again leaves the sheets that went out" with scenarios {
     press(program, "Ayp", "Print edition-1-3.txt")
     expect printed("edition-1-3.txt").contains("Nobody needs an update")
     expect printed("edition-1.txt") == first and printed("edition-1-2.txt") == second
+  })
+}
+
+test "a holder who's put back to nothing gets the first printing again" with scenarios {
+  scene(() => {
+    program = open_case()
+    press(program, "aLease\r10\r2aAnn\rpy", "Print edition-1.txt")
+    press(program, "Ay", "up to date")
+    press(program, "\r", "Nothing yet")
+    press(program, "j\r", "1 to insert")
+    expect row_with(program, "Ann") == "Ann team nothing yet 1 to insert"
+    press(program, "p", "Print edition-1.txt from")
+    expect files_in_folder() == ["case.json", "edition-1.txt"]
   })
 }
 

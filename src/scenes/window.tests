@@ -2,14 +2,19 @@
 // These helpers work its window, and read the case's folder, which is called ames.
 import json
 import extra/tui
-import server/scenarios { HostProcess, becomes_true, read_file, start_command, write_file }
+import server/scenarios {
+  HostProcess, becomes_true, main_host, read_file, start_command, write_file,
+}
 import ../cases { Case }
+import ../desk { line_with }
 
 pub fn screen(program: HostProcess) -> Text {
   var pane = tui.Pane.new(80, 24, 0)
   _ = pane.push(program.terminal_output().bytes)
   pane.frame(0).text()
 }
+
+pub fn row_with(program: HostProcess, text: Str) -> Text { line_with(screen(program), text) }
 
 // Types the keys, and waits for the screen to show the text.
 pub fn press(program: HostProcess, keys: Str, expected: Str) {
@@ -45,3 +50,12 @@ pub fn saved_case(name: Str = "case.json") -> Case {
 }
 
 pub fn printed(name: Str) -> Text { read_file("ames/{name}") else panic("there's no {name}") }
+
+pub fn files_in_folder() -> List<Text> {
+  var names = List<Text>()
+  main_host().edit_disk(disk => {
+    names = disk.files.keys().filter_map(path => path.cut_text("ames/").1.map(name => "{name}"))
+  })
+
+  names.sorted()
+}
