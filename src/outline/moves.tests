@@ -1,7 +1,61 @@
-// Tries every move on every small outline, and looks at what became of the rows that weren't
-// picked.
-import ./outline { Outline, Row }
-import ./sketch { every_sketch, outline_of }
+import ../sketch { every_sketch, outline_of, sketch_of }
+
+fn after_moving(sketch: Str, at: Size, is_up: Bool) -> (Text, Size) {
+  var draft = outline_of(sketch)
+  place = if is_up { draft.move_up(at) } else { draft.move_down(at) }
+  (sketch_of(draft), place)
+}
+
+fn up(sketch: Str, at: Size) -> (Text, Size) { after_moving(sketch, at, true) }
+fn down(sketch: Str, at: Size) -> (Text, Size) { after_moving(sketch, at, false) }
+
+test "a document steps past documents, dividers and volumes" {
+  expect down("1 2", 1) == ("2 1", 2) and up("1 2", 2) == ("2 1", 1)
+  expect down("1 A", 1) == ("A 1", 2) and up("A 1", 2) == ("1 A", 1)
+  expect down("1 | 2", 1) == ("| 1 2", 2) and up("1 | 2", 3) == ("1 2 |", 2)
+}
+
+test "a section steps past sections and volumes, and keeps just its own documents" {
+  expect down("A 1 B 2 3", 1) == ("B 2 3 A 1", 4) and up("A 1 B 2 3", 3) == ("B 2 3 A 1", 1)
+  expect down("A 1 | B 2", 1) == ("| A 1 B 2", 2) and up("A 1 | B 2", 4) == ("A 1 B 2 |", 3)
+  expect down("A 1 B 2 | 3", 1) == ("B 2 | 3 A 1", 5)
+  expect down("A 1 | 2 B 3", 1) == ("| B 3 A 1 2", 4)
+  expect up("1 A 2", 2) == ("1 A 2", 2)
+}
+
+test "a volume changes places with the next" {
+  expect down("1 | 2 3 | 4", 0) == ("2 3 | 1 | 4", 3) and up("1 | 2 3", 2) == ("2 3 | 1", 0)
+}
+
+test "nothing moves past either end" {
+  expect up("A 1", each(0, 1)).0 == "A 1" and down("A 1", each(0, 1, 2)).0 == "A 1"
+}
+
+test "chosen rows are gathered from both sides" {
+  var draft = outline_of("1 2 | 3 4 5")
+  expect draft.move_after(Set.of([6, 1]), 4) == 4 and sketch_of(draft) == "2 | 3 1 5 4"
+}
+
+test "a section that's dropped inside another lands after it" {
+  var draft = outline_of("A 1 B 2 3 C")
+  expect draft.move_after(Set.of([1, 2]), 3) == 4 and sketch_of(draft) == "B 2 3 A 1 C"
+}
+
+test "a section that's dropped behind a loose document takes over nothing" {
+  var draft = outline_of("1 A 2 B 3 4")
+  _ = draft.move_after(Set.of([1, 2, 3]), 5)
+  expect sketch_of(draft) == "B 3 4 1 A 2"
+}
+
+test "a volume that has a divider doesn't land in the middle of another section" {
+  expect up("A 1 | 2 | B 3", 5) == ("B 3 | A 1 | 2", 0)
+  expect down("A 1 | B 2 | 3", 0) == ("B 2 | 3 | A 1", 5)
+  expect up("A 1 | 2 | 3", 5) == ("A 1 | 3 | 2", 3)
+  expect up("A 1 | | 2 B 3", 4) == ("A 1 | 2 B 3 |", 3)
+}
+
+// The rest tries every move on every small outline, and looks at what became of the rows that
+// weren't picked.
 
 fn section_of(rows: [Row], row: Row) -> Row? {
   ahead = rows[..rows.find(row) else panic("a row was lost")]
