@@ -1,5 +1,5 @@
 // What's in a set of binders, from the front of the first volume to the back of the last.
-part outline/moves, proofs/outline
+part outline/marks, outline/moves, outline/outside, proofs/outline
 
 import json { Json }
 import ./fields { Name, Refusal, Sheets, name_key }
@@ -236,59 +236,6 @@ pub fn Outline.revise(edit self, at: Size, pages: Sheets, version: Int) {
   @rows[at] = :item(:document(Document { ..document, pages, version }))
 }
 
-// Each document that's in both has the same mark in both.
-pub spec fn keeps_marks(before: [Row], after: [Row]) -> Bool {
-  every was in before {
-    every now in after {
-      if was is :item(:document(one)) and now is :item(:document(other)) and one.id == other.id {
-        one.restriction == other.restriction
-      }
-    }
-  }
-}
-
-// Marks the documents in a row's family as team only, or clears them if all were marked.
-pub fn Outline.toggle_marks(edit self, at: Size) {
-  require at < @rows.size
-
-  members = @family(at)
-  restriction: Restriction? = if members.any(member => @rows[member].is_unmarked_document()) {
-    :team_only
-  } else {
-    none
-  }
-
-  // The guard on the rows runs once this way, and not for each document.
-  var rows = copy @rows
-  for member in members {
-    if rows[member] is :item(:document(document)) {
-      rows[member] = :item(:document(Document { ..document, restriction }))
-    }
-  }
-
-  @rows = rows
-}
-
-// Returns the mark for a new document that goes just after a row. It's team only if its section has
-// other documents and all of them are. Having no section counts as having one.
-pub fn Outline.restriction_after(self, at: Size) -> Restriction? {
-  require at < @rows.size
-
-  start = @rows[..=at].find_last_where(row => row is :item(:divider(_))) else 0
-  rest = @rows[start + 1..]
-  section = rest[..rest.find_where(row => row is :item(:divider(_))) else rest.size]
-  has_documents = section.any(row => row is :item(_))
-  if has_documents and not section.any(row => row.is_unmarked_document()) {
-    :team_only
-  } else {
-    none
-  }
-}
-
-fn Row.is_unmarked_document(self) -> Bool {
-  self is :item(:document(document)) and not document.is_team_only()
-}
-
 // Removes just that row, so a section's or a volume's documents join the one before it.
 pub fn Outline.remove(edit self, at: Size) {
   require at < @rows.size
@@ -328,95 +275,6 @@ pub fn Outline.family(self, at: Size) -> List<Size> {
   }
 
   members
-}
-
-// Who a set of binders is for.
-pub type Audience = team | outside
-
-pub fn Outline.volumes_for(self, audience: Audience) -> List<List<Item>> {
-  claim rows_of(result) == if audience is :team { @rows } else { outside_rows(@rows) }
-  claim is_each_once(result)
-  claim every item: Item {
-    if has_item(result, item) { @rows.has(:item(item)) }
-  }
-
-  // Outsiders get every document that isn't marked, and no other.
-  claim every document: Document {
-    has_item(result, :document(document))
-      == (@rows.has(:item(:document(document)))
-        and (audience is :team or document.restriction is none))
-  }
-
-  match audience {
-    :team => @volumes()
-    :outside => @outside_set().volumes()
-  }
-}
-
-// Whether this row is a document that isn't marked, or a divider whose section has one.
-spec fn is_item_left(rows: [Row], at: Int) -> Bool {
-  any member, row in rows {
-    (member == at or is_under(rows, at, member))
-      and row is :item(:document(document))
-      and document.restriction is none
-  }
-}
-
-spec fn is_row_left(rows: [Row], at: Int) -> Bool {
-  if rows.get(at) is some(:volume) {
-    any member in 0..rows.size { is_under(rows, at, member) and is_item_left(rows, member) }
-  } else {
-    is_item_left(rows, at)
-  }
-}
-
-// Returns the rows before `end` that the outside set has.
-spec fn rows_left(rows: [Row], end: Int) -> [Row] {
-  decreases end
-
-  last = rows.get(end - 1) else return []
-  rows_left(rows, end - 1) + if is_row_left(rows, end - 1) { [last] } else { [] }
-}
-
-spec fn outside_rows(rows: [Row]) -> [Row] {
-  left = rows_left(rows, rows.size)
-  if left.is_empty() { [Row.volume] } else { left }
-}
-
-// Leaves out the marked documents, and the dividers and volumes that then have nothing. No other
-// row moves, so a divider can be alone in a volume if its section goes on in the next.
-pub fn Outline.outside_set(self) -> Outline {
-  claim result.rows == outside_rows(@rows)
-  claim every row in result.rows { @rows.has(row) }
-  claim every document: Document {
-    result.rows.has(:item(:document(document)))
-      == (@rows.has(:item(:document(document))) and document.restriction is none)
-  }
-
-  var rows = List<Row>()
-  for at, row in @rows {
-    invariant rows == rows_left(@rows, at) and every left in rows { @rows.has(left) }
-
-    if @goes_outside(at) { rows.push(row) }
-  }
-
-  if rows.is_empty() { rows.push(:volume) }
-  Outline { rows, capacity: @capacity }
-}
-
-fn Outline.goes_outside(self, at: Size) -> Bool {
-  claim result == is_row_left(@rows, at)
-
-  match @rows[at] {
-    :volume => @family(at).any(member => member != at and @has_unmarked_document(member))
-    :item(_) => @has_unmarked_document(at)
-  }
-}
-
-fn Outline.has_unmarked_document(self, at: Size) -> Bool {
-  claim result == is_item_left(@rows, at)
-
-  @family(at).any(member => @rows[member].is_unmarked_document())
 }
 
 // Pages are printed on one side, and a tab or a divider is as thick as a sheet.

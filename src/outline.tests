@@ -1,4 +1,4 @@
-import ./sketch { every_sketch, outline_of, plain_outside, row_of, sketch_of }
+import ./sketch { every_sketch, outline_of, row_of, sketch_of }
 
 test "a row goes in after the one that's named" {
   var draft = outline_of("A 1 | 2")
@@ -110,18 +110,5 @@ fn plain_fit(sketch: Str) -> Text {
 test "a fit starts a volume only for what the ones behind can't take, in every small outline" {
   for sketch in every_sketch(each(0..=7), [":3", ":7"]) {
     expect fitted_to_10(sketch) == plain_fit(sketch)
-  }
-}
-
-fn outside(sketch: Str) -> Text { sketch_of(outline_of(sketch).outside_set()) }
-
-expect outside("A 1 2* 3 | B 4* 5* | C 6") == "A 1 3 | C 6"
-expect outside("A 1* | 2 B") == "A | 2"
-expect outside("A 1* | 2*") == ""
-expect outside("| A B 1 | | C") == "B 1"
-
-test "every small outline's outside set is the plain model's" {
-  for sketch in every_sketch(each(0..=7), ["", "*"]) {
-    expect outside(sketch) == plain_outside(sketch)
   }
 }
