@@ -1,5 +1,7 @@
 // What's in a set of binders, from the front of the first volume to the back of the last.
-part outline/marks, outline/moves, outline/outside, proofs/outline
+// This file has the types and the ways to read them, and each part has one job.
+part outline/editing, outline/marks, outline/moves, outline/outside, outline/thickness
+part proofs/outline
 
 import json { Json }
 import ./fields { Name, Refusal, Sheets, name_key }
@@ -190,64 +192,6 @@ pub fn Outline.section_continued_at(self, at: Size) -> Text? {
   none
 }
 
-pub fn Outline.insert_after(edit self, at: Size, take row: Row) {
-  require at < @rows.size
-  claim @rows
-    == if succeeds { (old @rows)[..at + 1] + [row] + (old @rows)[at + 1..] } else { old @rows }
-
-  if row is :item(:divider(name)) { @check_section_name(name) }
-
-  // allow(slow-guard): One pass over the rows for each key that's pressed costs little.
-  @rows.insert(at + 1, row)
-}
-
-// Sheets refer to a divider by its name, so two can't look alike.
-fn Outline.check_section_name(self, name: Str, renamed: Size? = none) {
-  key = name_key(name)
-  for at, row in @rows {
-    if at != renamed and row is :item(:divider(other)) and name_key(other) == key {
-      fail Refusal { reason: "There's already a section with that name." }
-    }
-  }
-}
-
-pub fn Outline.rename(edit self, at: Size, take name: Name) {
-  require at < @rows.size
-
-  renamed: Item = match @rows[at] {
-    :volume => panic("a volume has no name")
-    :item(:divider(_)) => {
-      @check_section_name(name, renamed: at)
-      :divider(name)
-    }
-    :item(:document(document)) => :document(Document { ..document, title: name })
-  }
-
-  // allow(slow-guard): One pass over the rows for each key that's pressed costs little.
-  @rows[at] = :item(renamed)
-}
-
-pub fn Outline.revise(edit self, at: Size, pages: Sheets, version: Int) {
-  require at < @rows.size
-
-  :item(:document(document)) = @rows[at] else panic("only a document has pages")
-
-  // allow(slow-guard): One pass over the rows for each key that's pressed costs little.
-  @rows[at] = :item(:document(Document { ..document, pages, version }))
-}
-
-// Removes just that row, so a section's or a volume's documents join the one before it.
-pub fn Outline.remove(edit self, at: Size) {
-  require at < @rows.size
-
-  if at == 0 and @rows.get(1) is not some(:volume) {
-    fail Refusal { reason: "Volume 1 has no volume before it to join." }
-  }
-
-  // allow(slow-guard): One pass over the rows for each key that's pressed costs little.
-  @rows.remove(at)
-}
-
 // Whether the row at `member` is in the volume or the section that begins at `head`.
 spec fn is_under(rows: [Row], head: Int, member: Int) -> Bool {
   0 <= head < member < rows.size and match rows[head] {
@@ -275,84 +219,4 @@ pub fn Outline.family(self, at: Size) -> List<Size> {
   }
 
   members
-}
-
-// Pages are printed on one side, and a tab or a divider is as thick as a sheet.
-pub fn Item.sheets(self) -> Int {
-  match self {
-    :divider(_) => 1
-    :document(document) => document.pages + 1
-  }
-}
-
-pub fn thickness(items: [Item]) -> Int { items.sum(item => item.sheets()) }
-
-pub spec fn Outline.fits(self) -> Bool {
-  every items in @volumes() {
-    items.sum(item => if item is :document(document) { document.pages } else { 0 }) + items.size
-      <= @capacity
-  }
-}
-
-// Returns the number, from 1, of the first volume that's too thick for its binder.
-pub fn Outline.first_overfull(self) -> Int? {
-  claim (result is none) == @fits()
-
-  (try @volumes().find_where(items => thickness(items) > @capacity)) + 1
-}
-
-// Splits each volume that's too thick, between two documents. Any empty volumes right behind it are
-// used first. What's still left goes to the front of the next volume if it all fits there, so that
-// one new document never pushes paper along the whole set. A document that's too thick for any
-// binder ends up in a volume of its own.
-pub fn Outline.fit(edit self) {
-  claim @rows.filter(row => row is :item(_)) == (old @rows).filter(row => row is :item(_))
-  claim keeps_marks(old @rows, @rows)
-
-  sizes = @volumes().map(items => thickness(items))
-  var fitted = List<Row>(), volumes_seen = 0, used = 0
-
-  // How many volumes the last split began, less the empty ones that they've taken the place of.
-  var added = 0
-  for at, row in @rows {
-    match row {
-      :volume => {
-        size = sizes[volumes_seen]
-        volumes_seen += 1
-        if added > 0 and size == 0 {
-          added -= 1
-          continue
-        }
-
-        if not (added > 0 and used + size <= @capacity) {
-          fitted.push(:volume)
-          used = 0
-        }
-
-        added = 0
-      }
-      :item(item) => {
-        if used > 0 and used + @room_needed(item, at) > @capacity {
-          fitted.push(:volume)
-          used = 0
-          added += 1
-        }
-
-        fitted.push(row)
-        used += item.sheets()
-      }
-    }
-  }
-
-  @rows = fitted
-}
-
-// A divider isn't left at the back of one volume if its first document could follow it in the next.
-fn Outline.room_needed(self, item: Item, at: Size) -> Int {
-  if item is :divider(_) and @rows.get(at + 1) is some(:item(next)) and next is :document(_) {
-    together = item.sheets() + next.sheets()
-    if together <= @capacity { return together }
-  }
-
-  item.sheets()
 }

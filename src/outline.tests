@@ -1,114 +1,8 @@
-import ./sketch { every_sketch, outline_of, row_of, sketch_of }
-
-test "a row goes in after the one that's named" {
-  var draft = outline_of("A 1 | 2")
-  draft.insert_after(1, row_of("3:40"))
-  expect sketch_of(draft) == "A 3:40 1 | 2"
-  expect draft.volume_number(3) == 1 and draft.volume_number(4) == 2
-}
-
-test "two sections can't have the same name" {
-  var draft = outline_of("Motions 1")
-  expect draft.insert_after(2, row_of("MOTIONS")) fails Refusal { .. }
-}
+import ./sketch { row_of }
 
 test "an outline begins with a volume, and has nothing twice" {
   expect is_well_formed([:volume, row_of("A"), row_of("1")])
   expect not is_well_formed([]) and not is_well_formed([row_of("1")])
   expect not is_well_formed([:volume, row_of("1"), :volume, row_of("1:2")])
   expect not is_well_formed([:volume, row_of("A"), row_of("A")])
-}
-
-test "removing a divider or a volume leaves its documents" {
-  var draft = outline_of("| 1 | A 2")
-  draft.remove(4)
-  draft.remove(3)
-  draft.remove(0)
-  expect sketch_of(draft) == "1 2"
-  expect draft.remove(0) fails Refusal { .. }
-}
-
-test "a section can be renamed, but not to another's name" {
-  var draft = outline_of("a B")
-  draft.rename(1, "A")
-  expect draft.rename(2, "a") fails Refusal { .. }
-  expect sketch_of(draft) == "A B"
-}
-
-test "of two look-alike sections in an older case, one can't be given the other's very name" {
-  var draft = Outline { rows: [:volume, row_of("A"), row_of("A\u{200b}")] }
-  expect draft.rename(2, "A") fails Refusal { .. }
-  draft.rename(2, "B")
-}
-
-fn fitted_to_10(sketch: Str) -> Text {
-  var draft = outline_of(sketch)
-  draft.capacity = 10
-  draft.fit()
-  sketch_of(draft)
-}
-
-test "tabs and dividers count toward a volume's thickness" {
-  var draft = outline_of("1 | A 2:4 3:3")
-  draft.capacity = 10
-  expect draft.volumes().map(items => thickness(items)) == [2, 10]
-    and draft.first_overfull() is none
-  draft.capacity = 9
-  expect draft.first_overfull() == 2
-}
-
-expect fitted_to_10("1:4 2:4 3:4 4:4 5:4") == "1:4 2:4 | 3:4 4:4 | 5:4"
-expect fitted_to_10("1:4 2:4 3:4 | 4:4 | 5") == "1:4 2:4 | 3:4 4:4 | 5"
-expect fitted_to_10("1:4 2:4 3:4 | 4:5 | 5") == "1:4 2:4 | 3:4 | 4:5 | 5"
-expect fitted_to_10("1:4 2:4 3:4 | | 4:4") == "1:4 2:4 | 3:4 | 4:4"
-expect fitted_to_10("1:4 2:4 3:4 4:4 5:4 | |") == "1:4 2:4 | 3:4 4:4 | 5:4"
-expect fitted_to_10("1:4 2:4 3:4 4:4 5:4 | | 6:4") == "1:4 2:4 | 3:4 4:4 | 5:4 6:4"
-expect fitted_to_10("| 1:4 2:4 3:4 | |") == "| 1:4 2:4 | 3:4 |"
-expect fitted_to_10("1:7 A 2:3") == "1:7 | A 2:3"
-expect fitted_to_10("1:7 A 2:9") == "1:7 A | 2:9"
-expect fitted_to_10("1 2:10 3") == "1 | 2:10 | 3"
-
-type Small = Int where 0 <= it <= 11
-
-test "after a fit, only a volume of one document can be too thick" (choices: List<Small>) {
-  var draft = Outline { capacity: 10 }
-  for id, choice in choices {
-    word = if choice == 0 { "|" } else if choice == 1 { "S{id}" } else { "{id}:{choice - 1}" }
-    draft.insert_after(id, row_of(word))
-  }
-
-  before = copy draft
-  draft.fit()
-  expect draft.volumes().all(items => thickness(items) <= 10 or items.size == 1)
-  if before.first_overfull() is none { expect draft == before }
-}
-
-// Splits each volume by itself, and then finds a place for each piece after the first.
-fn plain_fit(sketch: Str) -> Text {
-  var volumes = sketch.split('|').map(volume => "{volume.trim()}"), at = 0
-  while at < volumes.size {
-    pieces = fitted_to_10(volumes[at]).split('|').map(piece => "{piece.trim()}")
-    volumes[at] = pieces[0]
-    for index in 1..pieces.size {
-      at += 1
-      joined = "{pieces[index]} {volumes.get(at) else ""}"
-      is_last_and_fits =
-        index == pieces.size - 1 and thickness(outline_of(joined).items_of(0)) <= 10
-      if at < volumes.size and (volumes[at].is_empty() or is_last_and_fits) {
-        volumes[at] = joined
-      } else {
-        volumes.insert(at, pieces[index])
-      }
-    }
-
-    at += 1
-  }
-
-  sketch_of(outline_of(volumes.join(" | ")))
-}
-
-test "a fit starts a volume only for what the ones behind can't take, in every small outline" {
-  for sketch in every_sketch(each(0..=7), [":3", ":7"]) {
-    expect fitted_to_10(sketch) == plain_fit(sketch)
-  }
 }
