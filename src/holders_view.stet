@@ -5,7 +5,7 @@ import ./app { App }
 import ./cases { Holder }
 import ./widgets { page_panel, step_by_letter }
 
-pub const hints: List<(Str, Str)> = [
+pub const listed_keys: List<(Str, Str)> = [
   ("a", "add"),
   ("Enter", "record edition"),
   ("A", "all have the latest"),

@@ -3,14 +3,14 @@ import extra/term_ui as ui
 import extra/tui { Style }
 import ./app { App }
 import ./outline { Outline, thickness }
-import ./preview { Mark }
+import ./preview { Hint }
 import ./widgets { step_by_letter }
 import ./wording { versioned_title }
 
 const gauge_columns = 16
 const pages_columns = 8
 
-pub const hints: List<(Str, Str)> = [
+pub const listed_keys: List<(Str, Str)> = [
   ("a", "add"),
   ("s", "section"),
   ("v", "volume"),
@@ -70,7 +70,7 @@ fn row(state: App, at: Size) {
     match item {
       :divider(name) => {
         ui.label(" {name}", style: Style { color: :cyan, bold: true }, width: :fill)
-        mark(state.preview.mark_of(item))
+        hint_label(state.preview.hint_for(item))
         ui.label("", width: :fixed(pages_columns))
       }
       :document(document) => {
@@ -82,15 +82,15 @@ fn row(state: App, at: Size) {
         ui.label("   " + "{state.preview.register.tab_of(document.id)}".pad_end(6), style: style)
         ui.label(versioned_title(document), width: :fill)
         if document.is_team_only() { ui.label("team only", style: Style { color: :red }) }
-        mark(state.preview.mark_of(item))
+        hint_label(state.preview.hint_for(item))
         ui.label("{document.pages} pp", align: :right, width: :fixed(pages_columns))
       }
     }
   })
 }
 
-fn mark(action: Mark?) {
-  match action {
+fn hint_label(hint: Hint?) {
+  match hint {
     some(:move) => ui.label("move", style: Style { color: :magenta })
     some(:insert) => ui.label("insert", style: Style { color: :green })
     none => {}

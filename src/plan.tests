@@ -1,7 +1,7 @@
 import random
 import ./cases { Case }
 import ./outline { Document, thickness }
-import ./preview { Mark, Preview }
+import ./preview { Hint, Preview }
 import ./sketch { outline_of, random_sketch, row_of, today }
 import ./updates { binders_of }
 
@@ -297,9 +297,9 @@ test "no other way moves fewer documents, counting those in a changed binder" (s
 
     if changes == 0 { expect update.steps == usual }
 
-    hints = Preview(case)
+    shown = Preview(case)
     for item in wanted.flatten() {
-      expect (hints.mark_of(item) == Mark.move) == lifted.has(item.paper())
+      expect (shown.hint_for(item) == Hint.move) == lifted.has(item.paper())
     }
   }
 }

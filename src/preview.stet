@@ -8,27 +8,27 @@ import ./updates { sizes_for }
 import ./wording { summary }
 
 // What someone who holds the latest edition would do with an item.
-pub type Mark = move | insert
+pub type Hint = move | insert
 
 pub type Preview {
   pub readonly register: Register,
   pub readonly packet: Packet,
   pub readonly status: Text,
-  marks: Map<Paper, Mark>,
+  hints: Map<Paper, Hint>,
 }
 
 pub fn Preview.new(case: Case) -> Preview {
   register = case.current_register()
   printable = Packet(case, register)
   latest = case.editions.last()
-    else return Preview { register, packet: printable, status: "Nothing issued yet", marks: Map() }
+    else return Preview { register, packet: printable, status: "Nothing issued yet", hints: Map() }
 
   (held, wanted) = (latest.outline.volumes(), case.draft.volumes())
   steps = plan.between(held, wanted, sizes_for(case, case.editions.size, held, wanted))
-  var marks = Map<Paper, Mark>()
+  var hints = Map<Paper, Hint>()
   for placement in steps.placements {
     for item in placement.items {
-      marks[item.paper()] = if placement.is_move { :move } else { :insert }
+      hints[item.paper()] = if placement.is_move { :move } else { :insert }
     }
   }
 
@@ -38,7 +38,7 @@ pub fn Preview.new(case: Case) -> Preview {
     "Since edition {case.editions.size}: {summary(steps)}"
   }
 
-  Preview { register, packet: printable, status, marks }
+  Preview { register, packet: printable, status, hints }
 }
 
-pub fn Preview.mark_of(self, item: Item) -> Mark? { @marks.get(item.paper()) }
+pub fn Preview.hint_for(self, item: Item) -> Hint? { @hints.get(item.paper()) }

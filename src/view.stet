@@ -15,14 +15,14 @@ pub fn show(edit state: App) {
 
   title_bar(state)
   screen_tabs(edit state)
-  hints: List<(Str, Str)> = match state.screen {
+  listed_keys: List<(Str, Str)> = match state.screen {
     :outline => {
       outline_view.show(edit state)
-      outline_view.hints
+      outline_view.listed_keys
     }
     :holders => {
       holders_view.show(edit state)
-      holders_view.hints
+      holders_view.listed_keys
     }
     :printing_list => {
       page_panel("Printing list", state.preview.packet.printing_list.lines)
@@ -33,7 +33,7 @@ pub fn show(edit state: App) {
   if ui.is_pressed(:char('p')) { state.ask_to_print() }
   if ui.is_pressed(:char('q')) { ui.quit() }
   notice_line(state)
-  key_bar(hints + [("p", "print"), ("q", "quit")])
+  key_bar(listed_keys + [("p", "print"), ("q", "quit")])
   dialogs.show(edit state)
 }
 

@@ -3,9 +3,9 @@ import extra/term_ui as ui
 import extra/tui { Run, Style }
 
 // Lists keys and what they do. Unlike `ui.key_help`, it never wraps between a key and its meaning.
-pub fn key_bar(hints: [(Str, Str)]) {
+pub fn key_bar(keys: [(Str, Str)]) {
   var runs = List<Run>()
-  for (key, meaning) in hints {
+  for (key, meaning) in keys {
     runs.push(Run { text: key, style: Style { color: :cyan, bold: true } })
     runs.push(Run { text: " {meaning}".replace(" ", "\u{a0}") + "  " })
   }
