@@ -157,8 +157,8 @@ fn App.answer(edit self, question: Question, typed: Str) {
     :new_title => @ask(:new_pages(parse_name(typed)))
     :new_pages(title) => {
       id = @case.unused_id()
-      restriction = @case.draft.restriction_after(@cursor)
-      @add(:item(:document(Document { id, title, pages: parse_sheets(typed), restriction })))
+      mark = @case.draft.mark_for_newcomer(@cursor)
+      @add(:item(:document(Document { id, title, pages: parse_sheets(typed), restriction: mark })))
     }
   }
 }

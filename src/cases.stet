@@ -190,10 +190,10 @@ pub spec fn Case.is_marked(self, id: DocumentId) -> Bool {
 }
 
 // Returns the documents that are marked now, whether they're in the outline or pulled.
-pub fn Case.team_only_ids(self) -> Set<DocumentId> {
+pub fn Case.marked_ids(self) -> Set<DocumentId> {
   claim every id: DocumentId { result.has(id) == @is_marked(id) }
 
-  marked = (@draft.documents() + @set_aside).filter(document => document.is_team_only())
+  marked = (@draft.documents() + @set_aside).filter(document => document.is_marked())
   Set.of(marked.map(document => document.id))
 }
 
@@ -202,7 +202,7 @@ pub fn Case.add_holder(edit self, take name: Name) {
     fail Refusal { reason: "There's already a holder with that name." }
   }
 
-  has_marks = @draft.documents().any(document => document.is_team_only())
+  has_marks = @draft.documents().any(document => document.is_marked())
   @holders.push(Holder { name, due_set: if has_marks { :outside } else { none } })
 }
 

@@ -297,7 +297,7 @@ fn Archivist.check_indexes(self, made: Packet, case: Case, marked: Set<DocumentI
   for audience in Audience.all {
     if audience is :outside and made.outside_text(case) is none { continue }
     due = @dropped
-      .filter(((gone, _)) => audience is :team or not (marked.has(gone.id) or gone.is_team_only()))
+      .filter(((gone, _)) => audience is :team or not (marked.has(gone.id) or gone.is_marked()))
       .map(((gone, edition)) => {
         title = if audience is :team { "{gone.title} - " } else { "" }
         "Tab {case.register.tab_of(gone.id)} {title}withdrawn in edition {edition}"
@@ -327,7 +327,7 @@ test "following the sheets gives the current edition, and uses up just what was 
     for at in random_switches(edit rng) { case.switch_audience(at) }
     case.set_draft(outline_of(random_sketch(edit rng)))
     for _ in 0..rng.below(4) { case.draft.toggle_marks(rng.below(case.draft.rows.size)) }
-    for document in case.draft.documents() { marks[document.id] = document.is_team_only() }
+    for document in case.draft.documents() { marks[document.id] = document.is_marked() }
     case.draft.capacity = 14 + 8 * rng.below(3)
     case.draft.fit()
     case.issue(today())

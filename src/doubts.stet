@@ -42,7 +42,7 @@ pub fn first_doubt(case: Case, holder: Holder) -> Doubt? {
   claim is_first_doubt(result, case, holder)
 
   if holder.audience() is :team { return none }
-  var suspects = case.team_only_ids()
+  var suspects = case.marked_ids()
   if holder.edition is some(number) {
     suspects =
       suspects.difference(Set.of(ids_given(case.edition(number).outline, holder.held_audience())))
@@ -69,6 +69,6 @@ fn ids_given(issued: Outline, audience: Audience) -> List<DocumentId> {
 
   issued.rows.filter_map(row => {
     :item(:document(document)) = row else return none
-    if audience is :outside and document.is_team_only() { none } else { document.id }
+    if audience is :outside and document.is_marked() { none } else { document.id }
   })
 }

@@ -96,7 +96,7 @@ pub fn entries(case: Case, audience: Audience) -> Map<DocumentId, Entry> {
   }
 
   var found = filed_in(case.draft.volumes_for(audience))
-  marked = case.team_only_ids()
+  marked = case.marked_ids()
   gone = withdrawals(case)
   spec filed = found
   for id, withdrawal in gone {
@@ -113,7 +113,7 @@ pub fn entries(case: Case, audience: Audience) -> Map<DocumentId, Entry> {
 
     if audience is :team {
       found[id] = :withdrawn(withdrawal.document.title, withdrawal.edition)
-    } else if not marked.has(id) and not withdrawal.document.is_team_only() {
+    } else if not marked.has(id) and not withdrawal.document.is_marked() {
       // It could be work product that was pulled before anyone marked it, so it has no title.
       found[id] = :withdrawn(none, withdrawal.edition)
     }

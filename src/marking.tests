@@ -80,7 +80,7 @@ test "w either does all that was selected, or changes nothing and says why" (see
 fn marks_at(places: [Size], state: App) -> List<Bool> {
   places.filter_map(at => {
     :item(:document(document)) = state.case.draft.rows[at] else return none
-    document.is_team_only()
+    document.is_marked()
   })
 }
 

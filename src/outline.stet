@@ -9,7 +9,8 @@ import ./fields { Name, Refusal, Sheets, name_key }
 // Stays with a document wherever it moves, and whatever it's renamed to.
 pub type DocumentId = distinct Int
 
-pub type Restriction = | team_only
+// A marked document is team only, so the outside set leaves it out.
+pub type Mark = | team_only
 
 pub data Document {
   id: DocumentId,
@@ -17,11 +18,12 @@ pub data Document {
   pages: Sheets,
   // This goes up when paper that was issued has to be replaced.
   version: Int = 1,
-  // A none isn't saved, as a false would be, so an older case.json needn't be written again.
-  restriction: Restriction? = none,
+  // The document's mark, under the name that it has in every case.json. A none isn't saved, as a
+  // false would be, so an older case.json needn't be written again.
+  restriction: Mark? = none,
 }
 
-pub fn Document.is_team_only(self) -> Bool { @restriction is some(:team_only) }
+pub fn Document.is_marked(self) -> Bool { @restriction is some(:team_only) }
 
 // Something that's on a binder's rings. A divider begins a section, which lasts until the next
 // divider, even if that's in a later volume.

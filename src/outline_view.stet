@@ -81,7 +81,7 @@ fn row(state: App, at: Size) {
 
         ui.label("   " + "{state.preview.register.tab_of(document.id)}".pad_end(6), style: style)
         ui.label(versioned_title(document), width: :fill)
-        if document.is_team_only() { ui.label("team only", style: Style { color: :red }) }
+        if document.is_marked() { ui.label("team only", style: Style { color: :red }) }
         hint_label(state.preview.hint_for(item))
         ui.label("{document.pages} pp", align: :right, width: :fixed(pages_columns))
       }

@@ -62,7 +62,7 @@ pub fn Paralegal.do_anything(edit self, edit rng: random.Rng) {
   @app.cursor = rng.below(@app.case.draft.rows.size)
   @change(actions[rng.below(actions.size)], rng.below(6))
   for document in @app.case.draft.documents() + @app.case.pulled() {
-    expect document.is_team_only() == @marked.has(document.id)
+    expect document.is_marked() == @marked.has(document.id)
   }
 }
 

@@ -4,15 +4,15 @@
 import random
 import time
 import ./cases { Case }
-import ./outline { Document, DocumentId, Outline, Restriction, Row }
+import ./outline { Document, DocumentId, Outline, Mark, Row }
 
 pub fn row_of(word: Str) -> Row {
   if word == "|" { return :volume }
   (head, tail) = word.trim_suffix("*").cut(':')
   id = head.to_int() else return :item(:divider(word))
   pages = (tail else "1").to_int() else panic("pages are a number")
-  restriction: Restriction? = if word.ends_with("*") { :team_only } else { none }
-  :item(:document(Document { id: DocumentId(id), title: "Paper {id}", pages, restriction }))
+  mark: Mark? = if word.ends_with("*") { :team_only } else { none }
+  :item(:document(Document { id: DocumentId(id), title: "Paper {id}", pages, restriction: mark }))
 }
 
 pub fn outline_of(sketch: Str) -> Outline {
@@ -30,7 +30,7 @@ pub fn sketch_of(drawn: Outline) -> Text {
     :item(:divider(name)) => "{name}"
     :item(:document(document)) => "{Int(document.id)}"
       + (if document.pages == 1 { "" } else { ":{document.pages}" })
-      + if document.is_team_only() { "*" } else { "" }
+      + if document.is_marked() { "*" } else { "" }
   })
 
   words.join(" ")

@@ -197,7 +197,7 @@ fn find_returns(case: Case, holder: Holder, held: [List<Item>]) -> Set<DocumentI
   claim are_returns(result, case, holder, held)
 
   if holder.audience() is :team { return Set() }
-  case.team_only_ids().intersection(ids_in(held))
+  case.marked_ids().intersection(ids_in(held))
 }
 
 fn ids_in(volumes: [List<Item>]) -> Set<DocumentId> {

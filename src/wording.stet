@@ -24,7 +24,7 @@ pub fn description(document: Document) -> Text {
 
 // This follows an item's name on the lists that the team keeps.
 pub fn mark_suffix(item: Item) -> Str {
-  if item is :document(document) and document.is_team_only() { " - team only" } else { "" }
+  if item is :document(document) and document.is_marked() { " - team only" } else { "" }
 }
 
 pub fn versioned_title(document: Document) -> Text {

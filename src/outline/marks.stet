@@ -17,7 +17,7 @@ pub fn Outline.toggle_marks(edit self, at: Size) {
   require at < @rows.size
 
   members = @family(at)
-  restriction: Restriction? = if members.any(member => @rows[member].is_unmarked_document()) {
+  mark: Mark? = if members.any(member => @rows[member].is_unmarked_document()) {
     :team_only
   } else {
     none
@@ -27,7 +27,7 @@ pub fn Outline.toggle_marks(edit self, at: Size) {
   var rows = copy @rows
   for member in members {
     if rows[member] is :item(:document(document)) {
-      rows[member] = :item(:document(Document { ..document, restriction }))
+      rows[member] = :item(:document(Document { ..document, restriction: mark }))
     }
   }
 
@@ -36,7 +36,7 @@ pub fn Outline.toggle_marks(edit self, at: Size) {
 
 // Returns the mark for a new document that goes just after a row. It's team only if its section has
 // other documents and all of them are. Having no section counts as having one.
-pub fn Outline.restriction_after(self, at: Size) -> Restriction? {
+pub fn Outline.mark_for_newcomer(self, at: Size) -> Mark? {
   require at < @rows.size
 
   start = @rows[..=at].find_last_where(row => row is :item(:divider(_))) else 0
@@ -51,5 +51,5 @@ pub fn Outline.restriction_after(self, at: Size) -> Restriction? {
 }
 
 fn Row.is_unmarked_document(self) -> Bool {
-  self is :item(:document(document)) and not document.is_team_only()
+  self is :item(:document(document)) and not document.is_marked()
 }
