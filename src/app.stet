@@ -331,9 +331,9 @@ pub fn App.fit(edit self) {
   }
 }
 
-pub fn App.switch_audience(edit self) {
+pub fn App.switch_set(edit self) {
   at = @holder
-  @change_case((edit case) => case.switch_audience(at))
+  @change_case((edit case) => case.switch_set(at))
 }
 
 pub fn App.record_edition(edit self, edition: Int?) {

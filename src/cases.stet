@@ -13,14 +13,17 @@ pub data Holder {
   name: Name,
   // Editions are numbered from 1. Someone who has no binders yet has none.
   edition: Int? = none,
-  // Which set they should have, and which set of `edition` they do have. The team's is none, which
-  // isn't saved, so an older case.json needn't be written again.
+  // These are as case.json has them, so read them by `due` and `held`. The team's set is none,
+  // which isn't saved, so an older case.json needn't be written again.
   due_set: Audience? = none,
   held_set: Audience? = none,
 }
 
-pub fn Holder.audience(self) -> Audience { @due_set else :team }
-pub fn Holder.held_audience(self) -> Audience { @held_set else :team }
+// Returns which set they should have.
+pub fn Holder.due(self) -> Audience { @due_set else :team }
+
+// Returns which set of their edition they do have.
+pub fn Holder.held(self) -> Audience { @held_set else :team }
 
 pub type Case {
   pub title: Name = "Trial binder",
@@ -212,10 +215,10 @@ pub fn Case.remove_holder(edit self, at: Size) {
   @holders.remove(at)
 }
 
-pub fn Case.switch_audience(edit self, at: Size) {
+pub fn Case.switch_set(edit self, at: Size) {
   require at < @holders.size
 
-  @holders[at].due_set = match @holders[at].audience() {
+  @holders[at].due_set = match @holders[at].due() {
     :team => :outside
     :outside => none
   }
@@ -224,8 +227,8 @@ pub fn Case.switch_audience(edit self, at: Size) {
 // Whether this is an outside holder whose outside set has the same volumes, contents and titles as
 // the outline's.
 pub fn Case.has_outside_set(self, holder: Holder, outline: Outline) -> Bool {
-  holder.audience() is :outside
-    and holder.held_audience() is :outside
+  holder.due() is :outside
+    and holder.held() is :outside
     and holder.edition is some(number)
     and @edition(number).outline.volumes_for(:outside) == outline.volumes_for(:outside)
 }

@@ -80,6 +80,6 @@ test "a holder who's recorded as having nothing has no set either" {
   case.add_holder("Ann")
   case.record_edition(0, 1)
   case.record_edition(0, none)
-  case.switch_audience(0)
+  case.switch_set(0)
   expect case.holders == [Holder { name: "Ann" }]
 }

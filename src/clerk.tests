@@ -245,7 +245,7 @@ fn print_supplies(list: Str) -> Supplies {
 // A sheet that can be followed names nothing else but what its holder ends up with, so only these
 // two lists could give a team-only document away.
 fn expect_returns(sheet: Str, case: Case, holder: Size, marked: Set<DocumentId>) {
-  is_outside = case.holders[holder].audience() is :outside
+  is_outside = case.holders[holder].due() is :outside
   due = if is_outside { marked.keys() } else { [] }
   tabs = due.filter_map(id => case.register.tabs.get(id).map(tab => "Tab {tab}"))
   expect tasks_in(sheet, under: "RETURN").all(task => tabs.has(label(after(task, ": "))))
@@ -269,7 +269,7 @@ fn expect_filed(made: Packet, case: Case) {
   var team_sheets = 0, outside_sheets = 0
   for at, holder in case.holders {
     page = made.sheets[at] else continue
-    is_outside = holder.audience() is :outside
+    is_outside = holder.due() is :outside
     expect outside_text.contains(page.text()) == is_outside
     expect team_text.contains(page.text()) != is_outside
     if is_outside { outside_sheets += 1 } else { team_sheets += 1 }
@@ -324,7 +324,7 @@ test "following the sheets gives the current edition, and uses up just what was 
   var marks = Map<DocumentId, Bool>()
   for name in names { case.add_holder(name) }
   for _ in 0..6 {
-    for at in random_switches(edit rng) { case.switch_audience(at) }
+    for at in random_switches(edit rng) { case.switch_set(at) }
     case.set_draft(outline_of(random_sketch(edit rng)))
     for _ in 0..rng.below(4) { case.draft.toggle_marks(rng.below(case.draft.rows.size)) }
     for document in case.draft.documents() { marks[document.id] = document.is_marked() }
@@ -339,10 +339,10 @@ test "following the sheets gives the current edition, and uses up just what was 
       if sheet is some(page) {
         clerk.follow(page.text(), sizes_met(case, at), edit supplies)
         expect_returns(page.text(), case, at, Set.of(marks.keys().filter(id => marks[id])))
-        clerk.check_index(contents_in(made, case, case.holders[at].audience()))
+        clerk.check_index(contents_in(made, case, case.holders[at].due()))
       }
 
-      expect clerk.sketch() == match case.holders[at].audience() {
+      expect clerk.sketch() == match case.holders[at].due() {
         :team => sketch_of(case.draft).replace("*", "")
         :outside => plain_outside(sketch_of(case.draft))
       }
@@ -371,7 +371,7 @@ test "nobody keeps stale paper, whatever is revised, renamed, pulled, restored o
   var rng = random.new(seed), paralegal = Paralegal(names, 3), archivist = Archivist {}
   var clerks = List.filled_by(names.size, at => Clerk { skips_what_it_may: at % 3 > 0 })
   for _ in 0..10 {
-    for at in random_switches(edit rng) { paralegal.switch_audience(at) }
+    for at in random_switches(edit rng) { paralegal.switch_set(at) }
     for _ in 0..rng.below(10) { paralegal.do_anything(edit rng) }
     paralegal.issue()
     case = copy paralegal.app.case.value
@@ -390,9 +390,9 @@ test "nobody keeps stale paper, whatever is revised, renamed, pulled, restored o
         expect_returns(page.text(), case, at, paralegal.marked)
       }
 
-      is_outside = case.holders[at].audience() is :outside
+      is_outside = case.holders[at].due() is :outside
       if not is_outside or sheet is not none {
-        clerk.read_contents(contents_in(made, case, case.holders[at].audience()))
+        clerk.read_contents(contents_in(made, case, case.holders[at].due()))
       }
 
       // An outside holder who gets no new contents list has to have the current titles already.
@@ -426,7 +426,7 @@ test "an outsider is checked or asked for whatever marked paper any sheet could 
   seed: u64,
 ) {
   var rng = random.new(seed), paralegal = Paralegal(["Judge"], 3)
-  paralegal.switch_audience(0)
+  paralegal.switch_set(0)
 
   // The tabs that he had when he was last recorded, and those that his sheets have had since.
   var recorded = Set<Text>(), offered = Set<Text>()

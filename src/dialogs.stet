@@ -72,7 +72,7 @@ fn choose_edition(edit state: App, selected: Size) {
   editions = List<Int?>.filled_by(state.case.editions.size, at => at + 1).reversed() + [none]
   holder = state.case.holders[state.holder]
   title = "What does {holder.name} hold?"
-  kind = if holder.audience() is :outside { " (outside set)" } else { "" }
+  kind = if holder.due() is :outside { " (outside set)" } else { "" }
   entries = editions.map(edition => match edition {
     some(number) => "Edition {number}, of {state.case.edition(number).date}{kind}"
     none => "Nothing yet"

@@ -20,11 +20,11 @@ spec fn gives(issued: Outline, audience: Audience, id: DocumentId) -> Bool {
 
 // If they hold nothing yet, every edition counts.
 pub spec fn may_have(case: Case, holder: Holder, id: DocumentId, edition: Int) -> Bool {
-  holder.audience() is :outside
+  holder.due() is :outside
     and case.is_marked(id)
     and is_in_set(id, case, edition, :outside)
     and if holder.edition is some(recorded) {
-      recorded < edition and not is_in_set(id, case, recorded, holder.held_audience())
+      recorded < edition and not is_in_set(id, case, recorded, holder.held())
     }
 }
 
@@ -41,11 +41,10 @@ pub fn first_doubt(case: Case, holder: Holder) -> Doubt? {
   require if holder.edition is some(number) { 1 <= number <= case.editions.size }
   claim is_first_doubt(result, case, holder)
 
-  if holder.audience() is :team { return none }
+  if holder.due() is :team { return none }
   var suspects = case.marked_ids()
   if holder.edition is some(number) {
-    suspects =
-      suspects.difference(Set.of(ids_given(case.edition(number).outline, holder.held_audience())))
+    suspects = suspects.difference(Set.of(ids_given(case.edition(number).outline, holder.held())))
   }
 
   if suspects.is_empty() { return none }

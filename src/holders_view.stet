@@ -55,7 +55,7 @@ pub fn show(edit state: App) {
   step_by_letter(edit state.holder, count)
   if ui.is_pressed(:enter) { state.dialog = :choose_edition(selected: 0) }
   if ui.is_pressed(:char('A')) { state.ask_to_update_everyone() }
-  if ui.is_pressed(:char('o')) { state.switch_audience() }
+  if ui.is_pressed(:char('o')) { state.switch_set() }
   if ui.is_pressed(:char('x')) { state.dialog = :confirm(:remove_holder) }
 }
 
@@ -63,7 +63,7 @@ fn cell(state: App, row: Size, column: Size) {
   holder = state.case.holders[row]
   match column {
     0 => ui.label(holder.name)
-    1 => ui.label(holder.audience().name)
+    1 => ui.label(holder.due().name)
     2 => ui.label(holding(holder))
     else => match state.preview.packet.summaries[row] {
       some(work) => ui.label(work, style: Style { color: :yellow })
@@ -75,6 +75,6 @@ fn cell(state: App, row: Size, column: Size) {
 // The set is only named if it isn't the one that they should have.
 fn holding(holder: Holder) -> Text {
   number = holder.edition else return "nothing yet"
-  held = holder.held_audience()
-  if held == holder.audience() { "edition {number}" } else { "{held.name} ed. {number}" }
+  held = holder.held()
+  if held == holder.due() { "edition {number}" } else { "{held.name} ed. {number}" }
 }

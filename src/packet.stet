@@ -33,7 +33,7 @@ pub fn Packet.new(case: Case, register: Register) -> Packet {
   all_due = each_holder.filter_map(update => update)
   Packet {
     printing_list: printing_list(case, register, all_due, jobs),
-    audiences: case.holders.map(holder => holder.audience()),
+    audiences: case.holders.map(holder => holder.due()),
     sheets: each_holder.map(due => due.map(update => sheets.sheet(case, register, update))),
     summaries: each_holder.map(due => due.map(update => to_do(update))),
     doubts: each_holder.map(due => (try due).doubt),
@@ -68,7 +68,7 @@ fn Packet.sheets_for(self, audience: Audience) -> List<Text> {
 }
 
 fn count_for(due: [Update], audience: Audience) -> Int {
-  due.count(update => update.holder.audience() == audience)
+  due.count(update => update.holder.due() == audience)
 }
 
 fn printing_list(case: Case, register: Register, due: [Update], jobs: [Job]) -> Page {

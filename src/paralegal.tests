@@ -182,9 +182,9 @@ pub fn Paralegal.record_update(edit self, holder: Size) {
 
 pub fn Paralegal.record_everyone(edit self) { @app.confirm(:update_everyone) }
 
-pub fn Paralegal.switch_audience(edit self, holder: Size) {
+pub fn Paralegal.switch_set(edit self, holder: Size) {
   @app.holder = holder
-  @app.switch_audience()
+  @app.switch_set()
 }
 
 // Tries every run of this many steps on the outline's last row, and returns how many there were.

@@ -27,8 +27,8 @@ spec fn holders_without(case: Case, paper: Paper, count: Int) -> Int {
 
   if count <= 0 { return 0 }
   holder = case.holders[count - 1]
-  is_lacking = has_paper(case.draft.volumes_for(holder.audience()), paper)
-    and not has_paper(binders_of(case, holder.edition, holder.held_audience()), paper)
+  is_lacking = has_paper(case.draft.volumes_for(holder.due()), paper)
+    and not has_paper(binders_of(case, holder.edition, holder.held()), paper)
   holders_without(case, paper, count - 1) + if is_lacking { 1 } else { 0 }
 }
 
@@ -125,6 +125,6 @@ proof fn sheets_insert_what_is_lacking(case: Case, each_holder: [Update?], paper
 
   if each_holder.last() is some(due) {
     sheets_insert_what_is_lacking(case, each_holder[..each_holder.size - 1], paper)
-    each_counts_once(case.draft.volumes_for(case.holders[each_holder.size - 1].audience()), paper)
+    each_counts_once(case.draft.volumes_for(case.holders[each_holder.size - 1].due()), paper)
   }
 }

@@ -9,14 +9,14 @@ import ./wording { document_count, full_name, set_name, short_name }
 
 pub fn sheet(case: Case, register: Register, update: Update) -> Page {
   holder = update.holder
-  current = name_beside(case.current_number(), holder.audience(), holder.held_audience())
+  current = name_beside(case.current_number(), holder.due(), holder.held())
   var page = Page(case.title, "Update sheet for {holder.name}")
   if holder.edition is some(number) {
-    held = name_beside(number, holder.held_audience(), holder.audience())
+    held = name_beside(number, holder.held(), holder.due())
     page.add("This turns {held}, of {case.edition(number).date}, into {current}.")
     page.add("Check your contents list first, and stop if it isn't for {held}.")
   } else {
-    kind = if holder.audience() is :outside { "outside set" } else { "set" }
+    kind = if holder.due() is :outside { "outside set" } else { "set" }
     page.add("This makes up a new {kind} of edition {case.current_number()}.")
   }
 
@@ -32,7 +32,7 @@ pub fn sheet(case: Case, register: Register, update: Update) -> Page {
   page.add_heading("FINISH")
   page.add_task("Put the contents list for {current} in the front pocket of Volume 1")
   if holder.edition is some(number) {
-    held = name_beside(number, holder.held_audience(), holder.audience())
+    held = name_beside(number, holder.held(), holder.due())
 
     // The old list names whatever is returned.
     verb = if update.returns.is_empty() { "Discard" } else { "Send back" }
@@ -90,7 +90,7 @@ fn add_binders(edit page: Page, update: Update, draft: Outline) {
 
   heading = if tasks.is_empty() { "BINDERS" } else { "BINDERS, going by the labels they came with" }
   size = draft.capacity.with_noun("sheet")
-  for volume, items in draft.volumes_for(update.holder.audience()) {
+  for volume, items in draft.volumes_for(update.holder.due()) {
     if not update.outgrown[volume] { continue }
     which = if binders[volume] == volume { "of" } else { "that you relabeled as" }
     tasks.push(

@@ -14,9 +14,9 @@ fn sheet_for(
   if draft is some(sketch) { case.set_draft(outline_of(sketch)) }
   case.draft.capacity = capacity
   case.add_holder("Ann") catch _ { panic("there's only one holder") }
-  if case.holders[0].audience() != from { case.switch_audience(0) }
+  if case.holders[0].due() != from { case.switch_set(0) }
   case.record_edition(0, 1)
-  if from != to { case.switch_audience(0) }
+  if from != to { case.switch_set(0) }
   update = updates.for_holders(case)[0] else return "nothing to do"
   sheet(case, case.current_register(), update).text()
 }

@@ -85,7 +85,7 @@ pub fn ann_and_judge(first_edition: Str) -> Case {
   var case = case_of([first_edition])
   for at, name in ["Ann", "Judge"] {
     case.add_holder(name) catch _ { panic("the names differ") }
-    if (case.holders[at].audience() is :outside) != (name == "Judge") { case.switch_audience(at) }
+    if (case.holders[at].due() is :outside) != (name == "Judge") { case.switch_set(at) }
   }
 
   case

@@ -64,7 +64,7 @@ spec fn are_returns(
   held: [List<Item>],
 ) -> Bool {
   every id: DocumentId {
-    returns.has(id) == (holder.audience() is :outside and case.is_marked(id) and has_copy(held, id))
+    returns.has(id) == (holder.due() is :outside and case.is_marked(id) and has_copy(held, id))
   }
 }
 
@@ -83,8 +83,8 @@ pub spec fn are_updates(each_holder: [Update?], case: Case) -> Bool {
 
 pub spec fn is_update(due: Update?, case: Case, holder: Holder) -> Bool {
   if holder.edition is some(number) and not (1 <= number <= case.editions.size) { return false }
-  held = binders_of(case, holder.edition, holder.held_audience())
-  wanted = case.draft.volumes_for(holder.audience())
+  held = binders_of(case, holder.edition, holder.held())
+  wanted = case.draft.volumes_for(holder.due())
   if due is some(update) {
     update.holder == holder
       and update.held_volumes == held.size
@@ -94,10 +94,10 @@ pub spec fn is_update(due: Update?, case: Case, holder: Holder) -> Bool {
       and is_first_doubt(update.doubt, case, holder)
   } else {
     holder.edition is some(number)
-      and holder.held_audience() == holder.audience()
+      and holder.held() == holder.due()
       and held == wanted
       and is_first_doubt(none, case, holder)
-      and if holder.audience() is :team { case.editions[number - 1].outline == case.draft }
+      and if holder.due() is :team { case.editions[number - 1].outline == case.draft }
   }
 }
 
@@ -110,14 +110,14 @@ pub proof fn outsiders_get_nothing_marked(
   id: DocumentId,
 ) {
   require is_sound(case), is_update(due, case, holder)
-  require holder.audience() is :outside, case.is_marked(id)
+  require holder.due() is :outside, case.is_marked(id)
   claim if due is some(update) {
     not has_copy(case.draft.volumes_for(:outside), id)
       and every paper in inserted(update.steps.placements) {
         not (paper is :document(other, _, _) and other == id)
       }
   } else {
-    not has_copy(binders_of(case, holder.edition, holder.held_audience()), id)
+    not has_copy(binders_of(case, holder.edition, holder.held()), id)
   }
 
   wanted = case.draft.volumes_for(:outside)
@@ -133,7 +133,7 @@ pub proof fn outsiders_get_nothing_marked(
 // the one that's recorded.
 pub proof fn up_to_date_is_safe(case: Case, holder: Holder, id: DocumentId, really_held: Int) {
   require is_sound(case), is_update(none, case, holder)
-  require holder.audience() is :outside, case.is_marked(id)
+  require holder.due() is :outside, case.is_marked(id)
   require (holder.edition else 1) <= really_held <= case.editions.size
   claim if binders_of(case, holder.edition, :outside) returns _ {
     not has_copy(binders_of(case, really_held, :outside), id)
@@ -172,7 +172,7 @@ pub fn for_holders(case: Case) -> List<Update?> {
         )
     }
 
-    route = Route { edition: holder.edition, from: holder.held_audience(), to: holder.audience() }
+    route = Route { edition: holder.edition, from: holder.held(), to: holder.due() }
     doubt = first_doubt(case, holder)
     if route == Route { edition: current, from: :team, to: :team }
         or doubt is none and case.has_outside_set(holder, case.draft) {
@@ -196,7 +196,7 @@ pub fn for_holders(case: Case) -> List<Update?> {
 fn find_returns(case: Case, holder: Holder, held: [List<Item>]) -> Set<DocumentId> {
   claim are_returns(result, case, holder, held)
 
-  if holder.audience() is :team { return Set() }
+  if holder.due() is :team { return Set() }
   case.marked_ids().intersection(ids_in(held))
 }
 

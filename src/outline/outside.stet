@@ -1,7 +1,7 @@
 // The two sets that one outline gives: the team's, and the outside set.
 part of outline
 
-// Who a set of binders is for.
+// Names one of the sets, by who it's for.
 pub type Audience = team | outside
 
 pub fn Outline.volumes_for(self, audience: Audience) -> List<List<Item>> {
