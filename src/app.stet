@@ -1,7 +1,7 @@
 // The state of the interface, and what the user can do to it. There are no ports here.
 import time
 import ./cases { Case, is_kept_copy, keeps_documents }
-import ./fields { Name, Refusal, Sheets, parse_name, parse_sheets }
+import ./fields { Name, Sheets, parse_name, parse_sheets }
 import ./folder { Seen }
 import ./outline { Document, DocumentId, Outline, Row, keeps_marks }
 import ./preview { Preview }
@@ -315,7 +315,7 @@ pub fn App.remove(edit self) {
 }
 
 pub fn App.fit(edit self) {
-  if @case.draft.first_overfull() is none { return @refuse("Every volume fits already.") }
+  if @case.draft.first_too_thick() is none { return @refuse("Every volume fits already.") }
   @change_draft((edit draft, at) => {
     selected = copy draft.rows[at]
     draft.fit()
@@ -324,7 +324,7 @@ pub fn App.fit(edit self) {
   })
 
   prove keeps_marks(old @case.draft.rows, @case.draft.rows)
-  if @case.draft.first_overfull() is some(number) {
+  if @case.draft.first_too_thick() is some(number) {
     @refuse(
       "The document in Volume {number} is thicker than a binder. Choose bigger binders with b."
     )
@@ -364,7 +364,7 @@ pub fn App.confirm(edit self, action: Confirmation) {
 pub fn App.ask_to_print(edit self) {
   if @seen.is_changed_elsewhere {
     @refuse("Nothing was issued or printed.")
-  } else if @case.draft.first_overfull() is some(number) {
+  } else if @case.draft.first_too_thick() is some(number) {
     @refuse("Volume {number} is too thick to issue. In the outline, f splits it.")
   } else if @case.has_changes() {
     @dialog = :confirm(:issue)

@@ -114,7 +114,7 @@ pub fn Case.issue(edit self, date: time.Date) {
 
   claim if fails { identical(self, old self) }
 
-  if @draft.first_overfull() is some(number) {
+  if @draft.first_too_thick() is some(number) {
     fail Refusal { reason: "Volume {number} is too thick for its binder." }
   }
 

@@ -2,7 +2,7 @@
 part of plan
 
 // The steps give just what's wanted. They have only what the holder lacks printed, and no other way
-// of using the rest would move fewer documents, counting those in a changed binder.
+// of using the rest would move fewer documents, counting those in an outgrown binder.
 pub spec fn is_best_plan(
   held: [List<Item>],
   steps: Plan,
@@ -30,14 +30,14 @@ pub spec fn lacking(held: [List<Item>], wanted: [List<Item>]) -> [Paper] {
   all_papers(wanted).filter(paper => not has_paper(held, paper))
 }
 
-// Counts the documents that are lifted out, and those that are still in a binder when it's changed.
+// Counts the documents that are lifted out, and those that are still in an outgrown binder.
 spec fn documents_moved(held: [List<Item>], steps: Plan, sizes: Sizes) -> Int {
   documents(moved(steps.placements))
     + range_list(0, steps.binders.size).sum(volume => carried_over(held, steps, sizes, volume))
 }
 
 spec fn carried_over(held: [List<Item>], steps: Plan, sizes: Sizes, volume: Int) -> Int {
-  if is_changed(sizes, steps.binders, volume)
+  if has_outgrown(sizes, steps.binders, volume)
       and steps.binders.get(volume) is some(some(binder))
       and left_in(held, steps, binder) is some(left) {
     documents(left)

@@ -1,6 +1,7 @@
 // Chooses which old binder becomes which volume, and what never leaves its rings.
 part proofs/keeping
 
+import ./binder_sizes { Sizes, has_outgrown }
 import ./outline { Item, Paper }
 import ./pairing { best_pairing, gain_at, is_pairing, total_gain }
 import ./spots { Spot, has_no_paper_twice, is_distinct, locates }
@@ -8,21 +9,6 @@ import ./staying { Candidate, best_choice, can_stay, worth_of }
 
 // For each new volume, the old one whose binder it takes over, and the papers that stay in that.
 pub data Keeping { binders: List<Size?>, papers: List<List<Paper>> }
-
-// How many sheets each old binder is taken to hold, and how many each new volume needs room for.
-pub data Sizes { rooms: List<Int>, needs: List<Int> }
-
-// Whether this binder would have to be changed for a bigger one, to become this volume.
-pub fn Sizes.is_too_small(self, binder: Int, volume: Int) -> Bool {
-  @rooms.get(binder) is some(room) and @needs.get(volume) is some(need) and room < need
-}
-
-pub spec fn is_changed(sizes: Sizes, binders: [Size?], volume: Int) -> Bool {
-  binders.get(volume) is some(some(binder))
-    and sizes.rooms.get(binder) is some(room)
-    and sizes.needs.get(volume) is some(need)
-    and room < need
-}
 
 pub spec fn place_in(items: [Item], paper: Paper) -> Int {
   items.find_where(item => item.paper() == paper) else -1
@@ -52,10 +38,10 @@ pub spec fn is_possible(keeping: Keeping, held: [List<Item>], wanted: [List<Item
 
 pub spec fn documents(papers: [Paper]) -> Int { papers.count(paper => paper is :document(_, _, _)) }
 
-// Whatever is in a binder that's changed has to be moved to the new one.
+// Whatever is in an outgrown binder has to be moved to the new one.
 pub spec fn spared_in(keeping: Keeping, sizes: Sizes, volume: Int) -> Int {
   kept = keeping.papers.get(volume) else return 0
-  if is_changed(sizes, keeping.binders, volume) { 0 } else { documents(kept) }
+  if has_outgrown(sizes, keeping.binders, volume) { 0 } else { documents(kept) }
 }
 
 pub spec fn documents_spared(keeping: Keeping, sizes: Sizes) -> Int {
@@ -63,7 +49,7 @@ pub spec fn documents_spared(keeping: Keeping, sizes: Sizes) -> Int {
 }
 
 // Of the ways that spare the most documents, this takes the one whose stayers are worth the most,
-// even in a binder that's changed. A divider that stays is worth 1, and so is a label. A document
+// even in an outgrown binder. A divider that stays is worth 1, and so is a label. A document
 // is worth more than all of those together.
 pub fn keep_most(
   held: [List<Item>],
@@ -131,7 +117,7 @@ fn gains_for(runs: [List<List<Paper>>], volumes: Size, sizes: Sizes) -> List<Lis
     var row = List<Int>()
     for binder, options in runs {
       kept = options[volume].count(paper => paper is :document(_, _, _))
-      row.push(if sizes.is_too_small(binder, volume) { 0 } else { kept })
+      row.push(if sizes.is_outgrown(binder, volume) { 0 } else { kept })
     }
 
     gains.push(row)

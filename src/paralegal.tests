@@ -157,7 +157,7 @@ fn Paralegal.retrace(edit self, action: Action) {
 
 // Splits any volume that's too thick, and presses p and y.
 pub fn Paralegal.issue(edit self) {
-  if @app.case.draft.first_overfull() is not none {
+  if @app.case.draft.first_too_thick() is not none {
     @app.fit()
     @earlier.push((@texts, @marked))
   }

@@ -1,9 +1,10 @@
 // Works out the steps that turn one set of binders into another. Volumes are counted from 0 here.
 part following, proofs/plan
 
+import ./binder_sizes { Sizes, has_outgrown }
 import ./keeping {
-  Keeping, Sizes, documents, documents_spared, is_changed, is_in_order, is_possible, keep_most,
-  place_in, places_are_found, spared_in,
+  Keeping, documents, documents_spared, is_in_order, is_possible, keep_most, place_in,
+  places_are_found, spared_in,
 }
 import ./outline { Item, Paper, is_each_once }
 import ./pairing { is_pairing }

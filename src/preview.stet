@@ -1,10 +1,10 @@
 // What the screen shows that takes work to find out. It's made once for each change to the case.
+import ./binder_sizes { sizes_for }
 import ./cases { Case }
 import ./outline { Item, Paper }
 import ./packet { Packet }
 import ./plan
 import ./tabs { Register }
-import ./updates { sizes_for }
 import ./wording { summary }
 
 // What someone who holds the latest edition would do with an item.

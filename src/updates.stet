@@ -1,17 +1,17 @@
 // What each holder has to do to reach their set of the current outline.
-import ./cases { Case, Edition, Holder }
+import ./binder_sizes { could_outgrow, find_outgrown, sizes_for }
+import ./cases { Case, Holder }
 import ./doubts { Doubt, first_doubt, is_first_doubt, is_in_set, may_have }
-import ./keeping { Sizes }
-import ./outline { Audience, DocumentId, Item, is_each_once, thickness }
+import ./outline { Audience, DocumentId, Item, is_each_once }
 import ./plan { Plan, inserted, is_best_plan }
-import ./spots { each_counts_once, has_paper, no_paper_is_twice }
+import ./spots { each_counts_once, has_paper }
 import ./versions { is_sound }
 
 pub data Update {
   holder: Holder,
   held_volumes: Size,
   steps: Plan,
-  // For each new volume, whether the binder that it takes over has to be changed for a bigger one.
+  // For each new volume, whether it outgrows the binder that it takes over.
   outgrown: List<Bool>,
   // The pulled documents that have to be sent back, and not discarded.
   returns: Set<DocumentId>,
@@ -33,17 +33,6 @@ pub fn binders_of(case: Case, edition: Int?, audience: Audience) -> List<List<It
   case.edition(edition else return []).outline.volumes_for(audience)
 }
 
-// Whatever sheets they followed, a holder's binder has the size of an edition up to theirs, and
-// holds what's in it. This is whether such a binder could be too small for the volume that it
-// becomes. One of the current size never is, though an outline that can't be issued may not fit it.
-spec fn could_overfill(case: Case, edition: Int?, present: [Item], wanted: [Item]) -> Bool {
-  edition is some(number)
-    and 1 <= number <= case.editions.size
-    and any earlier in case.editions[..number] {
-      thickness(present) <= earlier.outline.capacity < min(thickness(wanted), case.draft.capacity)
-    }
-}
-
 spec fn are_outgrown(update: Update, case: Case, held: [List<Item>], wanted: [List<Item>]) -> Bool {
   update.outgrown.size == update.steps.binders.size
     and every volume, given in update.steps.binders {
@@ -51,7 +40,7 @@ spec fn are_outgrown(update: Update, case: Case, held: [List<Item>], wanted: [Li
         == (given is some(binder)
           and held.get(binder) is some(present)
           and wanted.get(volume) is some(items)
-          and could_overfill(case, update.holder.edition, present, items))
+          and could_outgrow(case, update.holder.edition, present, items))
     }
 }
 
@@ -209,44 +198,4 @@ fn ids_in(volumes: [List<Item>]) -> Set<DocumentId> {
   }
 
   ids
-}
-
-// Returns the sizes to assume for someone who has `held` of this edition, and needs `wanted`.
-pub fn sizes_for(case: Case, edition: Int?, held: [List<Item>], wanted: [List<Item>]) -> Sizes {
-  require if edition is some(number) { 1 <= number <= case.editions.size }
-  claim every binder, present in held {
-    every volume, items in wanted {
-      result.is_too_small(binder, volume) == could_overfill(case, edition, present, items)
-    }
-  }
-
-  met = case.editions[..edition else 0]
-  Sizes {
-    rooms: held.map(items => least_size(met, thickness(items))),
-    needs: wanted.map(items => min(thickness(items), case.draft.capacity)),
-  }
-}
-
-fn find_outgrown(sizes: Sizes, binders: [Size?]) -> List<Bool> {
-  claim result.size == binders.size and every volume, given in binders {
-    result[volume] == (given is some(binder) and sizes.is_too_small(binder, volume))
-  }
-
-  var outgrown = List<Bool>()
-  for volume, given in binders {
-    outgrown.push(given is some(binder) and sizes.is_too_small(binder, volume))
-  }
-
-  outgrown
-}
-
-// Returns the smallest of these editions' binder sizes that holds this many sheets.
-fn least_size(editions: [Frozen<Edition>], sheets: Int) -> Int {
-  claim result >= sheets and any edition in editions { edition.outline.capacity == result }
-  claim every edition in editions {
-    if edition.outline.capacity >= sheets { result <= edition.outline.capacity }
-  }
-
-  sizes = editions.map(edition => edition.outline.capacity)
-  sizes.filter(size => size >= sheets).min() else panic("an edition fits its own binders")
 }

@@ -19,7 +19,7 @@ pub spec fn Outline.fits(self) -> Bool {
 }
 
 // Returns the number, from 1, of the first volume that's too thick for its binder.
-pub fn Outline.first_overfull(self) -> Int? {
+pub fn Outline.first_too_thick(self) -> Int? {
   claim (result is none) == @fits()
 
   (try @volumes().find_where(items => thickness(items) > @capacity)) + 1

@@ -4,9 +4,9 @@ test "tabs and dividers count toward a volume's thickness" {
   var draft = outline_of("1 | A 2:4 3:3")
   draft.capacity = 10
   expect draft.volumes().map(items => thickness(items)) == [2, 10]
-    and draft.first_overfull() is none
+    and draft.first_too_thick() is none
   draft.capacity = 9
-  expect draft.first_overfull() == 2
+  expect draft.first_too_thick() == 2
 }
 
 fn fitted_to_10(sketch: Str) -> Text {
@@ -39,7 +39,7 @@ test "after a fit, only a volume of one document can be too thick" (choices: Lis
   before = copy draft
   draft.fit()
   expect draft.volumes().all(items => thickness(items) <= 10 or items.size == 1)
-  if before.first_overfull() is none { expect draft == before }
+  if before.first_too_thick() is none { expect draft == before }
 }
 
 // Splits each volume by itself, and then finds a place for each piece after the first.

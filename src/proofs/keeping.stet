@@ -28,7 +28,7 @@ spec fn are_gains(gains: [List<Int>], runs: [List<List<Paper>>], sizes: Sizes) -
     row.size == runs.size and every binder, gain in row {
       volume < runs[binder].size
         and gain
-          == if sizes.is_too_small(binder, volume) { 0 } else { documents(runs[binder][volume]) }
+          == if sizes.is_outgrown(binder, volume) { 0 } else { documents(runs[binder][volume]) }
     }
   }
 }
