@@ -77,7 +77,8 @@ pub fn keep_most(
   }
 
   gains = gains_for(runs, wanted.size, sizes)
-  binders = best_pairing(gains, worths_for(runs, wanted.size, document_worth), held.size)
+  tie_breaks = tie_breaks_for(runs, wanted.size, document_worth)
+  binders = best_pairing(gains, tie_breaks, held.size)
   var papers = List<List<Paper>>()
   for volume, given in binders {
     invariant papers.size == volume and every done, kept in papers {
@@ -126,7 +127,13 @@ fn gains_for(runs: [List<List<Paper>>], volumes: Size, sizes: Sizes) -> List<Lis
   gains
 }
 
-fn worths_for(runs: [List<List<Paper>>], volumes: Size, document_worth: u32) -> List<List<Int>> {
+// Returns the worth of what would stay, for each pair of a volume and a binder, outgrown or not. It
+// decides between pairings that spare equally many documents.
+fn tie_breaks_for(
+  runs: [List<List<Paper>>],
+  volumes: Size,
+  document_worth: u32,
+) -> List<List<Int>> {
   List.filled_by(volumes, volume => List.filled_by(runs.size, binder => {
     label = if binder == volume { 1 } else { 0 }
     runs[binder][volume].sum(paper => Int(worth(paper, document_worth))) + label

@@ -23,11 +23,11 @@ pub spec fn total_gain(gains: [List<Int>], binders: [Size?]) -> Int {
   range_list(0, binders.size).sum(volume => gain_at(gains, binders, volume))
 }
 
-// Of the pairings that gain the most, this returns one that does best by `extras`, which is a
+// Of the pairings that gain the most, this returns one that does best by `tie_breaks`, which is a
 // second table. The search is a library's, and has no proof, so each answer's gain is checked by
 // putting prices on it.
-pub fn best_pairing(gains: [List<Int>], extras: [List<Int>], count: Size) -> List<Size?> {
-  require extras.size == gains.size
+pub fn best_pairing(gains: [List<Int>], tie_breaks: [List<Int>], count: Size) -> List<Size?> {
+  require tie_breaks.size == gains.size
   require gains.all(row => row.size == count)
   claim is_pairing(result, gains.size, count)
   claim every other: List<Size?> {
@@ -37,26 +37,30 @@ pub fn best_pairing(gains: [List<Int>], extras: [List<Int>], count: Size) -> Lis
   }
 
   // Usually the two tables agree, and one search is enough.
-  favorite = search(extras, count)
+  favorite = search(tie_breaks, count)
   if shows_best(prices_for(gains, favorite, count), gains, favorite) { return favorite }
 
   prices = prices_for(gains, search(gains, count), count)
-  binders = search(extras_among_best(gains, extras, prices), count)
+  binders = search(tie_breaks_among_best(gains, tie_breaks, prices), count)
   if not shows_best(prices, gains, binders) { panic("there's a better way to pair the binders") }
   binders
 }
 
 // A pairing gains the most just if each volume and binder that has a price is in a pair that gains
-// all that it costs. Each one that is earns a bonus here, which outweighs all the extras. To scale
-// the gains up instead would make numbers too large for the search.
-fn extras_among_best(gains: [List<Int>], extras: [List<Int>], prices: Prices) -> List<List<Int>> {
+// all that it costs. Each one that is earns a bonus here, which outweighs all the tie-breaks. To
+// scale the gains up instead would make numbers too large for the search.
+fn tie_breaks_among_best(
+  gains: [List<Int>],
+  tie_breaks: [List<Int>],
+  prices: Prices,
+) -> List<List<Int>> {
   claim result.size == gains.size
 
-  bonus = extras.sum(row => row.max() else 0) + 1
+  bonus = tie_breaks.sum(row => row.max() else 0) + 1
   List.filled_by(gains.size, volume => List.filled_by(prices.binders.size, binder => {
     costs = [prices.volumes[volume], prices.binders[binder]]
     earned = if gains[volume][binder] == costs.sum() { costs.count(cost => cost > 0) } else { 0 }
-    earned * bonus + extras[volume][binder]
+    earned * bonus + tie_breaks[volume][binder]
   }))
 }
 

@@ -33,15 +33,15 @@ test "the check passes every best pairing, and no other" (seed: u64) {
   }
 }
 
-test "the extras choose among the best pairings, and never outweigh a gain" (seed: u64) {
+test "the tie-breaks choose among the best pairings, and never outweigh a gain" (seed: u64) {
   var rng = random.new(seed)
   (volumes, count) = (rng.below(5), rng.below(5))
   gains = random_gains(volumes, count, 1 + rng.below(4), edit rng)
-  extras = random_gains(volumes, count, 1 + rng.below(100), edit rng)
+  tie_breaks = random_gains(volumes, count, 1 + rng.below(100), edit rng)
   scores = every_pairing(volumes, count)
-    .map(other => (gain_in_all(gains, other), gain_in_all(extras, other)))
-  binders = best_pairing(gains, extras, count)
-  expect (gain_in_all(gains, binders), gain_in_all(extras, binders)) == scores.max()
+    .map(other => (gain_in_all(gains, other), gain_in_all(tie_breaks, other)))
+  binders = best_pairing(gains, tie_breaks, count)
+  expect (gain_in_all(gains, binders), gain_in_all(tie_breaks, binders)) == scores.max()
 }
 
 test "the check passes on large tables, and no binder is left over while a volume has none" (
@@ -50,12 +50,12 @@ test "the check passes on large tables, and no binder is left over while a volum
   var rng = random.new(seed)
   (volumes, count) = (rng.below(40), rng.below(40))
   gains = random_gains(volumes, count, 1 << rng.below(24), edit rng)
-  extras = if rng.below(2) == 0 {
+  tie_breaks = if rng.below(2) == 0 {
     gains
   } else {
     random_gains(volumes, count, 1 << rng.below(24), edit rng)
   }
 
-  expect best_pairing(gains, extras, count).count(binder => binder is not none)
+  expect best_pairing(gains, tie_breaks, count).count(binder => binder is not none)
     == min(volumes, count)
 }
