@@ -224,6 +224,17 @@ pub fn Case.switch_set(edit self, at: Size) {
   }
 }
 
+// Returns the documents in the binders that are recorded for a holder.
+pub fn Case.ids_held_by(self, holder: Holder) -> Set<DocumentId> {
+  require if holder.edition is some(number) { 1 <= number <= @editions.size }
+  claim every id: DocumentId {
+    result.has(id)
+      == (holder.edition is some(number) and @editions[number - 1].outline.gives(holder.held(), id))
+  }
+
+  Set.of(@edition(holder.edition else return Set()).outline.ids_for(holder.held()))
+}
+
 // Whether this is an outside holder whose outside set has the same volumes, contents and titles as
 // the outline's.
 pub fn Case.has_outside_set(self, holder: Holder, outline: Outline) -> Bool {

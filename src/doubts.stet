@@ -1,21 +1,13 @@
 // What an outside holder may have, if they followed a sheet and nobody recorded that.
 import ./cases { Case, Holder }
-import ./outline { Audience, DocumentId, Outline }
+import ./outline { Audience, DocumentId }
 
 // A document that's marked now, and an edition whose outside set has it.
 pub data Doubt { edition: Int, id: DocumentId }
 
 // This set of the edition has some version of the document.
 pub spec fn is_in_set(id: DocumentId, case: Case, edition: Int, audience: Audience) -> Bool {
-  1 <= edition <= case.editions.size and gives(case.editions[edition - 1].outline, audience, id)
-}
-
-spec fn gives(issued: Outline, audience: Audience, id: DocumentId) -> Bool {
-  any row in issued.rows {
-    row is :item(:document(document))
-      and document.id == id
-      and (audience is :team or document.restriction is none)
-  }
+  1 <= edition <= case.editions.size and case.editions[edition - 1].outline.gives(audience, id)
 }
 
 // If they hold nothing yet, every edition counts.
@@ -42,32 +34,18 @@ pub fn first_doubt(case: Case, holder: Holder) -> Doubt? {
   claim is_first_doubt(result, case, holder)
 
   if holder.due() is :team { return none }
-  var suspects = case.marked_ids()
-  if holder.edition is some(number) {
-    suspects = suspects.difference(Set.of(ids_given(case.edition(number).outline, holder.held())))
-  }
-
+  suspects = case.marked_ids().difference(case.ids_held_by(holder))
   if suspects.is_empty() { return none }
   for at in (holder.edition else 0)..case.editions.size {
     invariant every id: DocumentId, edition: Int {
       if may_have(case, holder, id, edition) { edition > at }
     }
 
-    given = ids_given(case.editions[at].outline, :outside)
+    given = case.editions[at].outline.ids_for(:outside)
     if given.first_where(id => suspects.has(id)) is some(id) {
       return Doubt { edition: at + 1, id }
     }
   }
 
   none
-}
-
-// Returns the documents in one set of an edition, in the binders' order.
-fn ids_given(issued: Outline, audience: Audience) -> List<DocumentId> {
-  claim every id: DocumentId { result.has(id) == gives(issued, audience, id) }
-
-  issued.rows.filter_map(row => {
-    :item(:document(document)) = row else return none
-    if audience is :outside and document.is_marked() { none } else { document.id }
-  })
 }

@@ -122,7 +122,7 @@ pub spec fn Outline.is_marked(self, id: DocumentId) -> Bool {
 pub fn Outline.ids(self) -> Set<DocumentId> {
   claim every id: DocumentId { result.has(id) == @has_document(id) }
 
-  Set.of(@documents().map(document => document.id))
+  Set.of(@ids_for(:team))
 }
 
 spec fn items_in(rows: [Row]) -> [Item] {

@@ -174,7 +174,7 @@ pub fn for_holders(case: Case) -> List<Update?> {
     sizes = sizes_for(case, route.edition, held, wanted)
     steps = plans.get_or_insert_by(route, () => plan.between(held, wanted, sizes))
     outgrown = find_outgrown(sizes, steps.binders)
-    returns = find_returns(case, holder, held)
+    returns = find_returns(case, holder)
     each_holder.push(Update { holder, held_volumes: held.size, steps, outgrown, returns, doubt })
   }
 
@@ -182,20 +182,12 @@ pub fn for_holders(case: Case) -> List<Update?> {
 }
 
 // The copy that's held has the mark of its own edition, so it's the case's that counts.
-fn find_returns(case: Case, holder: Holder, held: [List<Item>]) -> Set<DocumentId> {
-  claim are_returns(result, case, holder, held)
-
-  if holder.due() is :team { return Set() }
-  case.marked_ids().intersection(ids_in(held))
-}
-
-fn ids_in(volumes: [List<Item>]) -> Set<DocumentId> {
-  claim every id: DocumentId { result.has(id) == has_copy(volumes, id) }
-
-  var ids = Set<DocumentId>()
-  for items in volumes {
-    ids.extend(items.filter_map(item => if item is :document(held) { held.id } else { none }))
+fn find_returns(case: Case, holder: Holder) -> Set<DocumentId> {
+  require if holder.edition is some(number) { 1 <= number <= case.editions.size }
+  claim if binders_of(case, holder.edition, holder.held()) returns held {
+    are_returns(result, case, holder, held)
   }
 
-  ids
+  if holder.due() is :team { return Set() }
+  case.marked_ids().intersection(case.ids_held_by(holder))
 }

@@ -4,6 +4,12 @@ part of outline
 // Names one of the sets, by who it's for.
 pub type Audience = team | outside
 
+// Returns the row's document if this set has it. Outsiders get every one that isn't marked.
+fn Row.id_for(self, audience: Audience) -> DocumentId? {
+  :item(:document(document)) = self else return none
+  if audience is :outside and document.is_marked() { none } else { document.id }
+}
+
 pub fn Outline.volumes_for(self, audience: Audience) -> List<List<Item>> {
   claim rows_of(result) == if audience is :team { @rows } else { outside_rows(@rows) }
   claim is_each_once(result)
@@ -22,6 +28,21 @@ pub fn Outline.volumes_for(self, audience: Audience) -> List<List<Item>> {
     :team => @volumes()
     :outside => @outside_set().volumes()
   }
+}
+
+pub spec fn Outline.gives(self, audience: Audience, id: DocumentId) -> Bool {
+  any row in @rows {
+    row is :item(:document(document))
+      and document.id == id
+      and (audience is :team or document.restriction is none)
+  }
+}
+
+// Returns the documents in one set, in the binders' order. It's much quicker than `volumes_for`.
+pub fn Outline.ids_for(self, audience: Audience) -> List<DocumentId> {
+  claim every id: DocumentId { result.has(id) == @gives(audience, id) }
+
+  @rows.filter_map(row => row.id_for(audience))
 }
 
 // Whether this row is a document that isn't marked, or a divider whose section has one.
@@ -79,13 +100,13 @@ fn Outline.goes_outside(self, at: Size) -> Bool {
   claim result == is_row_left(@rows, at)
 
   match @rows[at] {
-    :volume => @family(at).any(member => member != at and @has_unmarked_document(member))
-    :item(_) => @has_unmarked_document(at)
+    :volume => @family(at).any(member => member != at and @has_outside_document(member))
+    :item(_) => @has_outside_document(at)
   }
 }
 
-fn Outline.has_unmarked_document(self, at: Size) -> Bool {
+fn Outline.has_outside_document(self, at: Size) -> Bool {
   claim result == is_item_left(@rows, at)
 
-  @family(at).any(member => @rows[member].is_unmarked_document())
+  @family(at).any(member => @rows[member].id_for(:outside) is not none)
 }
