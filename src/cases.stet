@@ -1,9 +1,9 @@
 // A case: its outline as it stands, the editions that were issued, and who holds which.
 import json { Json }
 import time
-import ./doubts { first_doubt }
 import ./fields { Name, Refusal, name_key }
 import ./outline { Audience, Document, DocumentId, Outline, Row }
+import ./outsiders { need_of }
 import ./tabs { Register, keeps_tabs }
 import ./versions { are_in_order, is_current, is_new_version, last_issued, was_issued }
 
@@ -235,15 +235,6 @@ pub fn Case.ids_held_by(self, holder: Holder) -> Set<DocumentId> {
   Set.of(@edition(holder.edition else return Set()).outline.ids_for(holder.held()))
 }
 
-// Whether this is an outside holder whose outside set has the same volumes, contents and titles as
-// the outline's.
-pub fn Case.has_outside_set(self, holder: Holder, outline: Outline) -> Bool {
-  holder.due() is :outside
-    and holder.held() is :outside
-    and holder.edition is some(number)
-    and @edition(number).outline.volumes_for(:outside) == outline.volumes_for(:outside)
-}
-
 pub fn Case.record_edition(edit self, at: Size, edition: Int?) {
   require at < @holders.size
   require if edition is some(number) { 1 <= number <= @editions.size }
@@ -258,8 +249,9 @@ pub fn Case.record_latest_for_all(edit self) {
 
   latest = @editions.size
   for at in 0..@holders.size {
-    needed_no_sheet = @has_outside_set(@holders[at], @edition(latest).outline)
-      and first_doubt(self, @holders[at]) is none
-    if not needed_no_sheet { @record_edition(at, latest) }
+    holder = @holders[at]
+    if holder.due() is :team or need_of(self, holder, @edition(latest).outline) is :sheet(_) {
+      @record_edition(at, latest)
+    }
   }
 }

@@ -1,8 +1,8 @@
 // Everything that goes to the printer for the current edition.
 import ./cases { Case }
-import ./doubts { Doubt }
 import ./index { Entry }
 import ./outline { Audience, DocumentId, thickness }
+import ./outsiders { Doubt }
 import ./pages { Page }
 import ./printing { Job, jobs_for }
 import ./sheets

@@ -1,8 +1,8 @@
 // What each holder has to do to reach their set of the current outline.
 import ./binder_sizes { could_outgrow, find_outgrown, sizes_for }
 import ./cases { Case, Holder }
-import ./doubts { Doubt, first_doubt, is_first_doubt, is_in_set, may_have }
 import ./outline { Audience, DocumentId, Item, is_each_once }
+import ./outsiders { Doubt, Need, is_first_doubt, is_in_set, may_have, need_of }
 import ./plan { Plan, inserted, is_best_plan }
 import ./spots { each_counts_once, has_paper }
 import ./versions { is_sound }
@@ -162,9 +162,16 @@ pub fn for_holders(case: Case) -> List<Update?> {
     }
 
     route = Route { edition: holder.edition, from: holder.held(), to: holder.due() }
-    doubt = first_doubt(case, holder)
-    if route == Route { edition: current, from: :team, to: :team }
-        or doubt is none and case.has_outside_set(holder, case.draft) {
+    need: Need = match holder.due() {
+      :team => if route.edition == current and route.from is :team {
+        :nothing
+      } else {
+        :sheet(none)
+      }
+      :outside => need_of(case, holder, case.draft)
+    }
+
+    :sheet(doubt) = need else {
       each_holder.push(none)
       continue
     }

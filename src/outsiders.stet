@@ -1,9 +1,12 @@
-// What an outside holder may have, if they followed a sheet and nobody recorded that.
+// Whether an outside holder needs a sheet. That depends on the set that they have, and on what they
+// may have if they followed a sheet and nobody recorded that.
 import ./cases { Case, Holder }
-import ./outline { Audience, DocumentId }
+import ./outline { Audience, DocumentId, Outline }
 
 // A document that's marked now, and an edition whose outside set has it.
 pub data Doubt { edition: Int, id: DocumentId }
+
+pub type Need = nothing | sheet(doubt: Doubt?)
 
 // This set of the edition has some version of the document.
 pub spec fn is_in_set(id: DocumentId, case: Case, edition: Int, audience: Audience) -> Bool {
@@ -28,12 +31,35 @@ pub spec fn is_first_doubt(doubt: Doubt?, case: Case, holder: Holder) -> Bool {
     }
 }
 
+// Decides whether an outside holder needs a sheet to have their set of this outline.
+pub fn need_of(case: Case, holder: Holder, outline: Outline) -> Need {
+  require holder.due() is :outside
+  require if holder.edition is some(number) { 1 <= number <= case.editions.size }
+  claim match result {
+    :sheet(doubt) => is_first_doubt(doubt, case, holder)
+    :nothing => is_first_doubt(none, case, holder)
+      and holder.held() is :outside
+      and holder.edition is some(number)
+      and case.editions[number - 1].outline.volumes_for(:outside) == outline.volumes_for(:outside)
+  }
+
+  doubt = first_doubt(case, holder)
+  if doubt is none and has_outside_set(case, holder, outline) { :nothing } else { :sheet(doubt) }
+}
+
+// Whether they have an outside set with the same volumes, contents and titles as this outline's.
+fn has_outside_set(case: Case, holder: Holder, outline: Outline) -> Bool {
+  holder.held() is :outside
+    and holder.edition is some(number)
+    and case.edition(number).outline.volumes_for(:outside) == outline.volumes_for(:outside)
+}
+
 // Returns the first document that they may have, in the earliest edition that has one.
-pub fn first_doubt(case: Case, holder: Holder) -> Doubt? {
+fn first_doubt(case: Case, holder: Holder) -> Doubt? {
+  require holder.due() is :outside
   require if holder.edition is some(number) { 1 <= number <= case.editions.size }
   claim is_first_doubt(result, case, holder)
 
-  if holder.due() is :team { return none }
   suspects = case.marked_ids().difference(case.ids_held_by(holder))
   if suspects.is_empty() { return none }
   for at in (holder.edition else 0)..case.editions.size {
