@@ -1,10 +1,9 @@
 // What the screen shows that takes work to find out. It's made once for each change to the case.
-import ./binder_sizes { sizes_for }
 import ./cases { Case }
 import ./outline { Item, Paper }
 import ./packet { Packet }
-import ./plan
 import ./tabs { Register }
+import ./updates { plan_from_latest }
 import ./wording { summary }
 
 // What someone who holds the latest edition would do with an item.
@@ -23,8 +22,7 @@ pub fn Preview.new(case: Case) -> Preview {
   latest = case.editions.last()
     else return Preview { register, packet: printable, status: "Nothing issued yet", hints: Map() }
 
-  (held, wanted) = (latest.outline.volumes(), case.draft.volumes())
-  steps = plan.between(held, wanted, sizes_for(case, case.editions.size, held, wanted))
+  steps = plan_from_latest(case)
   var hints = Map<Paper, Hint>()
   for placement in steps.placements {
     for item in placement.items {

@@ -33,15 +33,21 @@ pub fn binders_of(case: Case, edition: Int?, audience: Audience) -> List<List<It
   case.edition(edition else return []).outline.volumes_for(audience)
 }
 
-spec fn are_outgrown(update: Update, case: Case, held: [List<Item>], wanted: [List<Item>]) -> Bool {
-  update.outgrown.size == update.steps.binders.size
-    and every volume, given in update.steps.binders {
-      update.outgrown[volume]
-        == (given is some(binder)
-          and held.get(binder) is some(present)
-          and wanted.get(volume) is some(items)
-          and could_outgrow(case, update.holder.edition, present, items))
-    }
+spec fn are_outgrown(
+  outgrown: [Bool],
+  steps: Plan,
+  case: Case,
+  edition: Int?,
+  held: [List<Item>],
+  wanted: [List<Item>],
+) -> Bool {
+  outgrown.size == steps.binders.size and every volume, given in steps.binders {
+    outgrown[volume]
+      == (given is some(binder)
+        and held.get(binder) is some(present)
+        and wanted.get(volume) is some(items)
+        and could_outgrow(case, edition, present, items))
+  }
 }
 
 // An outside holder returns each document that they have and that's marked now. Nobody returns
@@ -78,7 +84,7 @@ pub spec fn is_update(due: Update?, case: Case, holder: Holder) -> Bool {
     update.holder == holder
       and update.held_volumes == held.size
       and is_best_plan(held, update.steps, wanted, sizes_for(case, holder.edition, held, wanted))
-      and are_outgrown(update, case, held, wanted)
+      and are_outgrown(update.outgrown, update.steps, case, holder.edition, held, wanted)
       and are_returns(update.returns, case, holder, held)
       and is_first_doubt(update.doubt, case, holder)
   } else {
@@ -135,39 +141,57 @@ pub proof fn up_to_date_is_safe(case: Case, holder: Holder, id: DocumentId, real
   }
 }
 
-// Holders who have the same route share a plan.
+// Holders who have the same route share their directions.
 data Route { edition: Int?, from: Audience, to: Audience }
+data Directions { held_volumes: Size, steps: Plan, outgrown: List<Bool> }
+
+// This also says which documents are held, since what's returned is found without listing volumes.
+spec fn are_directions(directions: Directions, case: Case, route: Route) -> Bool {
+  if route.edition is some(number) and not (1 <= number <= case.editions.size) { return false }
+  held = binders_of(case, route.edition, route.from)
+  wanted = case.draft.volumes_for(route.to)
+  directions.held_volumes == held.size
+    and (every id: DocumentId {
+      has_copy(held, id)
+        == (route.edition is some(number) and is_in_set(id, case, number, route.from))
+    })
+    and is_best_plan(held, directions.steps, wanted, sizes_for(case, route.edition, held, wanted))
+    and are_outgrown(directions.outgrown, directions.steps, case, route.edition, held, wanted)
+}
+
+// Every plan is made here, so the outline's hints agree with the sheets.
+fn directions_for(case: Case, route: Route) -> Directions {
+  require if route.edition is some(number) { 1 <= number <= case.editions.size }
+  claim are_directions(result, case, route)
+
+  held = binders_of(case, route.edition, route.from)
+  wanted = case.draft.volumes_for(route.to)
+  sizes = sizes_for(case, route.edition, held, wanted)
+  steps = plan.between(held, wanted, sizes)
+  Directions { held_volumes: held.size, outgrown: find_outgrown(sizes, steps.binders), steps }
+}
+
+// Returns the plan for a team holder who has the latest edition.
+pub fn plan_from_latest(case: Case) -> Plan {
+  require not case.editions.is_empty()
+
+  directions_for(case, Route { edition: case.editions.size, from: :team, to: :team }).steps
+}
 
 // Returns an update for each holder in turn, or none for one who's up to date.
 pub fn for_holders(case: Case) -> List<Update?> {
   claim result.size == case.holders.size and are_updates(result, case)
 
   current = case.current_number()
-  var each_holder = List<Update?>(), plans = Map<Route, Plan>()
+  var each_holder = List<Update?>(), known = Map<Route, Directions>()
   for at, holder in case.holders {
     invariant each_holder.size == at and are_updates(each_holder, case)
-    invariant every route, steps in plans {
-      (if route.edition is some(number) { 1 <= number <= case.editions.size })
-        and is_best_plan(
-          binders_of(case, route.edition, route.from),
-          steps,
-          case.draft.volumes_for(route.to),
-          sizes_for(
-            case,
-            route.edition,
-            binders_of(case, route.edition, route.from),
-            case.draft.volumes_for(route.to),
-          ),
-        )
-    }
+    invariant every route, directions in known { are_directions(directions, case, route) }
 
     route = Route { edition: holder.edition, from: holder.held(), to: holder.due() }
-    need: Need = match holder.due() {
-      :team => if route.edition == current and route.from is :team {
-        :nothing
-      } else {
-        :sheet(none)
-      }
+    has_current = route.edition == current and route.from is :team
+    need: Need = match route.to {
+      :team => if has_current { :nothing } else { :sheet(none) }
       :outside => need_of(case, holder, case.draft)
     }
 
@@ -176,13 +200,10 @@ pub fn for_holders(case: Case) -> List<Update?> {
       continue
     }
 
-    held = binders_of(case, route.edition, route.from)
-    wanted = case.draft.volumes_for(route.to)
-    sizes = sizes_for(case, route.edition, held, wanted)
-    steps = plans.get_or_insert_by(route, () => plan.between(held, wanted, sizes))
-    outgrown = find_outgrown(sizes, steps.binders)
+    Directions { held_volumes, steps, outgrown } =
+      known.get_or_insert_by(route, () => directions_for(case, route))
     returns = find_returns(case, holder)
-    each_holder.push(Update { holder, held_volumes: held.size, steps, outgrown, returns, doubt })
+    each_holder.push(Update { holder, held_volumes, steps, outgrown, returns, doubt })
   }
 
   each_holder
@@ -191,8 +212,12 @@ pub fn for_holders(case: Case) -> List<Update?> {
 // The copy that's held has the mark of its own edition, so it's the case's that counts.
 fn find_returns(case: Case, holder: Holder) -> Set<DocumentId> {
   require if holder.edition is some(number) { 1 <= number <= case.editions.size }
-  claim if binders_of(case, holder.edition, holder.held()) returns held {
-    are_returns(result, case, holder, held)
+  claim every id: DocumentId {
+    result.has(id)
+      == (holder.due() is :outside
+        and case.is_marked(id)
+        and holder.edition is some(number)
+        and is_in_set(id, case, number, holder.held()))
   }
 
   if holder.due() is :team { return Set() }
