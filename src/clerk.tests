@@ -3,9 +3,10 @@
 import random
 import ./cases { Case }
 import ./outline { Audience, Document, DocumentId }
-import ./paralegal { Paralegal }
 import ./packet { Packet }
-import ./reading { index_heading, index_in, single_spaced, tasks_in }
+import ./paralegal { Paralegal }
+import ./preview { Preview }
+import ./reading { index_heading, index_in, printing_list_in, sheet_in, single_spaced, tasks_in }
 import ./sketch { outline_of, plain_outside, random_sketch, sketch_of, today }
 
 // Each item is known by its printed line, such as "Tab 3, Paper 7 (8 pages)".
@@ -257,25 +258,28 @@ fn expect_returns(sheet: Str, case: Case, holder: Size, marked: Set<DocumentId>)
     and last.starts_with("{verb} the contents list for")
 }
 
-fn contents_in(made: Packet, case: Case, audience: Audience) -> Text {
-  file = if audience is :team { some(made.text(case)) } else { made.outside_text(case) }
+fn contents_in(made: Packet, audience: Audience) -> Text {
+  file = if audience is :team { some(made.team_text) } else { made.outside_text }
   pages = (file else panic("it goes with the sheet")).split('\x0c').list()
   pages[if audience is :team { 1 } else { 0 }]
 }
 
-// Each sheet is in its holder's file alone, and comes with one contents list of the right kind.
+// Each sheet on the screen is in its holder's file alone, and comes with one contents list of the
+// right kind.
 fn expect_filed(made: Packet, case: Case) {
-  (team_text, outside_text) = (made.text(case), made.outside_text(case) else "")
+  (team_text, outside_text) = (made.team_text, made.outside_text else "")
+  shown = Preview(case)
   var team_sheets = 0, outside_sheets = 0
   for at, holder in case.holders {
-    page = made.sheets[at] else continue
+    page = (shown.to_dos[at] else continue).sheet
     is_outside = holder.due() is :outside
     expect outside_text.contains(page.text()) == is_outside
     expect team_text.contains(page.text()) != is_outside
     if is_outside { outside_sheets += 1 } else { team_sheets += 1 }
   }
 
-  list = made.printing_list.text()
+  list = printing_list_in(made)
+  expect list == shown.printing_list.text() and team_text.count("\x0c") == team_sheets + 1
   expect total_of(list, "outside contents") == outside_sheets
   expect total_of(list, "contents") == team_sheets + outside_sheets
   expect outside_text.count("\x0c") == outside_sheets
@@ -295,7 +299,7 @@ fn Archivist.note(edit self, case: Case) {
 
 fn Archivist.check_indexes(self, made: Packet, case: Case, marked: Set<DocumentId>) {
   for audience in Audience.all {
-    if audience is :outside and made.outside_text(case) is none { continue }
+    if audience is :outside and made.outside_text is none { continue }
     due = @dropped
       .filter(((gone, _)) => audience is :team or not (marked.has(gone.id) or gone.is_marked()))
       .map(((gone, edition)) => {
@@ -303,7 +307,7 @@ fn Archivist.check_indexes(self, made: Packet, case: Case, marked: Set<DocumentI
         "Tab {case.register.tab_of(gone.id)} {title}withdrawn in edition {edition}"
       })
 
-    lines = index_in(contents_in(made, case, audience)).map(line => single_spaced(line))
+    lines = index_in(contents_in(made, audience)).map(line => single_spaced(line))
     expect lines.filter(line => line.contains(" withdrawn")).sorted() == due.sorted()
     expect lines.map(line => numbers_in(line.words().list()[1].replace(".", " "))).is_sorted()
   }
@@ -331,15 +335,16 @@ test "following the sheets gives the current edition, and uses up just what was 
     case.draft.capacity = 14 + 8 * rng.below(3)
     case.draft.fit()
     case.issue(today())
-    made = Packet(case, case.register)
+    made = Packet(case)
     expect_filed(made, case)
-    var supplies = print_supplies(made.printing_list.text())
-    for at, sheet in made.sheets {
+    var supplies = print_supplies(printing_list_in(made))
+    for at, name in names {
       var clerk = copy clerks[at]
+      sheet = sheet_in(made, name)
       if sheet is some(page) {
-        clerk.follow(page.text(), sizes_met(case, at), edit supplies)
-        expect_returns(page.text(), case, at, Set.of(marks.keys().filter(id => marks[id])))
-        clerk.check_index(contents_in(made, case, case.holders[at].due()))
+        clerk.follow(page, sizes_met(case, at), edit supplies)
+        expect_returns(page, case, at, Set.of(marks.keys().filter(id => marks[id])))
+        clerk.check_index(contents_in(made, case.holders[at].due()))
       }
 
       expect clerk.sketch() == match case.holders[at].due() {
@@ -375,24 +380,25 @@ test "nobody keeps stale paper, whatever is revised, renamed, pulled, restored o
     for _ in 0..rng.below(10) { paralegal.do_anything(edit rng) }
     paralegal.issue()
     case = copy paralegal.app.case.value
-    made = Packet(case, case.register)
+    made = Packet(case)
     archivist.note(case)
     archivist.check_indexes(made, case, paralegal.marked)
-    var supplies = print_supplies(made.printing_list.text())
+    var supplies = print_supplies(printing_list_in(made))
     for document in case.draft.documents() {
       supplies.texts["Tab {case.register.tab_of(document.id)}"] = paralegal.texts[document.id]
     }
 
-    for at, sheet in made.sheets {
+    for at, name in names {
       var clerk = copy clerks[at]
+      sheet = sheet_in(made, name)
       if sheet is some(page) {
-        clerk.follow(page.text(), sizes_met(case, at), edit supplies)
-        expect_returns(page.text(), case, at, paralegal.marked)
+        clerk.follow(page, sizes_met(case, at), edit supplies)
+        expect_returns(page, case, at, paralegal.marked)
       }
 
       is_outside = case.holders[at].due() is :outside
       if not is_outside or sheet is not none {
-        clerk.read_contents(contents_in(made, case, case.holders[at].due()))
+        clerk.read_contents(contents_in(made, case.holders[at].due()))
       }
 
       // An outside holder who gets no new contents list has to have the current titles already.
@@ -434,8 +440,8 @@ test "an outsider is checked or asked for whatever marked paper any sheet could 
     paralegal.do_anything(edit rng)
     if rng.below(3) == 0 {
       paralegal.issue()
-      if paralegal.app.preview.packet.sheets[0] is some(page) {
-        inserts = tasks_in(page.text(), under: "MOVE")
+      if paralegal.app.preview.to_dos[0] is some(to_do) {
+        inserts = tasks_in(to_do.sheet.text(), under: "MOVE")
           .filter_map(task => task.strip_prefix("+ ").map(item => "{label(item)}"))
         offered.extend(inserts)
       }
@@ -446,11 +452,11 @@ test "an outsider is checked or asked for whatever marked paper any sheet could 
         due = case.draft.documents().filter(document => not paralegal.marked.has(document.id))
         recorded = Set.of(due.map(document => "Tab {case.register.tab_of(document.id)}"))
         offered.clear()
-        expect paralegal.app.preview.packet.summaries == [none]
+        expect paralegal.app.preview.to_dos == [none]
       }
     }
 
-    to_do = paralegal.app.preview.packet.summaries[0] else "up to date"
+    to_do = paralegal.app.preview.to_dos[0]?.summary else "up to date"
     for tab in marked_tabs(paralegal) {
       if recorded.has(tab) {
         expect to_do.contains("to return")

@@ -50,7 +50,7 @@ fn confirm(edit state: App, action: Confirmation) {
     :remove_holder => "Forget {state.case.holders[state.holder].name}, and which edition they hold?"
     :issue => "Issue edition {state.case.current_number()}, and write its sheets for printing? "
       + "Its tab numbers are then permanent."
-    :update_everyone => returns_warning(state.preview.packet.returners)
+    :update_everyone => returns_warning(state.preview.returners())
       + "Does every holder now have edition {state.case.editions.size}?"
   }
 

@@ -193,10 +193,10 @@ pub fn write_packet(folder: Path, case: Case) -> List<Text> {
   require not case.has_changes()
   claim never uses files except [files.read, io.save_new]
 
-  made = Packet(case, case.register)
+  made = Packet(case)
   edition = case.editions.size
-  team_file = write_printing(folder, edition, :team, made.text(case))
-  outside_text = made.outside_text(case) else return [team_file]
+  team_file = write_printing(folder, edition, :team, made.team_text)
+  outside_text = made.outside_text else return [team_file]
   [team_file, write_printing(folder, edition, :outside, outside_text)]
 }
 

@@ -38,7 +38,8 @@ pub fn show(edit state: App) {
     })
   })
 
-  if state.preview.packet.doubts[state.holder] is some(doubt) {
+  due = state.preview.to_dos[state.holder]
+  if due is some(to_do) and to_do.doubt is some(doubt) {
     tab = state.case.register.tab_of(doubt.id)
     ui.text(
       "They may have Tab {tab} from edition {doubt.edition}, and it's now team only.\n"
@@ -48,8 +49,10 @@ pub fn show(edit state: App) {
   }
 
   ui.component("sheet {state.holder}", () => {
-    sheet = state.preview.packet.sheets[state.holder]
-    page_panel("Sheet", if sheet is some(page) { page.lines } else { ["There's nothing to do."] })
+    page_panel(
+      "Sheet",
+      if due is some(to_do) { to_do.sheet.lines } else { ["There's nothing to do."] },
+    )
   })
 
   step_by_letter(edit state.holder, count)
@@ -65,8 +68,8 @@ fn cell(state: App, row: Size, column: Size) {
     0 => ui.label(holder.name)
     1 => ui.label(holder.due().name)
     2 => ui.label(holding(holder))
-    else => match state.preview.packet.summaries[row] {
-      some(work) => ui.label(work, style: Style { color: :yellow })
+    else => match state.preview.to_dos[row] {
+      some(to_do) => ui.label(to_do.summary, style: Style { color: :yellow })
       none => ui.label("up to date", style: Style { color: :green })
     }
   }

@@ -2,76 +2,52 @@
 import ./cases { Case }
 import ./index { Entry }
 import ./outline { Audience, DocumentId, thickness }
-import ./outsiders { Doubt }
 import ./pages { Page }
 import ./printing { Job, jobs_for }
 import ./sheets
 import ./tabs { Register, Tab }
-import ./updates { Update }
-import ./wording { description, full_name, mark_suffix, set_name, summary }
+import ./updates { Update, are_updates }
+import ./wording { description, full_name, mark_suffix, set_name }
 
 // A form feed starts a new piece of paper.
 const page_break = "\x0c"
 
-// These pages are made again after every change, for the screen. It never shows a contents list, so
-// those are only made for printing.
 pub data Packet {
-  printing_list: Page,
-  // These have an entry for each holder in turn. One who's up to date has no sheet or summary.
-  audiences: List<Audience>,
-  sheets: List<Page?>,
-  summaries: List<Text?>,
-  // These are only for the screen, since nothing that's printed for an outsider may hint at them.
-  doubts: List<Doubt?>,
-  // How many holders have, or may have, something to return.
-  returners: Int,
+  // What stays in the firm: the printing list, and the team's contents list and sheets.
+  team_text: Text,
+  // What leaves it, if any outsider needs a sheet: the outside contents list and their sheets.
+  outside_text: Text?,
 }
 
-pub fn Packet.new(case: Case, register: Register) -> Packet {
+pub fn Packet.new(case: Case) -> Packet {
+  require not case.has_changes()
+
   each_holder = updates.for_holders(case)
-  jobs = jobs_for(case, each_holder)
-  all_due = each_holder.filter_map(update => update)
-  Packet {
-    printing_list: printing_list(case, register, all_due, jobs),
-    audiences: case.holders.map(holder => holder.due()),
-    sheets: each_holder.map(due => due.map(update => sheets.sheet(case, register, update))),
-    summaries: each_holder.map(due => due.map(update => to_do(update))),
-    doubts: each_holder.map(due => (try due).doubt),
-    returners: all_due.count(update => not update.returns.is_empty() or update.doubt is not none),
-  }
+  front = [printing_list(case, case.register, each_holder).text(), contents(case, :team).text()]
+  team_text = (front + sheets_for(case, each_holder, :team)).join(page_break)
+
+  outside_sheets = sheets_for(case, each_holder, :outside)
+  if outside_sheets.is_empty() { return Packet { team_text, outside_text: none } }
+  outside_text = ([contents(case, :outside).text()] + outside_sheets).join(page_break)
+  Packet { team_text, outside_text }
 }
 
-fn to_do(update: Update) -> Text {
-  work = summary(update.steps, update.returns.size)
-  if update.doubt is none { work } else { "CHECK, {work}" }
-}
-
-// Returns what stays in the firm.
-pub fn Packet.text(self, case: Case) -> Text {
-  ([@printing_list.text(), contents(case, :team).text()] + @sheets_for(:team)).join(page_break)
-}
-
-// Returns what leaves the firm, if anything does.
-pub fn Packet.outside_text(self, case: Case) -> Text? {
-  due = @sheets_for(:outside)
-  if due.is_empty() { return none }
-  ([contents(case, :outside).text()] + due).join(page_break)
-}
-
-fn Packet.sheets_for(self, audience: Audience) -> List<Text> {
-  var texts = List<Text>()
-  for at, sheet in @sheets {
-    if @audiences[at] == audience and sheet is some(page) { texts.push(page.text()) }
-  }
-
-  texts
+fn sheets_for(case: Case, each_holder: [Update?], audience: Audience) -> List<Text> {
+  each_holder.filter_map(due => {
+    update = try due
+    if update.holder.due() != audience { return none }
+    sheets.sheet(case, case.register, update).text()
+  })
 }
 
 fn count_for(due: [Update], audience: Audience) -> Int {
   due.count(update => update.holder.due() == audience)
 }
 
-fn printing_list(case: Case, register: Register, due: [Update], jobs: [Job]) -> Page {
+pub fn printing_list(case: Case, register: Register, each_holder: [Update?]) -> Page {
+  proved require each_holder.size == case.holders.size and are_updates(each_holder, case)
+
+  due = each_holder.filter_map(update => update)
   var page = Page(case.title, "Printing list for edition {case.current_number()}")
   if due.is_empty() {
     page.add("Nobody needs an update.")
@@ -79,6 +55,7 @@ fn printing_list(case: Case, register: Register, due: [Update], jobs: [Job]) -> 
   }
 
   page.add(due.map(update => "{update.holder.name}").join("; "), lead: "For: ")
+  jobs = jobs_for(case, each_holder)
   if not jobs.is_empty() {
     page.add_heading("PRINT, on one side, with a tab for each document")
   }

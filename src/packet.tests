@@ -1,4 +1,5 @@
-import ./reading { index_in, tasks_in }
+import ./preview { Preview }
+import ./reading { index_in, printing_list_in, sheet_in, tasks_in }
 import ./sketch { ann_and_judge, case_of, outline_of, today }
 
 // The holders are called H0, H1 and so on.
@@ -12,15 +13,11 @@ fn case_for(editions: [Str], held: [Int?]) -> Case {
   case
 }
 
-fn packet_for(editions: [Str], held: [Int?]) -> Packet {
-  case = case_for(editions, held)
-  Packet(case, case.current_register())
-}
+fn packet_for(editions: [Str], held: [Int?]) -> Packet { Packet(case_for(editions, held)) }
 
 test "the printing list adds up what holders of different editions need" {
-  case = case_for(["1:2", "1:2 2:10", "A 1:2 2:10 | 3:100"], [1, 2, 3, none])
-  made = Packet(case, case.register)
-  expect made.printing_list.lines[3..].join("\n") == """
+  made = packet_for(["1:2", "1:2 2:10", "A 1:2 2:10 | 3:100"], [1, 2, 3, none])
+  expect printing_list_in(made).lines()[3..].join("\n") == """
     For: H0; H1; H3
 
     PRINT, on one side, with a tab for each document
@@ -37,12 +34,12 @@ test "the printing list adds up what holders of different editions need" {
     [ ] 3 contents lists
     [ ] 3 update sheets
     """
-  expect made.text(case).count("\x0c") == 4
+  expect made.team_text.count("\x0c") == 4
 }
 
 test "a reordering prints no documents" {
-  expect not packet_for(["1 2", "2 1"], [1]).printing_list.text().contains("Tab")
-  expect packet_for(["1 2"], [1]).printing_list.text().contains("Nobody needs an update.")
+  expect not printing_list_in(packet_for(["1 2", "2 1"], [1])).contains("Tab")
+  expect printing_list_in(packet_for(["1 2"], [1])).contains("Nobody needs an update.")
 }
 
 test "the contents list is in the binders' order, and its index is in the tabs'" {
@@ -76,16 +73,16 @@ fn reissue(edit case: Case, sketch: Str, capacity: Int, held: Int) -> Packet {
   case.draft.capacity = capacity
   case.issue(today()) catch _ { panic("it fits") }
   case.record_edition(0, held)
-  Packet(case, case.register)
+  Packet(case)
 }
 
-fn first_sheet(made: Packet) -> Text {
-  (made.sheets[0] else panic("there's something to do")).text()
+fn sheet_for_ann(made: Packet) -> Text {
+  sheet_in(made, "Ann") else panic("she has something to do")
 }
 
-// Returns the first sheet's steps about binders, and then the printing list's total.
+// Returns Ann's steps about binders, and then the printing list's total.
 fn binder_steps(made: Packet) -> List<Text> {
-  tasks = tasks_in(first_sheet(made)) + tasks_in(made.printing_list.text())
+  tasks = tasks_in(sheet_for_ann(made)) + tasks_in(printing_list_in(made))
   tasks.filter(task => task.contains("binder"))
 }
 
@@ -119,7 +116,7 @@ fn small_and_big_binder(first_volume: Str) -> Case {
 test "a big binder isn't put away while a small one is changed, if that moves more documents" {
   var case = small_and_big_binder("1:20")
   made = reissue(edit case, "1:20 9:300", 500, held: 2)
-  expect tasks_in(first_sheet(made)) == [
+  expect tasks_in(sheet_for_ann(made)) == [
     "Volume 1: Tab 1, Paper 1 (20 pages)",
     "Put away Volume 1, which is now empty",
     "Relabel Volume 2 as Volume 1",
@@ -127,11 +124,12 @@ test "a big binder isn't put away while a small one is changed, if that moves mo
     "Put the contents list for edition 3 in the front pocket of Volume 1",
     "Discard the contents list for edition 2",
   ]
-  expect not made.printing_list.text().contains("empty binder")
+  expect not printing_list_in(made).contains("empty binder")
 
   case = small_and_big_binder("1:20 2:20 3:20")
   three = reissue(edit case, "1:20 2:20 3:20 9:300", 500, held: 2)
-  expect three.summaries == ["3 to move"] and binder_steps(three).is_empty()
+  expect Preview(case).to_dos is [some(to_do)] and to_do.summary == "3 to move"
+  expect binder_steps(three).is_empty()
 }
 
 test "a volume that has merely outgrown its binder is changed in one step" {
@@ -139,13 +137,13 @@ test "a volume that has merely outgrown its binder is changed in one step" {
   made = reissue(edit case, each("1:20 2:100 | 9:300", "1:20 2:100"), 500, held: 2)
   expect binder_steps(made) is [change, "1 empty binder"]
     and change.starts_with("Change the binder of Volume 1")
-  expect not tasks_in(first_sheet(made)).any(task => task.starts_with("Move"))
+  expect not tasks_in(sheet_for_ann(made)).any(task => task.starts_with("Move"))
 }
 
 test "one printing list serves both sets, and the outside set's pages are kept apart" {
   case = ann_and_judge("A 1:10 2:10* 3:10 | B 4:10* 5:10* | C 6:10")
-  made = Packet(case, case.register)
-  expect made.printing_list.lines[3..].join("\n") == """
+  made = Packet(case)
+  expect printing_list_in(made).lines()[3..].join("\n") == """
     For: Ann; Judge
 
     PRINT, on one side, with a tab for each document
@@ -168,12 +166,11 @@ test "one printing list serves both sets, and the outside set's pages are kept a
     [ ] 1 outside contents list
     [ ] 2 update sheets
     """
-  expect made.text(case).contains("Paper 1 (10 pages)\n    Tab 2      Paper 2 (10 pages) - team")
-  expect made.text(case).contains("sheet for Ann")
-    and not made.text(case).contains("sheet for Judge")
-  expect not made.text(case).contains("outside set")
+  expect made.team_text.contains("Paper 1 (10 pages)\n    Tab 2      Paper 2 (10 pages) - team")
+  expect made.team_text.contains("sheet for Ann") and not made.team_text.contains("sheet for Judge")
+  expect not made.team_text.contains("outside set")
 
-  outside = made.outside_text(case) else panic("Judge needs a sheet")
+  outside = made.outside_text else panic("Judge needs a sheet")
   [listed, sheet] = outside.split('\x0c').list() else panic("there are two parts")
   expect listed.lines()[1..].filter(line => not line.starts_with("=")).join("\n") == """
     Contents of the outside set of edition 1
@@ -203,7 +200,7 @@ test "bigger binders are counted only for the set that outgrows its own" {
   case.record_edition(1, 1)
   made = reissue(edit case, "A 1:300 2:100* 3:150", 800, held: 1)
   expect binder_steps(made) is [change, "1 empty binder"] and change.ends_with("for 554 sheets")
-  expect made.outside_text(case) is some(text)
+  expect made.outside_text is some(text)
     and text.contains("(453 sheets)")
     and not text.contains("BINDERS")
 }

@@ -1,6 +1,23 @@
 // Reads the printed pages back, knowing only how they're laid out.
+import ./packet { Packet }
 
 pub const index_heading = "\n\nINDEX BY TAB\n"
+
+// Returns the page of a printed file that has this subject below the case's title.
+fn page_in(file: Str, subject: Str) -> Text? {
+  page = try file.split('\x0c').first_where(page => page.lines()[1].starts_with(subject))
+  "{page}"
+}
+
+pub fn printing_list_in(made: Packet) -> Text {
+  page_in(made.team_text, "Printing list") else panic("there's always a printing list")
+}
+
+// This looks in both files.
+pub fn sheet_in(made: Packet, name: Str) -> Text? {
+  subject = "Update sheet for {name}"
+  page_in(made.team_text, subject) else page_in(try made.outside_text, subject)
+}
 
 // Returns a page's tasks, or just those under one heading, with wrapped lines joined again. Each
 // item that a task inserts is a task of its own, which begins with a +.

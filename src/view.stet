@@ -25,7 +25,7 @@ pub fn show(edit state: App) {
       holders_view.listed_keys
     }
     :printing_list => {
-      page_panel("Printing list", state.preview.packet.printing_list.lines)
+      page_panel("Printing list", state.preview.printing_list.lines)
       []
     }
   }

@@ -90,7 +90,7 @@ test "no keys leave a selection off its list, or the screen behind the case" (se
     expect desk.state.cursor < case.draft.rows.size
     expect desk.state.holder < max(case.holders.size, 1)
     expect desk.state.picked.all(at => case.draft.rows[at] is :item(_))
-    expect desk.state.preview.packet == Preview(case).packet
+    expect desk.state.preview.value == Preview(case)
   }
 }
 
