@@ -54,6 +54,15 @@ test "holders have different names, and keep their editions" {
   expect case.holders == [Holder { name: "Bo", edition: 2 }, Holder { name: "Cy" }]
 }
 
+test "a holder who's recorded as having nothing has no set either" {
+  var case = case_of(["1 2*"])
+  case.add_holder("Ann")
+  case.record_edition(0, 1)
+  case.record_edition(0, none)
+  case.switch_set(0)
+  expect case.holders == [Holder { name: "Ann" }]
+}
+
 test "a case reads back as it was saved, unless it has been edited to break a rule" {
   var case = case_of(["A 1:7 2", "A 1:7 3 | 2"])
   case.add_holder("Ann")
@@ -73,13 +82,4 @@ test "a case reads back as it was saved, unless it has been edited to break a ru
   for (from, to) in edits {
     expect json.decode_saved<Case>(saved.replace(from, to)) fails json.Error { .. }
   }
-}
-
-test "a holder who's recorded as having nothing has no set either" {
-  var case = case_of(["1 2*"])
-  case.add_holder("Ann")
-  case.record_edition(0, 1)
-  case.record_edition(0, none)
-  case.switch_set(0)
-  expect case.holders == [Holder { name: "Ann" }]
 }

@@ -3,7 +3,7 @@ import ./sketch { case_of, outline_of }
 import ./updates
 
 // Returns the sheet for someone who holds the first of these editions.
-fn sheet_for(
+pub fn sheet_for(
   editions: [Str],
   capacity: Int = 500,
   draft: Str? = none,
@@ -59,25 +59,6 @@ test "a sheet says what to do with the binders themselves" {
   expect not sheet_for(["1"], capacity: each(250, 750)).contains("BINDERS")
 }
 
-test "a binder is changed once its volume is a sheet too thick for it" {
-  expect not sheet_for(["1:400"], 750, draft: "1:400 2:98").contains("BINDERS")
-  expect sheet_for(["1:400"], 750, draft: "1:400 2:99").contains("Change the binder of Volume 1")
-
-  // A binder of the same size would be no help to an outline that's too thick to issue.
-  expect not sheet_for(["1:400"], 500, draft: "1:400 2:99").contains("BINDERS")
-}
-
-test "a binder that's relabeled and changed goes by its new label" {
-  expect sheet_for(["1:400 | 2"], 750, draft: "2 | 1:400 3:200").contains("""
-    BINDERS, going by the labels they came with
-    [ ] Relabel Volume 1 as Volume 2
-    [ ] Relabel Volume 2 as Volume 1
-    [ ] Change the binder that you relabeled as Volume 2 for one that holds
-        750 sheets, with the same label. Skip this if it's big enough already
-        for 602 sheets
-    """)
-}
-
 test "a holder who skipped an edition does nothing that it would have undone" {
   text = sheet_for(["1 2", "2 3 1", "1 2"])
   expect text.contains("into edition 3") and not text.contains("Tab")
@@ -86,6 +67,12 @@ test "a holder who skipped an edition does nothing that it would have undone" {
 expect sheet_for(["1 2"]) == "nothing to do"
 
 fn outside_sheet(editions: [Str]) -> Text { sheet_for(editions, from: :outside, to: :outside) }
+
+test "an outside holder has nothing to do while only the team's set changes" {
+  expect outside_sheet(["A 1 2*", "B 3* | A 2* 1 4* C"]) == "nothing to do"
+  expect sheet_for(["1"], capacity: 800, from: :outside, to: :outside) == "nothing to do"
+  expect outside_sheet(["A 1 2* 3", "A 1 2* | 3"]).contains("Start Volume 2")
+}
 
 test "the fewest moves go by the holder's own set" {
   editions: List<Str> = ["A 1 2* 3* 4* 5 6", "A 5 6 1 2* 3* 4*"]
@@ -107,6 +94,11 @@ test "the fewest moves go by the holder's own set" {
         pocket of Volume 1
     [ ] Discard the contents list for the outside set of edition 1
     """
+}
+
+test "someone who has the other set changes their contents list, even if nothing is marked" {
+  expect sheet_for(["A 1"], to: :outside).contains("Discard the contents list for the team's set")
+  expect sheet_for(["A 1"], from: :outside).contains("Discard the contents list for the outside")
 }
 
 test "someone who joins the team gets what their set left out" {
@@ -133,24 +125,6 @@ test "someone who joins the team gets what their set left out" {
         pocket of Volume 1
     [ ] Discard the contents list for the outside set of edition 1
     """
-}
-
-test "an outside holder has nothing to do while only the team's set changes" {
-  expect outside_sheet(["A 1 2*", "B 3* | A 2* 1 4* C"]) == "nothing to do"
-  expect sheet_for(["1"], capacity: 800, from: :outside, to: :outside) == "nothing to do"
-  expect outside_sheet(["A 1 2* 3", "A 1 2* | 3"]).contains("Start Volume 2")
-}
-
-test "someone who has the other set changes their contents list, even if nothing is marked" {
-  expect sheet_for(["A 1"], to: :outside).contains("Discard the contents list for the team's set")
-  expect sheet_for(["A 1"], from: :outside).contains("Discard the contents list for the outside")
-}
-
-test "a binder is changed by the thickness of the holder's own volume" {
-  (held, draft) = ("A 1:300 2:100*", "A 1:300 2:100* 3:150")
-  expect sheet_for([held], 800, draft).contains("big enough already for 554")
-  expect not sheet_for([held], 800, draft, :outside, :outside).contains("BINDERS")
-  expect sheet_for([held], 800, "{draft} 4:50", :outside, :outside).contains("already for 504")
 }
 
 test "someone who leaves the team returns its documents, and moves none" {
