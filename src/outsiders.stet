@@ -47,11 +47,10 @@ pub fn need_of(case: Case, holder: Holder, outline: Outline) -> Need {
   if doubt is none and has_outside_set(case, holder, outline) { :nothing } else { :sheet(doubt) }
 }
 
-// Whether they have an outside set with the same volumes, contents and titles as this outline's.
 fn has_outside_set(case: Case, holder: Holder, outline: Outline) -> Bool {
   holder.held() is :outside
     and holder.edition is some(number)
-    and case.edition(number).outline.volumes_for(:outside) == outline.volumes_for(:outside)
+    and case.edition(number).outline.has_outside_set_of(outline)
 }
 
 // Returns the first document that they may have, in the earliest edition that has one.

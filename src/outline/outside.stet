@@ -45,6 +45,16 @@ pub fn Outline.ids_for(self, audience: Audience) -> List<DocumentId> {
   @rows.filter_map(row => row.id_for(audience))
 }
 
+// Whether the two outside sets have the same volumes, contents and titles.
+pub fn Outline.has_outside_set_of(self, other: Outline) -> Bool {
+  claim if result { @volumes_for(:outside) == other.volumes_for(:outside) }
+
+  // Making the sets is slow, and one of the first two tests usually settles it.
+  self == other
+    or @ids_for(:outside) == other.ids_for(:outside)
+      and @volumes_for(:outside) == other.volumes_for(:outside)
+}
+
 // Whether this row is a document that isn't marked, or a divider whose section has one.
 spec fn is_item_left(rows: [Row], at: Int) -> Bool {
   any member, row in rows {

@@ -12,3 +12,13 @@ test "every small outline's outside set is the plain model's" {
     expect outside(sketch) == plain_outside(sketch)
   }
 }
+
+test "two small outlines have the same outside set just if the plain model's are the same" {
+  sketches = every_sketch(4, ["", "*"])
+  for one in sketches {
+    for other in sketches {
+      expect outline_of(one).has_outside_set_of(outline_of(other))
+        == (plain_outside(one) == plain_outside(other))
+    }
+  }
+}
