@@ -37,35 +37,35 @@
 - An outline may be too thick while it's being worked on. A document that's thicker than a binder needs bigger binders.
 - When a volume is split, the empty volumes right behind it are used in order, and any that aren't needed stay. What's still left goes to the front of the next volume if it all fits there, and otherwise starts a new one.
 - An edition has one binder size, 500 sheets at first, and every binder that's started or changed is that size.
-- The step that changes a binder comes after any relabeling, and gives the volume's new number and its thickness.
+- The step that changes a binder comes after any relabeling, and gives the volume's new number and its thickness. The printing list counts an empty binder for each one that's started or changed.
 
 ### Sheets
-- A sheet may relabel whole binders, or move a divider in place of a document, if that moves fewer documents.
+- A sheet may relabel whole binders, or move a divider in place of a document, if that moves fewer documents. Each document that ends up in a changed binder counts as moved, once, unless it's newly printed. So a sheet may move a small binder's documents into a big one that the holder already has.
 - Of the ways that move the fewest documents, a sheet takes one that lifts out the fewest. So a volume that has merely outgrown its binder is changed in one step, even if a bigger binder is being put away.
 - The outline's "move" hints are the moves on the sheet of a team holder who has the latest edition. Neither they nor "to move" count a document that only goes along when its binder is changed.
 
 ### Marks and outside holders
 - A new document starts as team only if its section has other documents and all are marked. The documents in front of the first divider count as a section. A new holder starts as outside if the outline has a marked document.
-- Marking is a change to issue, and makes no new version, so a team holder's sheet then only changes their contents list. Switching a holder needs no new edition.
-- An edition's outside set goes by that edition's marks. It also leaves out a section or a volume that was empty to begin with.
-- An outside holder returns any copy of a document that's marked now, under the title and page count that they know. A pulled document has the mark that it would be restored with. Dividers are discarded, and so is the old contents list if there's nothing to return.
-- An outside holder's set counts as unchanged if it has the same volumes, contents and titles, whatever the binder size. The sheets compare it with the outline's, and `A` with the latest edition's. Someone who has the other set always gets a sheet, if only to change the contents list.
-- The tab that CHECK names is the first such one in that edition's binders, which needn't be the lowest number.
+- Marking is a change to issue, and makes no new version, so a team holder's sheet then only changes their contents list. Switching a holder needs no new edition, and their next sheet leads from the set that they have.
+- An edition's outside set goes by that edition's marks. It also leaves out a section or a volume that was empty to begin with, and numbers its own volumes from 1.
+- An outside holder returns any copy of a document that's marked now, under the title and page count that they know, and the screen counts it as "to return" until their update is recorded. A pulled document has the mark that it would be restored with. Dividers are discarded, and so is the old contents list if there's nothing to return.
+- An outside holder needs no sheet if they have no CHECK, and their outside set has the outline's volumes, contents and titles, whatever the binder size. If that's so of the latest edition, `A` leaves them at the edition that's on their contents list. Someone who has the other set always gets a sheet, if only to change the contents list.
+- CHECK names the earliest edition in doubt, and the first such tab in that edition's binders, which needn't be the lowest number. Every edition counts for a holder who has nothing yet. Their sheet doesn't name the document, and may only have them check and change the contents list.
+- `A`'s question first says how many holders have, or may have, something to return.
 
 ### The index
 - A line has the title, the volume and any section in that list's own set, with no version, page count or mark. An index with no lines is left out.
 - A tab is withdrawn if an earlier edition had its document and this one doesn't. Its line has the number of the edition after the last one that had it.
 
 ### Printing
-- Printing again with no changes makes that edition's sheets for the holders who still need it. If one of the edition's files has exactly that text, the screen names the first such file and nothing is written. A file that the user may not read doesn't count. The team's files and the outside ones are compared and numbered separately.
+- Printing again with no changes makes that edition's sheets for the holders who still need it. If one of the edition's files has exactly that text, the screen names the first such file and nothing is written. A file that the user may not read doesn't count. The outside files are compared and numbered separately, as edition-N-outside-2.txt and so on. An edition that was printed before there were indexes therefore gets one, under the next free name.
 - Printed lines are at most 74 columns wide, and a word that's wider than a line is broken.
 - Editions are dated in local time, or in UTC if the time zone can't be found.
 
 ### The case's folder
 - On one computer, a case can be open in only one window.
-- A case isn't opened if its folder has any file, the team's or an outside one, of an edition that case.json doesn't know. Moving such files away lets it open, and their tab numbers are then free again.
+- Any of an unknown edition's files, the team's or an outside one, keeps a case from opening. Moving them away lets it open, and frees their tab numbers.
 - A window looks for a change from elsewhere when it saves, prints or quits. An edition that couldn't be saved counts as changed elsewhere if a file with its number arrives meanwhile. A case.json that has merely gone missing is written again.
 - After a change from elsewhere, a window saves to case-kept.json, or to the first free name of case-kept-2.json and so on, and names that file again when it quits. One that has never saved or changed anything leaves no file.
 - If a save fails, the screen says so and it's tried again. If it still fails at the end, the case is printed to the terminal and the exit code is 1.
-- A case.json that was edited so that a document's version goes down, or has two page counts, isn't opened.
 - In a case.json that was edited to have the largest numbers that can be read, documents can still be added. A newcomer after such a tab gets another part. A document that was issued with such a version can't be revised, and the screen says to add it as a new one.

@@ -4,6 +4,25 @@ import ../main { scene }
 import ../reading { tasks_in }
 import ./window { open_case, press, printed, quit, row_with, screen }
 
+test "the README's first case runs as it's shown" with scenarios {
+  scene(() => {
+    program = open_case()
+    press(program, "sPleadings\raComplaint\r12\raAnswer\r8\raPretrial Order\r31\r", "31 pp")
+    press(program, "2aAnn\rpy", "Print edition-1.txt")
+    press(program, "Ay1KKaWitness List\r2\rpy", "Print edition-2.txt")
+    quit(program)
+    expect printed("edition-2.txt").contains("""
+      LIFT OUT these, with their tabs, and set each aside in its order
+      [ ] Volume 1: Tab 3, Pretrial Order (31 pages)
+
+      MOVE AND INSERT, in this order
+      [ ] Move Tab 3 to Volume 1, right after divider "Pleadings"
+      [ ] Insert in Volume 1, right after Tab 3:
+          + Tab 3.1, Witness List (2 pages)
+      """)
+  })
+}
+
 test "a key that doesn't apply says why, and changes nothing" with scenarios {
   scene(() => {
     first = open_case()
