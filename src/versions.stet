@@ -96,18 +96,6 @@ fn add_copies(edit newest: Map<DocumentId, Document>, outline: Outline) {
   }
 }
 
-proof fn edition_is_added(
-  before: Map<DocumentId, Document>,
-  after: Map<DocumentId, Document>,
-  editions: [Frozen<Edition>],
-  at: Int,
-) {
-  require 0 <= at < editions.size, has_added(before, after, editions[at].outline.rows)
-  claim if are_newest(before, editions[..at]) and follows(editions[at].outline, editions[..at]) {
-    are_newest(after, editions[..at + 1])
-  }
-}
-
 pub spec fn is_sound(case: Case) -> Bool {
   are_in_order(case.editions)
     and follows(case.draft, case.editions)
@@ -126,9 +114,7 @@ pub fn check(case: Case) -> Bool {
 
     proof newest_are_enough(edition.outline, newest, case.editions[..at])
     if not follows_newest(edition.outline, newest) { return false }
-    spec before = newest
     add_copies(edit newest, edition.outline)
-    proof edition_is_added(before, newest, case.editions, at)
   }
 
   proof newest_are_enough(case.draft, newest, case.editions)
